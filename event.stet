@@ -1,0 +1,69 @@
+// Checks a request, and replaces its ids by numbers for the planner.
+
+import ./request { Guest, Pair, Problem, Request, Table }
+import ./roster { Roster }
+
+// The guests, the tables and the rules between them. A guest or a table is known by its position.
+pub type Event {
+  pub readonly guests: List<Guest>,
+  pub readonly tables: List<Table>,
+  // For each guest: their named adults, the children who name them, and who they're kept from.
+  pub readonly adults: List<List<Size>>,
+  pub readonly wards: List<List<Size>>,
+  pub readonly rivals: List<List<Size>>,
+}
+
+pub fn Event.new(request: Request) -> Event {
+  guests = request.guests()
+  roster = Roster(guests.map(guest => guest.id), :duplicate_guest)
+  _ = Roster(request.households.map(household => household.id), :duplicate_household)
+  _ = Roster(request.tables.map(each => each.id), :duplicate_table)
+
+  var adults = List<List<Size>>()
+  for guest in guests { adults.push(named_adults(guest, guests, roster)) }
+
+  wards = wards_of(adults)
+  rivals = rivals_of(request.keep_apart, roster)
+  Event { guests, tables: request.tables, adults, wards, rivals }
+}
+
+fn named_adults(guest: Guest, guests: [Guest], roster: Roster) -> List<Size> {
+  // Carrying on would seat a child whose mark was forgotten away from their adults.
+  if not guest.is_young_child and not guest.adults.is_empty() {
+    fail Problem { fault: :not_a_child, id: guest.id }
+  }
+
+  var adults = List<Size>()
+  for id in guest.adults {
+    adult = roster.guest_number(id)
+    if guests[adult].is_young_child { fail Problem { fault: :adult_is_child, id } }
+    adults.push(adult)
+  }
+
+  adults
+}
+
+fn wards_of(adults: [List<Size>]) -> List<List<Size>> {
+  var wards = List.filled(adults.size, List<Size>())
+  for child, named in adults {
+    for adult in named { wards[adult].push(child) }
+  }
+
+  wards
+}
+
+fn rivals_of(pairs: [Pair], roster: Roster) -> List<List<Size>> {
+  var rivals = List.filled(roster.ids.size, List<Size>())
+  for pair in pairs {
+    (first, second) = pair_numbers(pair, roster)
+    rivals[first].push(second)
+    rivals[second].push(first)
+  }
+
+  rivals
+}
+
+fn pair_numbers(pair: Pair, roster: Roster) -> (Size, Size) {
+  if pair.first == pair.second { fail Problem { fault: :paired_with_self, id: pair.first } }
+  (roster.guest_number(pair.first), roster.guest_number(pair.second))
+}

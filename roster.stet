@@ -1,0 +1,23 @@
+import ./request { Fault, Problem }
+
+// Distinct ids, each numbered by its position.
+pub type Roster { pub readonly ids: List<Text>, numbers: Map<Text, Size> }
+
+// Fails with `if_repeated` if an id is there twice.
+pub fn Roster.new(take ids: List<Text>, if_repeated: Fault) -> Roster {
+  var numbers = Map<Text, Size>()
+  for number, id in ids {
+    if id.is_empty() { fail Problem { fault: :empty_id, id } }
+    if numbers.has(id) { fail Problem { fault: if_repeated, id } }
+    numbers[id] = number
+  }
+
+  Roster { ids, numbers }
+}
+
+pub fn Roster.find(self, id: Str) -> Size? { @numbers.get(id) }
+
+// An unknown id is refused, since ignoring a misspelled one could seat two enemies together.
+pub fn Roster.guest_number(self, id: Str) -> Size {
+  @find(id) else fail Problem { fault: :unknown_guest, id }
+}

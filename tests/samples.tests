@@ -1,0 +1,19 @@
+// Short ways to write a request.
+
+import /request { Guest, Household, Pair, Table }
+
+pub fn adult(id: Str) -> Guest { Guest { id } }
+
+pub fn child(id: Str, adults: List<Text>) -> Guest { Guest { id, is_young_child: true, adults } }
+
+// A household, which takes its first guest's id.
+pub fn home(guests: List<Guest>) -> Household { Household { id: guests[0].id, guests } }
+
+pub fn single(id: Str) -> Household { home([adult(id)]) }
+
+pub fn pair(first: Str, second: Str) -> Pair { Pair { first, second } }
+
+// Tables named t0, t1 and so on.
+pub fn row(capacities: List<Size>) -> List<Table> {
+  List.filled_by(capacities.size, at => Table { id: "t{at}", capacity: capacities[at] })
+}
