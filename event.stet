@@ -27,6 +27,10 @@ pub fn Event.new(request: Request) -> Event {
   Event { guests, tables: request.tables, adults, wards, rivals }
 }
 
+pub fn Event.meets_needs(self, guest: Size, at: Size) -> Bool {
+  @guests[guest].needs.all(need => @tables[at].access.has(need))
+}
+
 fn named_adults(guest: Guest, guests: [Guest], roster: Roster) -> List<Size> {
   // Carrying on would seat a child whose mark was forgotten away from their adults.
   if not guest.is_young_child and not guest.adults.is_empty() {

@@ -1,7 +1,14 @@
 // Seats a large family celebration.
 
 import ./event { Event }
+import ./plan { Plan, seats_of, unplaced_of }
 import ./request { Problem, Request }
+import ./seating { Seating }
 
-// Fails if the request can't be planned as it's written.
-export fn validate(request: Request) fails Problem { _ = Event(request) }
+// Seats the guests.
+export fn arrange(request: Request) -> Plan fails Problem {
+  event = Event(request)
+  var seating = Seating(event)
+  seating.fill()
+  Plan { seats: seats_of(seating), unplaced: unplaced_of(seating) }
+}

@@ -1,5 +1,5 @@
 import /request { Fault, Guest, Household, Problem, Request }
-import /tableplan { validate }
+import /tableplan { arrange }
 import ./samples { adult, child, home, pair, row, single }
 
 fn valid() -> Request {
@@ -16,13 +16,13 @@ fn with_guest(guest: Guest) -> Request {
 }
 
 fn expect_refusal(request: Request, fault: Fault, id: Str) {
-  expect validate(request) fails Problem { .. }
-  validate(request) catch problem { expect problem == Problem { fault, id } }
+  expect arrange(request) fails Problem { .. }
+  _ = arrange(request) catch problem { expect problem == Problem { fault, id } }
 }
 
 test "a request with nothing wrong is accepted" {
-  validate(valid())
-  validate(Request { households: [], tables: [] })
+  _ = arrange(valid())
+  _ = arrange(Request { households: [], tables: [] })
 }
 
 test "ids have to be distinct and not empty" {

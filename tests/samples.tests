@@ -1,5 +1,6 @@
 // Short ways to write a request.
 
+import /plan { Plan }
 import /request { Guest, Household, Pair, Table }
 
 pub fn adult(id: Str) -> Guest { Guest { id } }
@@ -16,4 +17,8 @@ pub fn pair(first: Str, second: Str) -> Pair { Pair { first, second } }
 // Tables named t0, t1 and so on.
 pub fn row(capacities: List<Size>) -> List<Table> {
   List.filled_by(capacities.size, at => Table { id: "t{at}", capacity: capacities[at] })
+}
+
+pub fn table_of(plan: Plan, guest: Str) -> Text? {
+  plan.seats.first_where(seat => seat.guest == guest)?.table_id
 }

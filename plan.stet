@@ -1,0 +1,58 @@
+// What the hall's program gets back.
+
+import ./seating { Seating }
+
+// Every list is in the order of the request.
+pub data Plan { seats: List<Seat>, unplaced: List<Unplaced> }
+
+pub data Seat { guest: Text, table_id: Text }
+
+// A guest who is coming and has no seat.
+pub data Unplaced { guest: Text, reason: Reason }
+
+pub type Reason =
+  // The tables that the guest could use are full.
+  | no_room
+  // There's a free seat, but only beside someone that the guest is kept apart from.
+  | kept_apart
+  // No table meets the guest's access needs. For a young child, no named adult's table does.
+  | needs_not_met
+  // None of this young child's named adults has a seat.
+  | no_adult
+
+pub fn seats_of(seating: Seating) -> List<Seat> {
+  var seats = List<Seat>()
+  for number, guest in seating.event.guests {
+    if seating.table_of[number] is some(at) {
+      seats.push(Seat { guest: guest.id, table_id: seating.event.tables[at].id })
+    }
+  }
+
+  seats
+}
+
+pub fn unplaced_of(seating: Seating) -> List<Unplaced> {
+  var unplaced = List<Unplaced>()
+  for number, guest in seating.event.guests {
+    if seating.table_of[number] is none and not guest.has_cancelled {
+      unplaced.push(Unplaced { guest: guest.id, reason: why_unplaced(seating, number) })
+    }
+  }
+
+  unplaced
+}
+
+fn why_unplaced(seating: Seating, guest: Size) -> Reason {
+  event = seating.event
+  has_adult = event.adults[guest].any(adult => seating.table_of[adult] is not none)
+  if event.guests[guest].is_young_child and not has_adult { return :no_adult }
+
+  var has_suitable_table = false
+  for at in 0..event.tables.size {
+    if not seating.suits(guest, at) { continue }
+    if seating.has_room(at) { return :kept_apart }
+    has_suitable_table = true
+  }
+
+  if has_suitable_table or event.tables.is_empty() { :no_room } else { :needs_not_met }
+}

@@ -1,0 +1,73 @@
+// Who sits where. Every change goes through here, and one that would break a rule is refused.
+
+import ./event { Event }
+
+pub type Seating {
+  pub readonly event: read Event,
+  // Each guest's table.
+  pub readonly table_of: List<Size?>,
+  // How many seats are taken at each table.
+  pub readonly taken: List<Size>,
+  // Guests whose seat, or lack of one, can no longer change.
+  pub readonly is_fixed: List<Bool>,
+}
+
+// Nobody is seated yet, and those who have cancelled never will be.
+pub fn Seating.new(event: Event) -> Seating {
+  Seating {
+    event,
+    table_of: List<Size?>.filled(event.guests.size, none),
+    taken: List<Size>.filled(event.tables.size, 0),
+    is_fixed: event.guests.map(guest => guest.has_cancelled),
+  }
+}
+
+pub fn Seating.is_waiting(self, guest: Size) -> Bool {
+  @table_of[guest] is none and not @is_fixed[guest]
+}
+
+pub fn Seating.has_room(self, at: Size) -> Bool { @taken[at] < @event.tables[at].capacity }
+
+// Says whether the guest's access needs are met there, and a young child would have an adult.
+pub fn Seating.suits(self, guest: Size, at: Size) -> Bool {
+  @event.meets_needs(guest, at)
+    and (not @event.guests[guest].is_young_child or @any_at(@event.adults[guest], at))
+}
+
+fn Seating.any_at(self, guests: [Size], at: Size) -> Bool {
+  guests.any(guest => @table_of[guest] == at)
+}
+
+pub fn Seating.can_seat(self, guest: Size, at: Size) -> Bool {
+  @is_waiting(guest)
+    and @has_room(at)
+    and @suits(guest, at)
+    and not @any_at(@event.rivals[guest], at)
+}
+
+// Returns false, and changes nothing, if the guest can't sit there.
+pub fn Seating.seat(edit self, guest: Size, at: Size) -> Bool {
+  if not @can_seat(guest, at) { return false }
+  @table_of[guest] = at
+  @taken[at] += 1
+  true
+}
+
+// Gives each waiting guest the first seat that they can take. Adults go first, since a child can
+// only follow one.
+pub fn Seating.fill(edit self) {
+  for guest in 0..@table_of.size {
+    if not @event.guests[guest].is_young_child { @seat_anywhere(guest) }
+  }
+
+  for guest in 0..@table_of.size {
+    if @event.guests[guest].is_young_child { @seat_anywhere(guest) }
+  }
+}
+
+fn Seating.seat_anywhere(edit self, guest: Size) {
+  if not @is_waiting(guest) { return }
+  for at in 0..@taken.size {
+    if @seat(guest, at) { return }
+  }
+}

@@ -1,0 +1,42 @@
+// The rules in the spec's words, on ids. This calls none of the library's code.
+
+import /plan { Plan, Seat }
+import /request { Guest, Request }
+
+pub fn coming(request: Request) -> List<Guest> {
+  request.households.flat_map(
+    household => household.guests.filter(guest => not guest.has_cancelled)
+  )
+}
+
+// Says whether these seats respect capacities, children, access needs and pairs to keep apart.
+pub fn is_allowed(request: Request, seats: [Seat]) -> Bool {
+  guests = coming(request)
+  for seat in seats {
+    guest = guests.first_where(each => each.id == seat.guest) else return false
+    place = request.tables.first_where(each => each.id == seat.table_id) else return false
+    company = seats.filter(each => each.table_id == seat.table_id).map(each => each.guest)
+
+    if company.size > place.capacity { return false }
+    if guest.needs.any(need => not place.access.has(need)) { return false }
+    if guest.is_young_child and not guest.adults.any(id => company.has(id)) { return false }
+    if request.keep_apart.any(pair => company.has(pair.first) and company.has(pair.second)) {
+      return false
+    }
+  }
+
+  true
+}
+
+pub fn expect_rules(request: Request, plan: Plan) {
+  listed = plan.seats.map(seat => seat.guest) + plan.unplaced.map(each => each.guest)
+  expect listed.sorted() == coming(request).map(guest => guest.id).sorted()
+  expect is_allowed(request, plan.seats)
+
+  for left_out in plan.unplaced {
+    for place in request.tables {
+      extra = Seat { guest: left_out.guest, table_id: place.id }
+      expect not is_allowed(request, plan.seats + [extra])
+    }
+  }
+}

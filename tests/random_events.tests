@@ -1,0 +1,47 @@
+// Small, crowded events, in which the rules often get in each other's way.
+
+import random { Rng }
+import /request { Guest, Household, Pair, Request, Table }
+
+pub fn random_event(edit rng: Rng, guest_count: Size, table_count: Size) -> Request {
+  var guests = List.filled_by(guest_count, number => Guest { id: "g{number}" })
+  for edit guest in guests {
+    guest.is_young_child = rng.chance(0.25)
+    guest.has_cancelled = rng.chance(0.1)
+    if rng.chance(0.15) { guest.needs.push("wheelchair") }
+  }
+
+  adults = guests.filter(guest => not guest.is_young_child).map(guest => guest.id)
+  for edit guest in guests {
+    if guest.is_young_child {
+      guest.adults = rng.sample(adults, min(rng.below(3) + 1, adults.size))
+    }
+  }
+
+  var households = List<Household>()
+  for guest in guests {
+    if households.is_empty() or rng.chance(0.4) {
+      households.push(Household { id: guest.id, guests: [] })
+    }
+
+    households[households.size - 1].guests.push(guest)
+  }
+
+  var tables = List<Table>()
+  for number in 0..table_count {
+    access: List<Text> = if rng.chance(0.5) { ["wheelchair"] } else { [] }
+    tables.push(Table { id: "t{number}", capacity: rng.below(7), access })
+  }
+
+  Request { households, tables, keep_apart: random_pairs(edit rng, guests) }
+}
+
+fn random_pairs(edit rng: Rng, guests: [Guest]) -> List<Pair> {
+  var pairs = List<Pair>()
+  for _ in 0..rng.below(guests.size / 2 + 1) {
+    two = rng.sample(guests, 2)
+    pairs.push(Pair { first: two[0].id, second: two[1].id })
+  }
+
+  pairs
+}

@@ -1,0 +1,82 @@
+import random
+import /plan { Seat, Unplaced }
+import /request { Guest, Request }
+import /tableplan { arrange }
+import ./model { expect_rules, is_allowed }
+import ./random_events { random_event }
+import ./samples { adult, child, home, pair, row, single, table_of }
+
+test "every plan keeps the rules" (seed: u32) {
+  var rng = random.new(seed)
+  request = random_event(edit rng, rng.below(16), rng.below(5))
+  expect_rules(request, arrange(request))
+}
+
+test "a guest for whom there's no seat is listed as unplaced" {
+  plan = arrange(Request { households: [single("ana"), single("raul")], tables: row([1, 0]) })
+  expect plan.seats.size == 1
+  expect plan.unplaced.map(each => each.reason) == [:no_room]
+
+  no_tables = arrange(Request { households: [single("ana")], tables: [] })
+  expect no_tables.unplaced == [Unplaced { guest: "ana", reason: :no_room }]
+}
+
+test "a free seat beside a rival stays empty" {
+  households = [single("ana"), single("raul")]
+  plan = arrange(Request { households, tables: row([8]), keep_apart: [pair("raul", "ana")] })
+  expect plan.unplaced.map(each => each.reason) == [:kept_apart]
+}
+
+test "a child sits with a named adult from another household" {
+  households = [home([child("leo", ["tia"]), adult("ana")]), single("tia")]
+  plan = arrange(Request { households, tables: row([4, 4]), keep_apart: [pair("ana", "tia")] })
+  expect plan.unplaced == []
+  expect table_of(plan, "leo") == table_of(plan, "tia")
+}
+
+test "a child with no adult who is coming isn't seated" {
+  guests: List<Guest> = [
+    Guest { id: "ana", has_cancelled: true },
+    child("leo", ["ana"]),
+    child("mia", []),
+  ]
+  plan = arrange(Request { households: [home(guests)], tables: row([4]) })
+  expect plan.seats == []
+  expect plan.unplaced.map(each => each.reason) == [:no_adult, :no_adult]
+}
+
+test "a guest only gets a table that meets all of their needs" {
+  abuela = Guest { id: "abuela", needs: ["wheelchair", "hearing loop"] }
+  var request = Request { households: [home([abuela])], tables: row([4, 4]) }
+  request.tables[1].access.push("wheelchair")
+  expect arrange(request).unplaced == [Unplaced { guest: "abuela", reason: :needs_not_met }]
+
+  request.tables[1].access.push("hearing loop")
+  expect table_of(arrange(request), "abuela") == "t1"
+}
+
+fn seats_at(table_id: Str, guests: List<Text>) -> List<Seat> {
+  guests.map(guest => Seat { guest, table_id })
+}
+
+test "the model rejects each kind of bad seating" {
+  guests: List<Guest> = [
+    adult("ana"),
+    child("leo", ["ana"]),
+    adult("raul"),
+    adult("luz"),
+    Guest { id: "abuela", needs: ["ramp"] },
+  ]
+  request = Request {
+    households: [home(guests)],
+    tables: row([2]),
+    keep_apart: [pair("ana", "raul")],
+  }
+
+  expect is_allowed(request, seats_at("t0", ["ana", "leo"]))
+  expect not is_allowed(request, seats_at("t0", ["ana", "leo", "luz"]))
+  expect not is_allowed(request, seats_at("t0", ["leo", "luz"]))
+  expect not is_allowed(request, seats_at("t0", ["raul", "ana"]))
+  expect not is_allowed(request, seats_at("t0", ["abuela"]))
+  expect not is_allowed(request, seats_at("t9", ["ana"]))
+}
