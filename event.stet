@@ -7,6 +7,9 @@ import ./roster { Roster }
 pub type Event {
   pub readonly guests: List<Guest>,
   pub readonly tables: List<Table>,
+  // For each household, those of its members who are coming.
+  pub readonly members: List<List<Size>>,
+  pub readonly household_of: List<Size>,
   // For each guest: their named adults, the children who name them, and who they're kept from.
   pub readonly adults: List<List<Size>>,
   pub readonly wards: List<List<Size>>,
@@ -22,9 +25,17 @@ pub fn Event.new(request: Request) -> Event {
   var adults = List<List<Size>>()
   for guest in guests { adults.push(named_adults(guest, guests, roster)) }
 
+  var members = List.filled(request.households.size, List<Size>()), household_of = List<Size>()
+  for number, household in request.households {
+    for guest in household.guests {
+      if not guest.has_cancelled { members[number].push(household_of.size) }
+      household_of.push(number)
+    }
+  }
+
   wards = wards_of(adults)
   rivals = rivals_of(request.keep_apart, roster)
-  Event { guests, tables: request.tables, adults, wards, rivals }
+  Event { guests, tables: request.tables, members, household_of, adults, wards, rivals }
 }
 
 pub fn Event.meets_needs(self, guest: Size, at: Size) -> Bool {

@@ -53,6 +53,24 @@ pub fn Seating.seat(edit self, guest: Size, at: Size) -> Bool {
   true
 }
 
+// Returns false, and changes nothing, if the guest has no seat, is fixed, or is the last adult that
+// a child has at the table.
+pub fn Seating.unseat(edit self, guest: Size) -> Bool {
+  at = @table_of[guest] else return false
+  if @is_fixed[guest] or @event.wards[guest].any(child => @depends_on(child, guest, at)) {
+    return false
+  }
+
+  @table_of[guest] = none
+  @taken[at] -= 1
+  true
+}
+
+fn Seating.depends_on(self, child: Size, adult: Size, at: Size) -> Bool {
+  @table_of[child] == at
+    and not @event.adults[child].any(other => other != adult and @table_of[other] == at)
+}
+
 // Gives each waiting guest the first seat that they can take. Adults go first, since a child can
 // only follow one.
 pub fn Seating.fill(edit self) {

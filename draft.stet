@@ -1,0 +1,106 @@
+// Keeps a seating's cost up to date as it changes, and can take changes back.
+
+import ./costs { Costs, split_cost }
+import ./seating { Seating }
+
+pub type Draft {
+  pub readonly seating: Seating,
+  // The cost, relative to that of seating nobody.
+  pub readonly cost: Int = 0,
+  // A count of the steps taken so far. It stands in for time, so that plans can be repeated.
+  pub readonly work: Int = 0,
+  // The guests at each table.
+  pub readonly company: List<List<Size>>,
+  costs: Costs,
+  spreads: List<Spread>,
+  changes: List<Change> = [],
+}
+
+// How many tables a household is at, and how many of its members have no seat.
+type Spread { tables: Int, waiting: Int }
+
+type Change = seated(Size) | lifted(Size, Size)
+
+// Those who have no seat count as one more part of the household.
+fn Spread.splits(self) -> Int { @tables + Int(@waiting > 0) - 1 }
+
+pub fn Draft.new(take seating: Seating, take costs: Costs) -> Draft {
+  company = List.filled(seating.taken.size, List<Size>())
+  spreads = seating.event.members.map(members => Spread { tables: 0, waiting: members.size })
+  var draft = Draft { seating, company, costs, spreads }
+  for guest in 0..draft.seating.table_of.size {
+    if draft.seating.table_of[guest] is some(at) { draft.arrive(guest, at) }
+  }
+
+  draft
+}
+
+pub fn Draft.is_split(self, household: Size) -> Bool { @spreads[household].splits() > 0 }
+
+// Seats the guest, if the rules allow it.
+pub fn Draft.seat(edit self, guest: Size, at: Size) -> Bool {
+  @work += 1
+  if not @seating.seat(guest, at) { return false }
+  @arrive(guest, at)
+  @changes.push(:seated(guest))
+  true
+}
+
+// Takes the guest's seat away, if the rules allow it.
+pub fn Draft.lift(edit self, guest: Size) {
+  at = @seating.table_of[guest] else return
+  if not @seating.unseat(guest) { return }
+  @leave(guest, at)
+  @changes.push(:lifted(guest, at))
+}
+
+// Returns a point that `undo_to` can go back to, until the next `keep`.
+pub fn Draft.mark(self) -> Size { @changes.size }
+
+pub fn Draft.keep(edit self) { @changes.clear() }
+
+// Goes back through the same seatings that it came by, so the rules allow each step.
+pub fn Draft.undo_to(edit self, mark: Size) {
+  while @changes.size > mark and @changes.pop() is some(change) {
+    match change {
+      :seated(guest) => {
+        at = @seating.table_of[guest] else panic("a guest who was seated last has a table")
+        if not @seating.unseat(guest) { panic("a guest who was seated last can leave") }
+        @leave(guest, at)
+      }
+      :lifted(guest, at) => {
+        if not @seating.seat(guest, at) { panic("a guest who was lifted last can go back") }
+        @arrive(guest, at)
+      }
+    }
+  }
+}
+
+// Counts work that changed nothing, such as looking for a table with room.
+pub fn Draft.add_work(edit self, steps: Size) { @work += steps }
+
+fn Draft.arrive(edit self, guest: Size, at: Size) {
+  @account(guest, at, 1)
+  @company[at].push(guest)
+}
+
+fn Draft.leave(edit self, guest: Size, at: Size) {
+  position = @company[at].find(guest) else panic("a seated guest is in their table's company")
+  _ = @company[at].swap_remove(position)
+  @account(guest, at, -1)
+}
+
+// Updates the cost for a guest who arrives (1) or has left (-1), and so isn't in the company.
+fn Draft.account(edit self, guest: Size, at: Size, sign: Int) {
+  household_of = @seating.event.household_of
+  has_housemate = @company[at].any(other => household_of[other] == household_of[guest])
+
+  edit spread = @spreads[household_of[guest]]
+  splits_before = spread.splits()
+  spread.waiting -= sign
+  if not has_housemate { spread.tables += sign }
+
+  @cost += (spread.splits() - splits_before) * split_cost
+  @cost += sign * @costs.of_joining(guest, @company[at])
+  @work += @company[at].size + 1
+}
