@@ -35,7 +35,10 @@ pub fn Draft.new(take seating: Seating, take costs: Costs) -> Draft {
   draft
 }
 
-pub fn Draft.is_split(self, household: Size) -> Bool { @spreads[household].splits() > 0 }
+// Says whether the guest has no seat, or their household is split.
+pub fn Draft.is_troubled(self, guest: Size) -> Bool {
+  @seating.table_of[guest] is none or @spreads[@seating.event.household_of[guest]].splits() > 0
+}
 
 // Seats the guest, if the rules allow it.
 pub fn Draft.seat(edit self, guest: Size, at: Size) -> Bool {

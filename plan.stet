@@ -1,9 +1,15 @@
 // What the hall's program gets back.
 
+import ./request { Request }
 import ./seating { Seating }
 
 // Every list is in the order of the request.
-pub data Plan { seats: List<Seat>, unplaced: List<Unplaced> }
+pub data Plan {
+  seats: List<Seat>,
+  unplaced: List<Unplaced>,
+  // The households that sit at more than one table.
+  split_households: List<Text>,
+}
 
 pub data Seat { guest: Text, table_id: Text }
 
@@ -55,4 +61,14 @@ fn why_unplaced(seating: Seating, guest: Size) -> Reason {
   }
 
   if has_suitable_table or event.tables.is_empty() { :no_room } else { :needs_not_met }
+}
+
+pub fn split_households(request: Request, seating: Seating) -> List<Text> {
+  var split = List<Text>()
+  for number, members in seating.event.members {
+    tables = Set.of(members.filter_map(guest => seating.table_of[guest]))
+    if tables.size > 1 { split.push(request.households[number].id) }
+  }
+
+  split
 }

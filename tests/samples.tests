@@ -12,6 +12,11 @@ pub fn home(guests: List<Guest>) -> Household { Household { id: guests[0].id, gu
 
 pub fn single(id: Str) -> Household { home([adult(id)]) }
 
+// A household of adults, named for it and numbered from 0.
+pub fn clan(id: Str, size: Size) -> Household {
+  Household { id, guests: List.filled_by(size, at => adult("{id}{at}")) }
+}
+
 pub fn pair(first: Str, second: Str) -> Pair { Pair { first, second } }
 
 // Tables named t0, t1 and so on.

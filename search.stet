@@ -1,0 +1,175 @@
+// Looks for a seating that costs little. Each round lifts a few parties from their seats, seats
+// them again where they cost least, and keeps the outcome unless it's too much worse. What counts
+// as too much shrinks to nothing as the search goes on.
+//
+// A party is a household, along with any children from elsewhere who have to sit with it.
+
+import random { Rng }
+import ./costs { Costs }
+import ./draft { Draft }
+import ./event { Event }
+import ./seating { Seating }
+
+// The work that's allowed grows with the square of the number of guests, and beyond this many, in
+// proportion to it.
+const large_event = 200
+const work_per_pair = 2_500
+
+// How much worse a seating a round may leave at the start. That's far less than a split or a move.
+const first_slack = 600.0
+
+// How often the list of guests who need attention is made again, in rounds.
+const rounds_per_review = 40
+
+type Search { draft: Draft, rng: Rng, party_of: List<Size>, parties: List<List<Size>> }
+
+// Returns the best seating that it finds. The same arguments always give the same answer.
+pub fn improve(take seating: Seating, take costs: Costs) -> Seating {
+  party_of = List.filled_by(seating.table_of.size, guest => party_for(seating.event, guest))
+  var parties = List.filled(seating.event.members.size, List<Size>()), movable = List<Size>()
+  for guest, party in party_of {
+    if seating.is_fixed[guest] { continue }
+    parties[party].push(guest)
+    movable.push(guest)
+  }
+
+  if movable.is_empty() or seating.taken.is_empty() { return seating }
+
+  var search = Search { draft: Draft(seating, costs), rng: random.new(15), party_of, parties }
+  search.seat_all(movable)
+  search.refine(movable)
+  search.draft.seating
+}
+
+fn party_for(event: Event, guest: Size) -> Size {
+  own = event.household_of[guest]
+  adults = event.adults[guest].filter(adult => not event.guests[adult].has_cancelled)
+  if adults.any(adult => event.household_of[adult] == own) { return own }
+  if adults.first() is some(adult) { event.household_of[adult] } else { own }
+}
+
+// Makes a first seating. The largest parties are hardest to fit, so they go first.
+fn Search.seat_all(edit self, guests: [Size]) {
+  var order = Set.of(guests.map(guest => @party_of[guest])).keys()
+  order.sort_by(party => -@parties[party].size)
+  for party in order { @seat_party(party, 0.0) }
+  @draft.keep()
+}
+
+fn Search.refine(edit self, movable: [Size]) {
+  budget = movable.size * min(@party_of.size, large_event) * work_per_pair
+  end = @draft.work + budget
+  while @draft.work < end {
+    troubled = movable.filter(guest => @draft.is_troubled(guest))
+    @draft.add_work(movable.size)
+
+    slack = first_slack * F64(max(end - @draft.work, 0)) / F64(budget)
+    for _ in 0..rounds_per_review {
+      pool = if not troubled.is_empty() and @rng.chance(0.5) { troubled[..] } else { movable }
+      @try_round(pool[@rng.below(pool.size)], slack * @rng.float())
+    }
+  }
+}
+
+fn Search.try_round(edit self, focus: Size, slack: F64) {
+  cost_before = @draft.cost
+
+  var order: List<Size> = [@party_of[focus]]
+  @lift_around(focus, edit order)
+  for at in @tables_to_open(focus) { @open_table(at, edit order) }
+
+  @rng.shuffle(edit order)
+  if @rng.chance(0.3) { order.sort_by(party => -@parties[party].size) }
+
+  // Passing over some tables tries choices that only pay off once the others are seated. Whoever
+  // that leaves out then gets another turn.
+  skip_chance = if @rng.chance(0.3) { 0.4 } else { 0.0 }
+  for party in order { @seat_party(party, skip_chance) }
+  for party in order { @seat_party(party, 0.0) }
+
+  if F64(@draft.cost - cost_before) > slack { @draft.undo_to(0) }
+  @draft.keep()
+}
+
+// Returns tables at which to make room: some at random, and one where the guest may want to be.
+fn Search.tables_to_open(edit self, focus: Size) -> List<Size> {
+  var tables = List<Size>()
+  for _ in 0..@rng.between(1, 3) { tables.push(@rng.below(@draft.company.size)) }
+
+  event = @draft.seating.event
+  close = event.members[event.household_of[focus]] + event.adults[focus]
+  if @rng.choice(close) is some(other) and @draft.seating.table_of[other] is some(at) {
+    tables.push(at)
+  }
+
+  tables
+}
+
+// Lifts a few of a table's guests, and adds their parties to `lifted`.
+fn Search.open_table(edit self, at: Size, edit lifted: List<Size>) {
+  for _ in 0..@rng.between(1, 4) {
+    guest = @rng.choice(@draft.company[at]) else return
+    @lift_around(guest, edit lifted)
+  }
+}
+
+// Lifts the guest's whole party, or now and then just the guest, which lets a split be evened out.
+fn Search.lift_around(edit self, guest: Size, edit lifted: List<Size>) {
+  if @rng.chance(0.2) {
+    @lift_guest(guest, edit lifted)
+    return
+  }
+
+  party = @party_of[guest]
+  for at in 0..@parties[party].size { @lift_guest(@parties[party][at], edit lifted) }
+}
+
+// Lifts the children who sit with the guest too, since they may not be able to stay.
+fn Search.lift_guest(edit self, guest: Size, edit lifted: List<Size>) {
+  at = @draft.seating.table_of[guest] else return
+  for child in @draft.seating.event.wards[guest] {
+    if @draft.seating.table_of[child] != at { continue }
+    @draft.lift(child)
+    lifted.push_unique(@party_of[child])
+  }
+
+  @draft.lift(guest)
+  lifted.push_unique(@party_of[guest])
+}
+
+// Seats a party's waiting guests, at one table if any can take them all.
+fn Search.seat_party(edit self, party: Size, skip_chance: F64) {
+  var waiting = @parties[party].filter(guest => @draft.seating.is_waiting(guest))
+  @rng.shuffle(edit waiting)
+  while not waiting.is_empty() {
+    at = @best_table(waiting, skip_chance) else return
+    @seat_at(waiting, at)
+    waiting.retain(guest => @draft.seating.is_waiting(guest))
+  }
+}
+
+// Returns none if no table can take any of them.
+fn Search.best_table(edit self, guests: [Size], skip_chance: F64) -> Size? {
+  var best: Size? = none, best_cost = @draft.cost
+  mark = @draft.mark()
+  @draft.add_work(@draft.company.size)
+  for at in 0..@draft.company.size {
+    if not @draft.seating.has_room(at) or @rng.chance(skip_chance) { continue }
+    @seat_at(guests, at)
+    if @draft.cost < best_cost { (best, best_cost) = (at, @draft.cost) }
+    @draft.undo_to(mark)
+  }
+
+  best
+}
+
+// Seats as many as can sit there. An adult's children come straight after them, while there's room.
+fn Search.seat_at(edit self, guests: [Size], at: Size) {
+  for guest in guests {
+    if not @draft.seating.has_room(at) { return }
+    if not @draft.seat(guest, at) { continue }
+    for child in @draft.seating.event.wards[guest] {
+      if @party_of[child] == @party_of[guest] { _ = @draft.seat(child, at) }
+    }
+  }
+}
