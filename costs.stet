@@ -1,27 +1,107 @@
 // How good a seating is. Lower is better.
 
+import unicode
 import ./event { Event }
+import ./request { Guest, Honor, Request }
 
 // These are far enough apart that a guest's seat comes before any household's being together.
 const unplaced_cost = 1_000_000_000
+const priority_cost = 10_000_000
 pub const split_cost = 2_500_000
 
 // When a household has to be split, nobody should be the only one of it at their table.
 const alone_cost = 3_000
 
-pub type Costs { event: read Event }
+// What's gained for each two guests at a table who can talk to each other.
+const conversation_gain = 15
 
-pub fn Costs.new(event: Event) -> Costs { Costs { event } }
+// What each step away from the family costs, where the farthest table is 100 steps away.
+table pull_to_family(honor: Honor) -> Int {
+  :guest       => 1
+  :court       => 8
+  :grandparent => 16
+  :godparent   => 24
+  :family      => 300
+}
+
+// The same for each step of loudness.
+fn dislike_of_noise(guest: Guest) -> Int {
+  if guest.is_young_child or guest.honor == :grandparent { 4 } else { 2 }
+}
+
+pub type Costs {
+  event: read Event,
+  // For each table, from 0 to 100.
+  remoteness: List<Int>,
+  loudness: List<Int>,
+  // For each guest, with a number for each language.
+  languages: List<List<Size>>,
+}
+
+pub fn Costs.new(request: Request, event: Event) -> Costs {
+  to_family = event.tables.map(each => each.position.distance_to(request.place_of_honor))
+  to_speakers = event.tables.map(each => request.distance_to_speakers(each.position))
+
+  // Squaring makes the tables beside a speaker much worse than those in the middle of the hall.
+  loudness = percents_of_range(to_speakers).map(percent => (100 - percent).pow(2) / 100)
+  Costs {
+    event,
+    remoteness: percents_of_range(to_family),
+    loudness,
+    languages: number_languages(event.guests),
+  }
+}
+
+// Puts the shortest distance at 0 and the longest at 100, so that the hall's unit doesn't matter.
+fn percents_of_range(distances: [F64]) -> List<Int> {
+  shortest = distances.min_by(distance => distance) else return []
+  longest = distances.max_by(distance => distance) else return []
+  if shortest == longest { return List.filled(distances.size, 0) }
+
+  // Rounding up keeps the nearest table ahead of every other.
+  distances.map(distance => {
+    share = (distance - shortest) / (longest - shortest)
+    (100.0 * share).ceil().to_int(0, 100) else panic("distances that differ are finite")
+  })
+}
+
+fn number_languages(guests: [Guest]) -> List<List<Size>> {
+  var numbers = Map<Text, Size>(), languages = List.filled(guests.size, List<Size>())
+  for at, guest in guests {
+    for name in guest.languages {
+      languages[at].push(numbers.get_or_insert(unicode.name_key(name), numbers.size))
+    }
+  }
+
+  languages
+}
 
 // Returns what changes when a waiting guest joins the company at a table, apart from how many parts
 // their household is in.
-pub fn Costs.of_joining(self, guest: Size, company: [Size]) -> Int {
-  @of_being_alone(guest, company) - @of_no_seat(guest)
+pub fn Costs.of_joining(self, guest: Size, at: Size, company: [Size]) -> Int {
+  @of_table(guest, at)
+    + @of_being_alone(guest, company)
+    - conversation_gain * company.count(other => @can_talk(guest, other))
+    - @of_no_seat(guest)
 }
 
-// If seats are short, children come first, so that they aren't left out while their adults stay.
-fn Costs.of_no_seat(self, guest: Size) -> Int {
-  unplaced_cost + if @event.guests[guest].is_young_child { unplaced_cost / 100 } else { 0 }
+// If seats are short, the honored come first, and then children, so that they aren't left out while
+// their adults stay.
+fn Costs.of_no_seat(self, number: Size) -> Int {
+  guest = @event.guests[number]
+  priority = 2 * Int(guest.honor) + Int(guest.is_young_child)
+  unplaced_cost + priority * priority_cost
+}
+
+fn Costs.of_table(self, number: Size, at: Size) -> Int {
+  guest = @event.guests[number]
+  pull_to_family(guest.honor) * @remoteness[at] + dislike_of_noise(guest) * @loudness[at]
+}
+
+fn Costs.can_talk(self, guest: Size, other: Size) -> Bool {
+  mine = @languages[guest]
+  theirs = @languages[other]
+  mine.is_empty() or theirs.is_empty() or mine.any(language => theirs.has(language))
 }
 
 fn Costs.of_being_alone(self, guest: Size, company: [Size]) -> Int {

@@ -104,6 +104,6 @@ fn Draft.account(edit self, guest: Size, at: Size, sign: Int) {
   if not has_housemate { spread.tables += sign }
 
   @cost += (spread.splits() - splits_before) * split_cost
-  @cost += sign * @costs.of_joining(guest, @company[at])
+  @cost += sign * @costs.of_joining(guest, at, @company[at])
   @work += @company[at].size + 1
 }

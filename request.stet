@@ -3,6 +3,9 @@
 pub data Request {
   households: List<Household>,
   tables: List<Table>,
+  // Where the quinceañera is to sit. The nearest table is the family's.
+  place_of_honor: Position = Position {},
+  speakers: List<Position> = [],
   // Pairs of guests who must never share a table.
   keep_apart: List<Pair> = [],
 }
@@ -13,6 +16,9 @@ pub data Guest {
   id: Text,
   // A guest who declined or cancelled gets no seat, but may still be named elsewhere.
   has_cancelled: Bool = false,
+  honor: Honor = :guest,
+  // The languages that the guest can chat in. One who gives none is taken to get on with anyone.
+  languages: List<Text> = [],
   is_young_child: Bool = false,
   // The guests, from any household, one of whom this young child has to sit with.
   adults: List<Text> = [],
@@ -20,11 +26,30 @@ pub data Guest {
   needs: List<Text> = [],
 }
 
+// From least to most honored. The family is the quinceañera's own, and the court is her damas and
+// chambelanes.
+pub type Honor = guest | court | grandparent | godparent | family
+
 pub data Table {
   id: Text,
   capacity: Size,
+  position: Position = Position {},
   // The access needs that this table meets.
   access: List<Text> = [],
+}
+
+// A point on the floor, in any one unit, such as feet.
+pub data Position { x: i32 = 0, y: i32 = 0 }
+
+pub fn Position.distance_to(self, other: Position) -> F64 {
+  (across, along) = (F64(@x) - F64(other.x), F64(@y) - F64(other.y))
+  (across * across + along * along).sqrt()
+}
+
+// This is infinite if there are no speakers.
+pub fn Request.distance_to_speakers(self, position: Position) -> F64 {
+  @speakers.map(speaker => position.distance_to(speaker)).min_by(distance => distance)
+    else F64.infinity()
 }
 
 pub data Pair { first: Text, second: Text }

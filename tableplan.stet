@@ -10,7 +10,7 @@ import ./seating { Seating }
 // Seats the guests.
 export fn arrange(request: Request) -> Plan fails Problem {
   event = Event(request)
-  var seating = improve(Seating(event), Costs(event))
+  var seating = improve(Seating(event), Costs(request, event))
   seating.fill()
   Plan {
     seats: seats_of(seating),

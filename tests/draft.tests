@@ -7,17 +7,18 @@ import ./random_events { random_event }
 
 test "a draft's cost depends only on who sits where, and undoing restores both" (seed: u32) {
   var rng = random.new(seed)
-  event = Event(random_event(edit rng, 12, 3))
+  request = random_event(edit rng, 12, 3)
+  event = Event(request)
   var seating = Seating(event)
   seating.fill()
 
-  var draft = Draft(seating, Costs(event))
+  var draft = Draft(seating, Costs(request, event))
   start_cost = draft.cost
   for _ in 0..60 {
     guest = rng.below(12)
     draft.lift(guest)
     if rng.chance(0.8) { _ = draft.seat(guest, rng.below(3)) }
-    expect draft.cost == Draft(draft.seating, Costs(event)).cost
+    expect draft.cost == Draft(draft.seating, Costs(request, event)).cost
   }
 
   draft.undo_to(0)

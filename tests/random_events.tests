@@ -1,13 +1,18 @@
 // Small, crowded events, in which the rules often get in each other's way.
 
 import random { Rng }
-import /request { Guest, Household, Pair, Request, Table }
+import /request { Guest, Honor, Household, Pair, Position, Request, Table }
+import ./samples { spot }
+
+const languages: List<Text> = ["Spanish", "English", "ASL"]
 
 pub fn random_event(edit rng: Rng, guest_count: Size, table_count: Size) -> Request {
   var guests = List.filled_by(guest_count, number => Guest { id: "g{number}" })
   for edit guest in guests {
     guest.is_young_child = rng.chance(0.25)
     guest.has_cancelled = rng.chance(0.1)
+    guest.honor = Honor.all[rng.below(Honor.all.size)]
+    guest.languages = rng.sample(languages, rng.below(3))
     if rng.chance(0.15) { guest.needs.push("wheelchair") }
   }
 
@@ -30,11 +35,21 @@ pub fn random_event(edit rng: Rng, guest_count: Size, table_count: Size) -> Requ
   var tables = List<Table>()
   for number in 0..table_count {
     access: List<Text> = if rng.chance(0.5) { ["wheelchair"] } else { [] }
-    tables.push(Table { id: "t{number}", capacity: rng.below(7), access })
+    tables.push(Table {
+      id: "t{number}",
+      capacity: rng.below(7),
+      position: random_spot(edit rng),
+      access,
+    })
   }
 
-  Request { households, tables, keep_apart: random_pairs(edit rng, guests) }
+  var speakers = List<Position>()
+  for _ in 0..rng.below(3) { speakers.push(random_spot(edit rng)) }
+
+  Request { households, tables, speakers, keep_apart: random_pairs(edit rng, guests) }
 }
+
+fn random_spot(edit rng: Rng) -> Position { spot(10 * rng.between(-2, 2), 10 * rng.below(3)) }
 
 fn random_pairs(edit rng: Rng, guests: [Guest]) -> List<Pair> {
   var pairs = List<Pair>()

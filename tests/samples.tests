@@ -1,7 +1,7 @@
 // Short ways to write a request.
 
 import /plan { Plan }
-import /request { Guest, Household, Pair, Table }
+import /request { Guest, Household, Pair, Position, Table }
 
 pub fn adult(id: Str) -> Guest { Guest { id } }
 
@@ -19,9 +19,15 @@ pub fn clan(id: Str, size: Size) -> Household {
 
 pub fn pair(first: Str, second: Str) -> Pair { Pair { first, second } }
 
-// Tables named t0, t1 and so on.
+pub fn spot(x: Int, y: Int = 0) -> Position { Position { x: i32(x), y: i32(y) } }
+
+// Tables named t0, t1 and so on, at 10, 20 and so on from the place of honor.
 pub fn row(capacities: List<Size>) -> List<Table> {
-  List.filled_by(capacities.size, at => Table { id: "t{at}", capacity: capacities[at] })
+  List.filled_by(capacities.size, at => Table {
+    id: "t{at}",
+    capacity: capacities[at],
+    position: spot(10 * (at + 1)),
+  })
 }
 
 pub fn table_of(plan: Plan, guest: Str) -> Text? {
