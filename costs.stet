@@ -3,6 +3,7 @@
 import unicode
 import ./event { Event }
 import ./request { Guest, Honor, Request }
+import ./wishes { NumberedWish }
 
 // These are far enough apart that a guest's seat comes before any household's being together.
 const unplaced_cost = 1_000_000_000
@@ -11,6 +12,8 @@ pub const split_cost = 2_500_000
 
 // When a household has to be split, nobody should be the only one of it at their table.
 const alone_cost = 3_000
+
+const wish_gain = 1_000
 
 // What's gained for each two guests at a table who can talk to each other.
 const conversation_gain = 15
@@ -34,22 +37,35 @@ pub type Costs {
   // For each table, from 0 to 100.
   remoteness: List<Int>,
   loudness: List<Int>,
-  // For each guest, with a number for each language.
+  // Each guest's languages, by number.
   languages: List<List<Size>>,
+  // For each guest: who they wish to sit with, and for each wish of a place, the tables that grant
+  // it.
+  pub readonly friends: List<List<Size>>,
+  wanted_tables: List<List<List<Bool>>>,
 }
 
-pub fn Costs.new(request: Request, event: Event) -> Costs {
-  to_family = event.tables.map(each => each.position.distance_to(request.place_of_honor))
-  to_speakers = event.tables.map(each => request.distance_to_speakers(each.position))
+pub fn Costs.new(request: Request, event: Event, wishes: [NumberedWish]) -> Costs {
+  var friends = List.filled(event.guests.size, List<Size>())
+  var wanted_tables = List.filled(event.guests.size, List<List<Bool>>())
+  for wish in wishes {
+    match wish {
+      :together(first, second) => {
+        friends[first].push(second)
+        friends[second].push(first)
+      }
+      :at_one_of(guest, grants) => wanted_tables[guest].push(grants)
+      :lapsed => {}
+    }
+  }
 
   // Squaring makes the tables beside a speaker much worse than those in the middle of the hall.
-  loudness = percents_of_range(to_speakers).map(percent => (100 - percent).pow(2) / 100)
-  Costs {
-    event,
-    remoteness: percents_of_range(to_family),
-    loudness,
-    languages: number_languages(event.guests),
-  }
+  quietness = percents_of_range(request.distances_to_speakers())
+  loudness = quietness.map(percent => (100 - percent).pow(2) / 100)
+
+  remoteness = percents_of_range(request.distances_to_family())
+  languages = number_languages(event.guests)
+  Costs { event, remoteness, loudness, languages, friends, wanted_tables }
 }
 
 // Puts the shortest distance at 0 and the longest at 100, so that the hall's unit doesn't matter.
@@ -79,10 +95,15 @@ fn number_languages(guests: [Guest]) -> List<List<Size>> {
 // Returns what changes when a waiting guest joins the company at a table, apart from how many parts
 // their household is in.
 pub fn Costs.of_joining(self, guest: Size, at: Size, company: [Size]) -> Int {
-  @of_table(guest, at)
-    + @of_being_alone(guest, company)
-    - conversation_gain * company.count(other => @can_talk(guest, other))
-    - @of_no_seat(guest)
+  gain = wish_gain * @wishes_granted(guest, at, company)
+    + conversation_gain * company.count(other => @can_talk(guest, other))
+
+  @of_table(guest, at) + @of_being_alone(guest, company) - @of_no_seat(guest) - gain
+}
+
+fn Costs.wishes_granted(self, guest: Size, at: Size, company: [Size]) -> Int {
+  @friends[guest].count(friend => company.has(friend))
+    + @wanted_tables[guest].count(grants => grants[at])
 }
 
 // If seats are short, the honored come first, and then children, so that they aren't left out while

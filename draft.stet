@@ -11,7 +11,7 @@ pub type Draft {
   pub readonly work: Int = 0,
   // The guests at each table.
   pub readonly company: List<List<Size>>,
-  costs: Costs,
+  pub readonly costs: Costs,
   spreads: List<Spread>,
   changes: List<Change> = [],
 }

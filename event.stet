@@ -6,6 +6,7 @@ import ./roster { Roster }
 // The guests, the tables and the rules between them. A guest or a table is known by its position.
 pub type Event {
   pub readonly guests: List<Guest>,
+  pub readonly roster: Roster,
   pub readonly tables: List<Table>,
   // For each household, those of its members who are coming.
   pub readonly members: List<List<Size>>,
@@ -35,7 +36,7 @@ pub fn Event.new(request: Request) -> Event {
 
   wards = wards_of(adults)
   rivals = rivals_of(request.keep_apart, roster)
-  Event { guests, tables: request.tables, members, household_of, adults, wards, rivals }
+  Event { guests, roster, tables: request.tables, members, household_of, adults, wards, rivals }
 }
 
 pub fn Event.meets_needs(self, guest: Size, at: Size) -> Bool {
@@ -70,15 +71,10 @@ fn wards_of(adults: [List<Size>]) -> List<List<Size>> {
 fn rivals_of(pairs: [Pair], roster: Roster) -> List<List<Size>> {
   var rivals = List.filled(roster.ids.size, List<Size>())
   for pair in pairs {
-    (first, second) = pair_numbers(pair, roster)
+    (first, second) = roster.pair_numbers(pair)
     rivals[first].push(second)
     rivals[second].push(first)
   }
 
   rivals
-}
-
-fn pair_numbers(pair: Pair, roster: Roster) -> (Size, Size) {
-  if pair.first == pair.second { fail Problem { fault: :paired_with_self, id: pair.first } }
-  (roster.guest_number(pair.first), roster.guest_number(pair.second))
 }

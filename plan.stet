@@ -7,6 +7,8 @@ import ./seating { Seating }
 pub data Plan {
   seats: List<Seat>,
   unplaced: List<Unplaced>,
+  // Positions in the request's wishes. A wish that names a guest who has cancelled is left out.
+  unmet_wishes: List<Size>,
   // The households that sit at more than one table.
   split_households: List<Text>,
 }

@@ -6,6 +6,7 @@ pub data Request {
   // Where the quinceañera is to sit. The nearest table is the family's.
   place_of_honor: Position = Position {},
   speakers: List<Position> = [],
+  wishes: List<Wish> = [],
   // Pairs of guests who must never share a table.
   keep_apart: List<Pair> = [],
 }
@@ -41,16 +42,34 @@ pub data Table {
 // A point on the floor, in any one unit, such as feet.
 pub data Position { x: i32 = 0, y: i32 = 0 }
 
-pub fn Position.distance_to(self, other: Position) -> F64 {
+fn Position.distance_to(self, other: Position) -> F64 {
   (across, along) = (F64(@x) - F64(other.x), F64(@y) - F64(other.y))
   (across * across + along * along).sqrt()
 }
 
-// This is infinite if there are no speakers.
-pub fn Request.distance_to_speakers(self, position: Position) -> F64 {
-  @speakers.map(speaker => position.distance_to(speaker)).min_by(distance => distance)
-    else F64.infinity()
+// Returns one for each table.
+pub fn Request.distances_to_family(self) -> List<F64> {
+  @tables.map(each => each.position.distance_to(@place_of_honor))
 }
+
+// Returns each table's distance to its nearest speaker, which is infinite if there's none.
+pub fn Request.distances_to_speakers(self) -> List<F64> {
+  @tables.map(each => {
+    distances = @speakers.map(speaker => each.position.distance_to(speaker))
+    distances.min_by(distance => distance) else F64.infinity()
+  })
+}
+
+// Something that's granted if it can be, and is otherwise reported.
+pub type Wish =
+  // The two sit at one table.
+  | together(Pair)
+  // The guest's table is no further than this from the place of honor.
+  | near_family(Limit)
+  // The guest's table is at least this far from every speaker.
+  | away_from_speakers(Limit)
+
+pub data Limit { guest: Text, distance: u32 }
 
 pub data Pair { first: Text, second: Text }
 

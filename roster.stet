@@ -1,4 +1,4 @@
-import ./request { Fault, Problem }
+import ./request { Fault, Pair, Problem }
 
 // Distinct ids, each numbered by its position.
 pub type Roster { pub readonly ids: List<Text>, numbers: Map<Text, Size> }
@@ -20,4 +20,9 @@ pub fn Roster.find(self, id: Str) -> Size? { @numbers.get(id) }
 // An unknown id is refused, since ignoring a misspelled one could seat two enemies together.
 pub fn Roster.guest_number(self, id: Str) -> Size {
   @find(id) else fail Problem { fault: :unknown_guest, id }
+}
+
+pub fn Roster.pair_numbers(self, pair: Pair) -> (Size, Size) {
+  if pair.first == pair.second { fail Problem { fault: :paired_with_self, id: pair.first } }
+  (@guest_number(pair.first), @guest_number(pair.second))
 }

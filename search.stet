@@ -97,7 +97,8 @@ fn Search.tables_to_open(edit self, focus: Size) -> List<Size> {
   for _ in 0..@rng.between(1, 3) { tables.push(@rng.below(@draft.company.size)) }
 
   event = @draft.seating.event
-  close = event.members[event.household_of[focus]] + event.adults[focus]
+  close =
+    event.members[event.household_of[focus]] + event.adults[focus] + @draft.costs.friends[focus]
   if @rng.choice(close) is some(other) and @draft.seating.table_of[other] is some(at) {
     tables.push(at)
   }

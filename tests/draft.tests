@@ -3,22 +3,24 @@ import /costs { Costs }
 import /draft { Draft }
 import /event { Event }
 import /seating { Seating }
+import /wishes { number_wishes }
 import ./random_events { random_event }
 
 test "a draft's cost depends only on who sits where, and undoing restores both" (seed: u32) {
   var rng = random.new(seed)
   request = random_event(edit rng, 12, 3)
   event = Event(request)
+  costs = Costs(request, event, number_wishes(request, event))
   var seating = Seating(event)
   seating.fill()
 
-  var draft = Draft(seating, Costs(request, event))
+  var draft = Draft(seating, costs)
   start_cost = draft.cost
   for _ in 0..60 {
     guest = rng.below(12)
     draft.lift(guest)
     if rng.chance(0.8) { _ = draft.seat(guest, rng.below(3)) }
-    expect draft.cost == Draft(draft.seating, Costs(request, event)).cost
+    expect draft.cost == Draft(draft.seating, costs).cost
   }
 
   draft.undo_to(0)

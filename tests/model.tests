@@ -1,7 +1,7 @@
 // The rules in the spec's words, on ids. This calls none of the library's code.
 
 import /plan { Plan, Seat }
-import /request { Guest, Request }
+import /request { Guest, Position, Request, Wish }
 
 pub fn coming(request: Request) -> List<Guest> {
   request.households.flat_map(
@@ -40,3 +40,25 @@ pub fn expect_rules(request: Request, plan: Plan) {
     }
   }
 }
+
+pub fn is_unmet(request: Request, seats: [Seat], wish: Wish) -> Bool {
+  named: List<Text> = match wish {
+    :together(pair) => [pair.first, pair.second]
+    :near_family(limit) | :away_from_speakers(limit) => [limit.guest]
+  }
+
+  if not named.all(id => coming(request).any(guest => guest.id == id)) { return false }
+
+  not request.tables.any(place => {
+    named.all(guest => seats.has(Seat { guest, table_id: place.id })) and match wish {
+      :together(_) => true
+      :near_family(limit) =>
+        squared(place.position, request.place_of_honor) <= Int(limit.distance).pow(2)
+      :away_from_speakers(limit) => request.speakers.all(
+        speaker => squared(place.position, speaker) >= Int(limit.distance).pow(2)
+      )
+    }
+  })
+}
+
+fn squared(a: Position, b: Position) -> Int { (Int(a.x) - b.x).pow(2) + (Int(a.y) - b.y).pow(2) }

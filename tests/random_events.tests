@@ -1,7 +1,7 @@
 // Small, crowded events, in which the rules often get in each other's way.
 
 import random { Rng }
-import /request { Guest, Honor, Household, Pair, Position, Request, Table }
+import /request { Guest, Honor, Household, Limit, Pair, Position, Request, Table, Wish }
 import ./samples { spot }
 
 const languages: List<Text> = ["Spanish", "English", "ASL"]
@@ -46,7 +46,14 @@ pub fn random_event(edit rng: Rng, guest_count: Size, table_count: Size) -> Requ
   var speakers = List<Position>()
   for _ in 0..rng.below(3) { speakers.push(random_spot(edit rng)) }
 
-  Request { households, tables, speakers, keep_apart: random_pairs(edit rng, guests) }
+  var wishes = random_pairs(edit rng, guests).map(pair => Wish.together(pair))
+  for guest in guests {
+    limit = Limit { guest: guest.id, distance: u32(10 * rng.below(4)) }
+    if rng.chance(0.1) { wishes.push(:near_family(limit)) }
+    if rng.chance(0.1) { wishes.push(:away_from_speakers(limit)) }
+  }
+
+  Request { households, tables, speakers, wishes, keep_apart: random_pairs(edit rng, guests) }
 }
 
 fn random_spot(edit rng: Rng) -> Position { spot(10 * rng.between(-2, 2), 10 * rng.below(3)) }

@@ -1,4 +1,4 @@
-import /request { Fault, Guest, Household, Problem, Request }
+import /request { Fault, Guest, Household, Limit, Problem, Request }
 import /tableplan { arrange }
 import ./samples { adult, child, home, pair, row, single }
 
@@ -37,6 +37,22 @@ test "ids have to be distinct and not empty" {
 test "a pair to keep apart names two different guests" {
   expect_refusal(Request { ..valid(), keep_apart: [pair("ana", "Raul")] }, :unknown_guest, "Raul")
   expect_refusal(Request { ..valid(), keep_apart: [pair("ana", "ana")] }, :paired_with_self, "ana")
+}
+
+test "a wish names known guests" {
+  expect_refusal(
+    Request { ..valid(), wishes: [:together(pair("Ana", "raul"))] },
+    :unknown_guest,
+    "Ana",
+  )
+  expect_refusal(
+    Request { ..valid(), wishes: [:together(pair("ana", "ana"))] },
+    :paired_with_self,
+    "ana",
+  )
+
+  limit = Limit { guest: "nobody", distance: 10 }
+  expect_refusal(Request { ..valid(), wishes: [:near_family(limit)] }, :unknown_guest, "nobody")
 }
 
 test "only young children name adults, and those are known adults" {
