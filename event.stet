@@ -8,6 +8,7 @@ pub type Event {
   pub readonly guests: List<Guest>,
   pub readonly roster: Roster,
   pub readonly tables: List<Table>,
+  pub readonly table_roster: Roster,
   // For each household, those of its members who are coming.
   pub readonly members: List<List<Size>>,
   pub readonly household_of: List<Size>,
@@ -21,7 +22,7 @@ pub fn Event.new(request: Request) -> Event {
   guests = request.guests()
   roster = Roster(guests.map(guest => guest.id), :duplicate_guest)
   _ = Roster(request.households.map(household => household.id), :duplicate_household)
-  _ = Roster(request.tables.map(each => each.id), :duplicate_table)
+  table_roster = Roster(request.tables.map(each => each.id), :duplicate_table)
 
   var adults = List<List<Size>>()
   for guest in guests { adults.push(named_adults(guest, guests, roster)) }
@@ -36,7 +37,23 @@ pub fn Event.new(request: Request) -> Event {
 
   wards = wards_of(adults)
   rivals = rivals_of(request.keep_apart, roster)
-  Event { guests, roster, tables: request.tables, members, household_of, adults, wards, rivals }
+  Event {
+    guests,
+    roster,
+    tables: request.tables,
+    table_roster,
+    members,
+    household_of,
+    adults,
+    wards,
+    rivals,
+  }
+}
+
+// Returns none if the guest has cancelled, or isn't in the request.
+pub fn Event.coming_guest(self, id: Str) -> Size? {
+  guest = try @roster.find(id)
+  if @guests[guest].has_cancelled { none } else { guest }
 }
 
 pub fn Event.meets_needs(self, guest: Size, at: Size) -> Bool {

@@ -1,6 +1,6 @@
 // What the hall's program gets back.
 
-import ./request { Request }
+import ./request { Request, Seat }
 import ./seating { Seating }
 
 // Every list is in the order of the request.
@@ -12,8 +12,6 @@ pub data Plan {
   // The households that sit at more than one table.
   split_households: List<Text>,
 }
-
-pub data Seat { guest: Text, table_id: Text }
 
 // A guest who is coming and has no seat.
 pub data Unplaced { guest: Text, reason: Reason }
@@ -27,6 +25,9 @@ pub type Reason =
   | needs_not_met
   // None of this young child's named adults has a seat.
   | no_adult
+  // This young child's last adult at their table has cancelled, and a cancellation moves nobody.
+  // Repairing this plan in its turn gives them a free seat beside another of their adults, if any.
+  | adult_cancelled
 
 pub fn seats_of(seating: Seating) -> List<Seat> {
   var seats = List<Seat>()
@@ -51,6 +52,8 @@ pub fn unplaced_of(seating: Seating) -> List<Unplaced> {
 }
 
 fn why_unplaced(seating: Seating, guest: Size) -> Reason {
+  if seating.is_fixed[guest] { return :adult_cancelled }
+
   event = seating.event
   has_adult = event.adults[guest].any(adult => seating.table_of[adult] is not none)
   if event.guests[guest].is_young_child and not has_adult { return :no_adult }

@@ -9,7 +9,14 @@ pub data Request {
   wishes: List<Wish> = [],
   // Pairs of guests who must never share a table.
   keep_apart: List<Pair> = [],
+  // The plan to repair. Leave it empty to start afresh.
+  earlier: Earlier = Earlier {},
 }
+
+// A guest who is coming and is in neither list has replied late.
+pub data Earlier { seats: List<Seat> = [], unplaced: List<Text> = [] }
+
+pub data Seat { guest: Text, table_id: Text }
 
 pub data Household { id: Text, guests: List<Guest> }
 
@@ -88,6 +95,7 @@ pub table Fault       | explanation: Str {
   paired_with_self    | "a pair names the same guest twice"
   adult_is_child      | "a young child is named as someone's adult"
   not_a_child         | "a guest has named adults but isn't marked as a young child"
+  listed_twice        | "the earlier plan lists a guest twice"
 }
 
 Problem is Shown {

@@ -71,6 +71,8 @@ fn Seating.depends_on(self, child: Size, adult: Size, at: Size) -> Bool {
     and not @event.adults[child].any(other => other != adult and @table_of[other] == at)
 }
 
+pub fn Seating.fix(edit self, guest: Size) { @is_fixed[guest] = true }
+
 // Gives each waiting guest the first seat that they can take. Adults go first, since a child can
 // only follow one.
 pub fn Seating.fill(edit self) {

@@ -3,16 +3,17 @@
 import ./costs { Costs }
 import ./event { Event }
 import ./plan { Plan, seats_of, split_households, unplaced_of }
+import ./repair { read_pasts, restore }
 import ./request { Problem, Request }
 import ./search { improve }
-import ./seating { Seating }
 import ./wishes { number_wishes, unmet_wishes }
 
-// Seats the guests.
+// Seats the guests, starting from the earlier plan if the request has one.
 export fn arrange(request: Request) -> Plan fails Problem {
   event = Event(request)
   wishes = number_wishes(request, event)
-  var seating = improve(Seating(event), Costs(request, event, wishes))
+  pasts = read_pasts(request.earlier, event)
+  var seating = improve(restore(event, pasts), Costs(request, event, wishes))
   seating.fill()
   Plan {
     seats: seats_of(seating),

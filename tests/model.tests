@@ -1,7 +1,7 @@
 // The rules in the spec's words, on ids. This calls none of the library's code.
 
-import /plan { Plan, Seat }
-import /request { Guest, Position, Request, Wish }
+import /plan { Plan }
+import /request { Guest, Position, Request, Seat, Wish }
 
 pub fn coming(request: Request) -> List<Guest> {
   request.households.flat_map(
@@ -34,6 +34,7 @@ pub fn expect_rules(request: Request, plan: Plan) {
   expect is_allowed(request, plan.seats)
 
   for left_out in plan.unplaced {
+    if left_out.reason == :adult_cancelled { continue }
     for place in request.tables {
       extra = Seat { guest: left_out.guest, table_id: place.id }
       expect not is_allowed(request, plan.seats + [extra])

@@ -1,6 +1,6 @@
-import /request { Fault, Guest, Household, Limit, Problem, Request }
+import /request { Earlier, Fault, Guest, Household, Limit, Problem, Request }
 import /tableplan { arrange }
-import ./samples { adult, child, home, pair, row, single }
+import ./samples { adult, child, home, pair, row, seats_at, single }
 
 fn valid() -> Request {
   Request {
@@ -53,6 +53,11 @@ test "a wish names known guests" {
 
   limit = Limit { guest: "nobody", distance: 10 }
   expect_refusal(Request { ..valid(), wishes: [:near_family(limit)] }, :unknown_guest, "nobody")
+}
+
+test "the earlier plan lists a guest only once" {
+  earlier = Earlier { seats: seats_at("t0", ["ana"]), unplaced: ["ana"] }
+  expect_refusal(Request { ..valid(), earlier }, :listed_twice, "ana")
 }
 
 test "only young children name adults, and those are known adults" {

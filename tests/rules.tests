@@ -1,10 +1,10 @@
 import random
-import /plan { Seat, Unplaced }
+import /plan { Unplaced }
 import /request { Guest, Request }
 import /tableplan { arrange }
 import ./model { expect_rules, is_allowed }
 import ./random_events { random_event }
-import ./samples { adult, child, home, pair, row, single, table_of }
+import ./samples { adult, child, home, pair, row, seats_at, single, table_of }
 
 test "every plan keeps the rules" (seed: u32) {
   var rng = random.new(seed)
@@ -53,10 +53,6 @@ test "a guest only gets a table that meets all of their needs" {
 
   request.tables[1].access.push("hearing loop")
   expect table_of(arrange(request), "abuela") == "t1"
-}
-
-fn seats_at(table_id: Str, guests: List<Text>) -> List<Seat> {
-  guests.map(guest => Seat { guest, table_id })
 }
 
 test "the model rejects each kind of bad seating" {

@@ -1,7 +1,7 @@
 // Short ways to write a request.
 
 import /plan { Plan }
-import /request { Guest, Household, Pair, Position, Table }
+import /request { Earlier, Guest, Household, Pair, Position, Request, Seat, Table }
 
 pub fn adult(id: Str) -> Guest { Guest { id } }
 
@@ -32,4 +32,20 @@ pub fn row(capacities: List<Size>) -> List<Table> {
 
 pub fn table_of(plan: Plan, guest: Str) -> Text? {
   plan.seats.first_where(seat => seat.guest == guest)?.table_id
+}
+
+pub fn seats_at(table_id: Str, guests: List<Text>) -> List<Seat> {
+  guests.map(guest => Seat { guest, table_id })
+}
+
+pub fn as_earlier(plan: Plan) -> Earlier {
+  Earlier { seats: plan.seats, unplaced: plan.unplaced.map(each => each.guest) }
+}
+
+pub fn cancel(edit request: Request, id: Str) {
+  for edit household in request.households {
+    for edit guest in household.guests {
+      if guest.id == id { guest.has_cancelled = true }
+    }
+  }
 }

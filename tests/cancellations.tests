@@ -1,0 +1,88 @@
+import random
+import /plan { Unplaced }
+import /request { Earlier, Guest, Request, Seat }
+import /tableplan { arrange }
+import ./model { coming, expect_rules }
+import ./random_events { random_event }
+import ./samples {
+  adult, as_earlier, cancel, child, clan, home, pair, row, seats_at, single, table_of,
+}
+
+test "however many cancel, one call after another, nobody else is moved" (seed: u32) {
+  var rng = random.new(seed)
+  var request = random_event(edit rng, 12, 3), before = arrange(request)
+  for _ in 0..3 {
+    request.earlier = as_earlier(before)
+    for _ in 0..rng.below(4) { cancel(edit request, "g{rng.below(12)}") }
+
+    after = arrange(request)
+    expect_rules(request, after)
+
+    guests = coming(request)
+    for guest in guests {
+      table_id = table_of(before, guest.id) else continue
+      has_adult =
+        guests.any(other => guest.adults.has(other.id) and table_of(before, other.id) == table_id)
+      if guest.is_young_child and not has_adult {
+        expect after.unplaced.has(Unplaced { guest: guest.id, reason: :adult_cancelled })
+      } else {
+        expect table_of(after, guest.id) == table_id
+      }
+    }
+
+    before = after
+  }
+}
+
+test "nobody moves up to a better seat that a cancellation frees" {
+  households = [single("ana"), home([Guest { id: "padrino", honor: :godparent }])]
+  earlier = Earlier { seats: seats_at("t0", ["ana"]) + seats_at("t1", ["padrino"]) }
+  var request = Request { households, tables: row([1, 1]), earlier }
+  cancel(edit request, "ana")
+  expect arrange(request).seats == seats_at("t1", ["padrino"])
+
+  // Leaving a guest out of the request is a cancellation too.
+  _ = request.households.remove(0)
+  expect arrange(request).seats == seats_at("t1", ["padrino"])
+}
+
+test "a freed seat goes to a guest who was unplaced" {
+  earlier = Earlier { seats: seats_at("t0", ["a0", "a1"]), unplaced: ["luz"] }
+  var request = Request { households: [clan("a", 2), single("luz")], tables: row([2]), earlier }
+  cancel(edit request, "a0")
+  expect arrange(request).seats == seats_at("t0", ["a1", "luz"])
+}
+
+test "after a cancellation, nobody is moved even to let in a guest who was unplaced" {
+  households = [single("ana"), single("raul"), home([Guest { id: "abuela", needs: ["ramp"] }])]
+  earlier = Earlier {
+    seats: seats_at("t0", ["ana"]) + seats_at("t1", ["raul"]),
+    unplaced: ["abuela"],
+  }
+
+  var request = Request { households, tables: row([1, 1]), earlier }
+  request.tables[0].access.push("ramp")
+  cancel(edit request, "raul")
+  expect arrange(request).seats == seats_at("t0", ["ana"])
+}
+
+test "a child whose adult cancels is unplaced, and joins their other adult in the next plan" {
+  households = [home([adult("ana"), child("leo", ["ana", "raul"])]), single("raul")]
+  earlier = Earlier { seats: seats_at("t0", ["ana", "leo"]) + seats_at("t1", ["raul"]) }
+  var request = Request { households, tables: row([2, 2]), earlier }
+  cancel(edit request, "ana")
+
+  plan = arrange(request)
+  expect plan.unplaced == [Unplaced { guest: "leo", reason: :adult_cancelled }]
+
+  request.earlier = as_earlier(plan)
+  expect arrange(request).seats == seats_at("t1", ["leo", "raul"])
+}
+
+test "a child stays if another of their adults is at the table" {
+  households = [home([adult("ana"), adult("raul"), child("leo", ["ana", "raul"])])]
+  earlier = Earlier { seats: seats_at("t1", ["ana", "raul", "leo"]) }
+  var request = Request { households, tables: row([3, 3]), earlier }
+  cancel(edit request, "ana")
+  expect arrange(request).seats == seats_at("t1", ["raul", "leo"])
+}
