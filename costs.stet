@@ -2,13 +2,18 @@
 
 import unicode
 import ./event { Event }
+import ./repair { Past }
 import ./request { Guest, Honor, Request }
 import ./wishes { NumberedWish }
 
-// These are far enough apart that a guest's seat comes before any household's being together.
+// Each of these outweighs the ones below it, apart from a split, which is worth three moves and not
+// four. The last is far above all that a guest could gain from a better table, so nobody is moved
+// just for that.
+const lost_seat_cost = 1_000_000_000_000
 const unplaced_cost = 1_000_000_000
 const priority_cost = 10_000_000
-pub const split_cost = 2_500_000
+const split_cost = 3_500_000
+const move_cost = 1_000_000
 
 // When a household has to be split, nobody should be the only one of it at their table.
 const alone_cost = 3_000
@@ -34,6 +39,10 @@ fn dislike_of_noise(guest: Guest) -> Int {
 
 pub type Costs {
   event: read Event,
+  pasts: [Past],
+  // For each household, how many tables it may be at for free. A repair leaves earlier splits
+  // alone.
+  free_parts: List<Size>,
   // For each table, from 0 to 100.
   remoteness: List<Int>,
   loudness: List<Int>,
@@ -45,7 +54,7 @@ pub type Costs {
   wanted_tables: List<List<List<Bool>>>,
 }
 
-pub fn Costs.new(request: Request, event: Event, wishes: [NumberedWish]) -> Costs {
+pub fn Costs.new(request: Request, event: Event, wishes: [NumberedWish], pasts: [Past]) -> Costs {
   var friends = List.filled(event.guests.size, List<Size>())
   var wanted_tables = List.filled(event.guests.size, List<List<Bool>>())
   for wish in wishes {
@@ -65,7 +74,13 @@ pub fn Costs.new(request: Request, event: Event, wishes: [NumberedWish]) -> Cost
 
   remoteness = percents_of_range(request.distances_to_family())
   languages = number_languages(event.guests)
-  Costs { event, remoteness, loudness, languages, friends, wanted_tables }
+  free_parts: List<Size> =
+    event.members.map(members => max(count_earlier_tables(members, pasts), 1))
+  Costs { event, pasts, free_parts, remoteness, loudness, languages, friends, wanted_tables }
+}
+
+fn count_earlier_tables(guests: [Size], pasts: [Past]) -> Size {
+  Set.of(guests.filter_map(guest => if pasts[guest] is :seated(at) { some(at) } else { none })).size
 }
 
 // Puts the shortest distance at 0 and the longest at 100, so that the hall's unit doesn't matter.
@@ -92,6 +107,14 @@ fn number_languages(guests: [Guest]) -> List<List<Size>> {
   languages
 }
 
+pub fn Costs.of_parts(self, household: Size, parts: Int) -> Int {
+  max(parts - @free_parts[household], 0) * split_cost
+}
+
+pub fn Costs.is_move(self, guest: Size, at: Size) -> Bool {
+  @pasts[guest] is :seated(earlier) | :stranded(earlier) and earlier != at
+}
+
 // Returns what changes when a waiting guest joins the company at a table, apart from how many parts
 // their household is in.
 pub fn Costs.of_joining(self, guest: Size, at: Size, company: [Size]) -> Int {
@@ -111,12 +134,15 @@ fn Costs.wishes_granted(self, guest: Size, at: Size, company: [Size]) -> Int {
 fn Costs.of_no_seat(self, number: Size) -> Int {
   guest = @event.guests[number]
   priority = 2 * Int(guest.honor) + Int(guest.is_young_child)
-  unplaced_cost + priority * priority_cost
+  had_seat = @pasts[number] is :seated(_) | :table_removed
+  unplaced_cost + priority * priority_cost + Int(had_seat) * lost_seat_cost
 }
 
 fn Costs.of_table(self, number: Size, at: Size) -> Int {
   guest = @event.guests[number]
-  pull_to_family(guest.honor) * @remoteness[at] + dislike_of_noise(guest) * @loudness[at]
+  pull_to_family(guest.honor) * @remoteness[at]
+    + dislike_of_noise(guest) * @loudness[at]
+    + Int(@is_move(number, at)) * move_cost
 }
 
 fn Costs.can_talk(self, guest: Size, other: Size) -> Bool {

@@ -1,6 +1,6 @@
 // Keeps a seating's cost up to date as it changes, and can take changes back.
 
-import ./costs { Costs, split_cost }
+import ./costs { Costs }
 import ./seating { Seating }
 
 pub type Draft {
@@ -22,7 +22,7 @@ type Spread { tables: Int, waiting: Int }
 type Change = seated(Size) | lifted(Size, Size)
 
 // Those who have no seat count as one more part of the household.
-fn Spread.splits(self) -> Int { @tables + Int(@waiting > 0) - 1 }
+fn Spread.parts(self) -> Int { @tables + Int(@waiting > 0) }
 
 pub fn Draft.new(take seating: Seating, take costs: Costs) -> Draft {
   company = List.filled(seating.taken.size, List<Size>())
@@ -35,9 +35,14 @@ pub fn Draft.new(take seating: Seating, take costs: Costs) -> Draft {
   draft
 }
 
-// Says whether the guest has no seat, or their household is split.
+// Says whether the guest has no seat, has been moved, or has had their household split.
 pub fn Draft.is_troubled(self, guest: Size) -> Bool {
-  @seating.table_of[guest] is none or @spreads[@seating.event.household_of[guest]].splits() > 0
+  at = @seating.table_of[guest] else return true
+  @costs.is_move(guest, at) or @cost_of_parts(@seating.event.household_of[guest]) > 0
+}
+
+fn Draft.cost_of_parts(self, household: Size) -> Int {
+  @costs.of_parts(household, @spreads[household].parts())
 }
 
 // Seats the guest, if the rules allow it.
@@ -96,14 +101,12 @@ fn Draft.leave(edit self, guest: Size, at: Size) {
 // Updates the cost for a guest who arrives (1) or has left (-1), and so isn't in the company.
 fn Draft.account(edit self, guest: Size, at: Size, sign: Int) {
   household_of = @seating.event.household_of
-  has_housemate = @company[at].any(other => household_of[other] == household_of[guest])
+  household = household_of[guest]
+  has_housemate = @company[at].any(other => household_of[other] == household)
 
-  edit spread = @spreads[household_of[guest]]
-  splits_before = spread.splits()
-  spread.waiting -= sign
-  if not has_housemate { spread.tables += sign }
-
-  @cost += (spread.splits() - splits_before) * split_cost
-  @cost += sign * @costs.of_joining(guest, at, @company[at])
+  @cost -= @cost_of_parts(household)
+  @spreads[household].waiting -= sign
+  if not has_housemate { @spreads[household].tables += sign }
+  @cost += @cost_of_parts(household) + sign * @costs.of_joining(guest, at, @company[at])
   @work += @company[at].size + 1
 }

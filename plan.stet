@@ -1,17 +1,22 @@
 // What the hall's program gets back.
 
-import ./request { Request, Seat }
+import ./request { Earlier, Request, Seat }
 import ./seating { Seating }
 
 // Every list is in the order of the request.
 pub data Plan {
   seats: List<Seat>,
   unplaced: List<Unplaced>,
+  // The guests who are still coming, and no longer have the seat that the earlier plan gave them.
+  moves: List<Move>,
   // Positions in the request's wishes. A wish that names a guest who has cancelled is left out.
   unmet_wishes: List<Size>,
   // The households that sit at more than one table.
   split_households: List<Text>,
 }
+
+// `to` is none if the guest is now unplaced.
+pub data Move { guest: Text, from: Text, to: Text? }
 
 // A guest who is coming and has no seat.
 pub data Unplaced { guest: Text, reason: Reason }
@@ -68,7 +73,20 @@ fn why_unplaced(seating: Seating, guest: Size) -> Reason {
   if has_suitable_table or event.tables.is_empty() { :no_room } else { :needs_not_met }
 }
 
-pub fn split_households(request: Request, seating: Seating) -> List<Text> {
+pub fn moves_of(earlier: Earlier, seating: Seating) -> List<Move> {
+  var moves = List<Move>()
+  for seat in earlier.seats {
+    guest = seating.event.coming_guest(seat.guest) else continue
+    to = seating.table_of[guest].map(at => copy seating.event.tables[at].id)
+    if to != seat.table_id {
+      moves.push(Move { guest: seat.guest, from: seat.table_id, to })
+    }
+  }
+
+  moves
+}
+
+pub fn splits_of(request: Request, seating: Seating) -> List<Text> {
   var split = List<Text>()
   for number, members in seating.event.members {
     tables = Set.of(members.filter_map(guest => seating.table_of[guest]))

@@ -11,7 +11,7 @@ pub type Past =
   | seated(Size)
   | table_removed
   // A young child whom a cancellation has left without a named adult at their table.
-  | stranded
+  | stranded(Size)
 
 // Returns each guest's past. A guest who is no longer in the request is taken to have cancelled.
 pub fn read_pasts(earlier: Earlier, event: Event) -> List<Past> {
@@ -40,7 +40,7 @@ pub fn read_pasts(earlier: Earlier, event: Event) -> List<Past> {
     if pasts[child] is :seated(at)
         and has_cancellation[at]
         and lacks_adult(child, at, pasts, event) {
-      pasts[child] = :stranded
+      pasts[child] = :stranded(at)
     }
   }
 
@@ -79,7 +79,7 @@ pub fn restore(event: Event, pasts: [Past]) -> Seating {
 // cancellation.
 fn needs_repair(seating: Seating, pasts: [Past]) -> Bool {
   for guest, past in pasts {
-    if seating.is_waiting(guest) and past is not :unplaced | :stranded { return true }
+    if seating.is_waiting(guest) and past is not :unplaced | :stranded(_) { return true }
   }
 
   false

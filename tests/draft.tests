@@ -2,6 +2,7 @@ import random
 import /costs { Costs }
 import /draft { Draft }
 import /event { Event }
+import /repair { Past }
 import /seating { Seating }
 import /wishes { number_wishes }
 import ./random_events { random_event }
@@ -10,7 +11,9 @@ test "a draft's cost depends only on who sits where, and undoing restores both" 
   var rng = random.new(seed)
   request = random_event(edit rng, 12, 3)
   event = Event(request)
-  costs = Costs(request, event, number_wishes(request, event))
+  pasts =
+    List.filled_by(12, guest => if guest < 6 { Past.seated(guest % 3) } else { Past.unlisted })
+  costs = Costs(request, event, number_wishes(request, event), pasts)
   var seating = Seating(event)
   seating.fill()
 

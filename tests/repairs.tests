@@ -1,0 +1,107 @@
+import random
+import /plan { Move }
+import /request { Earlier, Guest, Household, Request }
+import /tableplan { arrange }
+import ./model { coming, expect_rules }
+import ./random_events { random_event }
+import ./samples {
+  adult, as_earlier, cancel, child, clan, home, pair, row, seats_at, single, table_of,
+}
+
+test "a repair keeps the rules and reports its moves, whatever has changed" (seed: u32) {
+  // The two events have the same ids, and little else in common.
+  var rng = random.new(seed)
+  before = arrange(random_event(edit rng, rng.below(12), rng.below(5)))
+  request = Request {
+    ..random_event(edit rng, rng.below(12), rng.below(5)),
+    earlier: as_earlier(before),
+  }
+
+  after = arrange(request)
+  expect_rules(request, after)
+
+  changed = before.seats.filter(seat => {
+    coming(request).any(guest => guest.id == seat.guest) and not after.seats.has(seat)
+  })
+
+  expect after.moves == changed.map(seat => Move {
+    guest: seat.guest,
+    from: seat.table_id,
+    to: table_of(after, seat.guest),
+  })
+}
+
+test "late replies never cost anyone their seat" (seed: u32) {
+  var rng = random.new(seed)
+  var request = random_event(edit rng, 14, 3), early = copy request
+  for _ in 0..4 { cancel(edit early, "g{rng.below(14)}") }
+
+  request.earlier = as_earlier(arrange(early))
+  expect arrange(request).moves.all(move => move.to is not none)
+}
+
+test "a late reply that fits moves nobody, however much better the plan could be" {
+  households = [clan("a", 2), home([Guest { id: "padrino", honor: :godparent }]), single("luz")]
+  earlier = Earlier {
+    seats: seats_at("t0", ["a0"]) + seats_at("t1", ["a1"]) + seats_at("t2", ["padrino"]),
+  }
+
+  plan = arrange(Request { households, tables: row([4, 4, 4]), earlier })
+  expect plan.moves == [] and plan.unplaced == []
+  expect plan.split_households == ["a"]
+}
+
+// One more of household a has replied, and its table is full, with all of household b.
+fn late_housemate(a_size: Size, b_size: Size) -> Request {
+  (a, b) = (clan("a", a_size), clan("b", b_size))
+  earlier = Earlier { seats: seats_at("t0", (a.guests + b.guests).map(guest => guest.id)) }
+  Request { households: [clan("a", a_size + 1), b], tables: row([a_size + b_size, 10]), earlier }
+}
+
+test "up to three guests are moved to keep a late reply with their household" {
+  size = each(1, 2, 3)
+  plan = arrange(late_housemate(5, size))
+  expect plan.split_households == []
+  expect plan.moves == List.filled_by(size, at => Move { guest: "b{at}", from: "t0", to: "t1" })
+}
+
+test "a late reply sits apart if it would take four moves to avoid that" {
+  plan = arrange(late_housemate(5, 4))
+  expect plan.moves == []
+  expect table_of(plan, "a5") == "t1"
+}
+
+test "someone makes way for a late reply who can only use one table" {
+  households = [single("ana"), clan("a", 2), home([Guest { id: "abuela", needs: ["ramp"] }])]
+  earlier = Earlier { seats: seats_at("t0", ["ana", "a0", "a1"]) }
+  var request = Request { households, tables: row([3, 3]), earlier }
+  request.tables[0].access.push("ramp")
+  expect arrange(request).moves == [Move { guest: "ana", from: "t0", to: "t1" }]
+}
+
+test "two who have fallen out are parted with one move" {
+  earlier = Earlier { seats: seats_at("t0", ["ana", "a0", "a1"]) }
+  request = Request {
+    households: [single("ana"), clan("a", 2)],
+    tables: row([3, 3]),
+    earlier,
+    keep_apart: [pair("a1", "ana")],
+  }
+
+  expect arrange(request).moves == [Move { guest: "ana", from: "t0", to: "t1" }]
+}
+
+test "the guests of a table that's gone get seats before a late reply does" {
+  households = [home([Guest { id: "padrino", honor: :godparent }]), single("ana"), single("luz")]
+  earlier = Earlier { seats: seats_at("t0", ["ana"]) + seats_at("patio", ["luz"]) }
+  plan = arrange(Request { households, tables: row([2]), earlier })
+  expect plan.moves == [Move { guest: "luz", from: "patio", to: "t0" }]
+}
+
+test "a child follows a late reply who takes over from an adult who cancelled" {
+  households = [home([adult("ana"), child("leo", ["ana", "tia"])]), single("tia")]
+  earlier = Earlier { seats: seats_at("t1", ["ana", "leo"]) }
+  var request = Request { households, tables: row([2, 2]), earlier }
+  cancel(edit request, "ana")
+  expect arrange(request).seats == seats_at("t1", ["leo", "tia"])
+}
