@@ -98,6 +98,8 @@ pub table Fault       | explanation: Str {
   listed_twice        | "the earlier plan lists a guest twice"
 }
 
+export fn explain(fault: Fault) -> Str { fault.explanation }
+
 Problem is Shown {
   fn text(self) -> Text { "{@fault.explanation}: \"{@id}\"" }
 }

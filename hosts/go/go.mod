@@ -1,0 +1,3 @@
+module quinceanera
+
+go 1.22

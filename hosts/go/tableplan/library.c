@@ -1,0 +1,2 @@
+#include "lib/tableplan_rt.c"
+#include "lib/tableplan_try.c"

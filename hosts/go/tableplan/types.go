@@ -1,0 +1,121 @@
+package tableplan
+
+import "fmt"
+
+// Request is all that Arrange is told. IDs are compared exactly as they're written.
+type Request struct {
+	Households   []Household
+	Tables       []Table
+	PlaceOfHonor Position // Where the quinceañera is to sit. The nearest table is the family's.
+	Speakers     []Position
+	Wishes       []Wish
+	KeepApart    []Pair // Guests who must never share a table.
+	Earlier      *Plan  // The plan to repair, or nil. Only its Seats and Unplaced are read.
+}
+
+// Household is a group of guests who sit together if they can.
+type Household struct {
+	ID     string
+	Guests []Guest
+}
+
+// Guest is someone who was invited.
+type Guest struct {
+	ID         string
+	Cancelled  bool // A guest who declined or cancelled gets no seat, but may still be named.
+	Honor      Honor
+	Languages  []string // A guest who gives none is taken to get on with anyone.
+	YoungChild bool
+	Adults     []string // The guests, one of whom this young child has to sit with.
+	Needs      []string // What the guest's table has to have in its Access.
+}
+
+// Honor decides who sits nearest the family, and who is seated first if seats are short.
+type Honor uint8
+
+// From least to most honored.
+const (
+	NoHonor Honor = iota
+	Court         // The damas and chambelanes.
+	Grandparent
+	Godparent
+	Family // The quinceañera's own.
+)
+
+// Table is one of the hall's tables.
+type Table struct {
+	ID       string
+	Capacity int
+	Position Position
+	Access   []string // The needs that it meets, in the hall's own words, such as "wheelchair".
+}
+
+// Position is a point on the floor, in any one unit, such as feet.
+type Position struct{ X, Y int32 }
+
+// Pair is two different guests.
+type Pair struct{ First, Second string }
+
+// Wish is granted if it can be, and is otherwise reported.
+type Wish struct {
+	Kind     WishKind
+	Guest    string
+	Other    string // For Together.
+	Distance uint32 // For the other kinds.
+}
+
+// WishKind says what a Wish asks for.
+type WishKind uint8
+
+const (
+	Together         WishKind = iota // Guest and Other sit at one table.
+	NearFamily                       // Guest's table is within Distance of the place of honor.
+	AwayFromSpeakers                 // Guest's table is at least Distance from every speaker.
+)
+
+// Plan is what Arrange returns. Every list is in the order of the request.
+type Plan struct {
+	Seats           []Seat
+	Unplaced        []Unplaced
+	Moves           []Move
+	UnmetWishes     []Wish   // A wish that names a guest who has cancelled is left out.
+	SplitHouseholds []string // Those that sit at more than one table.
+}
+
+// Seat says which table a guest is at.
+type Seat struct{ Guest, Table string }
+
+// Move is a guest who no longer has their earlier seat. To is empty if they're now unplaced.
+type Move struct{ Guest, From, To string }
+
+// Unplaced is a guest who is coming and has no seat.
+type Unplaced struct {
+	Guest  string
+	Reason Reason
+}
+
+// Reason says why a guest has no seat.
+type Reason string
+
+const (
+	// NoRoom means that the tables that the guest could use are full.
+	NoRoom Reason = "no room"
+	// KeptApart means that each free seat is beside someone that the guest is kept apart from.
+	KeptApart Reason = "kept apart"
+	// NeedsNotMet means that no table meets the guest's needs, or for a young child, no table
+	// with one of their adults.
+	NeedsNotMet Reason = "needs not met"
+	// NoAdult means that none of a young child's named adults has a seat.
+	NoAdult Reason = "no adult"
+	// AdultCancelled means that a young child's last adult at their table has just cancelled.
+	// Repairing this plan in its turn gives them a free seat beside another of their adults, if any.
+	AdultCancelled Reason = "adult cancelled"
+)
+
+// Problem is the error for a request that makes no sense.
+type Problem struct {
+	Explanation string
+	ID          string // The ID that's at fault.
+}
+
+func (p *Problem) Error() string { return fmt.Sprintf("tableplan: %s: %q", p.Explanation, p.ID) }
