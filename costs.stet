@@ -111,8 +111,12 @@ pub fn Costs.of_parts(self, household: Size, parts: Int) -> Int {
   max(parts - @free_parts[household], 0) * split_cost
 }
 
+pub fn Costs.earlier_table(self, guest: Size) -> Size? {
+  if @pasts[guest] is :seated(at) | :stranded(at) { at } else { none }
+}
+
 pub fn Costs.is_move(self, guest: Size, at: Size) -> Bool {
-  @pasts[guest] is :seated(earlier) | :stranded(earlier) and earlier != at
+  @earlier_table(guest) is some(earlier) and earlier != at
 }
 
 // Returns what changes when a waiting guest joins the company at a table, apart from how many parts

@@ -79,6 +79,11 @@ fn Search.try_round(edit self, focus: Size, slack: F64) {
   for at in @tables_to_open(focus) { @open_table(at, edit order) }
 
   @rng.shuffle(edit order)
+  if @rng.chance(0.3) {
+    @seat_by_chance(order[0])
+    for party in order { @send_back(party) }
+  }
+
   if @rng.chance(0.3) { order.sort_by(party => -@parties[party].size) }
 
   // Passing over some tables tries choices that only pay off once the others are seated. Whoever
@@ -136,6 +141,23 @@ fn Search.lift_guest(edit self, guest: Size, edit lifted: List<Size>) {
 
   @draft.lift(guest)
   lifted.push_unique(@party_of[guest])
+}
+
+// Puts one of a party at a table whatever that costs, since a child may be better off for it.
+fn Search.seat_by_chance(edit self, party: Size) {
+  guest = @rng.choice(@parties[party]) else return
+  open = List
+    .filled_by(@draft.company.size, at => Size(at))
+    .filter(at => @draft.seating.can_seat(guest, at))
+  @draft.add_work(@draft.company.size)
+  if @rng.choice(open) is some(at) { _ = @draft.seat(guest, at) }
+}
+
+// Returns a party's guests to their tables in the earlier plan, where the rules allow it.
+fn Search.send_back(edit self, party: Size) {
+  for guest in @parties[party] {
+    if @draft.costs.earlier_table(guest) is some(at) { _ = @draft.seat(guest, at) }
+  }
 }
 
 // Seats a party's waiting guests, at one table if any can take them all.
