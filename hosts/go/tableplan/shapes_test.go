@@ -1,0 +1,49 @@
+package tableplan
+
+import (
+	"fmt"
+	"testing"
+)
+
+// Two hundred guests in shapes that could make the search slow.
+func TestAwkwardShapes(t *testing.T) {
+	crowd := func() (guests []Guest) {
+		for i := range 200 {
+			guests = append(guests, Guest{ID: fmt.Sprint(i)})
+		}
+		return guests
+	}
+	tens := celebration(0, 20).Tables
+
+	nursery := crowd()
+	for i := 1; i < len(nursery); i++ {
+		nursery[i].YoungChild, nursery[i].Adults = true, []string{"0"}
+	}
+
+	var everyPair []Pair
+	var everyWish []Wish
+	for i := range 200 {
+		for j := range i {
+			everyPair = append(everyPair, Pair{fmt.Sprint(i), fmt.Sprint(j)})
+			everyWish = append(everyWish, Wish{Kind: Together, Guest: fmt.Sprint(i), Other: fmt.Sprint(j)})
+		}
+	}
+
+	for name, shape := range map[string]struct {
+		request Request
+		seated  int
+	}{
+		"one household":         {Request{Households: []Household{{"all", crowd()}}, Tables: tens}, 200},
+		"one table":             {Request{Households: singles(crowd()...), Tables: row(200)}, 200},
+		"one adult":             {Request{Households: singles(nursery...), Tables: tens}, 10},
+		"half the seats":        {Request{Households: celebration(0, 20).Households, Tables: tens[:10]}, 100},
+		"everyone kept apart":   {Request{Households: singles(crowd()...), Tables: tens, KeepApart: everyPair}, 20},
+		"everyone wishes alike": {Request{Households: singles(crowd()...), Tables: tens, Wishes: everyWish}, 200},
+	} {
+		t.Run(name, func(t *testing.T) {
+			if plan, _ := arrangeAndCheck(t, shape.request); len(plan.Seats) != shape.seated {
+				t.Errorf("seated %d, want %d", len(plan.Seats), shape.seated)
+			}
+		})
+	}
+}
