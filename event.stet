@@ -17,8 +17,53 @@ pub type Event {
   pub readonly wards: List<List<Size>>,
   pub readonly rivals: List<List<Size>>,
 }
+  claim @roster.ids == @guests.map(guest => guest.id)
+  claim @table_roster.ids == @tables.map(each => each.id)
+  claim @adults.size == @guests.size
+    and @wards.size == @guests.size
+    and @rivals.size == @guests.size
+  claim every guest, named in @adults { are_adults_of(@guests[guest], named, @guests) }
+  claim every child, named in @adults {
+    every adult in named { @wards[adult].has(child) }
+  }
+  claim every children in @wards {
+    every child in children { child < @guests.size }
+  }
+  claim are_mutual(@rivals)
+
+spec fn are_adults_of(child: Guest, adults: [Size], guests: [Guest]) -> Bool {
+  every adult in adults {
+    adult < guests.size and not guests[adult].is_young_child and child.adults.has(guests[adult].id)
+  }
+}
+
+spec fn are_mutual(rivals: [List<Size>]) -> Bool {
+  every guest, others in rivals {
+    every other in others {
+      other < rivals.size and other != guest and rivals[other].has(guest)
+    }
+  }
+}
+
+pub spec fn lists_pair(rivals: [List<Size>], pair: Pair, ids: [Text]) -> Bool {
+  every first in 0..ids.size {
+    every second in 0..ids.size {
+      if ids[first] == pair.first and ids[second] == pair.second {
+        first < rivals.size and rivals[first].has(second)
+      }
+    }
+  }
+}
 
 pub fn Event.new(request: Request) -> Event {
+  claim if succeeds {
+    result.guests == request.guests() and result.tables == request.tables
+  }
+
+  claim if succeeds {
+    every pair in request.keep_apart { lists_pair(result.rivals, pair, result.roster.ids) }
+  }
+
   guests = request.guests()
   roster = Roster(guests.map(guest => guest.id), :duplicate_guest)
   _ = Roster(request.households.map(household => household.id), :duplicate_household)
@@ -61,6 +106,9 @@ pub fn Event.meets_needs(self, guest: Size, at: Size) -> Bool {
 }
 
 fn named_adults(guest: Guest, guests: [Guest], roster: Roster) -> List<Size> {
+  proved require roster.ids == guests.map(each => each.id)
+  claim if succeeds { are_adults_of(guest, result, guests) }
+
   // Carrying on would seat a child whose mark was forgotten away from their adults.
   if not guest.is_young_child and not guest.adults.is_empty() {
     fail Problem { fault: :not_a_child, id: guest.id }
@@ -77,6 +125,15 @@ fn named_adults(guest: Guest, guests: [Guest], roster: Roster) -> List<Size> {
 }
 
 fn wards_of(adults: [List<Size>]) -> List<List<Size>> {
+  claim result.size == adults.size
+  claim every child, named in adults {
+    every adult in named { adult < result.size and result[adult].has(child) }
+  }
+
+  claim every children in result {
+    every child in children { child < adults.size }
+  }
+
   var wards = List.filled(adults.size, List<Size>())
   for child, named in adults {
     for adult in named { wards[adult].push(child) }
@@ -86,6 +143,11 @@ fn wards_of(adults: [List<Size>]) -> List<List<Size>> {
 }
 
 fn rivals_of(pairs: [Pair], roster: Roster) -> List<List<Size>> {
+  claim if succeeds { result.size == roster.ids.size and are_mutual(result) }
+  claim if succeeds {
+    every pair in pairs { lists_pair(result, pair, roster.ids) }
+  }
+
   var rivals = List.filled(roster.ids.size, List<Size>())
   for pair in pairs {
     (first, second) = roster.pair_numbers(pair)

@@ -2,9 +2,13 @@ import ./request { Fault, Pair, Problem }
 
 // Distinct ids, each numbered by its position.
 pub type Roster { pub readonly ids: List<Text>, numbers: Map<Text, Size> }
+  claim every number, id in @ids { @numbers.get(id) == number }
+  claim every id, number in @numbers { number < @ids.size and @ids[number] == id }
 
 // Fails with `if_repeated` if an id is there twice.
 pub fn Roster.new(take ids: List<Text>, if_repeated: Fault) -> Roster {
+  claim if succeeds { result.ids == old ids }
+
   var numbers = Map<Text, Size>()
   for number, id in ids {
     if id.is_empty() { fail Problem { fault: :empty_id, id } }

@@ -1,6 +1,7 @@
 // Who sits where. Every change goes through here, and one that would break a rule is refused.
 
 import ./event { Event }
+import ./rules { can_use }
 
 pub type Seating {
   pub readonly event: read Event,
@@ -11,6 +12,33 @@ pub type Seating {
   // Guests whose seat, or lack of one, can no longer change.
   pub readonly is_fixed: List<Bool>,
 }
+  claim @table_of.size == @event.guests.size and @is_fixed.size == @event.guests.size
+  claim @taken.size == @event.tables.size
+  claim every guest, each in @event.guests {
+    if each.has_cancelled { @is_fixed[guest] and @table_of[guest] is none }
+  }
+
+  // No table has more guests than seats.
+  claim every at, count in @taken {
+    count == @table_of.count(place => place == at) and count <= @event.tables[at].capacity
+  }
+
+  // Everyone's table meets their needs, has an adult for them if they're a child, and has no rival.
+  claim every guest, place in @table_of {
+    if place is some(at) {
+      at < @taken.size and can_use(@event.guests[guest], @event.tables[at])
+    }
+  }
+  claim every guest, place in @table_of {
+    if place is not none and @event.guests[guest].is_young_child {
+      any adult in @event.adults[guest] { @table_of[adult] == place }
+    }
+  }
+  claim every guest, place in @table_of {
+    if place is not none {
+      every rival in @event.rivals[guest] { @table_of[rival] != place }
+    }
+  }
 
 // Nobody is seated yet, and those who have cancelled never will be.
 pub fn Seating.new(event: Event) -> Seating {
