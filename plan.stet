@@ -1,6 +1,7 @@
 // What the hall's program gets back.
 
 import ./request { Earlier, Request, Seat }
+import ./rules
 import ./seating { Seating }
 
 // Every list is in the order of the request.
@@ -34,9 +35,56 @@ pub type Reason =
   // Repairing this plan in its turn gives them a free seat beside another of their adults, if any.
   | adult_cancelled
 
+pub spec fn is_seat_of(seat: Seat, guest: Int, seating: Seating) -> Bool {
+  0 <= guest < seating.table_of.size
+    and seat.guest == seating.event.guests[guest].id
+    and seating.table_of[guest] is some(at)
+    and seat.table_id == seating.event.tables[at].id
+}
+
 pub fn seats_of(seating: Seating) -> List<Seat> {
+  spec event = seating.event
+
+  claim every seat in result {
+    any number in 0..event.guests.size { is_seat_of(seat, number, seating) }
+  }
+
+  claim every number, place in seating.table_of {
+    if place is not none {
+      any seat in result { is_seat_of(seat, number, seating) }
+    }
+  }
+
+  claim every number, guest in event.guests {
+    result.count(seat => seat.guest == guest.id) == Int(seating.table_of[number] is not none)
+  }
+
+  claim every at, each in event.tables {
+    result.count(seat => seat.table_id == each.id) == seating.taken[at]
+  }
+
   var seats = List<Seat>()
   for number, guest in seating.event.guests {
+    invariant every seat in seats {
+      any done in 0..number { is_seat_of(seat, done, seating) }
+    }
+
+    invariant every done in 0..number {
+      if seating.table_of[done] is not none {
+        any seat in seats { is_seat_of(seat, done, seating) }
+      }
+    }
+
+    invariant every other, each in event.guests {
+      seats.count(seat => seat.guest == each.id)
+        == Int(other < number and seating.table_of[other] is not none)
+    }
+
+    invariant every at, each in event.tables {
+      seats.count(seat => seat.table_id == each.id)
+        == seating.table_of[..number].count(place => place == at)
+    }
+
     if seating.table_of[number] is some(at) {
       seats.push(Seat { guest: guest.id, table_id: seating.event.tables[at].id })
     }
@@ -46,8 +94,19 @@ pub fn seats_of(seating: Seating) -> List<Seat> {
 }
 
 pub fn unplaced_of(seating: Seating) -> List<Unplaced> {
+  claim rules.are_guests(seating.event.guests, result)
+  claim every number, guest in seating.event.guests {
+    result.count(each => each.guest == guest.id)
+      == Int(seating.table_of[number] is none and not guest.has_cancelled)
+  }
+
   var unplaced = List<Unplaced>()
   for number, guest in seating.event.guests {
+    invariant every other, listed in seating.event.guests {
+      unplaced.count(each => each.guest == listed.id)
+        == Int(other < number and seating.table_of[other] is none and not listed.has_cancelled)
+    }
+
     if seating.table_of[number] is none and not guest.has_cancelled {
       unplaced.push(Unplaced { guest: guest.id, reason: why_unplaced(seating, number) })
     }

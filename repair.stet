@@ -55,6 +55,8 @@ fn lacks_adult(guest: Size, at: Size, pasts: [Past], event: Event) -> Bool {
 // Puts the guests back where they were, as far as the rules allow. If nothing but cancellations
 // has happened, they're fixed there, and only those who were unplaced can still be given seats.
 pub fn restore(event: Event, pasts: [Past]) -> Seating {
+  claim identical(result.event, event)
+
   var seating = Seating(event)
   for guest, past in pasts {
     if past is :seated(at) and not event.guests[guest].is_young_child {
