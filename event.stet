@@ -35,12 +35,26 @@ spec fn are_adults_of(child: Guest, adults: [Size], guests: [Guest]) -> Bool {
   every adult in adults {
     adult < guests.size and not guests[adult].is_young_child and child.adults.has(guests[adult].id)
   }
+    and every id in child.adults {
+      any adult in adults { guests[adult].id == id }
+    }
 }
 
 spec fn are_mutual(rivals: [List<Size>]) -> Bool {
   every guest, others in rivals {
     every other in others {
       other < rivals.size and other != guest and rivals[other].has(guest)
+    }
+  }
+}
+
+pub spec fn lists_only(rivals: [List<Size>], pairs: [Pair], ids: [Text]) -> Bool {
+  rivals.size == ids.size and every guest, others in rivals {
+    every other in others {
+      other < ids.size and any pair in pairs {
+        (pair.first == ids[guest] and pair.second == ids[other])
+          or (pair.first == ids[other] and pair.second == ids[guest])
+      }
     }
   }
 }
@@ -56,6 +70,10 @@ pub spec fn lists_pair(rivals: [List<Size>], pair: Pair, ids: [Text]) -> Bool {
 }
 
 pub fn Event.new(request: Request) -> Event {
+  claim if succeeds {
+    lists_only(result.rivals, request.keep_apart, result.roster.ids)
+  }
+
   claim if succeeds {
     result.guests == request.guests() and result.tables == request.tables
   }
@@ -143,6 +161,7 @@ fn wards_of(adults: [List<Size>]) -> List<List<Size>> {
 }
 
 fn rivals_of(pairs: [Pair], roster: Roster) -> List<List<Size>> {
+  claim if succeeds { lists_only(result, pairs, roster.ids) }
   claim if succeeds { result.size == roster.ids.size and are_mutual(result) }
   claim if succeeds {
     every pair in pairs { lists_pair(result, pair, roster.ids) }

@@ -1,7 +1,11 @@
 // Starts a new plan from an earlier one.
 
+part proofs/repair
+
 import ./event { Event }
-import ./request { Earlier, Problem }
+import ./request { Earlier, Seat }
+import ./roster { Roster }
+import ./rules
 import ./seating { Seating }
 
 // What the earlier plan had for a guest. With no earlier plan, everyone is unlisted.
@@ -15,32 +19,59 @@ pub type Past =
 
 // Returns each guest's past. A guest who is no longer in the request is taken to have cancelled.
 pub fn read_pasts(earlier: Earlier, event: Event) -> List<Past> {
-  var listed = Set<Text>()
-  for id in earlier.seats.map(seat => seat.guest) + earlier.unplaced {
-    if listed.has(id) { fail Problem { fault: :listed_twice, id } }
-    listed.add(id)
-  }
+  claim if succeeds and fits(earlier, event) { are_undisturbed(result, event) }
+  claim if succeeds and fits(earlier, event) { follow_seats(result, earlier.seats, event) }
 
-  var pasts = List.filled(event.guests.size, Past.unlisted)
-  for id in earlier.unplaced {
-    if event.coming_guest(id) is some(guest) { pasts[guest] = :unplaced }
-  }
+  listed = listed_pasts(earlier, event)
+  var pasts = copy listed
+  for guest, past in listed {
+    invariant pasts.size == listed.size and pasts[guest..] == listed[guest..]
+    invariant every done in 0..guest { is_marked(pasts[done], done, listed, earlier.seats, event) }
+    invariant every at in 0..event.tables.size {
+      pasts.count(each => each == :seated(at)) <= listed.count(each => each == :seated(at))
+    }
 
-  var has_cancellation = List.filled(event.tables.size, false)
-  for seat in earlier.seats {
-    match (event.coming_guest(seat.guest), event.table_roster.find(seat.table_id)) {
-      (some(guest), some(at)) => pasts[guest] = :seated(at)
-      (some(guest), none) => pasts[guest] = :table_removed
-      (none, some(at)) => has_cancellation[at] = true
-      (none, none) => {}
+    if past is :seated(at)
+        and lacks_adult(guest, at, listed, event)
+        and has_cancellation(at, earlier.seats, event) {
+      pasts[guest] = :stranded(at)
     }
   }
 
-  for child in 0..pasts.size {
-    if pasts[child] is :seated(at)
-        and has_cancellation[at]
-        and lacks_adult(child, at, pasts, event) {
-      pasts[child] = :stranded(at)
+  proof if fits(earlier, event) { marking_is_undisturbed(pasts, listed, earlier, event) }
+  proof if fits(earlier, event) { marking_follows_seats(pasts, listed, earlier, event) }
+  pasts
+}
+
+// Returns what the earlier plan says of each guest who is coming.
+fn listed_pasts(earlier: Earlier, event: Event) -> List<Past> {
+  claim if succeeds { are_listed(result, earlier, event) }
+
+  listed = Roster(earlier.seats.map(seat => seat.guest) + earlier.unplaced, :listed_twice)
+  prove every position, seat in earlier.seats { listed.ids[position] == seat.guest }
+  prove every position, seat in earlier.seats {
+    every other in 0..position { earlier.seats[other].guest != seat.guest }
+  }
+
+  var pasts = List.filled(event.guests.size, Past.unlisted)
+  for position, id in earlier.unplaced {
+    invariant every past in pasts { past == :unlisted or past == :unplaced }
+    invariant lists_unplaced(pasts, earlier.unplaced[..position], event)
+
+    if event.coming_guest(id) is some(guest) { pasts[guest] = :unplaced }
+  }
+
+  for position, seat in earlier.seats {
+    invariant lists_unplaced(pasts, earlier.unplaced, event)
+    invariant lists_seats(pasts, earlier.seats[..position], event)
+    invariant come_from_seats(pasts, earlier.seats, event)
+    invariant count_seats(pasts, earlier.seats[..position], event)
+
+    guest = event.coming_guest(seat.guest) else continue
+    pasts[guest] = if event.table_roster.find(seat.table_id) is some(at) {
+      :seated(at)
+    } else {
+      :table_removed
     }
   }
 
@@ -52,29 +83,57 @@ fn lacks_adult(guest: Size, at: Size, pasts: [Past], event: Event) -> Bool {
     and not event.adults[guest].any(adult => pasts[adult] == :seated(at))
 }
 
+fn has_cancellation(at: Size, seats: [Seat], event: Event) -> Bool {
+  seats.any(seat => seat.table_id == event.tables[at].id and event.coming_guest(seat.guest) is none)
+}
+
 // Puts the guests back where they were, as far as the rules allow. If nothing but cancellations
 // has happened, they're fixed there, and only those who were unplaced can still be given seats.
 pub fn restore(event: Event, pasts: [Past]) -> Seating {
   claim identical(result.event, event)
+  claim if are_undisturbed(pasts, event) { is_fixed_as_before(result, pasts) }
 
   var seating = Seating(event)
-  for guest, past in pasts {
-    if past is :seated(at) and not event.guests[guest].is_young_child {
-      _ = seating.seat(guest, at)
-    }
-  }
-
-  for guest, past in pasts {
-    if past is :seated(at) and event.guests[guest].is_young_child { _ = seating.seat(guest, at) }
-  }
-
+  seat_again(edit seating, pasts, children: false)
+  seat_again(edit seating, pasts, children: true)
   if needs_repair(seating, pasts) { return seating }
 
   for guest, past in pasts {
+    invariant every done in 0..guest { pasts[done] == :unplaced or seating.is_fixed[done] }
+
     if past != :unplaced { seating.fix(guest) }
   }
 
   seating
+}
+
+// Gives the adults, or else the children, their earlier seats where the rules allow it.
+fn seat_again(edit seating: Seating, pasts: [Past], children: Bool) {
+  spec is_ready = are_undisturbed(pasts, (old seating).event)
+    and is_partly_restored(old seating, pasts, if children { pasts.size } else { 0 }, 0)
+  claim if is_ready {
+    is_partly_restored(seating, pasts, pasts.size, if children { pasts.size } else { 0 })
+  }
+
+  for guest, past in pasts {
+    invariant if is_ready {
+      is_partly_restored(
+        seating,
+        pasts,
+        if children { pasts.size } else { guest },
+        if children { guest } else { 0 },
+      )
+    }
+
+    if past is :seated(at) and seating.event.guests[guest].is_young_child == children {
+      prove if is_ready { may_stay(guest, at, pasts, seating.event) }
+      prove if is_ready { seating.has_room(at) } by {
+        counts_fewer(seating.table_of, pasts, at, guest)
+      }
+
+      _ = seating.seat(guest, at)
+    }
+  }
 }
 
 // Says whether someone has replied late, or can't have their seat for a reason other than a

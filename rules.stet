@@ -1,7 +1,7 @@
 // The rules in the caller's terms, for claims to use. None of this runs.
 
 import ./plan { Unplaced }
-import ./request { Guest, Pair, Seat, Table }
+import ./request { Earlier, Guest, Pair, Request, Seat, Table }
 
 // Each guest is in one of the lists, once, unless they've cancelled. Then they're in neither.
 pub spec fn lists_everyone_once(guests: [Guest], seats: [Seat], unplaced: [Unplaced]) -> Bool {
@@ -54,6 +54,58 @@ pub spec fn are_apart(pair: Pair, seats: [Seat]) -> Bool {
   every one in seats {
     every other in seats {
       if one.guest == pair.first and other.guest == pair.second { one.table_id != other.table_id }
+    }
+  }
+}
+
+// The earlier plan keeps the rules, and has everyone who is coming. So it would do as it is, but
+// for any guests in it who have now cancelled.
+pub spec fn has_only_cancellations(request: Request) -> Bool {
+  guests = request.guests()
+  seats = request.earlier.seats
+  is_within_capacity(request.tables, seats)
+    and children_have_adults(guests, seats)
+    and (every pair in request.keep_apart { are_apart(pair, seats) })
+    and (every seat in seats { is_usable(seat, guests, request.tables) })
+    and nobody_is_late(guests, request.earlier)
+}
+
+pub spec fn nobody_is_late(guests: [Guest], earlier: Earlier) -> Bool {
+  every guest in guests {
+    guest.has_cancelled
+      or earlier.unplaced.has(guest.id)
+      or any seat in earlier.seats { seat.guest == guest.id }
+  }
+}
+
+pub spec fn nobody_changes_table(earlier: [Seat], seats: [Seat]) -> Bool {
+  every before in earlier {
+    every after in seats {
+      if before.guest == after.guest { before.table_id == after.table_id }
+    }
+  }
+}
+
+// Everyone who is coming keeps their seat, unless they're a child with no adult left at the table.
+pub spec fn seats_are_kept(guests: [Guest], earlier: [Seat], seats: [Seat]) -> Bool {
+  every guest in guests {
+    every seat in earlier {
+      if seat.guest == guest.id
+          and not guest.has_cancelled
+          and (not guest.is_young_child or has_adult_left(guest, seat, guests, earlier)) {
+        seats.has(seat)
+      }
+    }
+  }
+}
+
+pub spec fn has_adult_left(child: Guest, seat: Seat, guests: [Guest], earlier: [Seat]) -> Bool {
+  any adult in guests {
+    any other in earlier {
+      other.guest == adult.id
+        and other.table_id == seat.table_id
+        and child.adults.has(adult.id)
+        and not adult.has_cancelled
     }
   }
 }

@@ -11,7 +11,13 @@ pub type Seating {
   pub readonly taken: List<Size>,
   // Guests whose seat, or lack of one, can no longer change.
   pub readonly is_fixed: List<Bool>,
+  // Where each was when they were fixed.
+  pub readonly fixed_at: ProofOnly<List<Size?>>,
 }
+  claim @fixed_at.size == @is_fixed.size and @is_fixed.size == @table_of.size
+  claim every guest, place in @table_of {
+    if @is_fixed[guest] { place == @fixed_at[guest] }
+  }
   claim @table_of.size == @event.guests.size and @is_fixed.size == @event.guests.size
   claim @taken.size == @event.tables.size
   claim every guest, each in @event.guests {
@@ -47,6 +53,7 @@ pub fn Seating.new(event: Event) -> Seating {
     table_of: List<Size?>.filled(event.guests.size, none),
     taken: List<Size>.filled(event.tables.size, 0),
     is_fixed: event.guests.map(guest => guest.has_cancelled),
+    fixed_at: proof_only(List<Size?>.filled(event.guests.size, none)),
   }
 }
 
@@ -99,7 +106,10 @@ fn Seating.depends_on(self, child: Size, adult: Size, at: Size) -> Bool {
     and not @event.adults[child].any(other => other != adult and @table_of[other] == at)
 }
 
-pub fn Seating.fix(edit self, guest: Size) { @is_fixed[guest] = true }
+pub fn Seating.fix(edit self, guest: Size) {
+  @is_fixed[guest] = true
+  @fixed_at = proof_only(@table_of)
+}
 
 // Gives each waiting guest the first seat that they can take. Adults go first, since a child can
 // only follow one.

@@ -28,11 +28,26 @@ export fn arrange(request: Request) -> Plan fails Problem {
     every seat in result.seats { rules.is_usable(seat, guests, request.tables) }
   }
 
+  // A cancellation alone never moves anyone else.
+  claim if succeeds and rules.has_only_cancellations(request) {
+    rules.nobody_changes_table(request.earlier.seats, result.seats)
+  }
+
+  claim if succeeds and rules.has_only_cancellations(request) {
+    rules.seats_are_kept(guests, request.earlier.seats, result.seats)
+  }
+
   event = Event(request)
+  prove if rules.has_only_cancellations(request) {
+    repair.rivals_are_apart(request.earlier.seats, event)
+  }
+
+  prove if rules.has_only_cancellations(request) { repair.fits(request.earlier, event) }
   wishes = number_wishes(request, event)
   pasts = read_pasts(request.earlier, event)
   var seating = improve(restore(event, pasts), Costs(request, event, wishes, pasts))
   seating.fill()
+  prove if rules.has_only_cancellations(request) { repair.is_fixed_as_before(seating, pasts) }
   Plan {
     seats: seats_of(seating),
     unplaced: unplaced_of(seating),

@@ -1,0 +1,248 @@
+// Why a cancellation alone leaves everyone else fixed in their seats.
+
+part of repair
+
+pub spec fn fits(earlier: Earlier, event: Event) -> Bool {
+  rules.is_within_capacity(event.tables, earlier.seats)
+    and rules.children_have_adults(event.guests, earlier.seats)
+    and (every seat in earlier.seats { rules.is_usable(seat, event.guests, event.tables) })
+    and rules.nobody_is_late(event.guests, earlier)
+    and rivals_are_apart(earlier.seats, event)
+}
+
+pub spec fn rivals_are_apart(seats: [Seat], event: Event) -> Bool {
+  every guest, rivals in event.rivals {
+    every rival in rivals {
+      every one in seats {
+        every other in seats {
+          if one.guest == event.guests[guest].id and other.guest == event.guests[rival].id {
+            one.table_id != other.table_id
+          }
+        }
+      }
+    }
+  }
+}
+
+pub spec fn follow_seats(pasts: [Past], seats: [Seat], event: Event) -> Bool {
+  pasts.size == event.guests.size and every number, guest in event.guests {
+    every seat in seats {
+      if seat.guest == guest.id and not guest.has_cancelled {
+        match pasts[number] {
+          :seated(at) => at < event.tables.size and event.tables[at].id == seat.table_id
+          :stranded(_) =>
+            guest.is_young_child and not rules.has_adult_left(guest, seat, event.guests, seats)
+          else => false
+        }
+      }
+    }
+  }
+}
+
+spec fn are_listed(pasts: [Past], earlier: Earlier, event: Event) -> Bool {
+  lists_unplaced(pasts, earlier.unplaced, event)
+    and lists_seats(pasts, earlier.seats, event)
+    and come_from_seats(pasts, earlier.seats, event)
+    and count_seats(pasts, earlier.seats, event)
+}
+
+spec fn lists_unplaced(pasts: [Past], unplaced: [Text], event: Event) -> Bool {
+  pasts.size == event.guests.size and every number, guest in event.guests {
+    if unplaced.has(guest.id) and not guest.has_cancelled { pasts[number] != :unlisted }
+  }
+}
+
+spec fn lists_seats(pasts: [Past], seats: [Seat], event: Event) -> Bool {
+  pasts.size == event.guests.size and every number, guest in event.guests {
+    every seat in seats {
+      if seat.guest == guest.id and not guest.has_cancelled {
+        is_past_of(pasts[number], seat, event)
+      }
+    }
+  }
+}
+
+spec fn is_past_of(past: Past, seat: Seat, event: Event) -> Bool {
+  match past {
+    :seated(at) => at < event.tables.size and event.tables[at].id == seat.table_id
+    :table_removed => every place in event.tables { place.id != seat.table_id }
+    else => false
+  }
+}
+
+spec fn come_from_seats(pasts: [Past], seats: [Seat], event: Event) -> Bool {
+  pasts.size == event.guests.size and every number, guest in event.guests {
+    pasts[number] is :unlisted | :unplaced
+      or (not guest.has_cancelled and any seat in seats {
+        seat.guest == guest.id and is_past_of(pasts[number], seat, event)
+      })
+  }
+}
+
+spec fn count_seats(pasts: [Past], seats: [Seat], event: Event) -> Bool {
+  every at, place in event.tables {
+    pasts.count(past => past == :seated(at)) <= seats.count(seat => seat.table_id == place.id)
+  }
+}
+
+spec fn is_marked(past: Past, guest: Int, listed: [Past], seats: [Seat], event: Event) -> Bool {
+  0 <= guest < listed.size
+    and listed.size == event.guests.size
+    and if listed[guest] is :seated(at)
+        and event.guests[guest].is_young_child
+        and (every adult in event.adults[guest] { listed[adult] != :seated(at) }) {
+          past == :stranded(at)
+            or (past == :seated(at) and at < event.tables.size and every seat in seats {
+              if seat.table_id == event.tables[at].id {
+                any each in event.guests { each.id == seat.guest and not each.has_cancelled }
+              }
+            })
+        } else {
+          past == listed[guest]
+        }
+}
+
+proof fn marking_is_undisturbed(pasts: [Past], listed: [Past], earlier: Earlier, event: Event) {
+  require fits(earlier, event), are_listed(listed, earlier, event), pasts.size == listed.size
+  require every guest, past in pasts { is_marked(past, guest, listed, earlier.seats, event) }
+  require every at in 0..event.tables.size {
+    pasts.count(each => each == :seated(at)) <= listed.count(each => each == :seated(at))
+  }
+
+  claim are_undisturbed(pasts, event)
+
+  prove every guest, past in pasts {
+    if past is :seated(at) {
+      at < event.tables.size and rules.can_use(event.guests[guest], event.tables[at])
+    }
+  }
+
+  prove every guest, past in pasts {
+    if past is :seated(at) {
+      every rival in event.rivals[guest] { pasts[rival] != :seated(at) }
+    }
+  }
+
+  prove every guest, past in pasts {
+    if past is :seated(at) and event.guests[guest].is_young_child {
+      any adult in event.adults[guest] { listed[adult] == :seated(at) }
+    }
+  } by {
+    child_has_adult(guest, pasts, listed, earlier, event)
+  }
+
+  prove every guest, past in pasts {
+    if past is :seated(at) { may_stay(guest, at, pasts, event) }
+  }
+
+  prove every guest, past in pasts {
+    if past is :unlisted | :table_removed { event.guests[guest].has_cancelled }
+  }
+}
+
+// A child who wasn't marked as stranded has an adult, since the earlier plan gave them one.
+proof fn child_has_adult(
+  child: Int,
+  pasts: [Past],
+  listed: [Past],
+  earlier: Earlier,
+  event: Event,
+) {
+  require fits(earlier, event), are_listed(listed, earlier, event), pasts.size == listed.size
+  require 0 <= child < pasts.size, is_marked(pasts[child], child, listed, earlier.seats, event)
+  claim if pasts[child] is :seated(at) and event.guests[child].is_young_child {
+    any adult in event.adults[child] { listed[adult] == :seated(at) }
+  }
+
+  guest = event.guests[child]
+  if pasts[child] is :seated(at) and guest.is_young_child {
+    prove listed[child] == :seated(at)
+    prove any seat in earlier.seats {
+      seat.guest == guest.id and seat.table_id == event.tables[at].id
+    }
+
+    prove any other in earlier.seats {
+      other.table_id == event.tables[at].id and guest.adults.has(other.guest)
+    }
+
+    if earlier.seats.first_where(
+      each => each.table_id == event.tables[at].id and guest.adults.has(each.guest)
+    ) is some(other) {
+      prove any adult in event.adults[child] { event.guests[adult].id == other.guest }
+      if event.adults[child].first_where(each => event.guests[each].id == other.guest)
+          is some(adult) {
+        prove if not event.guests[adult].has_cancelled { listed[adult] == :seated(at) }
+        prove every each in event.guests {
+          if each.id == other.guest { each.has_cancelled == event.guests[adult].has_cancelled }
+        }
+      }
+    }
+  }
+}
+
+proof fn marking_follows_seats(pasts: [Past], listed: [Past], earlier: Earlier, event: Event) {
+  require fits(earlier, event), are_listed(listed, earlier, event), pasts.size == listed.size
+  require every guest, past in pasts { is_marked(past, guest, listed, earlier.seats, event) }
+  claim follow_seats(pasts, earlier.seats, event)
+}
+
+// Nobody has replied late, and the rules let everyone who was seated stay.
+pub spec fn are_undisturbed(pasts: [Past], event: Event) -> Bool {
+  pasts.size == event.guests.size
+    and (every at, place in event.tables {
+      pasts.count(past => past == :seated(at)) <= place.capacity
+    })
+    and every guest, past in pasts {
+      match past {
+        :seated(at) => may_stay(guest, at, pasts, event)
+        :unlisted | :table_removed => event.guests[guest].has_cancelled
+        :unplaced | :stranded(_) => true
+      }
+    }
+}
+
+spec fn may_stay(guest: Int, at: Size, pasts: [Past], event: Event) -> Bool {
+  0 <= guest < pasts.size
+    and pasts.size == event.guests.size
+    and at < event.tables.size
+    and not event.guests[guest].has_cancelled
+    and rules.can_use(event.guests[guest], event.tables[at])
+    and (every rival in event.rivals[guest] { pasts[rival] != :seated(at) })
+    and (not event.guests[guest].is_young_child
+      or any adult in event.adults[guest] { pasts[adult] == :seated(at) })
+}
+
+spec fn seat_in(past: Past) -> Size? {
+  if past is :seated(at) { at } else { none }
+}
+
+pub spec fn is_fixed_as_before(seating: Seating, pasts: [Past]) -> Bool {
+  pasts.size == seating.table_of.size and every guest, past in pasts {
+    past == :unplaced or (seating.is_fixed[guest] and seating.table_of[guest] == seat_in(past))
+  }
+}
+
+// The adults and the children below these numbers have their earlier seats, and nobody else has
+// one.
+spec fn is_partly_restored(seating: Seating, pasts: [Past], adults: Int, children: Int) -> Bool {
+  pasts.size == seating.table_of.size and every guest, each in seating.event.guests {
+    is_done = guest < if each.is_young_child { children } else { adults }
+    seating.table_of[guest] == (if is_done { seat_in(pasts[guest]) } else { none })
+      and seating.is_fixed[guest] == each.has_cancelled
+  }
+}
+
+proof fn counts_fewer(table_of: [Size?], pasts: [Past], at: Size, missing: Int) {
+  require table_of.size == pasts.size
+  require every guest, place in table_of {
+    if place == at { pasts[guest] == :seated(at) }
+  }
+
+  claim table_of.count(place => place == at) + Int(
+    0 <= missing < pasts.size and table_of[missing] is none and pasts[missing] == :seated(at)
+  ) <= pasts.count(past => past == :seated(at))
+
+  if pasts.size > 0 {
+    counts_fewer(table_of[..pasts.size - 1], pasts[..pasts.size - 1], at, missing)
+  }
+}
