@@ -2,6 +2,7 @@
 
 import ./request { Guest, Pair, Problem, Request, Table }
 import ./roster { Roster }
+import ./rules
 
 // The guests, the tables and the rules between them. A guest or a table is known by its position.
 pub type Event {
@@ -51,10 +52,7 @@ spec fn are_mutual(rivals: [List<Size>]) -> Bool {
 pub spec fn lists_only(rivals: [List<Size>], pairs: [Pair], ids: [Text]) -> Bool {
   rivals.size == ids.size and every guest, others in rivals {
     every other in others {
-      other < ids.size and any pair in pairs {
-        (pair.first == ids[guest] and pair.second == ids[other])
-          or (pair.first == ids[other] and pair.second == ids[guest])
-      }
+      other < ids.size and any pair in pairs { rules.is_pair_of(pair, ids[guest], ids[other]) }
     }
   }
 }

@@ -1,6 +1,9 @@
 // What the hall's program gets back.
 
-import ./request { Earlier, Request, Seat }
+part proofs/plan
+
+import ./event as events { lists_only, lists_pair }
+import ./request { Earlier, Pair, Request, Seat }
 import ./rules
 import ./seating { Seating }
 
@@ -42,25 +45,27 @@ pub spec fn is_seat_of(seat: Seat, guest: Int, seating: Seating) -> Bool {
     and seat.table_id == seating.event.tables[at].id
 }
 
+pub spec fn are_seats_of(seats: [Seat], seating: Seating) -> Bool {
+  (every seat in seats {
+    any number in 0..seating.event.guests.size { is_seat_of(seat, number, seating) }
+  })
+    and (every number, place in seating.table_of {
+      if place is not none {
+        any seat in seats { is_seat_of(seat, number, seating) }
+      }
+    })
+    and every at, each in seating.event.tables {
+      seats.count(seat => seat.table_id == each.id) == seating.taken[at]
+    }
+}
+
 pub fn seats_of(seating: Seating) -> List<Seat> {
   spec event = seating.event
 
-  claim every seat in result {
-    any number in 0..event.guests.size { is_seat_of(seat, number, seating) }
-  }
-
-  claim every number, place in seating.table_of {
-    if place is not none {
-      any seat in result { is_seat_of(seat, number, seating) }
-    }
-  }
-
+  claim are_seats_of(result, seating)
+  claim rules.children_have_adults(event.guests, result)
   claim every number, guest in event.guests {
     result.count(seat => seat.guest == guest.id) == Int(seating.table_of[number] is not none)
-  }
-
-  claim every at, each in event.tables {
-    result.count(seat => seat.table_id == each.id) == seating.taken[at]
   }
 
   var seats = List<Seat>()

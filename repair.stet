@@ -19,6 +19,15 @@ pub type Past =
 
 // Returns each guest's past. A guest who is no longer in the request is taken to have cancelled.
 pub fn read_pasts(earlier: Earlier, event: Event) -> List<Past> {
+  claim if succeeds { result.size == event.guests.size }
+  claim if succeeds {
+    every number, guest in event.guests {
+      if result[number] is :stranded(_) {
+        guest.is_young_child and rules.has_seat(guest, earlier.seats)
+      }
+    }
+  }
+
   claim if succeeds and fits(earlier, event) { are_undisturbed(result, event) }
   claim if succeeds and fits(earlier, event) { follow_seats(result, earlier.seats, event) }
 
@@ -91,6 +100,12 @@ fn has_cancellation(at: Size, seats: [Seat], event: Event) -> Bool {
 // has happened, they're fixed there, and only those who were unplaced can still be given seats.
 pub fn restore(event: Event, pasts: [Past]) -> Seating {
   claim identical(result.event, event)
+  claim every number, past in pasts {
+    if number < event.guests.size and result.is_fixed[number] and result.table_of[number] is none {
+      event.guests[number].has_cancelled or past is :stranded(_)
+    }
+  }
+
   claim if are_undisturbed(pasts, event) { is_fixed_as_before(result, pasts) }
 
   var seating = Seating(event)
@@ -100,6 +115,11 @@ pub fn restore(event: Event, pasts: [Past]) -> Seating {
 
   for guest, past in pasts {
     invariant every done in 0..guest { pasts[done] == :unplaced or seating.is_fixed[done] }
+    invariant every number, each in pasts {
+      if number < event.guests.size and seating.is_fixed[number] and each == :unplaced {
+        event.guests[number].has_cancelled
+      }
+    }
 
     if past != :unplaced { seating.fix(guest) }
   }

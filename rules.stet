@@ -58,6 +58,37 @@ pub spec fn are_apart(pair: Pair, seats: [Seat]) -> Bool {
   }
 }
 
+// There's a free seat at the table, and no rule keeps the guest from it.
+pub spec fn could_join(guest: Guest, place: Table, keep_apart: [Pair], seats: [Seat]) -> Bool {
+  seats.count(seat => seat.table_id == place.id) < place.capacity
+    and can_use(guest, place)
+    and (not guest.is_young_child
+      or any seat in seats { seat.table_id == place.id and guest.adults.has(seat.guest) })
+    and every pair in keep_apart {
+      every seat in seats {
+        if seat.table_id == place.id { not is_pair_of(pair, guest.id, seat.guest) }
+      }
+    }
+}
+
+pub spec fn is_pair_of(pair: Pair, one: Str, other: Str) -> Bool {
+  (pair.first == one and pair.second == other) or (pair.first == other and pair.second == one)
+}
+
+// A young child who had a seat is the exception, since a cancellation mustn't move them.
+pub spec fn wastes_no_seat(request: Request, seats: [Seat]) -> Bool {
+  every guest in request.guests() {
+    guest.has_cancelled
+      or has_seat(guest, seats)
+      or (guest.is_young_child and has_seat(guest, request.earlier.seats))
+      or every place in request.tables { not could_join(guest, place, request.keep_apart, seats) }
+  }
+}
+
+pub spec fn has_seat(guest: Guest, seats: [Seat]) -> Bool {
+  any seat in seats { seat.guest == guest.id }
+}
+
 // The earlier plan keeps the rules, and has everyone who is coming. So it would do as it is, but
 // for any guests in it who have now cancelled.
 pub spec fn has_only_cancellations(request: Request) -> Bool {
@@ -72,9 +103,7 @@ pub spec fn has_only_cancellations(request: Request) -> Bool {
 
 pub spec fn nobody_is_late(guests: [Guest], earlier: Earlier) -> Bool {
   every guest in guests {
-    guest.has_cancelled
-      or earlier.unplaced.has(guest.id)
-      or any seat in earlier.seats { seat.guest == guest.id }
+    guest.has_cancelled or earlier.unplaced.has(guest.id) or has_seat(guest, earlier.seats)
   }
 }
 

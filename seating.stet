@@ -114,18 +114,57 @@ pub fn Seating.fix(edit self, guest: Size) {
 // Gives each waiting guest the first seat that they can take. Adults go first, since a child can
 // only follow one.
 pub fn Seating.fill(edit self) {
+  claim every guest in 0..@table_of.size { @is_settled(guest) }
+
   for guest in 0..@table_of.size {
+    invariant every done in 0..guest { @event.guests[done].is_young_child or @is_settled(done) }
+
     if not @event.guests[guest].is_young_child { @seat_anywhere(guest) }
   }
 
   for guest in 0..@table_of.size {
+    invariant every other, each in @event.guests {
+      if other < guest or not each.is_young_child { @is_settled(other) }
+    }
+
     if @event.guests[guest].is_young_child { @seat_anywhere(guest) }
   }
 }
 
 fn Seating.seat_anywhere(edit self, guest: Size) {
+  claim @is_settled(guest)
+  claim every other, each in @event.guests {
+    if (old self).is_settled(other)
+        and (@event.guests[guest].is_young_child or not each.is_young_child) {
+      @is_settled(other)
+    }
+  }
+
   if not @is_waiting(guest) { return }
   for at in 0..@taken.size {
+    invariant @table_of == old @table_of and @taken == old @taken
+    invariant every tried in 0..at { not @is_open_to(guest, tried) }
+
     if @seat(guest, at) { return }
   }
+}
+
+// The guest isn't waiting for a seat that they could take.
+pub spec fn Seating.is_settled(self, guest: Int) -> Bool {
+  0 <= guest < @table_of.size
+    and (@table_of[guest] is not none
+      or @is_fixed[guest]
+      or every at in 0..@taken.size { not @is_open_to(guest, at) })
+}
+
+pub spec fn Seating.is_open_to(self, guest: Int, at: Int) -> Bool {
+  0 <= guest < @table_of.size
+    and 0 <= at < @taken.size
+    and @taken[at] < @event.tables[at].capacity
+    and can_use(@event.guests[guest], @event.tables[at])
+    and (not @event.guests[guest].is_young_child
+      or any adult in @event.adults[guest] { @table_of[adult] is some(place) and place == at })
+    and every rival in @event.rivals[guest] {
+      not (@table_of[rival] is some(place) and place == at)
+    }
 }

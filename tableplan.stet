@@ -28,6 +28,9 @@ export fn arrange(request: Request) -> Plan fails Problem {
     every seat in result.seats { rules.is_usable(seat, guests, request.tables) }
   }
 
+  // Leaving everyone out would keep the rules above.
+  claim if succeeds { rules.wastes_no_seat(request, result.seats) }
+
   // A cancellation alone never moves anyone else.
   claim if succeeds and rules.has_only_cancellations(request) {
     rules.nobody_changes_table(request.earlier.seats, result.seats)
@@ -48,8 +51,14 @@ export fn arrange(request: Request) -> Plan fails Problem {
   var seating = improve(restore(event, pasts), Costs(request, event, wishes, pasts))
   seating.fill()
   prove if rules.has_only_cancellations(request) { repair.is_fixed_as_before(seating, pasts) }
+  seats = seats_of(seating)
+  proof plan.free_seats_are_open(request.keep_apart, seats, seating)
+  prove every pair in request.keep_apart { rules.are_apart(pair, seats) } by {
+    plan.listed_pair_is_apart(pair, seats, seating)
+  }
+
   Plan {
-    seats: seats_of(seating),
+    seats,
     unplaced: unplaced_of(seating),
     moves: moves_of(request.earlier, seating),
     unmet_wishes: unmet_wishes(wishes, seating),
