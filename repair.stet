@@ -3,6 +3,7 @@
 part proofs/repair
 
 import ./event { Event }
+import ./plan
 import ./request { Earlier, Seat }
 import ./roster { Roster }
 import ./rules
@@ -58,20 +59,15 @@ fn listed_pasts(earlier: Earlier, event: Event) -> List<Past> {
 
   listed = Roster(earlier.seats.map(seat => seat.guest) + earlier.unplaced, :listed_twice)
   prove every position, seat in earlier.seats { listed.ids[position] == seat.guest }
-  prove every position, seat in earlier.seats {
-    every other in 0..position { earlier.seats[other].guest != seat.guest }
-  }
 
   var pasts = List.filled(event.guests.size, Past.unlisted)
   for position, id in earlier.unplaced {
-    invariant every past in pasts { past == :unlisted or past == :unplaced }
     invariant lists_unplaced(pasts, earlier.unplaced[..position], event)
 
     if event.coming_guest(id) is some(guest) { pasts[guest] = :unplaced }
   }
 
   for position, seat in earlier.seats {
-    invariant lists_unplaced(pasts, earlier.unplaced, event)
     invariant lists_seats(pasts, earlier.seats[..position], event)
     invariant come_from_seats(pasts, earlier.seats, event)
     invariant count_seats(pasts, earlier.seats[..position], event)
@@ -115,11 +111,6 @@ pub fn restore(event: Event, pasts: [Past]) -> Seating {
 
   for guest, past in pasts {
     invariant every done in 0..guest { pasts[done] == :unplaced or seating.is_fixed[done] }
-    invariant every number, each in pasts {
-      if number < event.guests.size and seating.is_fixed[number] and each == :unplaced {
-        event.guests[number].has_cancelled
-      }
-    }
 
     if past != :unplaced { seating.fix(guest) }
   }

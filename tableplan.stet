@@ -45,13 +45,16 @@ export fn arrange(request: Request) -> Plan fails Problem {
     repair.rivals_are_apart(request.earlier.seats, event)
   }
 
-  prove if rules.has_only_cancellations(request) { repair.fits(request.earlier, event) }
   wishes = number_wishes(request, event)
   pasts = read_pasts(request.earlier, event)
   var seating = improve(restore(event, pasts), Costs(request, event, wishes, pasts))
   seating.fill()
   prove if rules.has_only_cancellations(request) { repair.is_fixed_as_before(seating, pasts) }
   seats = seats_of(seating)
+  proof if rules.has_only_cancellations(request) {
+    repair.fixed_seats_are_kept(request.earlier.seats, seats, pasts, seating)
+  }
+
   proof plan.free_seats_are_open(request.keep_apart, seats, seating)
   prove every pair in request.keep_apart { rules.are_apart(pair, seats) } by {
     plan.listed_pair_is_apart(pair, seats, seating)

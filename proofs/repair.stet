@@ -246,3 +246,11 @@ proof fn counts_fewer(table_of: [Size?], pasts: [Past], at: Size, missing: Int) 
     counts_fewer(table_of[..pasts.size - 1], pasts[..pasts.size - 1], at, missing)
   }
 }
+
+// Guests who are fixed where they were have the same seats in the new plan.
+pub proof fn fixed_seats_are_kept(earlier: [Seat], seats: [Seat], pasts: [Past], seating: Seating) {
+  require follow_seats(pasts, earlier, seating.event), is_fixed_as_before(seating, pasts)
+  require plan.are_seats_of(seats, seating)
+  claim rules.nobody_changes_table(earlier, seats)
+  claim rules.seats_are_kept(seating.event.guests, earlier, seats)
+}
