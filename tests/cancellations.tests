@@ -86,3 +86,19 @@ test "a child stays if another of their adults is at the table" {
   cancel(edit request, "ana")
   expect arrange(request).seats == seats_at("t1", ["raul", "leo"])
 }
+
+test "deleting a child's adult from the request is a cancellation too" {
+  households = [home([child("leo", ["raul"])]), single("raul")]
+  earlier = Earlier { seats: seats_at("t0", ["ana", "leo"]) + seats_at("t1", ["raul"]) }
+  plan = arrange(Request { households, tables: row([2, 2]), earlier })
+  expect plan.seats == seats_at("t1", ["raul"])
+  expect plan.unplaced == [Unplaced { guest: "leo", reason: :adult_cancelled }]
+}
+
+test "a child who names a new adult, when nobody has cancelled, is moved to them" {
+  households = [home([adult("ana"), child("leo", ["raul"])]), clan("a", 1), single("raul")]
+  earlier = Earlier { seats: seats_at("t0", ["ana", "leo"]) + seats_at("t1", ["a0", "raul"]) }
+  plan = arrange(Request { households, tables: row([2, 3]), earlier })
+  expect plan.unplaced == []
+  expect table_of(plan, "leo") == table_of(plan, "raul")
+}
