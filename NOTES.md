@@ -12,3 +12,15 @@
 5. Nobody is put at a table that doesn't meet their access needs.
 6. A cancellation alone never moves anyone else.
 7. Nobody is left unplaced while a seat that they could take is free, apart from the child in the first question.
+
+## Other rules
+- A guest who is coming, and whom the earlier plan neither seats nor lists as unplaced, is a late reply.
+- With no late reply, and no earlier seat that has become impossible, nobody moves. Guests who were unplaced only get seats that are free. To let others move for one of them, drop them from the earlier plan's unplaced list.
+- If a late reply comes in the same call as a cancellation, a child whose adult cancelled may be moved to another of their adults at once.
+- A repair moves nobody just for a wish, an honor or a language, and leaves alone a household that the earlier plan split. To have those weighed again, leave out the earlier plan.
+- If seats are short, the more honored get them first, and at the same honor young children come before adults. A household may be seated in part, even an adult without their child.
+- A wish never splits a household. To seat the court or the teenage cousins away from their parents, pass them as a household of their own.
+- A wish of an unplaced guest is unmet. One that names a guest who has cancelled isn't reported.
+- Languages are matched whatever their case. Ids and access needs have to match exactly.
+- A request is refused if an id is empty or repeated, or if a wish, a pair or a child names an unknown guest. The earlier plan may name guests and tables that are gone.
+- It's also refused if a pair names one guest twice, a young child is named as an adult, or a guest names adults without being marked as a young child. A young child who names no adult is just unplaced.

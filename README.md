@@ -1,2 +1,83 @@
 # Quinceañera Table Plan
-A library for a Go program that seats a large family celebration. SPEC.md says what it's for.
+A library for a Go program that seats a large family celebration by household, honor and friendship, and repairs the plan after late replies while moving few guests. It's written in Stet, and called through cgo.
+
+## Build it and try it
+You need Stet, Go 1.22 or later, and a C compiler.
+
+    stet release tableplan.stet --lib c -o hosts/go/tableplan/lib
+    cd hosts/go
+    go run ./cmd/hall
+    go test ./...
+
+The demo plans a small party, and repairs it after a cancellation and a late reply. To use the library from another Go module, run this there, with the path to hosts/go:
+
+    go mod edit -require quinceanera@v0.0.0 -replace quinceanera=PATH
+
+```go
+package main
+
+import (
+	"fmt"
+	"log"
+
+	tp "quinceanera/tableplan"
+)
+
+func main() {
+	request := tp.Request{
+		Households: []tp.Household{
+			{ID: "Ruiz", Guests: []tp.Guest{{ID: "Sofía", Honor: tp.Family}}},
+			{ID: "Garza", Guests: []tp.Guest{
+				{ID: "Rosa", Honor: tp.Godparent},
+				{ID: "Leo", YoungChild: true, Adults: []string{"Rosa"}},
+			}},
+		},
+		Tables: []tp.Table{
+			{ID: "Head", Capacity: 3},
+			{ID: "Lily", Capacity: 8, Position: tp.Position{X: 12, Y: 12}},
+		},
+	}
+	plan, err := tp.Arrange(request)
+	if err != nil {
+		log.Fatal(err)
+	}
+	fmt.Println(plan.Seats, plan.Unplaced) // [{Sofía Head} {Rosa Head} {Leo Head}] []
+
+	// To repair a plan, pass it in with the guest list as it now stands.
+	request.Earlier = plan
+	request.Households = append(request.Households, tp.Household{ID: "Miller", Guests: []tp.Guest{{ID: "Bob"}}})
+	if plan, err = tp.Arrange(request); err != nil {
+		log.Fatal(err)
+	}
+	fmt.Println(plan.Seats[3], plan.Moves, plan.Unplaced) // {Bob Lily} [] []
+}
+```
+hosts/go/tableplan/types.go describes every field. Always look at `Unplaced`, which says who has no seat and why.
+
+## How it chooses
+Within the rules below, it aims for these, in this order:
+1. Nobody who had a seat in the earlier plan goes without one.
+2. As many guests as possible are seated.
+3. Households stay whole, and few guests move. It will move three guests to avoid a split, but not four.
+4. The honored sit near the family, wishes are granted, guests sit away from the speakers, and tablemates share a language. costs.stet has the weights.
+
+The same request always gets the same plan. Two hundred guests take about a second, and two thousand about five.
+
+## What's proved
+For every plan that the Stet library returns:
+- Each guest who is coming is seated once or listed as unplaced once, and nobody else is listed.
+- No table has more guests than seats.
+- A seated young child shares a table with one of their named adults.
+- Two people who are to be kept apart never share a table.
+- Every seat is at one of the hall's tables, which meets its guest's access needs.
+- Nobody is left unplaced while there's a free seat that these rules would let them take, except perhaps a young child who had a seat in the earlier plan.
+- A cancellation alone never moves anyone else. If the earlier plan keeps the first five rules, apart from listing guests who are now marked as cancelled, nobody changes table. Everyone else keeps their seat too, except a young child with no named adult left at the table.
+
+rules.stet has the exact statements.
+
+## What's only tested
+- That a sensible request gets a plan, rather than a refusal or an internal error.
+- How good the plan is, and how few guests a repair moves. The search doesn't always find the best plan. It's compared with every possible seating of small events, and tried on two hundred guests in two hundred seats.
+- That a late reply costs nobody their seat, and that deleting a guest from the request works as a cancellation.
+- The lists of unmet wishes, moves and split households, and the reasons for being unplaced.
+- The Go package, which copies the request in and the plan out.
