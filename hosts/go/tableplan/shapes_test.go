@@ -7,6 +7,7 @@ import (
 
 // Two hundred guests in shapes that could make the search slow.
 func TestAwkwardShapes(t *testing.T) {
+	t.Parallel()
 	crowd := func() (guests []Guest) {
 		for i := range 200 {
 			guests = append(guests, Guest{ID: fmt.Sprint(i)})
@@ -41,6 +42,7 @@ func TestAwkwardShapes(t *testing.T) {
 		"everyone wishes alike": {Request{Households: singles(crowd()...), Tables: tens, Wishes: everyWish}, 200},
 	} {
 		t.Run(name, func(t *testing.T) {
+			t.Parallel()
 			if plan, _ := arrangeAndCheck(t, shape.request); len(plan.Seats) != shape.seated {
 				t.Errorf("seated %d, want %d", len(plan.Seats), shape.seated)
 			}

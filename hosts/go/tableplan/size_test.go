@@ -118,6 +118,7 @@ func guestsOf(request Request) (guests []*Guest) {
 }
 
 func TestTwoHundredGuestsInTwoHundredSeats(t *testing.T) {
+	t.Parallel()
 	for seed := range int64(8) {
 		request := celebration(seed, 20)
 		plan, tableOf := arrangeAndCheck(t, request)
@@ -144,6 +145,7 @@ func mean(numbers []float64) (mean float64) {
 }
 
 func TestRepairsAtFullSize(t *testing.T) {
+	t.Parallel()
 	for seed := range int64(4) {
 		request := celebration(seed, 20)
 		request.Earlier, _ = arrangeAndCheck(t, request)
@@ -166,6 +168,7 @@ func TestRepairsAtFullSize(t *testing.T) {
 }
 
 func TestTenTimesTheSize(t *testing.T) {
+	t.Parallel()
 	if plan, _ := arrangeAndCheck(t, celebration(0, 200)); len(plan.Unplaced) > 0 {
 		t.Errorf("left out %v", plan.Unplaced)
 	}
