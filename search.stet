@@ -41,7 +41,6 @@ pub fn improve(take seating: Seating, take costs: Costs) -> Seating {
   var search = Search { draft: Draft(seating, costs), rng: random.new(15), party_of, parties }
   search.seat_all(movable)
   search.refine(movable)
-  search.draft.seating
 }
 
 fn party_for(event: Event, guest: Size) -> Size {
@@ -59,7 +58,9 @@ fn Search.seat_all(edit self, guests: [Size]) {
   @draft.keep()
 }
 
-fn Search.refine(edit self, movable: [Size]) {
+// Returns the best seating that any round ended with, since later rounds may have made it worse.
+fn Search.refine(edit self, movable: [Size]) -> Seating {
+  var best = @draft.seating, best_cost = @draft.cost
   budget = movable.size * min(@party_of.size, large_event) * work_per_pair
   end = @draft.work + budget
   while @draft.work < end {
@@ -70,8 +71,11 @@ fn Search.refine(edit self, movable: [Size]) {
     for _ in 0..rounds_per_review {
       pool = if not troubled.is_empty() and @rng.chance(0.5) { troubled[..] } else { movable }
       @try_round(pool[@rng.below(pool.size)], slack * @rng.float())
+      if @draft.cost < best_cost { (best, best_cost) = (@draft.seating, @draft.cost) }
     }
   }
+
+  best
 }
 
 fn Search.try_round(edit self, focus: Size, slack: F64) {

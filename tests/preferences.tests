@@ -55,6 +55,20 @@ test "guests sit with those who share a language, however it's capitalized" {
   expect table_of(plan, "ana") == table_of(plan, "luz")
 }
 
+test "the smallest preference decides, when nothing else tells two seatings apart" {
+  // Everyone speaks English but for two, who only gain by sharing a table.
+  size = each(3..7)
+  (first, second) = (each(0..size), each(0..size))
+  if first >= second { return }
+
+  households = List.filled_by(size, at => {
+    speaking("g{at}", if at == first or at == second { ["Español"] } else { ["English"] })
+  })
+
+  plan = arrange(Request { households, tables: row([2, size - 2]) })
+  expect table_of(plan, "g{first}") == table_of(plan, "g{second}")
+}
+
 test "positions and capacities may be as large as their types allow" {
   (low, high) = (-2_147_483_648, 2_147_483_647)
   var request = Request { households: [clan("a", 3)], tables: row([1 << 56, 1 << 56]) }
