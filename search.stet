@@ -65,12 +65,13 @@ fn Search.refine(edit self, movable: [Size]) -> Seating {
   end = @draft.work + budget
   while @draft.work < end {
     troubled = movable.filter(guest => @draft.is_troubled(guest))
+    waiting = troubled.filter(guest => @draft.seating.is_waiting(guest))
     @draft.add_work(movable.size)
 
     slack = first_slack * F64(max(end - @draft.work, 0)) / F64(budget)
     for _ in 0..rounds_per_review {
       pool = if not troubled.is_empty() and @rng.chance(0.5) { troubled[..] } else { movable }
-      @try_round(pool[@rng.below(pool.size)], slack * @rng.float())
+      @try_round(pool[@rng.below(pool.size)], waiting, slack * @rng.float())
       if @draft.cost < best_cost { (best, best_cost) = (@draft.seating, @draft.cost) }
     }
   }
@@ -78,17 +79,27 @@ fn Search.refine(edit self, movable: [Size]) -> Seating {
   best
 }
 
-fn Search.try_round(edit self, focus: Size, slack: F64) {
+fn Search.try_round(edit self, focus: Size, waiting: [Size], slack: F64) {
   cost_before = @draft.cost
+  is_troubled = @draft.is_troubled(focus)
 
   var order: List<Size> = [@party_of[focus]]
   @lift_around(focus, edit order)
   for at in @tables_to_open(focus) { @open_table(at, edit order) }
 
+  // One guest may be keeping several others out, and it only pays to seat those all at once.
+  if not waiting.is_empty() {
+    for _ in 0..@rng.below(4) {
+      order.push_unique(@party_of[waiting[@rng.below(waiting.size)]])
+    }
+  }
+
   @rng.shuffle(edit order)
   if @rng.chance(0.3) {
-    @seat_by_chance(order[0])
+    if @rng.choice(@parties[order[0]]) is some(guest) { @seat_by_chance(guest) }
     for party in order { @send_back(party) }
+  } else if is_troubled and @rng.chance(0.5) {
+    @scatter(order)
   }
 
   if @rng.chance(0.3) { order.sort_by(party => -@parties[party].size) }
@@ -150,14 +161,28 @@ fn Search.lift_guest(edit self, guest: Size, edit lifted: List<Size>) {
   lifted.push_unique(@party_of[guest])
 }
 
-// Puts one of a party at a table whatever that costs, since a child may be better off for it.
-fn Search.seat_by_chance(edit self, party: Size) {
-  guest = @rng.choice(@parties[party]) else return
+// Puts a waiting guest at a table whatever that costs, since a child may be better off for it.
+fn Search.seat_by_chance(edit self, guest: Size) {
   open = List
     .filled_by(@draft.company.size, at => Size(at))
     .filter(at => @draft.seating.can_seat(guest, at))
   @draft.add_work(@draft.company.size)
   if @rng.choice(open) is some(at) { _ = @draft.seat(guest, at) }
+}
+
+// Seats a few guests by chance, some with their household, and a child with any of their adults.
+// That finds seatings which are only better once several have a table that isn't their own best.
+fn Search.scatter(edit self, parties: [Size]) {
+  event = @draft.seating.event
+  for _ in 0..@rng.between(2, 6) {
+    guest = @rng.choice(@parties[parties[@rng.below(parties.size)]]) else continue
+    if @rng.choice(event.adults[guest]) is some(adult) { @seat_by_chance(adult) }
+    @seat_by_chance(guest)
+
+    if @draft.seating.table_of[guest] is some(at) and @rng.chance(0.5) {
+      for other in event.members[event.household_of[guest]] { _ = @draft.seat(other, at) }
+    }
+  }
 }
 
 // Returns a party's guests to their tables in the earlier plan, where the rules allow it.

@@ -2,7 +2,7 @@
 
 import random { Rng }
 import /request { Guest, Honor, Household, Limit, Pair, Position, Request, Table, Wish }
-import ./samples { spot }
+import ./samples { home, spot }
 
 const languages: List<Text> = ["Spanish", "English", "ASL"]
 
@@ -66,4 +66,18 @@ fn random_pairs(edit rng: Rng, guests: [Guest]) -> List<Pair> {
   }
 
   pairs
+}
+
+// Two to eight guests at one to four tables, with many more pairs to keep apart.
+// There's about a seat each, and the best plan often has to leave out one guest to let in others.
+pub fn tangled_event(edit rng: Rng) -> Request {
+  var request = random_event(edit rng, 2 + rng.below(7), 1 + rng.below(4))
+  guests = request.households.flat_map(household => household.guests)
+  for _ in 0..rng.below(4) { request.keep_apart += random_pairs(edit rng, guests) }
+
+  share = guests.size.ceil_div(request.tables.size)
+  for edit place in request.tables { place.capacity = share + rng.below(3) - 1 }
+
+  if rng.chance(0.5) { request.households = guests.map(guest => home([guest])) }
+  request
 }
