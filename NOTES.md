@@ -2,6 +2,7 @@
 
 ## Open questions
 - **A young child's only named adult at the table cancels. Should the child move to another of their adults?** The child can't stay, and a cancellation mustn't move anyone. We keep both rules by listing the child as unplaced, with that reason. The next call gives them a seat if one is free beside another named adult.
+- **A guest is deleted from the request. Were they a child's adult?** We can't tell, since the child can no longer name them. So a child with no named adult left at the table is treated as above if anyone at that table was deleted. Marking a guest as cancelled, and leaving the child's adults as they were, avoids the guess.
 - **Is an access need a rule or a wish?** We take it as a rule, so a guest is listed as unplaced rather than seated at a table that they can't use.
 
 ## Rules that must always hold
@@ -17,6 +18,7 @@
 - A guest who is coming, and whom the earlier plan neither seats nor lists as unplaced, is a late reply.
 - With no late reply, and no earlier seat that has become impossible, nobody moves. Guests who were unplaced only get seats that are free. To let others move for one of them, drop them from the earlier plan's unplaced list.
 - If a late reply comes in the same call as a cancellation, a child whose adult cancelled may be moved to another of their adults at once.
+- A child who no longer names anyone at their table has changed adults. That calls for a repair, whoever else is marked as cancelled.
 - A repair moves nobody just for a wish, an honor or a language, and leaves alone a household that the earlier plan split. To have those weighed again, leave out the earlier plan.
 - If seats are short, the more honored get them first, and at the same honor young children come before adults. A household may be seated in part, even an adult without their child.
 - A wish never splits a household. To seat the court or the teenage cousins away from their parents, pass them as a household of their own.

@@ -70,7 +70,7 @@ For every plan that the Stet library returns:
 - A seated young child shares a table with one of their named adults.
 - Two people who are to be kept apart never share a table.
 - Every seat is at one of the hall's tables, which meets its guest's access needs.
-- Nobody is left unplaced while there's a free seat that these rules would let them take, except perhaps a young child who had a seat in the earlier plan.
+- Nobody is left unplaced while there's a free seat that these rules would let them take, except perhaps a young child whose last adult at their table has just cancelled.
 - A cancellation alone never moves anyone else. If the earlier plan keeps the first five rules, apart from listing guests who are now marked as cancelled, nobody changes table. Everyone else keeps their seat too, except a young child with no named adult left at the table.
 
 rules.stet has the exact statements.

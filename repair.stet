@@ -23,10 +23,12 @@ pub fn read_pasts(earlier: Earlier, event: Event) -> List<Past> {
   claim if succeeds { result.size == event.guests.size }
   claim if succeeds {
     every number, guest in event.guests {
-      if result[number] is :stranded(_) {
-        guest.is_young_child and rules.has_seat(guest, earlier.seats)
-      }
+      if result[number] is :stranded(_) { rules.is_stranded(guest, event.guests, earlier.seats) }
     }
+  }
+
+  claim if succeeds and nobody_is_unlisted(result, event) {
+    rules.nobody_is_late(event.guests, earlier)
   }
 
   claim if succeeds and fits(earlier, event) { are_undisturbed(result, event) }
@@ -43,7 +45,7 @@ pub fn read_pasts(earlier: Earlier, event: Event) -> List<Past> {
 
     if past is :seated(at)
         and lacks_adult(guest, at, listed, event)
-        and has_cancellation(at, earlier.seats, event) {
+        and had_adult(guest, at, earlier.seats, event) {
       pasts[guest] = :stranded(at)
     }
   }
@@ -64,11 +66,14 @@ fn listed_pasts(earlier: Earlier, event: Event) -> List<Past> {
   for position, id in earlier.unplaced {
     invariant lists_unplaced(pasts, earlier.unplaced[..position], event)
 
+    invariant come_from_unplaced(pasts, earlier.unplaced, event)
+
     if event.coming_guest(id) is some(guest) { pasts[guest] = :unplaced }
   }
 
   for position, seat in earlier.seats {
     invariant lists_seats(pasts, earlier.seats[..position], event)
+    invariant come_from_unplaced(pasts, earlier.unplaced, event)
     invariant come_from_seats(pasts, earlier.seats, event)
     invariant count_seats(pasts, earlier.seats[..position], event)
 
@@ -88,17 +93,26 @@ fn lacks_adult(guest: Size, at: Size, pasts: [Past], event: Event) -> Bool {
     and not event.adults[guest].any(adult => pasts[adult] == :seated(at))
 }
 
-fn has_cancellation(at: Size, seats: [Seat], event: Event) -> Bool {
-  seats.any(seat => seat.table_id == event.tables[at].id and event.coming_guest(seat.guest) is none)
+// A guest who was deleted from the request can't be named, but may have been the child's adult.
+fn had_adult(child: Size, at: Size, seats: [Seat], event: Event) -> Bool {
+  proved require child < event.guests.size and at < event.tables.size
+  claim result == rules.had_adult(event.guests[child], event.tables[at].id, event.guests, seats)
+
+  seats.any(seat => {
+    seat.table_id == event.tables[at].id
+      and (event.guests[child].adults.has(seat.guest) or event.roster.find(seat.guest) is none)
+  })
 }
 
 // Puts the guests back where they were, as far as the rules allow. If nothing but cancellations
 // has happened, they're fixed there, and only those who were unplaced can still be given seats.
 pub fn restore(event: Event, pasts: [Past]) -> Seating {
+  proved require pasts.size == event.guests.size
   claim identical(result.event, event)
   claim every number, past in pasts {
-    if number < event.guests.size and result.is_fixed[number] and result.table_of[number] is none {
-      event.guests[number].has_cancelled or past is :stranded(_)
+    if result.is_fixed[number] and result.table_of[number] is none {
+      event.guests[number].has_cancelled
+        or (past is :stranded(_) and nobody_is_unlisted(pasts, event))
     }
   }
 
@@ -108,6 +122,7 @@ pub fn restore(event: Event, pasts: [Past]) -> Seating {
   seat_again(edit seating, pasts, children: false)
   seat_again(edit seating, pasts, children: true)
   if needs_repair(seating, pasts) { return seating }
+  prove nobody_is_unlisted(pasts, event)
 
   for guest, past in pasts {
     invariant every done in 0..guest { pasts[done] == :unplaced or seating.is_fixed[done] }
@@ -120,6 +135,11 @@ pub fn restore(event: Event, pasts: [Past]) -> Seating {
 
 // Gives the adults, or else the children, their earlier seats where the rules allow it.
 fn seat_again(edit seating: Seating, pasts: [Past], children: Bool) {
+  proved require pasts.size == seating.table_of.size
+  claim every guest, past in pasts {
+    if past is not :seated(_) { seating.table_of[guest] == (old seating).table_of[guest] }
+  }
+
   spec is_ready = are_undisturbed(pasts, (old seating).event)
     and is_partly_restored(old seating, pasts, if children { pasts.size } else { 0 }, 0)
   claim if is_ready {
@@ -150,6 +170,11 @@ fn seat_again(edit seating: Seating, pasts: [Past], children: Bool) {
 // Says whether someone has replied late, or can't have their seat for a reason other than a
 // cancellation.
 fn needs_repair(seating: Seating, pasts: [Past]) -> Bool {
+  proved require pasts.size == seating.table_of.size
+  claim result == any guest, past in pasts {
+    seating.is_waiting(guest) and past is not :unplaced | :stranded(_)
+  }
+
   for guest, past in pasts {
     if seating.is_waiting(guest) and past is not :unplaced | :stranded(_) { return true }
   }

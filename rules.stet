@@ -75,14 +75,37 @@ pub spec fn is_pair_of(pair: Pair, one: Str, other: Str) -> Bool {
   (pair.first == one and pair.second == other) or (pair.first == other and pair.second == one)
 }
 
-// A young child who had a seat is the exception, since a cancellation mustn't move them.
+// A stranded child is the exception unless someone has replied late, since a cancellation alone
+// mustn't move them.
 pub spec fn wastes_no_seat(request: Request, seats: [Seat]) -> Bool {
   every guest in request.guests() {
     guest.has_cancelled
       or has_seat(guest, seats)
-      or (guest.is_young_child and has_seat(guest, request.earlier.seats))
+      or (is_stranded(guest, request.guests(), request.earlier.seats)
+        and nobody_is_late(request.guests(), request.earlier))
       or every place in request.tables { not could_join(guest, place, request.keep_apart, seats) }
   }
+}
+
+// This young child's last adult at their earlier table has just cancelled.
+pub spec fn is_stranded(child: Guest, guests: [Guest], earlier: [Seat]) -> Bool {
+  child.is_young_child and any seat in earlier {
+    seat.guest == child.id
+      and had_adult(child, seat.table_id, guests, earlier)
+      and not has_adult_left(child, seat, guests, earlier)
+  }
+}
+
+// A child can't name a guest who has been deleted, so any such guest may have been their adult.
+pub spec fn had_adult(child: Guest, table_id: Str, guests: [Guest], earlier: [Seat]) -> Bool {
+  any other in earlier {
+    other.table_id == table_id
+      and (child.adults.has(other.guest) or not is_guest(other.guest, guests))
+  }
+}
+
+pub spec fn is_guest(id: Str, guests: [Guest]) -> Bool {
+  any guest in guests { guest.id == id }
 }
 
 pub spec fn has_seat(guest: Guest, seats: [Seat]) -> Bool {

@@ -42,6 +42,7 @@ pub spec fn follow_seats(pasts: [Past], seats: [Seat], event: Event) -> Bool {
 spec fn are_listed(pasts: [Past], earlier: Earlier, event: Event) -> Bool {
   lists_unplaced(pasts, earlier.unplaced, event)
     and lists_seats(pasts, earlier.seats, event)
+    and come_from_unplaced(pasts, earlier.unplaced, event)
     and come_from_seats(pasts, earlier.seats, event)
     and count_seats(pasts, earlier.seats, event)
 }
@@ -70,6 +71,12 @@ spec fn is_past_of(past: Past, seat: Seat, event: Event) -> Bool {
   }
 }
 
+spec fn come_from_unplaced(pasts: [Past], unplaced: [Text], event: Event) -> Bool {
+  pasts.size == event.guests.size and every number, guest in event.guests {
+    if pasts[number] == :unplaced { unplaced.has(guest.id) }
+  }
+}
+
 spec fn come_from_seats(pasts: [Past], seats: [Seat], event: Event) -> Bool {
   pasts.size == event.guests.size and every number, guest in event.guests {
     pasts[number] is :unlisted | :unplaced
@@ -89,17 +96,20 @@ spec fn is_marked(past: Past, guest: Int, listed: [Past], seats: [Seat], event: 
   0 <= guest < listed.size
     and listed.size == event.guests.size
     and if listed[guest] is :seated(at)
+        and at < event.tables.size
         and event.guests[guest].is_young_child
-        and (every adult in event.adults[guest] { listed[adult] != :seated(at) }) {
+        and (every adult in event.adults[guest] { listed[adult] != :seated(at) })
+        and rules.had_adult(event.guests[guest], event.tables[at].id, event.guests, seats) {
           past == :stranded(at)
-            or (past == :seated(at) and at < event.tables.size and every seat in seats {
-              if seat.table_id == event.tables[at].id {
-                any each in event.guests { each.id == seat.guest and not each.has_cancelled }
-              }
-            })
         } else {
           past == listed[guest]
         }
+}
+
+pub spec fn nobody_is_unlisted(pasts: [Past], event: Event) -> Bool {
+  every number, past in pasts {
+    if number < event.guests.size and past == :unlisted { event.guests[number].has_cancelled }
+  }
 }
 
 proof fn marking_is_undisturbed(pasts: [Past], listed: [Past], earlier: Earlier, event: Event) {

@@ -102,3 +102,14 @@ test "a child who names a new adult, when nobody has cancelled, is moved to them
   expect plan.unplaced == []
   expect table_of(plan, "leo") == table_of(plan, "raul")
 }
+
+test "a child who names a new adult is moved to them, even if someone else at the table cancels" {
+  households = [home([adult("ana"), child("leo", ["raul"])]), single("luz"), single("raul")]
+  earlier = Earlier { seats: seats_at("t0", ["ana", "leo", "luz"]) + seats_at("t1", ["raul"]) }
+  var request = Request { households, tables: row([3, 2]), earlier }
+  cancel(edit request, "luz")
+
+  plan = arrange(request)
+  expect plan.unplaced == []
+  expect table_of(plan, "leo") == table_of(plan, "raul")
+}

@@ -34,12 +34,31 @@ pub fn expect_rules(request: Request, plan: Plan) {
   expect is_allowed(request, plan.seats)
 
   for left_out in plan.unplaced {
-    if left_out.reason == :adult_cancelled { continue }
+    if left_out.reason == :adult_cancelled {
+      expect has_just_lost_adult(request, left_out.guest)
+      continue
+    }
+
     for place in request.tables {
       extra = Seat { guest: left_out.guest, table_id: place.id }
       expect not is_allowed(request, plan.seats + [extra])
     }
   }
+}
+
+// This young child's earlier table has none of their adults left. It had one, or else a guest who
+// has been deleted from the request, and so can no longer be named.
+fn has_just_lost_adult(request: Request, id: Str) -> Bool {
+  guests = coming(request)
+  child = guests.first_where(guest => guest.id == id) else return false
+  seat = request.earlier.seats.first_where(each => each.guest == id) else return false
+  company =
+    request.earlier.seats.filter(each => each.table_id == seat.table_id).map(each => each.guest)
+  invited = request.households.flat_map(household => household.guests.map(guest => guest.id))
+
+  child.is_young_child
+    and not guests.any(guest => child.adults.has(guest.id) and company.has(guest.id))
+    and company.any(other => child.adults.has(other) or not invited.has(other))
 }
 
 pub fn is_unmet(request: Request, seats: [Seat], wish: Wish) -> Bool {
