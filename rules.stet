@@ -112,16 +112,43 @@ pub spec fn has_seat(guest: Guest, seats: [Seat]) -> Bool {
   any seat in seats { seat.guest == guest.id }
 }
 
-// The earlier plan keeps the rules, and has everyone who is coming. So it would do as it is, but
-// for any guests in it who have now cancelled.
+// The earlier plan would do as it is, but for any guests in it who have now cancelled. Those may be
+// marked as cancelled, or deleted from the request.
 pub spec fn has_only_cancellations(request: Request) -> Bool {
+  earlier_seats_still_work(request) and nobody_is_late(request.guests(), request.earlier)
+}
+
+// The earlier seats of those who are still coming keep the rules, apart from a stranded child's.
+pub spec fn earlier_seats_still_work(request: Request) -> Bool {
   guests = request.guests()
   seats = request.earlier.seats
-  is_within_capacity(request.tables, seats)
-    and children_have_adults(guests, seats)
-    and (every pair in request.keep_apart { are_apart(pair, seats) })
-    and (every seat in seats { is_usable(seat, guests, request.tables) })
-    and nobody_is_late(guests, request.earlier)
+  have_room(request.tables, guests, seats)
+    and still_suit(guests, request.tables, seats)
+    and every pair in request.keep_apart {
+      if is_coming(pair.first, guests) and is_coming(pair.second, guests) { are_apart(pair, seats) }
+    }
+}
+
+pub spec fn is_coming(id: Str, guests: [Guest]) -> Bool {
+  any guest in guests { guest.id == id and not guest.has_cancelled }
+}
+
+pub spec fn have_room(tables: [Table], guests: [Guest], earlier: [Seat]) -> Bool {
+  every place in tables {
+    earlier.count(seat => seat.table_id == place.id and is_coming(seat.guest, guests))
+      <= place.capacity
+  }
+}
+
+pub spec fn still_suit(guests: [Guest], tables: [Table], earlier: [Seat]) -> Bool {
+  every guest in guests {
+    every seat in earlier {
+      if seat.guest == guest.id and not guest.has_cancelled {
+        (any place in tables { place.id == seat.table_id and can_use(guest, place) })
+          and (not guest.is_young_child or had_adult(guest, seat.table_id, guests, earlier))
+      }
+    }
+  }
 }
 
 pub spec fn nobody_is_late(guests: [Guest], earlier: Earlier) -> Bool {

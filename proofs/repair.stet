@@ -3,9 +3,8 @@
 part of repair
 
 pub spec fn fits(earlier: Earlier, event: Event) -> Bool {
-  rules.is_within_capacity(event.tables, earlier.seats)
-    and rules.children_have_adults(event.guests, earlier.seats)
-    and (every seat in earlier.seats { rules.is_usable(seat, event.guests, event.tables) })
+  rules.have_room(event.tables, event.guests, earlier.seats)
+    and rules.still_suit(event.guests, event.tables, earlier.seats)
     and rules.nobody_is_late(event.guests, earlier)
     and rivals_are_apart(earlier.seats, event)
 }
@@ -15,7 +14,10 @@ pub spec fn rivals_are_apart(seats: [Seat], event: Event) -> Bool {
     every rival in rivals {
       every one in seats {
         every other in seats {
-          if one.guest == event.guests[guest].id and other.guest == event.guests[rival].id {
+          if one.guest == event.guests[guest].id
+              and other.guest == event.guests[rival].id
+              and not event.guests[guest].has_cancelled
+              and not event.guests[rival].has_cancelled {
             one.table_id != other.table_id
           }
         }
@@ -88,7 +90,9 @@ spec fn come_from_seats(pasts: [Past], seats: [Seat], event: Event) -> Bool {
 
 spec fn count_seats(pasts: [Past], seats: [Seat], event: Event) -> Bool {
   every at, place in event.tables {
-    pasts.count(past => past == :seated(at)) <= seats.count(seat => seat.table_id == place.id)
+    pasts.count(past => past == :seated(at)) <= seats.count(
+      seat => seat.table_id == place.id and rules.is_coming(seat.guest, event.guests)
+    )
   }
 }
 
@@ -150,7 +154,7 @@ proof fn marking_is_undisturbed(pasts: [Past], listed: [Past], earlier: Earlier,
   }
 }
 
-// A child who wasn't marked as stranded has an adult, since the earlier plan gave them one.
+// A child who wasn't marked as stranded has an adult, since their table had one.
 proof fn child_has_adult(
   child: Int,
   pasts: [Past],
@@ -162,31 +166,6 @@ proof fn child_has_adult(
   require 0 <= child < pasts.size, is_marked(pasts[child], child, listed, earlier.seats, event)
   claim if pasts[child] is :seated(at) and event.guests[child].is_young_child {
     any adult in event.adults[child] { listed[adult] == :seated(at) }
-  }
-
-  guest = event.guests[child]
-  if pasts[child] is :seated(at) and guest.is_young_child {
-    prove listed[child] == :seated(at)
-    prove any seat in earlier.seats {
-      seat.guest == guest.id and seat.table_id == event.tables[at].id
-    }
-
-    prove any other in earlier.seats {
-      other.table_id == event.tables[at].id and guest.adults.has(other.guest)
-    }
-
-    if earlier.seats.first_where(
-      each => each.table_id == event.tables[at].id and guest.adults.has(each.guest)
-    ) is some(other) {
-      prove any adult in event.adults[child] { event.guests[adult].id == other.guest }
-      if event.adults[child].first_where(each => event.guests[each].id == other.guest)
-          is some(adult) {
-        prove if not event.guests[adult].has_cancelled { listed[adult] == :seated(at) }
-        prove every each in event.guests {
-          if each.id == other.guest { each.has_cancelled == event.guests[adult].has_cancelled }
-        }
-      }
-    }
   }
 }
 

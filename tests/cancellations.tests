@@ -5,15 +5,26 @@ import /tableplan { arrange }
 import ./model { coming, expect_rules }
 import ./random_events { random_event }
 import ./samples {
-  adult, as_earlier, cancel, child, clan, home, pair, row, seats_at, single, table_of,
+  adult, as_earlier, cancel, child, clan, delete, home, pair, row, seats_at, single, table_of,
 }
 
 test "however many cancel, one call after another, nobody else is moved" (seed: u32) {
+  expect_nobody_moves(seed, share_deleted: 0.0)
+}
+
+test "nor is anyone moved if some or all of those are deleted from the request" (seed: u32) {
+  expect_nobody_moves(seed, share_deleted: if seed % 2 == 0 { 0.5 } else { 1.0 })
+}
+
+fn expect_nobody_moves(seed: u32, share_deleted: F64) {
   var rng = random.new(seed)
   var request = random_event(edit rng, 12, 3), before = arrange(request)
   for _ in 0..3 {
     request.earlier = as_earlier(before)
-    for _ in 0..rng.below(4) { cancel(edit request, "g{rng.below(12)}") }
+    for _ in 0..rng.below(4) {
+      id = "g{rng.below(12)}"
+      if rng.chance(share_deleted) { delete(edit request, id) } else { cancel(edit request, id) }
+    }
 
     after = arrange(request)
     expect_rules(request, after)
@@ -112,4 +123,16 @@ test "a child who names a new adult is moved to them, even if someone else at th
   plan = arrange(request)
   expect plan.unplaced == []
   expect table_of(plan, "leo") == table_of(plan, "raul")
+}
+
+test "nobody moves when the hall also takes away the seats of those who cancelled" {
+  // Any repair would move Luz, to make room for the guest who needs the ramp.
+  households = [clan("a", 3), single("luz"), home([Guest { id: "abuela", needs: ["ramp"] }])]
+  seats = seats_at("t0", ["a0", "a1"]) + seats_at("t1", ["luz"]) + seats_at("patio", ["a2"])
+  earlier = Earlier { seats, unplaced: ["abuela"] }
+  var request = Request { households, tables: row([1, 1, 1]), earlier }
+  request.tables[1].access.push("ramp")
+  cancel(edit request, "a1")
+  delete(edit request, "a2")
+  expect arrange(request).seats == seats_at("t0", ["a0"]) + seats_at("t1", ["luz"])
 }

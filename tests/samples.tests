@@ -42,6 +42,20 @@ pub fn as_earlier(plan: Plan) -> Earlier {
   Earlier { seats: plan.seats, unplaced: plan.unplaced.map(each => each.guest) }
 }
 
+// Takes the guest out of the request, and out of everything that names them but the earlier plan.
+pub fn delete(edit request: Request, id: Str) {
+  for edit household in request.households {
+    household.guests.retain(guest => guest.id != id)
+    for edit guest in household.guests { guest.adults.retain(named => named != id) }
+  }
+
+  request.keep_apart.retain(two => two.first != id and two.second != id)
+  request.wishes.retain(wish => match wish {
+    :together(two) => two.first != id and two.second != id
+    :near_family(limit) | :away_from_speakers(limit) => limit.guest != id
+  })
+}
+
 pub fn cancel(edit request: Request, id: Str) {
   for edit household in request.households {
     for edit guest in household.guests {
