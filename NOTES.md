@@ -13,6 +13,7 @@
 5. Nobody is put at a table that doesn't meet their access needs.
 6. A cancellation alone never moves anyone else.
 7. Nobody is left unplaced while a seat that they could take is free, apart from the child in the first question.
+8. A late reply costs nobody their seat.
 
 ## Other rules
 - A guest who is coming, and whom the earlier plan neither seats nor lists as unplaced, is a late reply.

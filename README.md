@@ -72,12 +72,13 @@ For every plan that the Stet library returns:
 - Every seat is at one of the hall's tables, which meets its guest's access needs.
 - Nobody is left unplaced while there's a free seat that these rules would let them take, except perhaps a young child whose last adult at their table has just cancelled.
 - A cancellation alone never moves anyone else. If nobody has replied late, and the earlier seats of those who are still coming keep the rules, nobody changes table, whether those who cancelled are marked or deleted. Everyone else keeps their seat too, except a young child with no named adult left at the table.
+- A late reply costs nobody their seat. If the earlier seats still keep the rules, all those guests have a seat, apart from the same child.
 
 rules.stet has the exact statements.
 
 ## What's only tested
 - That a sensible request gets a plan, rather than a refusal or an internal error.
 - How good the plan is, and how few guests a repair moves. The search doesn't always find the best plan. It's compared with every possible seating of small events, and tried on two hundred guests in two hundred seats.
-- That a late reply costs nobody their seat.
+- That a late reply costs nobody their seat when some earlier seats have also become impossible.
 - The lists of unmet wishes, moves and split households, and the reasons for being unplaced.
 - The Go package, which copies the request in and the plan out.

@@ -138,8 +138,7 @@ fn Costs.wishes_granted(self, guest: Size, at: Size, company: [Size]) -> Int {
 fn Costs.of_no_seat(self, number: Size) -> Int {
   guest = @event.guests[number]
   priority = 2 * Int(guest.honor) + Int(guest.is_young_child)
-  had_seat = @pasts[number] is :seated(_) | :table_removed
-  unplaced_cost + priority * priority_cost + Int(had_seat) * lost_seat_cost
+  unplaced_cost + priority * priority_cost + Int(@pasts[number].had_seat()) * lost_seat_cost
 }
 
 fn Costs.of_table(self, number: Size, at: Size) -> Int {

@@ -2,11 +2,13 @@
 
 part proofs/repair
 
+import ./costs { Costs }
 import ./event { Event }
 import ./plan
 import ./request { Earlier, Seat }
 import ./roster { Roster }
 import ./rules
+import ./search { improve }
 import ./seating { Seating }
 
 // What the earlier plan had for a guest. With no earlier plan, everyone is unlisted.
@@ -18,6 +20,8 @@ pub type Past =
   // A young child whom a cancellation has left without a named adult at their table.
   | stranded(Size)
 
+pub fn Past.had_seat(self) -> Bool { self is :seated(_) | :table_removed }
+
 // Returns each guest's past. A guest who is no longer in the request is taken to have cancelled.
 pub fn read_pasts(earlier: Earlier, event: Event) -> List<Past> {
   claim if succeeds { result.size == event.guests.size }
@@ -27,11 +31,11 @@ pub fn read_pasts(earlier: Earlier, event: Event) -> List<Past> {
     }
   }
 
-  claim if succeeds and nobody_is_unlisted(result, event) {
-    rules.nobody_is_late(event.guests, earlier)
+  claim if succeeds {
+    nobody_is_unlisted(result, event) == rules.nobody_is_late(event.guests, earlier)
   }
 
-  claim if succeeds and fits(earlier, event) { are_undisturbed(result, event) }
+  claim if succeeds and fits(earlier, event) { may_all_stay(result, event) }
   claim if succeeds and fits(earlier, event) { follow_seats(result, earlier.seats, event) }
 
   listed = listed_pasts(earlier, event)
@@ -50,7 +54,7 @@ pub fn read_pasts(earlier: Earlier, event: Event) -> List<Past> {
     }
   }
 
-  proof if fits(earlier, event) { marking_is_undisturbed(pasts, listed, earlier, event) }
+  proof if fits(earlier, event) { marking_lets_all_stay(pasts, listed, earlier, event) }
   proof if fits(earlier, event) { marking_follows_seats(pasts, listed, earlier, event) }
   pasts
 }
@@ -116,7 +120,10 @@ pub fn restore(event: Event, pasts: [Past]) -> Seating {
     }
   }
 
-  claim if are_undisturbed(pasts, event) { is_fixed_as_before(result, pasts) }
+  claim if may_all_stay(pasts, event) { is_seated_as_before(result, pasts) }
+  claim if may_all_stay(pasts, event) and nobody_is_unlisted(pasts, event) {
+    is_fixed_as_before(result, pasts)
+  }
 
   var seating = Seating(event)
   seat_again(edit seating, pasts, children: false)
@@ -140,7 +147,7 @@ fn seat_again(edit seating: Seating, pasts: [Past], children: Bool) {
     if past is not :seated(_) { seating.table_of[guest] == (old seating).table_of[guest] }
   }
 
-  spec is_ready = are_undisturbed(pasts, (old seating).event)
+  spec is_ready = may_all_stay(pasts, (old seating).event)
     and is_partly_restored(old seating, pasts, if children { pasts.size } else { 0 }, 0)
   claim if is_ready {
     is_partly_restored(seating, pasts, pasts.size, if children { pasts.size } else { 0 })
@@ -180,4 +187,42 @@ fn needs_repair(seating: Seating, pasts: [Past]) -> Bool {
   }
 
   false
+}
+
+// Searches on from a restored seating. The costs make it very unlikely that a guest gives up their
+// seat for newcomers. If one does, this searches again with everyone fixed where they were.
+pub fn rearrange(take restored: Seating, pasts: [Past], costs: Costs) -> Seating {
+  proved require pasts.size == restored.table_of.size
+  spec start = old restored
+
+  claim identical(result.event, start.event)
+  claim if is_seated_as_before(start, pasts) { is_still_seated(result, pasts) }
+  claim if is_fixed_as_before(start, pasts) { is_fixed_as_before(result, pasts) }
+  claim every guest, place in result.table_of {
+    if result.is_fixed[guest] and place is none {
+      start.is_fixed[guest] and start.table_of[guest] is none
+    }
+  }
+
+  improved = improve(restored, costs)
+  if not costs_a_seat(restored, improved, pasts) { return improved }
+
+  restored.fix_seated()
+  improve(restored, costs)
+}
+
+// Says whether a guest has lost their seat, and it wasn't to make way for another who had one.
+fn costs_a_seat(restored: Seating, improved: Seating, pasts: [Past]) -> Bool {
+  proved require pasts.size == restored.table_of.size and pasts.size == improved.table_of.size
+  claim if is_seated_as_before(restored, pasts) { result == not is_still_seated(improved, pasts) }
+
+  var is_lost = false
+  for guest, past in pasts {
+    (was_seated, is_seated) =
+      (restored.table_of[guest] is not none, improved.table_of[guest] is not none)
+    if past.had_seat() and not was_seated and is_seated { return false }
+    if was_seated and not is_seated { is_lost = true }
+  }
+
+  is_lost
 }

@@ -178,6 +178,19 @@ pub spec fn seats_are_kept(guests: [Guest], earlier: [Seat], seats: [Seat]) -> B
   }
 }
 
+// The same guests have a seat, though it may be at another table.
+pub spec fn nobody_loses_seat(guests: [Guest], earlier: [Seat], seats: [Seat]) -> Bool {
+  every guest in guests {
+    every seat in earlier {
+      if seat.guest == guest.id
+          and not guest.has_cancelled
+          and (not guest.is_young_child or has_adult_left(guest, seat, guests, earlier)) {
+        has_seat(guest, seats)
+      }
+    }
+  }
+}
+
 pub spec fn has_adult_left(child: Guest, seat: Seat, guests: [Guest], earlier: [Seat]) -> Bool {
   any adult in guests {
     any other in earlier {

@@ -111,18 +111,32 @@ pub fn Seating.fix(edit self, guest: Size) {
   @fixed_at = proof_only(@table_of)
 }
 
+pub fn Seating.fix_seated(edit self) {
+  claim identical(@event, old @event) and @table_of == old @table_of
+  claim every guest, place in @table_of {
+    @is_fixed[guest] == ((old @is_fixed)[guest] or place is not none)
+  }
+
+  for guest in 0..@table_of.size {
+    if @table_of[guest] is not none { @fix(guest) }
+  }
+}
+
 // Gives each waiting guest the first seat that they can take. Adults go first, since a child can
 // only follow one.
 pub fn Seating.fill(edit self) {
   claim every guest in 0..@table_of.size { @is_settled(guest) }
+  claim keeps_seats(old @table_of, @table_of)
 
   for guest in 0..@table_of.size {
+    invariant keeps_seats(old @table_of, @table_of)
     invariant every done in 0..guest { @event.guests[done].is_young_child or @is_settled(done) }
 
     if not @event.guests[guest].is_young_child { @seat_anywhere(guest) }
   }
 
   for guest in 0..@table_of.size {
+    invariant keeps_seats(old @table_of, @table_of)
     invariant every other, each in @event.guests {
       if other < guest or not each.is_young_child { @is_settled(other) }
     }
@@ -133,6 +147,7 @@ pub fn Seating.fill(edit self) {
 
 fn Seating.seat_anywhere(edit self, guest: Size) {
   claim @is_settled(guest)
+  claim keeps_seats(old @table_of, @table_of)
   claim every other, each in @event.guests {
     if (old self).is_settled(other)
         and (@event.guests[guest].is_young_child or not each.is_young_child) {
@@ -147,6 +162,11 @@ fn Seating.seat_anywhere(edit self, guest: Size) {
 
     if @seat(guest, at) { return }
   }
+}
+
+spec fn keeps_seats(before: [Size?], after: [Size?]) -> Bool {
+  before.size == after.size
+    and every guest, place in before { place is none or after[guest] == place }
 }
 
 // The guest isn't waiting for a seat that they could take.

@@ -3,10 +3,9 @@
 import ./costs { Costs }
 import ./event { Event }
 import ./plan { Plan, moves_of, seats_of, splits_of, unplaced_of }
-import ./repair { read_pasts, restore }
+import ./repair { read_pasts, rearrange, restore }
 import ./request { Problem, Request }
 import ./rules
-import ./search { improve }
 import ./wishes { number_wishes, unmet_wishes }
 
 // Seats the guests, starting from the earlier plan if the request has one.
@@ -40,19 +39,28 @@ export fn arrange(request: Request) -> Plan fails Problem {
     rules.seats_are_kept(guests, request.earlier.seats, result.seats)
   }
 
+  // A late reply costs nobody their seat.
+  claim if succeeds and rules.earlier_seats_still_work(request) {
+    rules.nobody_loses_seat(guests, request.earlier.seats, result.seats)
+  }
+
   event = Event(request)
-  prove if rules.has_only_cancellations(request) {
+  prove if rules.earlier_seats_still_work(request) {
     repair.rivals_are_apart(request.earlier.seats, event)
   }
 
   wishes = number_wishes(request, event)
   pasts = read_pasts(request.earlier, event)
-  var seating = improve(restore(event, pasts), Costs(request, event, wishes, pasts))
+  var seating = rearrange(restore(event, pasts), pasts, Costs(request, event, wishes, pasts))
   seating.fill()
   prove if rules.has_only_cancellations(request) { repair.is_fixed_as_before(seating, pasts) }
   seats = seats_of(seating)
   proof if rules.has_only_cancellations(request) {
     repair.fixed_seats_are_kept(request.earlier.seats, seats, pasts, seating)
+  }
+
+  proof if rules.earlier_seats_still_work(request) {
+    repair.seated_guests_are_listed(request.earlier.seats, seats, pasts, seating)
   }
 
   proof plan.free_seats_are_open(request.keep_apart, seats, seating)

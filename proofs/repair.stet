@@ -1,11 +1,10 @@
-// Why a cancellation alone leaves everyone else fixed in their seats.
+// Why a cancellation alone moves nobody, and a late reply costs nobody their seat.
 
 part of repair
 
 pub spec fn fits(earlier: Earlier, event: Event) -> Bool {
   rules.have_room(event.tables, event.guests, earlier.seats)
     and rules.still_suit(event.guests, event.tables, earlier.seats)
-    and rules.nobody_is_late(event.guests, earlier)
     and rivals_are_apart(earlier.seats, event)
 }
 
@@ -116,14 +115,14 @@ pub spec fn nobody_is_unlisted(pasts: [Past], event: Event) -> Bool {
   }
 }
 
-proof fn marking_is_undisturbed(pasts: [Past], listed: [Past], earlier: Earlier, event: Event) {
+proof fn marking_lets_all_stay(pasts: [Past], listed: [Past], earlier: Earlier, event: Event) {
   require fits(earlier, event), are_listed(listed, earlier, event), pasts.size == listed.size
   require every guest, past in pasts { is_marked(past, guest, listed, earlier.seats, event) }
   require every at in 0..event.tables.size {
     pasts.count(each => each == :seated(at)) <= listed.count(each => each == :seated(at))
   }
 
-  claim are_undisturbed(pasts, event)
+  claim may_all_stay(pasts, event)
 
   prove every guest, past in pasts {
     if past is :seated(at) {
@@ -148,10 +147,6 @@ proof fn marking_is_undisturbed(pasts: [Past], listed: [Past], earlier: Earlier,
   prove every guest, past in pasts {
     if past is :seated(at) { may_stay(guest, at, pasts, event) }
   }
-
-  prove every guest, past in pasts {
-    if past is :unlisted | :table_removed { event.guests[guest].has_cancelled }
-  }
 }
 
 // A child who wasn't marked as stranded has an adult, since their table had one.
@@ -175,8 +170,8 @@ proof fn marking_follows_seats(pasts: [Past], listed: [Past], earlier: Earlier, 
   claim follow_seats(pasts, earlier.seats, event)
 }
 
-// Nobody has replied late, and the rules let everyone who was seated stay.
-pub spec fn are_undisturbed(pasts: [Past], event: Event) -> Bool {
+// The rules let everyone who was seated stay.
+pub spec fn may_all_stay(pasts: [Past], event: Event) -> Bool {
   pasts.size == event.guests.size
     and (every at, place in event.tables {
       pasts.count(past => past == :seated(at)) <= place.capacity
@@ -184,8 +179,8 @@ pub spec fn are_undisturbed(pasts: [Past], event: Event) -> Bool {
     and every guest, past in pasts {
       match past {
         :seated(at) => may_stay(guest, at, pasts, event)
-        :unlisted | :table_removed => event.guests[guest].has_cancelled
-        :unplaced | :stranded(_) => true
+        :table_removed => false
+        :unlisted | :unplaced | :stranded(_) => true
       }
     }
 }
@@ -203,6 +198,18 @@ spec fn may_stay(guest: Int, at: Size, pasts: [Past], event: Event) -> Bool {
 
 spec fn seat_in(past: Past) -> Size? {
   if past is :seated(at) { at } else { none }
+}
+
+pub spec fn is_seated_as_before(seating: Seating, pasts: [Past]) -> Bool {
+  pasts.size == seating.table_of.size and every guest, past in pasts {
+    past != :table_removed and seating.table_of[guest] == seat_in(past)
+  }
+}
+
+pub spec fn is_still_seated(seating: Seating, pasts: [Past]) -> Bool {
+  pasts.size == seating.table_of.size and every guest, past in pasts {
+    if past is :seated(_) { seating.table_of[guest] is not none }
+  }
 }
 
 pub spec fn is_fixed_as_before(seating: Seating, pasts: [Past]) -> Bool {
@@ -242,4 +249,15 @@ pub proof fn fixed_seats_are_kept(earlier: [Seat], seats: [Seat], pasts: [Past],
   require plan.are_seats_of(seats, seating)
   claim rules.nobody_changes_table(earlier, seats)
   claim rules.seats_are_kept(seating.event.guests, earlier, seats)
+}
+
+pub proof fn seated_guests_are_listed(
+  earlier: [Seat],
+  seats: [Seat],
+  pasts: [Past],
+  seating: Seating,
+) {
+  require follow_seats(pasts, earlier, seating.event), is_still_seated(seating, pasts)
+  require plan.are_seats_of(seats, seating)
+  claim rules.nobody_loses_seat(seating.event.guests, earlier, seats)
 }

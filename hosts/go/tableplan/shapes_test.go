@@ -49,3 +49,20 @@ func TestAwkwardShapes(t *testing.T) {
 		})
 	}
 }
+
+// So many late replies outweigh, in the search's costs, the one guest who keeps them all out.
+func TestACrowdOfLateRepliesCostsNobodyTheirSeat(t *testing.T) {
+	t.Parallel()
+	request := Request{Tables: row(1001, 2), Earlier: &Plan{Seats: []Seat{{"Ana", "A"}}}}
+	request.Tables[0].Access = []string{"ramp"}
+	crowd := Household{ID: "crowd"}
+	for i := range 1000 {
+		crowd.Guests = append(crowd.Guests, Guest{ID: fmt.Sprint(i), Honor: Family})
+		request.KeepApart = append(request.KeepApart, Pair{"Ana", fmt.Sprint(i)})
+	}
+	request.Households = append(singles(Guest{ID: "Ana", Needs: []string{"ramp"}}), crowd)
+
+	if plan, tableOf := arrangeAndCheck(t, request); tableOf["Ana"].ID != "A" || len(plan.Seats) != 3 {
+		t.Errorf("seated %d, and moved %v", len(plan.Seats), plan.Moves)
+	}
+}
