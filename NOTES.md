@@ -25,5 +25,5 @@
 - A wish never splits a household. To seat the court or the teenage cousins away from their parents, pass them as a household of their own.
 - A wish of an unplaced guest is unmet. One that names a guest who has cancelled isn't reported.
 - Languages are matched whatever their case. Ids and access needs have to match exactly.
-- A request is refused if an id is empty or repeated, or if a wish, a pair or a child names an unknown guest. The earlier plan may name guests and tables that are gone.
+- A request is refused if an id is empty or repeated, or if a wish, a pair or a child names an unknown guest. The earlier plan may name guests and tables that are gone, but mustn't list a guest twice or with an empty id.
 - It's also refused if a pair names one guest twice, a young child is named as an adult, or a guest names adults without being marked as a young child. A young child who names no adult is just unplaced.

@@ -64,6 +64,8 @@ Within the rules below, it aims for these, in this order:
 The same request always gets the same plan. Two hundred guests take about a second, and two thousand about five.
 
 ## What's proved
+A request is refused exactly when it has one of the faults that NOTES.md lists, and the refusal names a fault that it has, with the id at fault.
+
 For every plan that the Stet library returns:
 - Each guest who is coming is seated once or listed as unplaced once, and nobody else is listed.
 - No table has more guests than seats.
@@ -77,7 +79,7 @@ For every plan that the Stet library returns:
 rules.stet has the exact statements.
 
 ## What's only tested
-- That a sensible request gets a plan, rather than a refusal or an internal error.
+- That a call ends, and without an internal error.
 - How good the plan is, and how few guests a repair moves. The search doesn't always find the best plan. It's compared with every possible seating of small events, and tried on two hundred guests in two hundred seats.
 - That a late reply costs nobody their seat when some earlier seats have also become impossible.
 - The lists of unmet wishes, moves and split households, and the reasons for being unplaced.

@@ -1,5 +1,6 @@
 // Checks a request, and replaces its ids by numbers for the planner.
 
+import ./faults
 import ./request { Guest, Pair, Problem, Request, Table }
 import ./roster { Roster }
 import ./rules
@@ -68,6 +69,8 @@ pub spec fn lists_pair(rivals: [List<Size>], pair: Pair, ids: [Text]) -> Bool {
 }
 
 pub fn Event.new(request: Request) -> Event {
+  claim if succeeds { faults.has_sound_event(request) }
+  claim if fails problem { faults.is_of_event(problem, request) }
   claim if succeeds {
     lists_only(result.rivals, request.keep_apart, result.roster.ids)
   }
@@ -97,7 +100,7 @@ pub fn Event.new(request: Request) -> Event {
   }
 
   wards = wards_of(adults)
-  rivals = rivals_of(request.keep_apart, roster)
+  rivals = rivals_of(request.keep_apart, guests, roster)
   Event {
     guests,
     roster,
@@ -124,6 +127,8 @@ pub fn Event.meets_needs(self, guest: Size, at: Size) -> Bool {
 fn named_adults(guest: Guest, guests: [Guest], roster: Roster) -> List<Size> {
   proved require roster.ids == guests.map(each => each.id)
   claim if succeeds { are_adults_of(guest, result, guests) }
+  claim if succeeds { faults.names_sound_adults(guest, guests) }
+  claim if fails problem { faults.is_of_adults(problem, guest, guests) }
 
   // Carrying on would seat a child whose mark was forgotten away from their adults.
   if not guest.is_young_child and not guest.adults.is_empty() {
@@ -158,14 +163,23 @@ fn wards_of(adults: [List<Size>]) -> List<List<Size>> {
   wards
 }
 
-fn rivals_of(pairs: [Pair], roster: Roster) -> List<List<Size>> {
+fn rivals_of(pairs: [Pair], guests: [Guest], roster: Roster) -> List<List<Size>> {
+  proved require roster.ids == guests.map(each => each.id)
+  claim if succeeds {
+    every pair in pairs { faults.is_sound_pair(pair, guests) }
+  }
+
+  claim if fails problem {
+    any pair in pairs { faults.is_of_pair(problem, pair, guests) }
+  }
+
   claim if succeeds { lists_only(result, pairs, roster.ids) }
   claim if succeeds { result.size == roster.ids.size and are_mutual(result) }
   claim if succeeds {
     every pair in pairs { lists_pair(result, pair, roster.ids) }
   }
 
-  var rivals = List.filled(roster.ids.size, List<Size>())
+  var rivals = List.filled(guests.size, List<Size>())
   for pair in pairs {
     (first, second) = roster.pair_numbers(pair)
     rivals[first].push(second)

@@ -4,6 +4,7 @@ part proofs/repair
 
 import ./costs { Costs }
 import ./event { Event }
+import ./faults
 import ./plan
 import ./request { Earlier, Seat }
 import ./roster { Roster }
@@ -24,6 +25,11 @@ pub fn Past.had_seat(self) -> Bool { self is :seated(_) | :table_removed }
 
 // Returns each guest's past. A guest who is no longer in the request is taken to have cancelled.
 pub fn read_pasts(earlier: Earlier, event: Event) -> List<Past> {
+  claim if succeeds { faults.are_sound_ids(faults.listed_ids(earlier)) }
+  claim if fails problem {
+    faults.is_of_ids(problem, faults.listed_ids(earlier), :listed_twice)
+  }
+
   claim if succeeds { result.size == event.guests.size }
   claim if succeeds {
     every number, guest in event.guests {
@@ -61,6 +67,11 @@ pub fn read_pasts(earlier: Earlier, event: Event) -> List<Past> {
 
 // Returns what the earlier plan says of each guest who is coming.
 fn listed_pasts(earlier: Earlier, event: Event) -> List<Past> {
+  claim if succeeds { faults.are_sound_ids(faults.listed_ids(earlier)) }
+  claim if fails problem {
+    faults.is_of_ids(problem, faults.listed_ids(earlier), :listed_twice)
+  }
+
   claim if succeeds { are_listed(result, earlier, event) }
 
   listed = Roster(earlier.seats.map(seat => seat.guest) + earlier.unplaced, :listed_twice)

@@ -1,3 +1,4 @@
+import ./faults
 import ./request { Fault, Pair, Problem }
 
 // Distinct ids, each numbered by its position.
@@ -7,10 +8,13 @@ pub type Roster { pub readonly ids: List<Text>, numbers: Map<Text, Size> }
 
 // Fails with `if_repeated` if an id is there twice.
 pub fn Roster.new(take ids: List<Text>, if_repeated: Fault) -> Roster {
-  claim if succeeds { result.ids == old ids }
+  claim if succeeds { result.ids == old ids and faults.are_sound_ids(old ids) }
+  claim if fails problem { faults.is_of_ids(problem, old ids, if_repeated) }
 
   var numbers = Map<Text, Size>()
   for number, id in ids {
+    invariant every key, at in numbers { at < number and ids[at] == key }
+
     if id.is_empty() { fail Problem { fault: :empty_id, id } }
     if numbers.has(id) { fail Problem { fault: if_repeated, id } }
     numbers[id] = number

@@ -2,6 +2,7 @@
 
 import ./costs { Costs }
 import ./event { Event }
+import ./faults
 import ./plan { Plan, moves_of, seats_of, splits_of, unplaced_of }
 import ./repair { read_pasts, rearrange, restore }
 import ./request { Problem, Request }
@@ -11,6 +12,10 @@ import ./wishes { number_wishes, unmet_wishes }
 // Seats the guests, starting from the earlier plan if the request has one.
 export fn arrange(request: Request) -> Plan fails Problem {
   spec guests = request.guests()
+
+  // A sound request is never refused, nor any other accepted, and a refusal names a real fault.
+  claim succeeds == faults.is_sound(request)
+  claim if fails problem { faults.is_real(problem, request) }
 
   claim if succeeds {
     rules.lists_everyone_once(guests, result.seats, result.unplaced)
@@ -44,6 +49,7 @@ export fn arrange(request: Request) -> Plan fails Problem {
     rules.nobody_loses_seat(guests, request.earlier.seats, result.seats)
   }
 
+  proof faults.sound_has_no_problem(request)
   event = Event(request)
   prove if rules.earlier_seats_still_work(request) {
     repair.rivals_are_apart(request.earlier.seats, event)

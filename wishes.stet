@@ -1,6 +1,7 @@
 // What the guests have asked for, and whether a seating grants it.
 
 import ./event { Event }
+import ./faults
 import ./request { Request, Wish }
 import ./seating { Seating }
 
@@ -14,12 +15,23 @@ pub type NumberedWish =
 
 // Returns one for each of the request's wishes, in the same order.
 pub fn number_wishes(request: Request, event: Event) -> List<NumberedWish> {
+  claim if succeeds {
+    every wish in request.wishes { faults.is_sound_wish(wish, event.guests) }
+  }
+
+  claim if fails problem {
+    any wish in request.wishes { faults.is_of_wish(problem, wish, event.guests) }
+  }
+
   var numbered = List<NumberedWish>()
   for wish in request.wishes { numbered.push(number_wish(wish, request, event)) }
   numbered
 }
 
 fn number_wish(wish: Wish, request: Request, event: Event) -> NumberedWish {
+  claim if succeeds { faults.is_sound_wish(wish, event.guests) }
+  claim if fails problem { faults.is_of_wish(problem, wish, event.guests) }
+
   match wish {
     :together(pair) => {
       (first, second) = event.roster.pair_numbers(pair)

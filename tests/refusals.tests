@@ -1,5 +1,8 @@
-import /request { Earlier, Fault, Guest, Household, Limit, Problem, Request }
+import random
+import /request { Earlier, Fault, Guest, Household, Limit, Problem, Request, Table }
 import /tableplan { arrange }
+import ./model { expect_rules }
+import ./random_events { random_event }
 import ./samples { adult, child, home, pair, row, seats_at, single }
 
 fn valid() -> Request {
@@ -58,6 +61,21 @@ test "a wish names known guests" {
 test "the earlier plan lists a guest only once" {
   earlier = Earlier { seats: seats_at("t0", ["ana"]), unplaced: ["ana"] }
   expect_refusal(Request { ..valid(), earlier }, :listed_twice, "ana")
+}
+
+test "the earlier plan may name guests and tables that are gone, but no guest without an id" {
+  _ = arrange(Request { ..valid(), earlier: Earlier { seats: seats_at("patio", ["luz", "ana"]) } })
+  expect_refusal(Request { ..valid(), earlier: Earlier { unplaced: [""] } }, :empty_id, "")
+}
+
+// The claims say nothing of a call that panics.
+test "a sound request gets a plan in any hall at all" (seed: u32, hall: Request) {
+  var rng = random.new(seed)
+  var request = random_event(edit rng, rng.below(8), 0)
+  (request.place_of_honor, request.speakers) = (hall.place_of_honor, hall.speakers)
+  for number, place in hall.tables { request.tables.push(Table { ..place, id: "t{number}" }) }
+
+  expect_rules(request, arrange(request))
 }
 
 test "only young children name adults, and those are known adults" {

@@ -1,0 +1,109 @@
+// Which requests are accepted, and what a refusal means, for claims to use. None of this runs.
+
+import ./request { Earlier, Fault, Guest, Pair, Problem, Request, Wish }
+import ./rules { is_guest }
+
+pub spec fn is_sound(request: Request) -> Bool {
+  has_sound_event(request)
+    and (every wish in request.wishes { is_sound_wish(wish, request.guests()) })
+    and are_sound_ids(listed_ids(request.earlier))
+}
+
+pub spec fn has_sound_event(request: Request) -> Bool {
+  guests = request.guests()
+  are_sound_ids(guests.map(guest => guest.id))
+    and are_sound_ids(request.households.map(household => household.id))
+    and are_sound_ids(request.tables.map(place => place.id))
+    and (every guest in guests { names_sound_adults(guest, guests) })
+    and every pair in request.keep_apart { is_sound_pair(pair, guests) }
+}
+
+// None is empty or repeated.
+pub spec fn are_sound_ids(ids: [Text]) -> Bool {
+  every at, id in ids {
+    not id.is_empty() and every before in 0..at { ids[before] != id }
+  }
+}
+
+// Only a young child names adults, and each is a guest who isn't a young child.
+pub spec fn names_sound_adults(guest: Guest, guests: [Guest]) -> Bool {
+  (guest.is_young_child or guest.adults.is_empty())
+    and every id in guest.adults { is_guest(id, guests) and not is_child(id, guests) }
+}
+
+pub spec fn is_sound_pair(pair: Pair, guests: [Guest]) -> Bool {
+  pair.first != pair.second and is_guest(pair.first, guests) and is_guest(pair.second, guests)
+}
+
+pub spec fn is_sound_wish(wish: Wish, guests: [Guest]) -> Bool {
+  match wish {
+    :together(pair) => is_sound_pair(pair, guests)
+    :near_family(limit) | :away_from_speakers(limit) => is_guest(limit.guest, guests)
+  }
+}
+
+// The request has the problem's fault, at the problem's id.
+pub spec fn is_real(problem: Problem, request: Request) -> Bool {
+  is_of_event(problem, request)
+    or (any wish in request.wishes { is_of_wish(problem, wish, request.guests()) })
+    or is_of_ids(problem, listed_ids(request.earlier), :listed_twice)
+}
+
+pub spec fn is_of_event(problem: Problem, request: Request) -> Bool {
+  guests = request.guests()
+  is_of_ids(problem, guests.map(guest => guest.id), :duplicate_guest)
+    or is_of_ids(problem, request.households.map(household => household.id), :duplicate_household)
+    or is_of_ids(problem, request.tables.map(place => place.id), :duplicate_table)
+    or (any guest in guests { is_of_adults(problem, guest, guests) })
+    or any pair in request.keep_apart { is_of_pair(problem, pair, guests) }
+}
+
+pub spec fn is_of_ids(problem: Problem, ids: [Text], if_repeated: Fault) -> Bool {
+  any at, id in ids {
+    id == problem.id
+      and ((problem.fault == :empty_id and id.is_empty())
+        or (problem.fault == if_repeated and any before in 0..at { ids[before] == id }))
+  }
+}
+
+pub spec fn is_of_adults(problem: Problem, guest: Guest, guests: [Guest]) -> Bool {
+  match problem.fault {
+    :not_a_child =>
+      problem.id == guest.id and not guest.is_young_child and not guest.adults.is_empty()
+    :unknown_guest => guest.adults.has(problem.id) and not is_guest(problem.id, guests)
+    :adult_is_child => guest.adults.has(problem.id) and is_child(problem.id, guests)
+    else => false
+  }
+}
+
+pub spec fn is_of_pair(problem: Problem, pair: Pair, guests: [Guest]) -> Bool {
+  match problem.fault {
+    :paired_with_self => problem.id == pair.first and problem.id == pair.second
+    :unknown_guest =>
+      (problem.id == pair.first or problem.id == pair.second) and not is_guest(problem.id, guests)
+    else => false
+  }
+}
+
+pub spec fn is_of_wish(problem: Problem, wish: Wish, guests: [Guest]) -> Bool {
+  match wish {
+    :together(pair) => is_of_pair(problem, pair, guests)
+    :near_family(limit) | :away_from_speakers(limit) => problem.fault == :unknown_guest
+      and problem.id == limit.guest
+      and not is_guest(problem.id, guests)
+  }
+}
+
+pub spec fn listed_ids(earlier: Earlier) -> [Text] {
+  earlier.seats.map(seat => seat.guest) + earlier.unplaced
+}
+
+spec fn is_child(id: Str, guests: [Guest]) -> Bool {
+  any guest in guests { guest.id == id and guest.is_young_child }
+}
+
+pub proof fn sound_has_no_problem(request: Request) {
+  claim if is_sound(request) {
+    every problem: Problem { not is_real(problem, request) }
+  }
+}
