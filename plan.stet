@@ -137,9 +137,14 @@ fn why_unplaced(seating: Seating, guest: Size) -> Reason {
   if has_suitable_table or event.tables.is_empty() { :no_room } else { :needs_not_met }
 }
 
-pub fn moves_of(earlier: Earlier, seating: Seating) -> List<Move> {
+pub fn moves_of(earlier: Earlier, seating: Seating, seats: ProofOnly<List<Seat>>) -> List<Move> {
+  proved require are_seats_of(seats, seating)
+  claim rules.are_the_moves(result, seating.event.guests, earlier.seats, seats)
+
   var moves = List<Move>()
-  for seat in earlier.seats {
+  for position, seat in earlier.seats {
+    invariant rules.are_the_moves(moves, seating.event.guests, earlier.seats[..position], seats)
+
     guest = seating.event.coming_guest(seat.guest) else continue
     to = seating.table_of[guest].map(at => copy seating.event.tables[at].id)
     if to != seat.table_id {

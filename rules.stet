@@ -1,6 +1,6 @@
 // The rules in the caller's terms, for claims to use. None of this runs.
 
-import ./plan { Unplaced }
+import ./plan { Move, Unplaced }
 import ./request { Earlier, Guest, Pair, Request, Seat, Table }
 
 // Each guest is in one of the lists, once, unless they've cancelled. Then they're in neither.
@@ -199,5 +199,21 @@ pub spec fn has_adult_left(child: Guest, seat: Seat, guests: [Guest], earlier: [
         and child.adults.has(adult.id)
         and not adult.has_cancelled
     }
+  }
+}
+
+// In the earlier plan's order, each seat that a guest who is still coming no longer has, and where
+// they are now.
+pub spec fn are_the_moves(moves: [Move], guests: [Guest], earlier: [Seat], seats: [Seat]) -> Bool {
+  left = earlier.filter(seat => is_coming(seat.guest, guests) and not seats.has(seat))
+  moves.size == left.size and every at, move in moves {
+    move.guest == left[at].guest and move.from == left[at].table_id and leads_to_seat(move, seats)
+  }
+}
+
+pub spec fn leads_to_seat(move: Move, seats: [Seat]) -> Bool {
+  match move.to {
+    some(to) => any seat in seats { seat.guest == move.guest and seat.table_id == to }
+    none => every seat in seats { seat.guest != move.guest }
   }
 }

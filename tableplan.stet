@@ -35,6 +35,11 @@ export fn arrange(request: Request) -> Plan fails Problem {
   // Leaving everyone out would keep the rules above.
   claim if succeeds { rules.wastes_no_seat(request, result.seats) }
 
+  // The hall reprints its place cards from these.
+  claim if succeeds {
+    rules.are_the_moves(result.moves, guests, request.earlier.seats, result.seats)
+  }
+
   // A cancellation alone never moves anyone else.
   claim if succeeds and rules.has_only_cancellations(request) {
     rules.nobody_changes_table(request.earlier.seats, result.seats)
@@ -77,7 +82,7 @@ export fn arrange(request: Request) -> Plan fails Problem {
   Plan {
     seats,
     unplaced: unplaced_of(seating),
-    moves: moves_of(request.earlier, seating),
+    moves: moves_of(request.earlier, seating, proof_only(seats)),
     unmet_wishes: unmet_wishes(wishes, seating),
     split_households: splits_of(request, seating),
   }
