@@ -76,6 +76,7 @@ For every plan that the Stet library returns:
 - A cancellation alone never moves anyone else. If nobody has replied late, and the earlier seats of those who are still coming keep the rules, nobody changes table, whether those who cancelled are marked or deleted. Everyone else keeps their seat too, except a young child with no named adult left at the table.
 - A late reply costs nobody their seat. If the earlier seats still keep the rules, all those guests have a seat, apart from the same child.
 - The moves are exactly the earlier seats that guests who are still coming no longer have, each with the guest's new table, or none.
+- The list of unmet wishes is exact.
 
 rules.stet has the exact statements.
 
@@ -83,5 +84,5 @@ rules.stet has the exact statements.
 - That a call ends, and without an internal error.
 - How good the plan is, and how few guests a repair moves. The search doesn't always find the best plan. It's compared with every possible seating of small events, and tried on two hundred guests in two hundred seats.
 - That a late reply costs nobody their seat when some earlier seats have also become impossible.
-- The lists of unmet wishes and split households, and the reasons for being unplaced.
+- The list of split households, and the reasons for being unplaced.
 - The Go package, which copies the request in and the plan out.

@@ -49,6 +49,12 @@ pub data Table {
 // A point on the floor, in any one unit, such as feet.
 pub data Position { x: i32 = 0, y: i32 = 0 }
 
+// This is exact, where a float could round a table that's just too far to one that's near enough.
+pub fn Position.squared_distance_to(self, other: Position) -> i128 {
+  (across, along) = (i128(@x) - other.x, i128(@y) - other.y)
+  across * across + along * along
+}
+
 fn Position.distance_to(self, other: Position) -> F64 {
   (across, along) = (F64(@x) - F64(other.x), F64(@y) - F64(other.y))
   (across * across + along * along).sqrt()
@@ -77,6 +83,8 @@ pub type Wish =
   | away_from_speakers(Limit)
 
 pub data Limit { guest: Text, distance: u32 }
+
+pub fn Limit.squared(self) -> i128 { i128(@distance) * i128(@distance) }
 
 pub data Pair { first: Text, second: Text }
 

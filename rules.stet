@@ -1,7 +1,7 @@
 // The rules in the caller's terms, for claims to use. None of this runs.
 
 import ./plan { Move, Unplaced }
-import ./request { Earlier, Guest, Pair, Request, Seat, Table }
+import ./request { Earlier, Guest, Pair, Position, Request, Seat, Table, Wish }
 
 // Each guest is in one of the lists, once, unless they've cancelled. Then they're in neither.
 pub spec fn lists_everyone_once(guests: [Guest], seats: [Seat], unplaced: [Unplaced]) -> Bool {
@@ -217,3 +217,47 @@ pub spec fn leads_to_seat(move: Move, seats: [Seat]) -> Bool {
     none => every seat in seats { seat.guest != move.guest }
   }
 }
+
+// The positions of the unmet wishes, each once and in order.
+pub spec fn are_the_unmet_wishes(unmet: [Size], request: Request, seats: [Seat]) -> Bool {
+  (every at, position in unmet {
+    position < request.wishes.size and (at == 0 or unmet[at - 1] < position)
+  })
+    and every position, wish in request.wishes {
+      unmet.any(each => each == position) == is_unmet(wish, request, seats)
+    }
+}
+
+// A wish that names a guest who has cancelled is neither met nor unmet.
+pub spec fn is_unmet(wish: Wish, request: Request, seats: [Seat]) -> Bool {
+  guests = request.guests()
+  match wish {
+    :together(pair) =>
+      is_coming(pair.first, guests) and is_coming(pair.second, guests) and are_apart(pair, seats)
+    :near_family(limit) | :away_from_speakers(limit) => is_coming(limit.guest, guests)
+      and every seat in seats {
+        every place in request.tables {
+          if seat.guest == limit.guest and seat.table_id == place.id {
+            not grants(place, wish, request)
+          }
+        }
+      }
+  }
+}
+
+pub spec fn grants(place: Table, wish: Wish, request: Request) -> Bool {
+  match wish {
+    :together(_) => false
+    :near_family(limit) =>
+      squared_gap(place.position, request.place_of_honor) <= square(limit.distance)
+    :away_from_speakers(limit) => every speaker in request.speakers {
+      squared_gap(place.position, speaker) >= square(limit.distance)
+    }
+  }
+}
+
+spec fn squared_gap(one: Position, other: Position) -> Int {
+  square(Int(one.x) - other.x) + square(Int(one.y) - other.y)
+}
+
+spec fn square(length: Int) -> Int { length * length }

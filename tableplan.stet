@@ -7,7 +7,7 @@ import ./plan { Plan, moves_of, seats_of, splits_of, unplaced_of }
 import ./repair { read_pasts, rearrange, restore }
 import ./request { Problem, Request }
 import ./rules
-import ./wishes { number_wishes, unmet_wishes }
+import ./wishes { number_wishes, numbered_wishes_agree, unmet_wishes }
 
 // Seats the guests, starting from the earlier plan if the request has one.
 export fn arrange(request: Request) -> Plan fails Problem {
@@ -34,6 +34,10 @@ export fn arrange(request: Request) -> Plan fails Problem {
 
   // Leaving everyone out would keep the rules above.
   claim if succeeds { rules.wastes_no_seat(request, result.seats) }
+
+  claim if succeeds {
+    rules.are_the_unmet_wishes(result.unmet_wishes, request, result.seats)
+  }
 
   // The hall reprints its place cards from these.
   claim if succeeds {
@@ -64,6 +68,7 @@ export fn arrange(request: Request) -> Plan fails Problem {
   pasts = read_pasts(request.earlier, event)
   var seating = rearrange(restore(event, pasts), pasts, Costs(request, event, wishes, pasts))
   seating.fill()
+  prove identical(seating.event, event)
   prove if rules.has_only_cancellations(request) { repair.is_fixed_as_before(seating, pasts) }
   seats = seats_of(seating)
   proof if rules.has_only_cancellations(request) {
@@ -74,6 +79,7 @@ export fn arrange(request: Request) -> Plan fails Problem {
     repair.seated_guests_are_listed(request.earlier.seats, seats, pasts, seating)
   }
 
+  proof numbered_wishes_agree(wishes, request, seats, seating)
   proof plan.free_seats_are_open(request.keep_apart, seats, seating)
   prove every pair in request.keep_apart { rules.are_apart(pair, seats) } by {
     plan.listed_pair_is_apart(pair, seats, seating)

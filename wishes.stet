@@ -1,8 +1,12 @@
 // What the guests have asked for, and whether a seating grants it.
 
+part proofs/wishes
+
 import ./event { Event }
 import ./faults
-import ./request { Request, Wish }
+import ./plan
+import ./request { Request, Seat, Wish }
+import ./rules
 import ./seating { Seating }
 
 // A wish whose guests are known by their numbers.
@@ -15,6 +19,7 @@ pub type NumberedWish =
 
 // Returns one for each of the request's wishes, in the same order.
 pub fn number_wishes(request: Request, event: Event) -> List<NumberedWish> {
+  claim if succeeds { are_numbered(result, request.wishes, request, event) }
   claim if succeeds {
     every wish in request.wishes { faults.is_sound_wish(wish, event.guests) }
   }
@@ -24,11 +29,17 @@ pub fn number_wishes(request: Request, event: Event) -> List<NumberedWish> {
   }
 
   var numbered = List<NumberedWish>()
-  for wish in request.wishes { numbered.push(number_wish(wish, request, event)) }
+  for at, wish in request.wishes {
+    invariant are_numbered(numbered, request.wishes[..at], request, event)
+
+    numbered.push(number_wish(wish, request, event))
+  }
+
   numbered
 }
 
 fn number_wish(wish: Wish, request: Request, event: Event) -> NumberedWish {
+  claim if succeeds { is_numbered(result, wish, request, event) }
   claim if succeeds { faults.is_sound_wish(wish, event.guests) }
   claim if fails problem { faults.is_of_wish(problem, wish, event.guests) }
 
@@ -39,11 +50,19 @@ fn number_wish(wish: Wish, request: Request, event: Event) -> NumberedWish {
       :together(first, second)
     }
     :near_family(limit) => {
-      grants = request.distances_to_family().map(distance => distance <= F64(limit.distance))
+      grants = request.tables.map(place => {
+        place.position.squared_distance_to(request.place_of_honor) <= limit.squared()
+      })
+
       table_wish(limit.guest, grants, event)
     }
     :away_from_speakers(limit) => {
-      grants = request.distances_to_speakers().map(distance => distance >= F64(limit.distance))
+      grants = request.tables.map(place => {
+        request.speakers.all(
+          speaker => place.position.squared_distance_to(speaker) >= limit.squared()
+        )
+      })
+
       table_wish(limit.guest, grants, event)
     }
   }
@@ -56,9 +75,13 @@ fn table_wish(id: Str, take grants: List<Bool>, event: Event) -> NumberedWish {
 
 // Returns their positions. The wish of a guest who has no seat is unmet.
 pub fn unmet_wishes(wishes: [NumberedWish], seating: Seating) -> List<Size> {
+  claim lists_unmet(result, wishes, seating)
+
   table_of = seating.table_of
   var unmet = List<Size>()
   for position, wish in wishes {
+    invariant lists_unmet(unmet, wishes[..position], seating)
+
     is_unmet = match wish {
       :together(first, second) => table_of[first] is none or table_of[first] != table_of[second]
       :at_one_of(guest, grants) => not (table_of[guest] is some(at) and grants[at])

@@ -59,3 +59,17 @@ test "a table at exactly the distance that's wished for will do" {
   expect table_of(plan, "ana") == "t1"
   expect plan.unmet_wishes == [2]
 }
+
+test "a table that's a hair too far or too near doesn't do, however small the hall's unit" {
+  // The table is just over 200,000,000 from the family, and just under 200,000,001 from the
+  // speaker.
+  wishes: List<Wish> = [
+    :near_family(Limit { guest: "ana", distance: 200_000_000 }),
+    :away_from_speakers(Limit { guest: "ana", distance: 200_000_001 }),
+  ]
+
+  speakers = [spot(0, 20_001)]
+  var request = Request { households: [single("ana")], tables: row([1]), speakers, wishes }
+  request.tables[0].position = spot(200_000_000, 1)
+  expect arrange(request).unmet_wishes == [0, 1]
+}
