@@ -89,7 +89,15 @@ pub fn Limit.squared(self) -> i128 { i128(@distance) * i128(@distance) }
 pub data Pair { first: Text, second: Text }
 
 // Returns everyone who was invited, household by household.
-pub fn Request.guests(self) -> List<Guest> { @households.flat_map(household => household.guests) }
+pub fn Request.guests(self) -> List<Guest> {
+  // The claims on `arrange` take their guests from here too, so they wouldn't notice one missing.
+  claim result.size == @households.sum(household => household.guests.size)
+  claim every household in @households {
+    every guest in household.guests { result.has(guest) }
+  }
+
+  @households.flat_map(household => household.guests)
+}
 
 // Why a request was refused, and the id that's at fault.
 pub data Problem { fault: Fault, id: Text }

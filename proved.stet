@@ -1,0 +1,67 @@
+// A rule about two calls: one that makes a plan, and the next, after some guests have cancelled.
+
+import ./faults
+import ./plan { Plan }
+import ./request { Guest, Request }
+import ./rules
+import ./tableplan { arrange }
+
+// This doesn't rest on how rules.stet tells a cancellation from any other change.
+pub proof fn cancelling_moves_nobody(before: Request, after: Request) {
+  claim if arrange(before) returns first
+      and only_cancels(before, first, after)
+      and arrange(after) returns second {
+    rules.nobody_changes_table(first.seats, second.seats)
+      and rules.seats_are_kept(after.guests(), first.seats, second.seats)
+  }
+
+  plan_keeps_the_rules(before)
+  if arrange(before) returns first and only_cancels(before, first, after) {
+    plan_still_works(before, first, after)
+  }
+}
+
+// `after` passes the plan back for the same tables, with no new guest and no new pair to keep
+// apart. Any guests may have been marked as cancelled, or deleted.
+spec fn only_cancels(before: Request, plan: Plan, after: Request) -> Bool {
+  after.earlier.seats == plan.seats
+    and after.earlier.unplaced == plan.unplaced.map(each => each.guest)
+    and after.tables == before.tables
+    and (every pair in after.keep_apart { before.keep_apart.has(pair) })
+    and every guest in after.guests() {
+      guest.has_cancelled or any was in before.guests() { is_unchanged(guest, was, after.guests()) }
+    }
+}
+
+// A child has to stop naming an adult who is deleted.
+spec fn is_unchanged(guest: Guest, was: Guest, guests: [Guest]) -> Bool {
+  not was.has_cancelled
+    and guest.id == was.id
+    and guest.needs == was.needs
+    and guest.is_young_child == was.is_young_child
+    and every id in was.adults { guest.adults.has(id) or not rules.is_guest(id, guests) }
+}
+
+spec fn keeps_the_rules(plan: Plan, request: Request) -> Bool {
+  opaque
+  guests = request.guests()
+  faults.is_sound(request)
+    and rules.lists_everyone_once(guests, plan.seats, plan.unplaced)
+    and rules.is_within_capacity(request.tables, plan.seats)
+    and rules.children_have_adults(guests, plan.seats)
+    and (every pair in request.keep_apart { rules.are_apart(pair, plan.seats) })
+    and every seat in plan.seats { rules.is_usable(seat, guests, request.tables) }
+}
+
+proof fn plan_keeps_the_rules(request: Request) {
+  claim if arrange(request) returns plan { keeps_the_rules(plan, request) }
+}
+
+proof fn plan_still_works(before: Request, plan: Plan, after: Request) {
+  require keeps_the_rules(plan, before), only_cancels(before, plan, after)
+  claim rules.has_only_cancellations(after)
+
+  prove rules.have_room(after.tables, after.guests(), plan.seats)
+  prove rules.still_suit(after.guests(), after.tables, plan.seats)
+  prove rules.nobody_is_late(after.guests(), after.earlier)
+}
