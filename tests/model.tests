@@ -1,6 +1,6 @@
 // The rules in the spec's words, on ids. This calls none of the library's code.
 
-import /plan { Plan }
+import /plan { Plan, Reason }
 import /request { Guest, Position, Request, Seat, Wish }
 
 pub fn coming(request: Request) -> List<Guest> {
@@ -32,6 +32,7 @@ pub fn expect_rules(request: Request, plan: Plan) {
   listed = plan.seats.map(seat => seat.guest) + plan.unplaced.map(each => each.guest)
   expect listed.sorted() == coming(request).map(guest => guest.id).sorted()
   expect is_allowed(request, plan.seats)
+  expect plan.split_households == split_households(request, plan.seats)
 
   for left_out in plan.unplaced {
     if left_out.reason == :adult_cancelled {
@@ -39,11 +40,37 @@ pub fn expect_rules(request: Request, plan: Plan) {
       continue
     }
 
-    for place in request.tables {
-      extra = Seat { guest: left_out.guest, table_id: place.id }
-      expect not is_allowed(request, plan.seats + [extra])
-    }
+    expect left_out.reason == reason_for(request, plan.seats, left_out.guest)
+    expect not could_sit(request, plan.seats, left_out.guest)
   }
+}
+
+fn split_households(request: Request, seats: [Seat]) -> List<Text> {
+  split = request.households.filter(household => {
+    own = seats.filter(seat => household.guests.any(guest => guest.id == seat.guest))
+    own.any(seat => seat.table_id != own[0].table_id)
+  })
+
+  split.map(household => household.id)
+}
+
+// Finds what keeps a guest out, by dropping one rule after another until they could sit somewhere.
+fn reason_for(request: Request, seats: [Seat], id: Str) -> Reason {
+  guest =
+    coming(request).first_where(each => each.id == id) else panic("only those who come are listed")
+  if guest.is_young_child and not seats.any(seat => guest.adults.has(seat.guest)) {
+    return :no_adult
+  }
+
+  var relaxed = Request { ..request, keep_apart: [] }
+  if could_sit(relaxed, seats, id) { return :kept_apart }
+
+  for edit place in relaxed.tables { place.capacity = seats.size + 1 }
+  if could_sit(relaxed, seats, id) or request.tables.is_empty() { :no_room } else { :needs_not_met }
+}
+
+fn could_sit(request: Request, seats: [Seat], guest: Str) -> Bool {
+  request.tables.any(place => is_allowed(request, seats + [Seat { guest, table_id: place.id }]))
 }
 
 // This young child's earlier table has none of their adults left. It had one, or else a guest who

@@ -3,12 +3,18 @@ import /plan { Unplaced }
 import /request { Guest, Request }
 import /tableplan { arrange }
 import ./model { expect_rules, is_allowed }
-import ./random_events { random_event }
+import ./random_events { random_event, tangled_event }
 import ./samples { adult, child, home, pair, row, seats_at, single, table_of }
 
 test "every plan keeps the rules" (seed: u32) {
   var rng = random.new(seed)
   request = random_event(edit rng, rng.below(16), rng.below(5))
+  expect_rules(request, arrange(request))
+}
+
+test "so does every plan for a tangled event" (seed: u32) {
+  var rng = random.new(seed)
+  request = tangled_event(edit rng)
   expect_rules(request, arrange(request))
 }
 
