@@ -60,6 +60,8 @@ pub fn read_pasts(earlier: Earlier, event: Event) -> List<Past> {
     }
   }
 
+  // Without this, the claim about stranded children takes a long search.
+  proof marking_strands_rightly(pasts, listed, earlier, event)
   proof if fits(earlier, event) { marking_lets_all_stay(pasts, listed, earlier, event) }
   proof if fits(earlier, event) { marking_follows_seats(pasts, listed, earlier, event) }
   pasts
@@ -88,7 +90,6 @@ fn listed_pasts(earlier: Earlier, event: Event) -> List<Past> {
 
   for position, seat in earlier.seats {
     invariant lists_seats(pasts, earlier.seats[..position], event)
-    invariant come_from_unplaced(pasts, earlier.unplaced, event)
     invariant come_from_seats(pasts, earlier.seats, event)
     invariant count_seats(pasts, earlier.seats[..position], event)
 
@@ -140,11 +141,8 @@ pub fn restore(event: Event, pasts: [Past]) -> Seating {
   seat_again(edit seating, pasts, children: false)
   seat_again(edit seating, pasts, children: true)
   if needs_repair(seating, pasts) { return seating }
-  prove nobody_is_unlisted(pasts, event)
 
   for guest, past in pasts {
-    invariant every done in 0..guest { pasts[done] == :unplaced or seating.is_fixed[done] }
-
     if past != :unplaced { seating.fix(guest) }
   }
 

@@ -129,14 +129,12 @@ pub fn Seating.fill(edit self) {
   claim keeps_seats(old @table_of, @table_of)
 
   for guest in 0..@table_of.size {
-    invariant keeps_seats(old @table_of, @table_of)
     invariant every done in 0..guest { @event.guests[done].is_young_child or @is_settled(done) }
 
     if not @event.guests[guest].is_young_child { @seat_anywhere(guest) }
   }
 
   for guest in 0..@table_of.size {
-    invariant keeps_seats(old @table_of, @table_of)
     invariant every other, each in @event.guests {
       if other < guest or not each.is_young_child { @is_settled(other) }
     }

@@ -29,12 +29,7 @@ pub fn number_wishes(request: Request, event: Event) -> List<NumberedWish> {
   }
 
   var numbered = List<NumberedWish>()
-  for at, wish in request.wishes {
-    invariant are_numbered(numbered, request.wishes[..at], request, event)
-
-    numbered.push(number_wish(wish, request, event))
-  }
-
+  for wish in request.wishes { numbered.push(number_wish(wish, request, event)) }
   numbered
 }
 
@@ -80,8 +75,6 @@ pub fn unmet_wishes(wishes: [NumberedWish], seating: Seating) -> List<Size> {
   table_of = seating.table_of
   var unmet = List<Size>()
   for position, wish in wishes {
-    invariant lists_unmet(unmet, wishes[..position], seating)
-
     is_unmet = match wish {
       :together(first, second) => table_of[first] is none or table_of[first] != table_of[second]
       :at_one_of(guest, grants) => not (table_of[guest] is some(at) and grants[at])

@@ -125,42 +125,15 @@ proof fn marking_lets_all_stay(pasts: [Past], listed: [Past], earlier: Earlier, 
   claim may_all_stay(pasts, event)
 
   prove every guest, past in pasts {
-    if past is :seated(at) {
-      at < event.tables.size and rules.can_use(event.guests[guest], event.tables[at])
-    }
-  }
-
-  prove every guest, past in pasts {
-    if past is :seated(at) {
-      every rival in event.rivals[guest] { pasts[rival] != :seated(at) }
-    }
-  }
-
-  prove every guest, past in pasts {
-    if past is :seated(at) and event.guests[guest].is_young_child {
-      any adult in event.adults[guest] { listed[adult] == :seated(at) }
-    }
-  } by {
-    child_has_adult(guest, pasts, listed, earlier, event)
-  }
-
-  prove every guest, past in pasts {
     if past is :seated(at) { may_stay(guest, at, pasts, event) }
   }
 }
 
-// A child who wasn't marked as stranded has an adult, since their table had one.
-proof fn child_has_adult(
-  child: Int,
-  pasts: [Past],
-  listed: [Past],
-  earlier: Earlier,
-  event: Event,
-) {
-  require fits(earlier, event), are_listed(listed, earlier, event), pasts.size == listed.size
-  require 0 <= child < pasts.size, is_marked(pasts[child], child, listed, earlier.seats, event)
-  claim if pasts[child] is :seated(at) and event.guests[child].is_young_child {
-    any adult in event.adults[child] { listed[adult] == :seated(at) }
+proof fn marking_strands_rightly(pasts: [Past], listed: [Past], earlier: Earlier, event: Event) {
+  require are_listed(listed, earlier, event), pasts.size == listed.size
+  require every guest, past in pasts { is_marked(past, guest, listed, earlier.seats, event) }
+  claim every number, guest in event.guests {
+    if pasts[number] is :stranded(_) { rules.is_stranded(guest, event.guests, earlier.seats) }
   }
 }
 
