@@ -12,14 +12,15 @@
 4. People who are to be kept apart never share a table.
 5. Nobody is put at a table that doesn't meet their access needs.
 6. A cancellation alone never moves anyone else.
-7. Nobody is left unplaced while a seat that they could take is free, apart from the child in the first question.
-8. A late reply costs nobody their seat.
+7. Nobody is left unplaced while a seat that they could take is free, apart from the child in the first two questions.
+8. A late reply costs nobody their seat, as long as the earlier seats are all still possible.
 
 ## Other rules
 - A guest who is coming, and whom the earlier plan neither seats nor lists as unplaced, is a late reply.
 - With no late reply, and no earlier seat that has become impossible, nobody moves. Guests who were unplaced only get seats that are free. To let others move for one of them, drop them from the earlier plan's unplaced list.
 - If a late reply comes in the same call as a cancellation, a child whose adult cancelled may be moved to another of their adults at once.
 - A child who no longer names anyone at their table has changed adults. That calls for a repair, whoever else is marked as cancelled.
+- If some earlier seats have become impossible, the repair aims to seat those who had one before any late reply.
 - A repair moves nobody just for a wish, an honor or a language, and leaves alone a household that the earlier plan split. To have those weighed again, leave out the earlier plan.
 - If seats are short, the more honored get them first, and at the same honor young children come before adults. A household may be seated in part, even an adult without their child.
 - A wish never splits a household. To seat the court or the teenage cousins away from their parents, pass them as a household of their own.

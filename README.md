@@ -64,25 +64,29 @@ Within the rules below, it aims for these, in this order:
 The same request always gets the same plan. Two hundred guests take about a second, and two thousand about five.
 
 ## What's proved
-A request is refused exactly when it has one of the faults that NOTES.md lists, and the refusal names a fault that it has, with the id at fault.
+These are about the Stet library, and each call of it that ends without an internal error.
 
-For every plan that the Stet library returns:
+A request is refused exactly when it has one of the faults that NOTES.md lists. The refusal names a fault that the request really has, and the id at fault.
+
+For every plan:
 - Each guest who is coming is seated once or listed as unplaced once, and nobody else is listed.
 - No table has more guests than seats.
 - A seated young child shares a table with one of their named adults.
 - Two people who are to be kept apart never share a table.
 - Every seat is at one of the hall's tables, which meets its guest's access needs.
-- Nobody is left unplaced while there's a free seat that these rules would let them take, except perhaps a young child whose last adult at their table has just cancelled.
-- A cancellation alone never moves anyone else. If nobody has replied late, and the earlier seats of those who are still coming keep the rules, nobody changes table, whether those who cancelled are marked or deleted. Everyone else keeps their seat too, except a young child with no named adult left at the table.
-- A late reply costs nobody their seat. If the earlier seats still keep the rules, all those guests have a seat, apart from the same child.
-- The moves are exactly the earlier seats that guests who are still coming no longer have, each with the guest's new table, or none.
-- The list of unmet wishes is exact.
+- Nobody is left unplaced while there's a free seat that these rules would let them take. The one exception is a *stranded* child, in a call with no late reply. That's a young child with no named adult left at their earlier table, where one has just cancelled or where any guest has been deleted from the request.
+- The unmet wishes are exactly those that the seats don't grant, in order, leaving out any that name a guest who has cancelled.
+- The moves are exactly the earlier seats that guests who are still coming no longer have, in order. Each gives the guest's new table, or says that they have none.
 
-rules.stet has the exact statements.
+For a repair in which the earlier seats of those who are still coming keep the rules, leaving aside stranded children:
+- A late reply costs nobody their seat. Each of those guests has one, though perhaps at another table. This is checked on every call, and if the search fails the check, it's run again with those guests fixed in their seats.
+- A cancellation alone never moves anyone else. With no late reply, each of those guests has the same seat, and a stranded child isn't put at another table. That holds whether those who cancelled are marked or deleted, and it's proved to apply whenever a plan is passed back with no other change.
+
+rules.stet, faults.stet and proved.stet have the exact statements.
 
 ## What's only tested
-- That a call ends, and without an internal error.
-- How good the plan is, and how few guests a repair moves. The search doesn't always find the best plan. It's compared with every possible seating of small events, and tried on two hundred guests in two hundred seats.
-- That a late reply costs nobody their seat when some earlier seats have also become impossible.
+- That a call ends, and without an internal error. Indexes, sums and the search's own bookkeeping are checked as it runs, and Go gets an error if such a check fails.
+- Who keeps a seat when some earlier seats have become impossible, as when a table is taken away or two guests fall out.
+- How good the plan is, and how few guests a repair moves. The search is tried on two hundred guests in two hundred seats, and compared with every possible seating of some 600 events of two to eight guests at one to four tables. It doesn't always find the best. Of 40,000 such events, it seated as many as can be in all, but not the most honored in four. In two of 40,000 repairs of seatings drawn at random, it seated the late reply and left out one more of the earlier guests than it had to. tests/best.tests has those six.
 - The list of split households, and the reasons for being unplaced.
 - The Go package, which copies the request in and the plan out.
