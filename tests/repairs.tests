@@ -105,3 +105,12 @@ test "a child follows a late reply who takes over from an adult who cancelled" {
   cancel(edit request, "ana")
   expect arrange(request).seats == seats_at("t1", ["leo", "tia"])
 }
+
+test "a child whose adult has cancelled gets a seat before a late reply does" {
+  dama = home([Guest { id: "dama", honor: :court }])
+  households = [home([adult("ana"), child("leo", ["ana", "tia"])]), single("tia"), dama]
+  earlier = Earlier { seats: seats_at("t0", ["ana", "leo"]) }
+  var request = Request { households, tables: row([2]), earlier }
+  cancel(edit request, "ana")
+  expect arrange(request).seats == seats_at("t0", ["leo", "tia"])
+}
