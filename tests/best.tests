@@ -6,7 +6,7 @@ import /request { Guest, Request, Seat }
 import /tableplan { arrange }
 import ./model { coming, is_allowed }
 import ./random_events { random_event, tangled_event }
-import ./samples { child, home, pair, row, seats_at, single }
+import ./samples { as_earlier, cancel, child, home, pair, row, seats_at, single }
 
 // The seed of an event with seven guests and three tables, or of a tangled one of any small size.
 type Sample = roomy(Int) | tangled(Int)
@@ -56,6 +56,23 @@ fn repair_of(sample: Sample) -> Request {
   request
 }
 
+// A plan was made for most of the guests, with no regard for households, as a family might by hand.
+// The rest have replied late. Some guests have cancelled since, and above all the children's
+// adults.
+fn changes_to(sample: Sample) -> Request {
+  var rng = sample.rng()
+  var request = sample.draw(edit rng)
+  guests = request.guests()
+  early = guests.map(guest => home([Guest { ..guest, has_cancelled: rng.chance(0.3) }]))
+  request.earlier = as_earlier(arrange(Request { ..request, households: early }))
+
+  for guest in guests {
+    if rng.choice(guest.adults) is some(id) and rng.chance(0.7) { cancel(edit request, id) }
+  }
+
+  request
+}
+
 fn allowed_seatings(request: Request) -> List<List<Seat>> {
   var seatings: List<List<Seat>> = [[]]
 
@@ -76,6 +93,14 @@ fn count_splits(request: Request, seats: [Seat]) -> Int {
   request.households.sum(household => {
     own = seats.filter(seat => household.guests.any(guest => guest.id == seat.guest))
     max(Set.of(own.map(seat => seat.table_id)).size - 1, 0)
+  })
+}
+
+fn is_seated(guest: Str, seats: [Seat]) -> Bool { seats.any(seat => seat.guest == guest) }
+
+fn has_late_reply(request: Request) -> Bool {
+  coming(request).any(guest => {
+    not is_seated(guest.id, request.earlier.seats) and not request.earlier.unplaced.has(guest.id)
   })
 }
 
@@ -114,6 +139,20 @@ test "a repair seats those who had a seat first, and if it can seat everyone, wi
     if seats.size < guest_count { continue }
     expect plan.unplaced == []
     expect plan.moves.size <= request.earlier.seats.count(seat => not seats.has(seat))
+  }
+}
+
+test "nobody loses their seat who could have one at the cost of only those who had none" {
+  request = changes_to(each(all_samples()))
+  if not has_late_reply(request) { return }
+
+  plan = arrange(request)
+  had_seats = request.earlier.seats.map(seat => seat.guest)
+  kept = had_seats.filter(guest => is_seated(guest, plan.seats))
+  for seats in allowed_seatings(request) {
+    if kept.all(guest => is_seated(guest, seats)) {
+      expect had_seats.filter(guest => is_seated(guest, seats)) == kept
+    }
   }
 }
 
