@@ -18,7 +18,7 @@
 ## Other rules
 - A guest who is coming, and whom the earlier plan neither seats nor lists as unplaced, is a late reply.
 - With no late reply, and no earlier seat that has become impossible, nobody moves. Guests who were unplaced only get seats that are free. To let others move for one of them, drop them from the earlier plan's unplaced list.
-- If a late reply comes in the same call as a cancellation, a child whose adult cancelled may be moved to another of their adults at once.
+- If a late reply comes in the same call as a cancellation, a child whose adult cancelled may be moved to another of their adults at once. They get a seat before any guest who had none, but never at the cost of one who had.
 - A child who no longer names anyone at their table has changed adults. That calls for a repair, whoever else is marked as cancelled.
 - If some earlier seats have become impossible, the repair aims to seat those who had one before any late reply.
 - A repair moves nobody just for a wish, an honor or a language, and leaves alone a household that the earlier plan split. To have those weighed again, leave out the earlier plan.

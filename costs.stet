@@ -10,6 +10,7 @@ import ./wishes { NumberedWish }
 // four. The last is far above all that a guest could gain from a better table, so nobody is moved
 // just for that.
 const lost_seat_cost = 1_000_000_000_000
+const stranded_cost = 30_000_000_000
 const unplaced_cost = 1_000_000_000
 const priority_cost = 10_000_000
 const split_cost = 3_500_000
@@ -22,6 +23,13 @@ const wish_gain = 1_000
 
 // What's gained for each two guests at a table who can talk to each other.
 const conversation_gain = 15
+
+// A stranded child comes before any guest who had no seat, but can't take one from a guest who had.
+table cost_of_loss(past: Past) -> Int {
+  :seated(_) or :table_removed => lost_seat_cost
+  :stranded(_)                 => stranded_cost
+  :unlisted or :unplaced       => 0
+}
 
 // What each step away from the family costs, where the farthest table is 100 steps away.
 table pull_to_family(honor: Honor) -> Int {
@@ -133,12 +141,12 @@ fn Costs.wishes_granted(self, guest: Size, at: Size, company: [Size]) -> Int {
     + @wanted_tables[guest].count(grants => grants[at])
 }
 
-// If seats are short, the honored come first, and then children, so that they aren't left out while
-// their adults stay.
+// If seats are short, those who had one come first. Next are the honored, and then children, so
+// that they aren't left out while their adults stay.
 fn Costs.of_no_seat(self, number: Size) -> Int {
   guest = @event.guests[number]
   priority = 2 * Int(guest.honor) + Int(guest.is_young_child)
-  unplaced_cost + priority * priority_cost + Int(@pasts[number].had_seat()) * lost_seat_cost
+  unplaced_cost + priority * priority_cost + cost_of_loss(@pasts[number])
 }
 
 fn Costs.of_table(self, number: Size, at: Size) -> Int {

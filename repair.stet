@@ -21,7 +21,7 @@ pub type Past =
   // A young child whom a cancellation has left without a named adult at their table.
   | stranded(Size)
 
-pub fn Past.had_seat(self) -> Bool { self is :seated(_) | :table_removed }
+fn Past.had_seat(self) -> Bool { self is :seated(_) | :table_removed }
 
 // Returns each guest's past. A guest who is no longer in the request is taken to have cancelled.
 pub fn read_pasts(earlier: Earlier, event: Event) -> List<Past> {
