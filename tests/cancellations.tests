@@ -136,3 +136,15 @@ test "nobody moves when the hall also takes away the seats of those who cancelle
   delete(edit request, "a2")
   expect arrange(request).seats == seats_at("t0", ["a0"]) + seats_at("t1", ["luz"])
 }
+
+test "a child keeps their seat if another of their adults, who was unplaced, can take the free one" {
+  households = [home([adult("ana"), adult("raul"), child("leo", ["ana", "raul"])]), single("bob")]
+  earlier = Earlier { seats: seats_at("t0", ["ana", "leo"]), unplaced: ["raul", "bob"] }
+  var request = Request { households, tables: row([2]), earlier }
+  cancel(edit request, "ana")
+  expect arrange(request).seats == seats_at("t0", ["raul", "leo"])
+
+  // Nor is the seat left empty, if there's nobody else to take it.
+  cancel(edit request, "bob")
+  expect arrange(request).seats == seats_at("t0", ["raul", "leo"])
+}
