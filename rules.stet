@@ -75,16 +75,23 @@ pub spec fn is_pair_of(pair: Pair, one: Str, other: Str) -> Bool {
   (pair.first == one and pair.second == other) or (pair.first == other and pair.second == one)
 }
 
-// A stranded child is the exception unless someone has replied late, since a cancellation alone
-// mustn't move them.
 pub spec fn wastes_no_seat(request: Request, seats: [Seat]) -> Bool {
   every guest in request.guests() {
-    guest.has_cancelled
-      or has_seat(guest, seats)
-      or (is_stranded(guest, request.guests(), request.earlier.seats)
-        and nobody_is_late(request.guests(), request.earlier))
-      or every place in request.tables { not could_join(guest, place, request.keep_apart, seats) }
+    guest.has_cancelled or has_seat(guest, seats) or every place in request.tables {
+      if could_join(guest, place, request.keep_apart, seats) {
+        must_not_move_to(guest, place, request)
+      }
+    }
   }
+}
+
+// A cancellation alone mustn't move a stranded child to another table.
+pub spec fn must_not_move_to(child: Guest, place: Table, request: Request) -> Bool {
+  is_stranded(child, request.guests(), request.earlier.seats)
+    and nobody_is_late(request.guests(), request.earlier)
+    and every seat in request.earlier.seats {
+      if seat.guest == child.id { seat.table_id != place.id }
+    }
 }
 
 // This young child's last adult at their earlier table has just cancelled.

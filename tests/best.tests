@@ -73,6 +73,14 @@ fn changes_to(sample: Sample) -> Request {
   request
 }
 
+// The same, but those whom the plan left out are listed as unplaced, so nobody is late.
+fn cancellations_from(sample: Sample) -> Request {
+  var request = changes_to(sample)
+  request.earlier.unplaced =
+    coming(request).map(guest => guest.id).filter(id => not is_seated(id, request.earlier.seats))
+  request
+}
+
 fn allowed_seatings(request: Request) -> List<List<Seat>> {
   var seatings: List<List<Seat>> = [[]]
 
@@ -94,6 +102,10 @@ fn count_splits(request: Request, seats: [Seat]) -> Int {
     own = seats.filter(seat => household.guests.any(guest => guest.id == seat.guest))
     max(Set.of(own.map(seat => seat.table_id)).size - 1, 0)
   })
+}
+
+fn is_moved(seat: Seat, request: Request) -> Bool {
+  is_seated(seat.guest, request.earlier.seats) and not request.earlier.seats.has(seat)
 }
 
 fn is_seated(guest: Str, seats: [Seat]) -> Bool { seats.any(seat => seat.guest == guest) }
@@ -143,13 +155,15 @@ test "a repair seats those who had a seat first, and if it can seat everyone, wi
 }
 
 test "nobody loses their seat who could have one at the cost of only those who had none" {
-  request = changes_to(each(all_samples()))
-  if not has_late_reply(request) { return }
+  sample = each(all_samples())
+  request = if each(true, false) { changes_to(sample) } else { cancellations_from(sample) }
+  may_move = has_late_reply(request)
 
   plan = arrange(request)
   had_seats = request.earlier.seats.map(seat => seat.guest)
   kept = had_seats.filter(guest => is_seated(guest, plan.seats))
   for seats in allowed_seatings(request) {
+    if not may_move and seats.any(seat => is_moved(seat, request)) { continue }
     if kept.all(guest => is_seated(guest, seats)) {
       expect had_seats.filter(guest => is_seated(guest, seats)) == kept
     }

@@ -37,6 +37,8 @@ pub fn expect_rules(request: Request, plan: Plan) {
   for left_out in plan.unplaced {
     if left_out.reason == :adult_cancelled {
       expect has_just_lost_adult(request, left_out.guest)
+      own_seat = request.earlier.seats.filter(seat => seat.guest == left_out.guest)
+      expect not is_allowed(request, plan.seats + own_seat)
       continue
     }
 
