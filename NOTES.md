@@ -1,7 +1,7 @@
 # Notes
 
 ## Open questions
-- **A young child's only named adult at the table cancels. Should the child move to another of their adults?** The child can't stay, and a cancellation mustn't move anyone. We keep both rules by listing the child as unplaced, with that reason. The next call gives them a seat if one is free beside another named adult.
+- **A young child's only named adult at the table cancels. Should the child move to another of their adults?** The child can't stay alone, and a cancellation mustn't move anyone. If another of their adults was unplaced and can sit at that table, both are seated there. Otherwise we keep both rules by listing the child as unplaced, with that reason. The next call gives them a seat if one is free beside another named adult.
 - **A guest is deleted from the request. Were they a child's adult?** We can't tell, since the child can no longer name them. So a child with no named adult left at the table is treated as above if anyone at that table was deleted. Marking a guest as cancelled, and leaving the child's adults as they were, avoids the guess.
 - **Is an access need a rule or a wish?** We take it as a rule, so a guest is listed as unplaced rather than seated at a table that they can't use.
 
@@ -12,7 +12,7 @@
 4. People who are to be kept apart never share a table.
 5. Nobody is put at a table that doesn't meet their access needs.
 6. A cancellation alone never moves anyone else.
-7. Nobody is left unplaced while a seat that they could take is free, apart from the child in the first two questions.
+7. Nobody is left unplaced while a seat that they could take is free, apart from a seat at another table for the child in the first two questions.
 8. A late reply costs nobody their seat, as long as the earlier seats are all still possible.
 
 ## Other rules

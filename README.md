@@ -74,7 +74,7 @@ For every plan:
 - A seated young child shares a table with one of their named adults.
 - Two people who are to be kept apart never share a table.
 - Every seat is at one of the hall's tables, which meets its guest's access needs.
-- Nobody is left unplaced while there's a free seat that these rules would let them take. The one exception is a *stranded* child, in a call with no late reply. That's a young child with no named adult left at their earlier table, where one has just cancelled or where any guest has been deleted from the request.
+- Nobody is left unplaced while there's a free seat that these rules would let them take. The one exception is that, in a call with no late reply, a *stranded* child may be kept from every table but their earlier one. That's a young child with none of their adults left of those who sat there, where one has just cancelled or where any guest has been deleted from the request.
 - The unmet wishes are exactly those that the seats don't grant, in order, leaving out any that name a guest who has cancelled.
 - The moves are exactly the earlier seats that guests who are still coming no longer have, in order. Each gives the guest's new table, or says that they have none.
 

@@ -5,7 +5,7 @@ part proofs/plan
 import ./event as events { lists_only, lists_pair }
 import ./request { Earlier, Pair, Request, Seat }
 import ./rules
-import ./seating { Seating }
+import ./seating { Seating, allows }
 
 // Every list is in the order of the request.
 pub data Plan {
@@ -121,7 +121,7 @@ pub fn unplaced_of(seating: Seating) -> List<Unplaced> {
 }
 
 fn why_unplaced(seating: Seating, guest: Size) -> Reason {
-  if seating.is_fixed[guest] { return :adult_cancelled }
+  if seating.tied_to[guest] is not none { return :adult_cancelled }
 
   event = seating.event
   has_adult = event.adults[guest].any(adult => seating.table_of[adult] is not none)

@@ -6,7 +6,7 @@ import ./costs { Costs }
 import ./event { Event }
 import ./faults
 import ./plan
-import ./request { Earlier, Seat }
+import ./request { Earlier, Guest, Seat }
 import ./roster { Roster }
 import ./rules
 import ./search { improve }
@@ -33,7 +33,7 @@ pub fn read_pasts(earlier: Earlier, event: Event) -> List<Past> {
   claim if succeeds { result.size == event.guests.size }
   claim if succeeds {
     every number, guest in event.guests {
-      if result[number] is :stranded(_) { rules.is_stranded(guest, event.guests, earlier.seats) }
+      if result[number] is :stranded(at) { is_stranded_at(guest, at, earlier.seats, event) }
     }
   }
 
@@ -121,14 +121,19 @@ fn had_adult(child: Size, at: Size, seats: [Seat], event: Event) -> Bool {
 }
 
 // Puts the guests back where they were, as far as the rules allow. If nothing but cancellations
-// has happened, they're fixed there, and only those who were unplaced can still be given seats.
+// has happened, they're fixed there, and only those who were unplaced can still be given seats. One
+// of those may be a stranded child's adult, so the child can have their own seat back, but no
+// other.
 pub fn restore(event: Event, pasts: [Past]) -> Seating {
   proved require pasts.size == event.guests.size
   claim identical(result.event, event)
+  claim every number, guest in event.guests {
+    if result.is_fixed[number] and result.table_of[number] is none { guest.has_cancelled }
+  }
+
   claim every number, past in pasts {
-    if result.is_fixed[number] and result.table_of[number] is none {
-      event.guests[number].has_cancelled
-        or (past is :stranded(_) and nobody_is_unlisted(pasts, event))
+    if result.tied_to[number] is some(at) {
+      past == :stranded(at) and nobody_is_unlisted(pasts, event)
     }
   }
 
@@ -143,7 +148,11 @@ pub fn restore(event: Event, pasts: [Past]) -> Seating {
   if needs_repair(seating, pasts) { return seating }
 
   for guest, past in pasts {
-    if past != :unplaced { seating.fix(guest) }
+    match past {
+      :unplaced => {}
+      :stranded(at) => seating.tie(guest, at)
+      else => seating.fix(guest)
+    }
   }
 
   seating
@@ -204,7 +213,7 @@ pub fn rearrange(take restored: Seating, pasts: [Past], costs: Costs) -> Seating
   proved require pasts.size == restored.table_of.size
   spec start = old restored
 
-  claim identical(result.event, start.event)
+  claim identical(result.event, start.event) and result.tied_to == start.tied_to
   claim if is_seated_as_before(start, pasts) { is_still_seated(result, pasts) }
   claim if is_fixed_as_before(start, pasts) { is_fixed_as_before(result, pasts) }
   claim every guest, place in result.table_of {

@@ -27,6 +27,7 @@ type Search { draft: Draft, rng: Rng, party_of: List<Size>, parties: List<List<S
 pub fn improve(take seating: Seating, take costs: Costs) -> Seating {
   claim identical(result.event, (old seating).event)
   claim result.is_fixed == (old seating).is_fixed and result.fixed_at == (old seating).fixed_at
+  claim result.tied_to == (old seating).tied_to
 
   party_of = List.filled_by(seating.table_of.size, guest => party_for(seating.event, guest))
   var parties = List.filled(seating.event.members.size, List<Size>()), movable = List<Size>()

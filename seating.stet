@@ -13,10 +13,16 @@ pub type Seating {
   pub readonly is_fixed: List<Bool>,
   // Where each was when they were fixed.
   pub readonly fixed_at: ProofOnly<List<Size?>>,
+  // The one table at which a guest may sit, if they're tied to one.
+  pub readonly tied_to: List<Size?>,
 }
   claim @fixed_at.size == @is_fixed.size and @is_fixed.size == @table_of.size
   claim every guest, place in @table_of {
     if @is_fixed[guest] { place == @fixed_at[guest] }
+  }
+  claim @tied_to.size == @table_of.size
+  claim every guest, place in @table_of {
+    if place is some(at) { allows(@tied_to[guest], at) }
   }
   claim @table_of.size == @event.guests.size and @is_fixed.size == @event.guests.size
   claim @taken.size == @event.tables.size
@@ -46,6 +52,10 @@ pub type Seating {
     }
   }
 
+pub fn allows(tie: Size?, at: Int) -> Bool {
+  if tie is some(only) { only == at } else { true }
+}
+
 // Nobody is seated yet, and those who have cancelled never will be.
 pub fn Seating.new(event: Event) -> Seating {
   Seating {
@@ -54,6 +64,7 @@ pub fn Seating.new(event: Event) -> Seating {
     taken: List<Size>.filled(event.tables.size, 0),
     is_fixed: event.guests.map(guest => guest.has_cancelled),
     fixed_at: proof_only(List<Size?>.filled(event.guests.size, none)),
+    tied_to: List<Size?>.filled(event.guests.size, none),
   }
 }
 
@@ -75,6 +86,7 @@ fn Seating.any_at(self, guests: [Size], at: Size) -> Bool {
 
 pub fn Seating.can_seat(self, guest: Size, at: Size) -> Bool {
   @is_waiting(guest)
+    and allows(@tied_to[guest], at)
     and @has_room(at)
     and @suits(guest, at)
     and not @any_at(@event.rivals[guest], at)
@@ -109,6 +121,13 @@ fn Seating.depends_on(self, child: Size, adult: Size, at: Size) -> Bool {
 pub fn Seating.fix(edit self, guest: Size) {
   @is_fixed[guest] = true
   @fixed_at = proof_only(@table_of)
+}
+
+// From now on, this guest either sits at this table or has no seat.
+pub fn Seating.tie(edit self, guest: Size, at: Size) {
+  require @table_of[guest] is none
+
+  @tied_to[guest] = at
 }
 
 pub fn Seating.fix_seated(edit self) {
@@ -178,6 +197,7 @@ pub spec fn Seating.is_settled(self, guest: Int) -> Bool {
 pub spec fn Seating.is_open_to(self, guest: Int, at: Int) -> Bool {
   0 <= guest < @table_of.size
     and 0 <= at < @taken.size
+    and allows(@tied_to[guest], at)
     and @taken[at] < @event.tables[at].capacity
     and can_use(@event.guests[guest], @event.tables[at])
     and (not @event.guests[guest].is_young_child

@@ -16,7 +16,9 @@ pub proof fn free_seats_are_open(keep_apart: [Pair], seats: [Seat], seating: Sea
     are_seats_of(seats, seating)
   claim every number, guest in seating.event.guests {
     every at, place in seating.event.tables {
-      if rules.could_join(guest, place, keep_apart, seats) { seating.is_open_to(number, at) }
+      if rules.could_join(guest, place, keep_apart, seats) and allows(seating.tied_to[number], at) {
+        seating.is_open_to(number, at)
+      }
     }
   }
 

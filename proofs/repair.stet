@@ -31,12 +31,20 @@ pub spec fn follow_seats(pasts: [Past], seats: [Seat], event: Event) -> Bool {
       if seat.guest == guest.id and not guest.has_cancelled {
         match pasts[number] {
           :seated(at) => at < event.tables.size and event.tables[at].id == seat.table_id
-          :stranded(_) =>
-            guest.is_young_child and not rules.has_adult_left(guest, seat, event.guests, seats)
+          :stranded(at) => at < event.tables.size
+            and event.tables[at].id == seat.table_id
+            and guest.is_young_child
+            and not rules.has_adult_left(guest, seat, event.guests, seats)
           else => false
         }
       }
     }
+  }
+}
+
+pub spec fn is_stranded_at(child: Guest, at: Size, seats: [Seat], event: Event) -> Bool {
+  rules.is_stranded(child, event.guests, seats) and at < event.tables.size and every seat in seats {
+    if seat.guest == child.id { seat.table_id == event.tables[at].id }
   }
 }
 
@@ -133,7 +141,7 @@ proof fn marking_strands_rightly(pasts: [Past], listed: [Past], earlier: Earlier
   require are_listed(listed, earlier, event), pasts.size == listed.size
   require every guest, past in pasts { is_marked(past, guest, listed, earlier.seats, event) }
   claim every number, guest in event.guests {
-    if pasts[number] is :stranded(_) { rules.is_stranded(guest, event.guests, earlier.seats) }
+    if pasts[number] is :stranded(at) { is_stranded_at(guest, at, earlier.seats, event) }
   }
 }
 
@@ -187,7 +195,11 @@ pub spec fn is_still_seated(seating: Seating, pasts: [Past]) -> Bool {
 
 pub spec fn is_fixed_as_before(seating: Seating, pasts: [Past]) -> Bool {
   pasts.size == seating.table_of.size and every guest, past in pasts {
-    past == :unplaced or (seating.is_fixed[guest] and seating.table_of[guest] == seat_in(past))
+    match past {
+      :unplaced => true
+      :stranded(at) => seating.tied_to[guest] == at
+      else => seating.is_fixed[guest] and seating.table_of[guest] == seat_in(past)
+    }
   }
 }
 
@@ -198,6 +210,7 @@ spec fn is_partly_restored(seating: Seating, pasts: [Past], adults: Int, childre
     is_done = guest < if each.is_young_child { children } else { adults }
     seating.table_of[guest] == (if is_done { seat_in(pasts[guest]) } else { none })
       and seating.is_fixed[guest] == each.has_cancelled
+      and seating.tied_to[guest] is none
   }
 }
 

@@ -2,7 +2,7 @@ import random
 import /plan { Unplaced }
 import /request { Earlier, Guest, Request, Seat }
 import /tableplan { arrange }
-import ./model { coming, expect_rules }
+import ./model { coming, expect_rules, is_allowed }
 import ./random_events { random_event }
 import ./samples {
   adult, as_earlier, cancel, child, clan, delete, home, pair, row, seats_at, single, table_of,
@@ -34,7 +34,12 @@ fn expect_nobody_moves(seed: u32, share_deleted: F64) {
       table_id = table_of(before, guest.id) else continue
       has_adult =
         guests.any(other => guest.adults.has(other.id) and table_of(before, other.id) == table_id)
-      if guest.is_young_child and not has_adult {
+      can_stay = is_allowed(
+        request,
+        after.seats.filter(seat => seat.guest != guest.id) + [Seat { guest: guest.id, table_id }],
+      )
+
+      if guest.is_young_child and not has_adult and not can_stay {
         expect after.unplaced.has(Unplaced { guest: guest.id, reason: :adult_cancelled })
       } else {
         expect table_of(after, guest.id) == table_id
