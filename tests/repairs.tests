@@ -114,3 +114,20 @@ test "a child whose adult has cancelled gets a seat before a late reply does" {
   cancel(edit request, "ana")
   expect arrange(request).seats == seats_at("t0", ["leo", "tia"])
 }
+
+test "an earlier split is left alone, even if another of the household is unplaced" {
+  family = home([adult("ana"), adult("dani"), Guest { id: "abuela", needs: ["ramp"] }])
+  earlier = Earlier {
+    seats: seats_at("t0", ["ana"]) + seats_at("t1", ["dani"]),
+    unplaced: ["abuela"],
+  }
+
+  plan = arrange(Request { households: [family, single("luz")], tables: row([4, 4]), earlier })
+  expect plan.moves == []
+}
+
+test "an earlier split is left alone, even if one of its tables is gone" {
+  earlier = Earlier { seats: seats_at("t0", ["a0"]) + seats_at("patio", ["a1"]) }
+  plan = arrange(Request { households: [clan("a", 2)], tables: row([1, 4]), earlier })
+  expect plan.moves == [Move { guest: "a1", from: "patio", to: "t1" }]
+}
