@@ -2,7 +2,7 @@
 // in general, so the events are fixed ones.
 
 import random { Rng }
-import /request { Guest, Request, Seat }
+import /request { Guest, Household, Request, Seat }
 import /tableplan { arrange }
 import ./model { coming, is_allowed }
 import ./random_events { random_event, tangled_event }
@@ -97,10 +97,19 @@ fn allowed_seatings(request: Request) -> List<List<Seat>> {
   seatings
 }
 
+// How many tables have members of the household who are coming.
+fn count_tables(household: Household, seats: [Seat]) -> Int {
+  own = seats.filter(
+    seat => household.guests.any(guest => guest.id == seat.guest and not guest.has_cancelled)
+  )
+  Set.of(own.map(seat => seat.table_id)).size
+}
+
+// This leaves out those that the earlier plan had already.
 fn count_splits(request: Request, seats: [Seat]) -> Int {
   request.households.sum(household => {
-    own = seats.filter(seat => household.guests.any(guest => guest.id == seat.guest))
-    max(Set.of(own.map(seat => seat.table_id)).size - 1, 0)
+    before = max(count_tables(household, request.earlier.seats), 1)
+    max(count_tables(household, seats) - before, 0)
   })
 }
 
@@ -166,6 +175,21 @@ test "nobody loses their seat who could have one at the cost of only those who h
     if not may_move and seats.any(seat => is_moved(seat, request)) { continue }
     if kept.all(guest => is_seated(guest, seats)) {
       expect had_seats.filter(guest => is_seated(guest, seats)) == kept
+    }
+  }
+}
+
+test "a repair only moves guests to seat someone, or to avoid a new split" {
+  var request = changes_to(each(all_samples()))
+  if each(true, false) { _ = request.tables.pop() }
+
+  plan = arrange(request)
+  moves = plan.seats.count(seat => is_moved(seat, request))
+  for seats in allowed_seatings(request) {
+    if seats.size == plan.seats.size
+        and seats.all(seat => is_seated(seat.guest, plan.seats))
+        and count_splits(request, seats) <= count_splits(request, plan.seats) {
+      expect moves <= seats.count(seat => is_moved(seat, request))
     }
   }
 }
