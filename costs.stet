@@ -3,7 +3,7 @@
 import unicode
 import ./event { Event }
 import ./repair { Past }
-import ./request { Guest, Honor, Request }
+import ./request { Earlier, Guest, Honor, Request }
 import ./wishes { NumberedWish }
 
 // Each of these outweighs the ones below it, apart from a split, which is worth three moves and not
@@ -15,6 +15,10 @@ const unplaced_cost = 1_000_000_000
 const priority_cost = 10_000_000
 const split_cost = 3_500_000
 const move_cost = 1_000_000
+
+// A split that the earlier plan had too isn't worth a move. But guests who have to move anyway
+// should rejoin their household if they can.
+const earlier_split_cost = 100_000
 
 // When a household has to be split, nobody should be the only one of it at their table.
 const alone_cost = 3_000
@@ -48,9 +52,8 @@ fn dislike_of_noise(guest: Guest) -> Int {
 pub type Costs {
   event: read Event,
   pasts: [Past],
-  // For each household, how many tables it may be at for free. A repair leaves earlier splits
-  // alone.
-  free_parts: List<Size>,
+  // For each household, how many tables beyond one the earlier plan had it at.
+  earlier_splits: List<Int>,
   // For each table, from 0 to 100.
   remoteness: List<Int>,
   loudness: List<Int>,
@@ -82,13 +85,19 @@ pub fn Costs.new(request: Request, event: Event, wishes: [NumberedWish], pasts: 
 
   remoteness = percents_of_range(request.distances_to_family())
   languages = number_languages(event.guests)
-  free_parts: List<Size> =
-    event.members.map(members => max(count_earlier_tables(members, pasts), 1))
-  Costs { event, pasts, free_parts, remoteness, loudness, languages, friends, wanted_tables }
+  earlier_splits = count_earlier_splits(request.earlier, event)
+  Costs { event, pasts, earlier_splits, remoteness, loudness, languages, friends, wanted_tables }
 }
 
-fn count_earlier_tables(guests: [Size], pasts: [Past]) -> Size {
-  Set.of(guests.filter_map(guest => if pasts[guest] is :seated(at) { some(at) } else { none })).size
+// This goes by the tables' ids, since some of them may be gone.
+fn count_earlier_splits(earlier: Earlier, event: Event) -> List<Int> {
+  var tables = List.filled(event.members.size, Set<Text>())
+  for seat in earlier.seats {
+    guest = event.coming_guest(seat.guest) else continue
+    tables[event.household_of[guest]].add(seat.table_id)
+  }
+
+  tables.map(ids => max(ids.size - 1, 0))
 }
 
 // Puts the shortest distance at 0 and the longest at 100, so that the hall's unit doesn't matter.
@@ -115,8 +124,18 @@ fn number_languages(guests: [Guest]) -> List<List<Size>> {
   languages
 }
 
-pub fn Costs.of_parts(self, household: Size, parts: Int) -> Int {
-  max(parts - @free_parts[household], 0) * split_cost
+// How many tables a household is at, and how many of its members have no seat.
+pub data Spread { tables: Int, waiting: Int }
+
+// Seating only some of a household counts as one more split, whatever the earlier plan had.
+pub fn Costs.new_splits(self, household: Size, spread: Spread) -> Int {
+  max(spread.tables - 1 - @earlier_splits[household], 0)
+    + Int(spread.tables > 0 and spread.waiting > 0)
+}
+
+pub fn Costs.of_spread(self, household: Size, spread: Spread) -> Int {
+  @new_splits(household, spread) * split_cost
+    + (spread.tables - 1).clamp(0, @earlier_splits[household]) * earlier_split_cost
 }
 
 pub fn Costs.earlier_table(self, guest: Size) -> Size? {
@@ -127,8 +146,8 @@ pub fn Costs.is_move(self, guest: Size, at: Size) -> Bool {
   @earlier_table(guest) is some(earlier) and earlier != at
 }
 
-// Returns what changes when a waiting guest joins the company at a table, apart from how many parts
-// their household is in.
+// Returns what changes when a waiting guest joins the company at a table, apart from how their
+// household is spread.
 pub fn Costs.of_joining(self, guest: Size, at: Size, company: [Size]) -> Int {
   gain = wish_gain * @wishes_granted(guest, at, company)
     + conversation_gain * company.count(other => @can_talk(guest, other))

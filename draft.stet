@@ -1,6 +1,6 @@
 // Keeps a seating's cost up to date as it changes, and can take changes back.
 
-import ./costs { Costs }
+import ./costs { Costs, Spread }
 import ./seating { Seating }
 
 pub type Draft {
@@ -16,13 +16,7 @@ pub type Draft {
   changes: List<Change> = [],
 }
 
-// How many tables a household is at, and how many of its members have no seat.
-type Spread { tables: Int, waiting: Int }
-
 type Change = seated(Size) | lifted(Size, Size)
-
-// Those who have no seat count as one more part of the household.
-fn Spread.parts(self) -> Int { @tables + Int(@waiting > 0) }
 
 pub fn Draft.new(take seating: Seating, take costs: Costs) -> Draft {
   company = List.filled(seating.taken.size, List<Size>())
@@ -38,11 +32,8 @@ pub fn Draft.new(take seating: Seating, take costs: Costs) -> Draft {
 // Says whether the guest has no seat, has been moved, or has had their household split.
 pub fn Draft.is_troubled(self, guest: Size) -> Bool {
   at = @seating.table_of[guest] else return true
-  @costs.is_move(guest, at) or @cost_of_parts(@seating.event.household_of[guest]) > 0
-}
-
-fn Draft.cost_of_parts(self, household: Size) -> Int {
-  @costs.of_parts(household, @spreads[household].parts())
+  household = @seating.event.household_of[guest]
+  @costs.is_move(guest, at) or @costs.new_splits(household, @spreads[household]) > 0
 }
 
 // Seats the guest, if the rules allow it.
@@ -104,9 +95,10 @@ fn Draft.account(edit self, guest: Size, at: Size, sign: Int) {
   household = household_of[guest]
   has_housemate = @company[at].any(other => household_of[other] == household)
 
-  @cost -= @cost_of_parts(household)
+  @cost -= @costs.of_spread(household, @spreads[household])
   @spreads[household].waiting -= sign
   if not has_housemate { @spreads[household].tables += sign }
-  @cost += @cost_of_parts(household) + sign * @costs.of_joining(guest, at, @company[at])
+  @cost += @costs.of_spread(household, @spreads[household])
+  @cost += sign * @costs.of_joining(guest, at, @company[at])
   @work += @company[at].size + 1
 }

@@ -3,13 +3,15 @@ import /costs { Costs }
 import /draft { Draft }
 import /event { Event }
 import /repair { Past }
+import /request { Seat }
 import /seating { Seating }
 import /wishes { number_wishes }
 import ./random_events { random_event }
 
 test "a draft's cost depends only on who sits where, and undoing restores both" (seed: u32) {
   var rng = random.new(seed)
-  request = random_event(edit rng, 12, 3)
+  var request = random_event(edit rng, 12, 3)
+  request.earlier.seats = List.filled_by(6, at => Seat { guest: "g{at}", table_id: "t{at % 3}" })
   event = Event(request)
   pasts =
     List.filled_by(12, guest => if guest < 6 { Past.seated(guest % 3) } else { Past.unlisted })

@@ -1,6 +1,6 @@
 import random
 import /plan { Move }
-import /request { Earlier, Guest, Household, Request }
+import /request { Earlier, Guest, Household, Request, Wish }
 import /tableplan { arrange }
 import ./model { coming, expect_rules }
 import ./random_events { random_event }
@@ -130,4 +130,19 @@ test "an earlier split is left alone, even if one of its tables is gone" {
   earlier = Earlier { seats: seats_at("t0", ["a0"]) + seats_at("patio", ["a1"]) }
   plan = arrange(Request { households: [clan("a", 2)], tables: row([1, 4]), earlier })
   expect plan.moves == [Move { guest: "a1", from: "patio", to: "t1" }]
+}
+
+test "a guest who has to move anyway rejoins their household, even against a wish" {
+  earlier = Earlier {
+    seats: seats_at("t0", ["luz"]) + seats_at("t1", ["a0"]) + seats_at("patio", ["a1"]),
+  }
+
+  request = Request {
+    households: [clan("a", 2), single("luz")],
+    tables: row([2, 2]),
+    wishes: List.filled(10, Wish.together(pair("a1", "luz"))),
+    earlier,
+  }
+
+  expect arrange(request).moves == [Move { guest: "a1", from: "patio", to: "t1" }]
 }
