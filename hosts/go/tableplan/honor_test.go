@@ -1,7 +1,10 @@
 package tableplan
 
 import (
+	"fmt"
+	"math"
 	"math/rand"
+	"slices"
 	"testing"
 )
 
@@ -24,4 +27,32 @@ func TestTheFamilyHasTheNearestTableAmongLinkedHouseholds(t *testing.T) {
 	if _, tableOf := arrangeAndCheck(t, withGodchildren(65)); tableOf["H1.0"].ID != "T2" {
 		t.Errorf("the family is at %v", tableOf["H1.0"])
 	}
+}
+
+// All of the tables seat ten, so only access needs can keep two of them from trading places.
+func TestNoNearerTableCouldTradePlacesWithTheFamily(t *testing.T) {
+	t.Parallel()
+	for seed := int64(48); seed < 72; seed++ {
+		t.Run(fmt.Sprint(seed), func(t *testing.T) {
+			t.Parallel()
+			request := withGodchildren(seed)
+			_, tableOf := arrangeAndCheck(t, request)
+			canMove := func(from, to Table) bool {
+				return to.Access != nil || !slices.ContainsFunc(guestsOf(request), func(guest *Guest) bool {
+					return tableOf[guest.ID].ID == from.ID && guest.Needs != nil
+				})
+			}
+
+			own := tableOf["H1.0"]
+			for _, other := range request.Tables {
+				if distance(other) < distance(own) && canMove(own, other) && canMove(other, own) {
+					t.Errorf("the family is at %s, and could have %s", own.ID, other.ID)
+				}
+			}
+		})
+	}
+}
+
+func distance(table Table) float64 {
+	return math.Hypot(float64(table.Position.X), float64(table.Position.Y))
 }
