@@ -1,6 +1,6 @@
 // Looks for a seating that costs little. Each round lifts a few parties from their seats, seats
 // them again where they cost least, and keeps the outcome unless it's too much worse. What counts
-// as too much shrinks to nothing as the search goes on.
+// as too much shrinks to nothing as the search goes on. Last, whole tables may trade places.
 //
 // A party is a household, along with any children from elsewhere who have to sit with it.
 
@@ -9,6 +9,7 @@ import ./costs { Costs }
 import ./draft { Draft }
 import ./event { Event }
 import ./seating { Seating }
+import ./trades { trade_tables }
 
 // The work that's allowed grows with the square of the number of guests, and beyond this many, in
 // proportion to it.
@@ -41,7 +42,12 @@ pub fn improve(take seating: Seating, take costs: Costs) -> Seating {
 
   var search = Search { draft: Draft(seating, costs), rng: random.new(15), party_of, parties }
   search.seat_all(movable)
-  search.refine(movable)
+  budget = movable.size * min(search.party_of.size, large_event) * work_per_pair
+  best = search.refine(movable, budget)
+
+  var draft = Draft(best, search.draft.costs)
+  trade_tables(edit draft, budget / 10)
+  draft.seating
 }
 
 fn party_for(event: Event, guest: Size) -> Size {
@@ -60,9 +66,8 @@ fn Search.seat_all(edit self, guests: [Size]) {
 }
 
 // Returns the best seating that any round ended with, since later rounds may have made it worse.
-fn Search.refine(edit self, movable: [Size]) -> Seating {
+fn Search.refine(edit self, movable: [Size], budget: Int) -> Seating {
   var best = @draft.seating, best_cost = @draft.cost
-  budget = movable.size * min(@party_of.size, large_event) * work_per_pair
   end = @draft.work + budget
   while @draft.work < end {
     troubled = movable.filter(guest => @draft.is_troubled(guest))

@@ -43,7 +43,7 @@ func TestNoNearerTableCouldTradePlacesWithTheFamily(t *testing.T) {
 				})
 			}
 
-			own := tableOf["H1.0"]
+			own := familyTable(request, tableOf)
 			for _, other := range request.Tables {
 				if distance(other) < distance(own) && canMove(own, other) && canMove(other, own) {
 					t.Errorf("the family is at %s, and could have %s", own.ID, other.ID)
@@ -51,6 +51,19 @@ func TestNoNearerTableCouldTradePlacesWithTheFamily(t *testing.T) {
 			}
 		})
 	}
+}
+
+// familyTable returns the table with most of the family, since a linked household may be split.
+func familyTable(request Request, tableOf map[string]Table) (most Table) {
+	counts := map[string]int{}
+	for _, guest := range guestsOf(request) {
+		if table := tableOf[guest.ID]; guest.Honor == Family {
+			if counts[table.ID]++; counts[table.ID] > counts[most.ID] {
+				most = table
+			}
+		}
+	}
+	return most
 }
 
 func distance(table Table) float64 {
