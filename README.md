@@ -74,19 +74,20 @@ For every plan:
 - A seated young child shares a table with one of their named adults.
 - Two people who are to be kept apart never share a table.
 - Every seat is at one of the hall's tables, which meets its guest's access needs.
-- Nobody is left unplaced while there's a free seat that these rules would let them take. The one exception is that, in a call with no late reply, a *stranded* child may be kept from every table but their earlier one. That's a young child with none of their adults left of those who sat there, where one has just cancelled or where any guest has been deleted from the request.
+- Nobody is left unplaced while there's a free seat that these rules would let them take. The one exception is that, with no late reply, a *stranded* child may be denied a seat at a table other than their earlier one. A young child is stranded when the last of their adults at that table has just cancelled. Any guest who is deleted from the request is taken to have been one of those adults.
 - The unmet wishes are exactly those that the seats don't grant, in order, leaving out any that name a guest who has cancelled.
 - The moves are exactly the earlier seats that guests who are still coming no longer have, in order. Each gives the guest's new table, or says that they have none.
 
-For a repair in which the earlier seats of those who are still coming keep the rules, leaving aside stranded children:
-- A late reply costs nobody their seat. Each of those guests has one, though perhaps at another table. This is checked on every call, and if the search fails the check, it's run again with those guests fixed in their seats.
-- A cancellation alone never moves anyone else. With no late reply, each of those guests has the same seat, and a stranded child isn't put at another table. That holds whether those who cancelled are marked or deleted, and it's proved to apply whenever a plan is passed back with no other change.
+For a repair in which the earlier seats of those who are still coming keep the rules, except that a stranded child has no adult:
+- A late reply costs nobody their seat. Each of those guests but a stranded child has one, though perhaps at another table. This is checked on every call, and if the search fails the check, it's run again with those guests fixed in their seats.
+- A cancellation alone never moves anyone else. With no late reply, each of those guests has the same seat, except that a stranded child may have none. That holds whether those who cancelled are marked or deleted, and it's proved to apply whenever a plan is passed back with no other change. Taking an adult who is marked as cancelled out of a child's adults is another change.
 
 rules.stet, faults.stet and proved.stet have the exact statements.
 
 ## What's only tested
 - That a call ends, and without an internal error. Indexes, sums and the search's own bookkeeping are checked as it runs, and Go gets an error if such a check fails.
 - Who keeps a seat when some earlier seats have become impossible, as when a table is taken away or two guests fall out.
-- How good the plan is, and how few guests a repair moves. The search is tried on two hundred guests in two hundred seats, and compared with every possible seating of some 600 events of two to eight guests at one to four tables. It doesn't always find the best. Of 40,000 such events, it seated as many as can be in all, but not the most honored in four. In two of 40,000 repairs of seatings drawn at random, it seated the late reply and left out one more of the earlier guests than it had to. tests/best.tests has those six.
+- That a stranded child gets a seat before any guest who had none.
+- How good the plan is, and how few guests a repair moves. The search is tried on two hundred guests in two hundred seats, and compared with every possible seating of some 600 events of two to eight guests at one to four tables. It doesn't always find the best. Of 40,000 such events, it seated as many as can be in all, but not the most honored in four. In two of 40,000 repairs of seatings drawn at random, it seated the late reply and left out one more of the earlier guests than it had to. tests/best.tests has those six. With two hundred guests, a repair now and then moves a few more than it has to, and the family can miss the nearest table if many children sit with other households.
 - The list of split households, and the reasons for being unplaced.
 - The Go package, which copies the request in and the plan out.

@@ -3,7 +3,7 @@
 pub data Request {
   households: List<Household>,
   tables: List<Table>,
-  // Where the quinceañera is to sit. The nearest table is the family's.
+  // Where the quinceañera is to sit. The family is seated as near to it as can be.
   place_of_honor: Position = Position {},
   speakers: List<Position> = [],
   wishes: List<Wish> = [],

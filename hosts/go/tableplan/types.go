@@ -6,7 +6,7 @@ import "fmt"
 type Request struct {
 	Households   []Household
 	Tables       []Table
-	PlaceOfHonor Position // Where the quinceañera is to sit. The nearest table is the family's.
+	PlaceOfHonor Position // Where the quinceañera is to sit. The family is seated as near to it as can be.
 	Speakers     []Position
 	Wishes       []Wish
 	KeepApart    []Pair // Guests who must never share a table.
