@@ -47,6 +47,7 @@ pub fn read_pasts(earlier: Earlier, event: Event) -> List<Past> {
   listed = listed_pasts(earlier, event)
   var pasts = copy listed
   for guest, past in listed {
+    // These are what the lemmas below start from.
     invariant pasts.size == listed.size and pasts[guest..] == listed[guest..]
     invariant every done in 0..guest { is_marked(pasts[done], done, listed, earlier.seats, event) }
     invariant every at in 0..event.tables.size {

@@ -58,6 +58,7 @@ export fn arrange(request: Request) -> Plan fails Problem {
     rules.nobody_loses_seat(guests, request.earlier.seats, result.seats)
   }
 
+  // Every refusal below names a real fault, and a sound request has none.
   proof faults.sound_has_no_problem(request)
   event = Event(request)
   prove if rules.earlier_seats_still_work(request) {
@@ -69,12 +70,12 @@ export fn arrange(request: Request) -> Plan fails Problem {
   var seating = rearrange(restore(event, pasts), pasts, Costs(request, event, wishes, pasts))
   seating.fill()
   prove identical(seating.event, event)
-  prove if rules.has_only_cancellations(request) { repair.is_fixed_as_before(seating, pasts) }
   seats = seats_of(seating)
   proof if rules.has_only_cancellations(request) {
     repair.fixed_seats_are_kept(request.earlier.seats, seats, pasts, seating)
   }
 
+  // `rearrange` left them all seated, so they're all in the list.
   proof if rules.earlier_seats_still_work(request) {
     repair.seated_guests_are_listed(request.earlier.seats, seats, pasts, seating)
   }

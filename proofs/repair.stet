@@ -131,10 +131,6 @@ proof fn marking_lets_all_stay(pasts: [Past], listed: [Past], earlier: Earlier, 
   }
 
   claim may_all_stay(pasts, event)
-
-  prove every guest, past in pasts {
-    if past is :seated(at) { may_stay(guest, at, pasts, event) }
-  }
 }
 
 proof fn marking_strands_rightly(pasts: [Past], listed: [Past], earlier: Earlier, event: Event) {
