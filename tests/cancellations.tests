@@ -1,11 +1,12 @@
 import random
-import /plan { Unplaced }
+import /plan { Move, Unplaced }
 import /request { Earlier, Guest, Request, Seat }
 import /tableplan { arrange }
 import ./model { coming, expect_rules, is_allowed }
 import ./random_events { random_event }
 import ./samples {
-  adult, as_earlier, cancel, child, clan, delete, home, pair, row, seats_at, single, table_of,
+  adult, as_earlier, cancel, child, clan, delete, head_and_lily, home, pair, row, seats_at, single,
+  table_of,
 }
 
 test "however many cancel, one call after another, nobody else is moved" (seed: u32) {
@@ -152,4 +153,28 @@ test "a child keeps their seat if another of their adults, who was unplaced, can
   // Nor is the seat left empty, if there's nobody else to take it.
   cancel(edit request, "bob")
   expect arrange(request).seats == seats_at("t0", ["raul", "leo"])
+}
+
+// Leo sat with Mom, and now names only Dad.
+fn leo_names_dad(lily: Size) -> Request {
+  parents = home([adult("Mom"), adult("Dad"), child("Leo", ["Dad"])])
+  seats = seats_at("Head", ["Mom", "Leo", "Beto"]) + seats_at("Lily", ["Dad", "Cruz"])
+  Request {
+    households: [parents, single("Beto"), single("Cruz")],
+    tables: head_and_lily(3, lily),
+    earlier: Earlier { seats },
+  }
+}
+
+test "nobody moves when an adult cancels and is taken out of their child's adults" {
+  var request = leo_names_dad(2)
+  if each(true, false) { cancel(edit request, "Mom") } else { delete(edit request, "Mom") }
+
+  plan = arrange(request)
+  expect plan.moves == [Move { guest: "Leo", from: "Head", to: none }]
+  expect plan.unplaced == [Unplaced { guest: "Leo", reason: :adult_cancelled }]
+}
+
+test "if that adult is still coming, the child moves to the one they name" {
+  expect arrange(leo_names_dad(3)).moves == [Move { guest: "Leo", from: "Head", to: "Lily" }]
 }

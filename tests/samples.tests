@@ -30,6 +30,11 @@ pub fn row(capacities: List<Size>) -> List<Table> {
   })
 }
 
+// Head stands at the place of honor, and Lily is 20 away.
+pub fn head_and_lily(head: Size, lily: Size) -> List<Table> {
+  [Table { id: "Head", capacity: head }, Table { id: "Lily", capacity: lily, position: spot(20) }]
+}
+
 pub fn table_of(plan: Plan, guest: Str) -> Text? {
   plan.seats.first_where(seat => seat.guest == guest)?.table_id
 }
