@@ -32,13 +32,13 @@ spec fn only_cancels(before: Request, plan: Plan, after: Request) -> Bool {
     }
 }
 
-// A child has to stop naming an adult who is deleted.
+// A child may stop naming an adult who is no longer coming.
 spec fn is_unchanged(guest: Guest, was: Guest, guests: [Guest]) -> Bool {
   not was.has_cancelled
     and guest.id == was.id
     and guest.needs == was.needs
     and guest.is_young_child == was.is_young_child
-    and every id in was.adults { guest.adults.has(id) or not rules.is_guest(id, guests) }
+    and every id in was.adults { guest.adults.has(id) or not rules.is_coming(id, guests) }
 }
 
 spec fn keeps_the_rules(plan: Plan, request: Request) -> Bool {

@@ -6,7 +6,7 @@ import ./model { coming, expect_rules, is_allowed }
 import ./random_events { random_event }
 import ./samples {
   adult, as_earlier, cancel, child, clan, delete, head_and_lily, home, pair, row, seats_at, single,
-  table_of,
+  stop_naming, table_of,
 }
 
 test "however many cancel, one call after another, nobody else is moved" (seed: u32) {
@@ -17,7 +17,15 @@ test "nor is anyone moved if some or all of those are deleted from the request" 
   expect_nobody_moves(seed, share_deleted: if seed % 2 == 0 { 0.5 } else { 1.0 })
 }
 
-fn expect_nobody_moves(seed: u32, share_deleted: F64) {
+test "nor if children stop naming some or all of them" (seed: u32) {
+  expect_nobody_moves(
+    seed,
+    share_deleted: 0.0,
+    share_unnamed: if seed % 2 == 0 { 0.5 } else { 1.0 },
+  )
+}
+
+fn expect_nobody_moves(seed: u32, share_deleted: F64, share_unnamed: F64 = 0.0) {
   var rng = random.new(seed)
   var request = random_event(edit rng, 12, 3), before = arrange(request)
   for _ in 0..3 {
@@ -25,6 +33,7 @@ fn expect_nobody_moves(seed: u32, share_deleted: F64) {
     for _ in 0..rng.below(4) {
       id = "g{rng.below(12)}"
       if rng.chance(share_deleted) { delete(edit request, id) } else { cancel(edit request, id) }
+      if rng.chance(share_unnamed) { stop_naming(edit request, id) }
     }
 
     after = arrange(request)

@@ -49,16 +49,21 @@ pub fn as_earlier(plan: Plan) -> Earlier {
 
 // Takes the guest out of the request, and out of everything that names them but the earlier plan.
 pub fn delete(edit request: Request, id: Str) {
-  for edit household in request.households {
-    household.guests.retain(guest => guest.id != id)
-    for edit guest in household.guests { guest.adults.retain(named => named != id) }
-  }
+  for edit household in request.households { household.guests.retain(guest => guest.id != id) }
 
+  stop_naming(edit request, id)
   request.keep_apart.retain(two => two.first != id and two.second != id)
   request.wishes.retain(wish => match wish {
     :together(two) => two.first != id and two.second != id
     :near_family(limit) | :away_from_speakers(limit) => limit.guest != id
   })
+}
+
+// Takes the guest out of every child's adults.
+pub fn stop_naming(edit request: Request, id: Str) {
+  for edit household in request.households {
+    for edit guest in household.guests { guest.adults.retain(named => named != id) }
+  }
 }
 
 pub fn cancel(edit request: Request, id: Str) {
