@@ -1,9 +1,6 @@
 # Notes
 
 ## Open questions
-- **A young child's only named adult at the table cancels. Should the child move to another of their adults?** The child can't stay alone, and a cancellation mustn't move anyone. If another of their adults was unplaced and can sit at that table, both are seated there. Otherwise we keep both rules by listing the child as unplaced, with that reason. The next call gives them a seat if one is free beside another named adult. No such seat is held for them, so a guest who was already unplaced may get it first.
-- **A guest is deleted from the request. Were they a child's adult?** We can't tell, since the child can no longer name them. So a child with no named adult left at the table is treated as above if anyone at that table was deleted. Marking a guest as cancelled, and leaving the child's adults as they were, avoids the guess.
-- **An adult is marked as cancelled, and taken out of their child's adults in the same call. Is that a cancellation alone?** We take it as a change of adults, since it looks just like one, so others may be moved to seat the child. The alternative is to treat it as in the first question, which would also leave unplaced a child who names a new adult while any tablemate cancels.
 - **Should the family always have the nearest table, and a seat?** We put whole households and the number seated first. So a household of eleven takes the only table of twelve even if that's the head table, and a family member who is kept apart from two guests can be left out to seat both. The alternative is a rule that reserves the table.
 - **Should a guest who was already unplaced come before a late reply?** We treat them alike, so honor decides, and the late reply may get the last seat.
 - **Is a search that sometimes misses the best plan good enough?** README.md has the known misses. The worst is that, after many earlier seats have become impossible, a late reply can be seated while a guest who had a seat is needlessly left out. The preferences are weights too, so some 3,500 wishes could split a household. An exact search would end both, but could take far longer.
@@ -15,15 +12,16 @@
 3. A young child is never seated without one of their named adults.
 4. People who are to be kept apart never share a table.
 5. Nobody is put at a table that doesn't meet their access needs.
-6. A cancellation alone never moves anyone else.
-7. Nobody is left unplaced while a seat that they could take is free, apart from a seat at another table for the child in the first two questions.
+6. A cancellation alone never moves anyone else, whether the guest is marked or deleted, and whether or not a child still names them.
+7. Nobody is left unplaced while a seat that they could take is free, apart from a seat at another table for a stranded child.
 8. A late reply costs nobody their seat, as long as the earlier seats are all still possible.
 
 ## Other rules
 - A guest who is coming, and whom the earlier plan neither seats nor lists as unplaced, is a late reply.
 - With no late reply, and no earlier seat that has become impossible, nobody moves. Guests who were unplaced only get seats that are free. To let others move for one of them, drop them from the earlier plan's unplaced list.
-- If a late reply comes in the same call as a cancellation, a child whose adult cancelled may be moved to another of their adults at once. They get a seat before any guest who had none, but never at the cost of one who had.
-- A child who no longer names anyone at their table has changed adults. That calls for a repair, whoever else is marked as cancelled.
+- If a late reply comes in the same call as a cancellation, a stranded child may be moved to another of their adults at once. They get a seat before any guest who had none, but never at the cost of one who had.
+- A young child with no named adult left at their earlier table is *stranded* if anyone seated there has just cancelled. If nobody there has, the child has changed adults, and that calls for a repair.
+- With no other change, a stranded child is unplaced rather than moved, unless another of their adults was unplaced and can join them. The next call gives them a seat if one is free beside a named adult. None is held, so a waiting guest may get it first.
 - If some earlier seats have become impossible, the repair aims to seat those who had one before any late reply.
 - A repair moves nobody just for a wish, an honor or a language, and nobody to reunite a household that the earlier plan split. Those who have to move anyway rejoin their household if there's room. To have everything weighed again, leave out the earlier plan.
 - If seats are short, the more honored get them first, and at the same honor young children come before adults. A household may be seated in part, even an adult without their child.

@@ -61,6 +61,8 @@ Within the rules below, it aims for these, in this order:
 3. Households stay whole, and few guests move. It will move three guests to avoid a split, but not four.
 4. The honored sit near the family, wishes are granted, guests sit away from the speakers, and tablemates share a language. costs.stet has the weights.
 
+A young child is *stranded* if they have no named adult left at their earlier table, and anyone seated there has just cancelled. A request can't show whom a child used to name, so a child who names a new adult while a tablemate cancels is taken as stranded too. With no other change, that child is unplaced rather than moved. No seat at another table is held for them, so a waiting guest may get it before the next call.
+
 The same request always gets the same plan. Two hundred guests take about a second, and two thousand about five.
 
 ## What's proved
@@ -74,13 +76,13 @@ For every plan:
 - A seated young child shares a table with one of their named adults.
 - Two people who are to be kept apart never share a table.
 - Every seat is at one of the hall's tables, which meets its guest's access needs.
-- Nobody is left unplaced while there's a free seat that these rules would let them take. The one exception is that, with no late reply, a *stranded* child may be denied a seat at a table other than their earlier one. A young child is stranded when the last of their adults at that table has just cancelled. Any guest who is deleted from the request is taken to have been one of those adults.
+- Nobody is left unplaced while there's a free seat that these rules would let them take. The one exception is that, with no late reply, a stranded child may be denied a seat at a table other than their earlier one.
 - The unmet wishes are exactly those that the seats don't grant, in order, leaving out any that name a guest who has cancelled.
 - The moves are exactly the earlier seats that guests who are still coming no longer have, in order. Each gives the guest's new table, or says that they have none.
 
 For a repair in which the earlier seats of those who are still coming keep the rules, except that a stranded child has no adult:
 - A late reply costs nobody their seat. Each of those guests but a stranded child has one, though perhaps at another table. This is checked on every call, and if the search fails the check, it's run again with those guests fixed in their seats.
-- A cancellation alone never moves anyone else. With no late reply, each of those guests has the same seat, except that a stranded child may have none. That holds whether those who cancelled are marked or deleted, and it's proved to apply whenever a plan is passed back with no other change. Taking an adult who is marked as cancelled out of a child's adults is another change.
+- A cancellation alone never moves anyone else. With no late reply, each of those guests has the same seat, except that a stranded child may have none. That holds whether those who cancelled are marked or deleted, and whether or not a child still names them. It's proved to apply whenever a plan is passed back with no other change.
 
 rules.stet, faults.stet and proved.stet have the exact statements.
 

@@ -34,8 +34,9 @@ pub type Reason =
   | needs_not_met
   // None of this young child's named adults has a seat.
   | no_adult
-  // This young child's last adult at their table has cancelled, and a cancellation moves nobody.
-  // Repairing this plan in its turn gives them a free seat beside another of their adults, if any.
+  // This young child has no adult left at their table, where someone has just cancelled, and a
+  // cancellation moves nobody. Repairing this plan in its turn gives them a free seat beside
+  // another of their adults, if any.
   | adult_cancelled
 
 pub spec fn is_seat_of(seat: Seat, guest: Int, seating: Seating) -> Bool {

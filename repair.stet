@@ -18,7 +18,7 @@ pub type Past =
   | unplaced
   | seated(Size)
   | table_removed
-  // A young child whom a cancellation has left without a named adult at their table.
+  // A young child with no named adult left at their table, where someone has just cancelled.
   | stranded(Size)
 
 fn Past.had_seat(self) -> Bool { self is :seated(_) | :table_removed }
@@ -56,7 +56,7 @@ pub fn read_pasts(earlier: Earlier, event: Event) -> List<Past> {
 
     if past is :seated(at)
         and lacks_adult(guest, at, listed, event)
-        and had_adult(guest, at, earlier.seats, event) {
+        and has_cancellation(at, earlier.seats, event) {
       pasts[guest] = :stranded(at)
     }
   }
@@ -110,15 +110,12 @@ fn lacks_adult(guest: Size, at: Size, pasts: [Past], event: Event) -> Bool {
     and not event.adults[guest].any(adult => pasts[adult] == :seated(at))
 }
 
-// A guest who was deleted from the request can't be named, but may have been the child's adult.
-fn had_adult(child: Size, at: Size, seats: [Seat], event: Event) -> Bool {
-  proved require child < event.guests.size and at < event.tables.size
-  claim result == rules.had_adult(event.guests[child], event.tables[at].id, event.guests, seats)
+// A request can't show whom a child used to name, so anyone who cancels may have been their adult.
+fn has_cancellation(at: Size, seats: [Seat], event: Event) -> Bool {
+  proved require at < event.tables.size
+  claim result == rules.has_cancellation(event.tables[at].id, event.guests, seats)
 
-  seats.any(seat => {
-    seat.table_id == event.tables[at].id
-      and (event.guests[child].adults.has(seat.guest) or event.roster.find(seat.guest) is none)
-  })
+  seats.any(seat => seat.table_id == event.tables[at].id and event.coming_guest(seat.guest) is none)
 }
 
 // Puts the guests back where they were, as far as the rules allow. If nothing but cancellations

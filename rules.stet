@@ -94,20 +94,19 @@ pub spec fn must_not_move_to(child: Guest, place: Table, request: Request) -> Bo
     }
 }
 
-// This young child's last adult at their earlier table has just cancelled.
+// This young child has no adult left at their earlier table, where someone has just cancelled.
 pub spec fn is_stranded(child: Guest, guests: [Guest], earlier: [Seat]) -> Bool {
   child.is_young_child and any seat in earlier {
     seat.guest == child.id
-      and had_adult(child, seat.table_id, guests, earlier)
+      and has_cancellation(seat.table_id, guests, earlier)
       and not has_adult_left(child, seat, guests, earlier)
   }
 }
 
-// A child can't name a guest who has been deleted, so any such guest may have been their adult.
-pub spec fn had_adult(child: Guest, table_id: Str, guests: [Guest], earlier: [Seat]) -> Bool {
-  any other in earlier {
-    other.table_id == table_id
-      and (child.adults.has(other.guest) or not is_guest(other.guest, guests))
+// Someone who was seated at the table has been marked as cancelled, or deleted.
+pub spec fn has_cancellation(table_id: Str, guests: [Guest], earlier: [Seat]) -> Bool {
+  any seat in earlier {
+    seat.table_id == table_id and not is_coming(seat.guest, guests)
   }
 }
 
@@ -152,7 +151,9 @@ pub spec fn still_suit(guests: [Guest], tables: [Table], earlier: [Seat]) -> Boo
     every seat in earlier {
       if seat.guest == guest.id and not guest.has_cancelled {
         (any place in tables { place.id == seat.table_id and can_use(guest, place) })
-          and (not guest.is_young_child or had_adult(guest, seat.table_id, guests, earlier))
+          and (not guest.is_young_child
+            or has_adult_left(guest, seat, guests, earlier)
+            or has_cancellation(seat.table_id, guests, earlier))
       }
     }
   }

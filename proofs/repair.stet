@@ -110,7 +110,7 @@ spec fn is_marked(past: Past, guest: Int, listed: [Past], seats: [Seat], event: 
         and at < event.tables.size
         and event.guests[guest].is_young_child
         and (every adult in event.adults[guest] { listed[adult] != :seated(at) })
-        and rules.had_adult(event.guests[guest], event.tables[at].id, event.guests, seats) {
+        and rules.has_cancellation(event.tables[at].id, event.guests, seats) {
           past == :stranded(at)
         } else {
           past == listed[guest]

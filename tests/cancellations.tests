@@ -129,15 +129,23 @@ test "a child who names a new adult, when nobody has cancelled, is moved to them
   expect table_of(plan, "leo") == table_of(plan, "raul")
 }
 
-test "a child who names a new adult is moved to them, even if someone else at the table cancels" {
+test "a child who names a new adult while a tablemate cancels is taken as stranded" {
   households = [home([adult("ana"), child("leo", ["raul"])]), single("luz"), single("raul")]
   earlier = Earlier { seats: seats_at("t0", ["ana", "leo", "luz"]) + seats_at("t1", ["raul"]) }
   var request = Request { households, tables: row([3, 2]), earlier }
   cancel(edit request, "luz")
 
   plan = arrange(request)
-  expect plan.unplaced == []
-  expect table_of(plan, "leo") == table_of(plan, "raul")
+  expect plan.moves == [Move { guest: "leo", from: "t0", to: none }]
+  expect plan.unplaced == [Unplaced { guest: "leo", reason: :adult_cancelled }]
+}
+
+test "a child who names a new adult is moved to them, even if someone at another table cancels" {
+  households = [home([adult("ana"), child("leo", ["raul"])]), single("luz"), single("raul")]
+  earlier = Earlier { seats: seats_at("t0", ["ana", "leo"]) + seats_at("t1", ["raul", "luz"]) }
+  var request = Request { households, tables: row([2, 2]), earlier }
+  cancel(edit request, "luz")
+  expect arrange(request).moves == [Move { guest: "leo", from: "t0", to: "t1" }]
 }
 
 test "nobody moves when the hall also takes away the seats of those who cancelled" {

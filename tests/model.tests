@@ -75,19 +75,18 @@ fn could_sit(request: Request, seats: [Seat], guest: Str) -> Bool {
   request.tables.any(place => is_allowed(request, seats + [Seat { guest, table_id: place.id }]))
 }
 
-// This young child's earlier table has none of their adults left. It had one, or else a guest who
-// has been deleted from the request, and so can no longer be named.
+// This young child's earlier table has none of their adults left, and had someone who is no longer
+// coming.
 fn has_just_lost_adult(request: Request, id: Str) -> Bool {
   guests = coming(request)
   child = guests.first_where(guest => guest.id == id) else return false
   seat = request.earlier.seats.first_where(each => each.guest == id) else return false
   company =
     request.earlier.seats.filter(each => each.table_id == seat.table_id).map(each => each.guest)
-  invited = request.households.flat_map(household => household.guests.map(guest => guest.id))
 
   child.is_young_child
     and not guests.any(guest => child.adults.has(guest.id) and company.has(guest.id))
-    and company.any(other => child.adults.has(other) or not invited.has(other))
+    and company.any(other => not guests.any(guest => guest.id == other))
 }
 
 pub fn is_unmet(request: Request, seats: [Seat], wish: Wish) -> Bool {

@@ -107,8 +107,9 @@ const (
 	NeedsNotMet Reason = "needs not met"
 	// NoAdult means that none of a young child's named adults has a seat.
 	NoAdult Reason = "no adult"
-	// AdultCancelled means that a young child's last adult at their table has just cancelled.
-	// Repairing this plan in its turn gives them a free seat beside another of their adults, if any.
+	// AdultCancelled means that a young child has no adult left at their table, where someone has
+	// just cancelled. Repairing this plan in its turn gives them a free seat beside another of their
+	// adults, if any.
 	AdultCancelled Reason = "adult cancelled"
 )
 
