@@ -4,7 +4,7 @@
 import random { Rng }
 import /request { Guest, Household, Request, Seat }
 import /tableplan { arrange }
-import ./model { coming, is_allowed }
+import ./model { coming, has_just_lost_adult, is_allowed }
 import ./random_events { random_event, tangled_event }
 import ./samples { as_earlier, cancel, child, home, pair, row, seats_at, single }
 
@@ -125,10 +125,34 @@ fn has_late_reply(request: Request) -> Bool {
   })
 }
 
-// How many who had a seat still have one, and then how many are seated in all.
-fn head_counts(request: Request, seats: [Seat]) -> (Int, Int) {
-  kept = request.earlier.seats.count(before => seats.any(seat => seat.guest == before.guest))
-  (kept, seats.size)
+// A child whose table is gone has to move like anyone else, and so isn't stranded.
+fn is_stranded(seat: Seat, request: Request) -> Bool {
+  has_just_lost_adult(request, seat.guest) and request.tables.any(each => each.id == seat.table_id)
+}
+
+// The guests, in the groups that come first for a seat. Seating one more of a group is worth any
+// number from later groups.
+fn groups_of(request: Request) -> List<List<Text>> {
+  everyone = coming(request).map(guest => guest.id)
+  family = coming(request).filter(guest => guest.honor == :family).map(guest => guest.id)
+  earlier = request.earlier.seats.filter(seat => everyone.has(seat.guest))
+  unaffected = earlier.filter(seat => not is_stranded(seat, request))
+  (had_seat, not_stranded) = (earlier.map(seat => seat.guest), unaffected.map(seat => seat.guest))
+
+  // While the earlier seats are all possible, nobody loses theirs, even to a stranded child.
+  first = if is_allowed(request, unaffected) { not_stranded } else { had_seat }
+  [
+    first.filter(id => family.has(id)),
+    not_stranded,
+    had_seat.filter(id => family.has(id)),
+    had_seat,
+    family,
+    everyone,
+  ]
+}
+
+fn head_counts(groups: [List<Text>], seats: [Seat]) -> List<Int> {
+  groups.map(group => Int(group.count(guest => is_seated(guest, seats))))
 }
 
 // Adds up the standing of those who are seated. At the same honor, a young child's is higher.
@@ -138,13 +162,15 @@ fn total_standing(request: Request, seats: [Seat]) -> Int {
     .sum(guest => 2 * Int(guest.honor) + Int(guest.is_young_child))
 }
 
-test "as many are seated as can be, the honored first, and if that's everyone, with fewest splits" {
+test "a plan seats most of the family, then most guests, then the honored, with fewest splits" {
   request = event_of(each(all_samples()))
   seatings = allowed_seatings(request)
   plan = arrange(request)
-  expect seatings.all(seats => seats.size <= plan.seats.size)
+  groups = groups_of(request)
+  counts = head_counts(groups, plan.seats)
+  expect seatings.all(seats => head_counts(groups, seats) <= counts)
 
-  full = seatings.filter(seats => seats.size == plan.seats.size)
+  full = seatings.filter(seats => head_counts(groups, seats) == counts)
   expect full.all(seats => total_standing(request, seats) <= total_standing(request, plan.seats))
   if plan.unplaced.is_empty() {
     expect full.all(seats => count_splits(request, seats) >= count_splits(request, plan.seats))
@@ -154,13 +180,24 @@ test "as many are seated as can be, the honored first, and if that's everyone, w
 test "a repair seats those who had a seat first, and if it can seat everyone, with fewest moves" {
   request = repair_of(each(all_samples()))
   plan = arrange(request)
-  (guest_count, counts) = (coming(request).size, head_counts(request, plan.seats))
+  groups = groups_of(request)
+  (guest_count, counts) = (coming(request).size, head_counts(groups, plan.seats))
   for seats in allowed_seatings(request) {
-    expect head_counts(request, seats) <= counts
+    expect head_counts(groups, seats) <= counts
     if seats.size < guest_count { continue }
     expect plan.unplaced == []
     expect plan.moves.size <= request.earlier.seats.count(seat => not seats.has(seat))
   }
+}
+
+test "after cancellations, late replies and a smaller table, the family is first in each group" {
+  var request = changes_to(each(all_samples()))
+  if each(true, false) { request.tables[0].capacity /= 2 } else { _ = request.tables.pop() }
+  if not has_late_reply(request) { return }
+
+  groups = groups_of(request)
+  counts = head_counts(groups, arrange(request).seats)
+  expect allowed_seatings(request).all(seats => head_counts(groups, seats) <= counts)
 }
 
 test "nobody loses their seat who could have one at the cost of only those who had none" {
@@ -219,6 +256,10 @@ test "where a plan is known to miss the most honored guests, it still seats as m
 
 test "where a repair is known to leave out too many who had a seat, it's only one too many" {
   request = repair_of(each(Sample.roomy(3940), :tangled(9917)))
-  (kept, _) = head_counts(request, arrange(request).seats)
-  expect allowed_seatings(request).all(seats => head_counts(request, seats).0 <= kept + 1)
+  kept = count_kept(request, arrange(request).seats)
+  expect allowed_seatings(request).all(seats => count_kept(request, seats) <= kept + 1)
+}
+
+fn count_kept(request: Request, seats: [Seat]) -> Int {
+  request.earlier.seats.count(before => is_seated(before.guest, seats))
 }

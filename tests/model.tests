@@ -77,7 +77,7 @@ fn could_sit(request: Request, seats: [Seat], guest: Str) -> Bool {
 
 // This young child's earlier table has none of their adults left, and had someone who is no longer
 // coming.
-fn has_just_lost_adult(request: Request, id: Str) -> Bool {
+pub fn has_just_lost_adult(request: Request, id: Str) -> Bool {
   guests = coming(request)
   child = guests.first_where(guest => guest.id == id) else return false
   seat = request.earlier.seats.first_where(each => each.guest == id) else return false
