@@ -1,7 +1,7 @@
 # Notes
 
 ## Open questions
-- **Should the family always have the nearest table, and a seat?** We put whole households and the number seated first. So a household of eleven takes the only table of twelve even if that's the head table, and a family member who is kept apart from two guests can be left out to seat both. The alternative is a rule that reserves the table.
+- **Should the family always have the nearest table?** We put whole households first. So a household of eleven takes the only table of twelve even if that's the head table. The alternative is a rule that reserves the table.
 - **Should a guest who was already unplaced come before a late reply?** We treat them alike, so honor decides, and the late reply may get the last seat.
 - **Is a search that sometimes misses the best plan good enough?** README.md has the known misses. The worst is that, after many earlier seats have become impossible, a late reply can be seated while a guest who had a seat is needlessly left out. The preferences are weights too, so some 3,500 wishes could split a household. An exact search would end both, but could take far longer.
 - **Is an access need a rule or a wish?** We take it as a rule, so a guest is listed as unplaced rather than seated at a table that they can't use.
@@ -14,17 +14,17 @@
 5. Nobody is put at a table that doesn't meet their access needs.
 6. A cancellation alone never moves anyone else, whether the guest is marked or deleted, and whether or not a child still names them.
 7. Nobody is left unplaced while a seat that they could take is free, apart from a seat at another table for a stranded child.
-8. A late reply costs nobody their seat, as long as the earlier seats are all still possible.
+8. A late reply costs nobody their seat, as long as the earlier seats are all still possible, even if it's from one of the family.
 
 ## Other rules
 - A guest who is coming, and whom the earlier plan neither seats nor lists as unplaced, is a late reply.
 - With no late reply, and no earlier seat that has become impossible, nobody moves. Guests who were unplaced only get seats that are free. To let others move for one of them, drop them from the earlier plan's unplaced list.
-- If a late reply comes in the same call as a cancellation, a stranded child may be moved to another of their adults at once. They get a seat before any guest who had none, but never at the cost of one who had.
+- If a late reply comes in the same call as a cancellation, a stranded child may be moved to another of their adults at once. They get a seat before any guest who had none. It's at the cost of one who had only if the child is family and some earlier seats have become impossible.
 - A young child with no named adult left at their earlier table is *stranded* if anyone seated there has just cancelled. If nobody there has, the child has changed adults, and that calls for a repair.
 - With no other change, a stranded child is unplaced rather than moved, unless another of their adults was unplaced and can join them. The next call gives them a seat if one is free beside a named adult. None is held, so a waiting guest may get it first.
 - If some earlier seats have become impossible, the repair aims to seat those who had one before any late reply.
 - A repair moves nobody just for a wish, an honor or a language, and nobody to reunite a household that the earlier plan split. Those who have to move anyway rejoin their household if there's room. To have everything weighed again, leave out the earlier plan.
-- If seats are short, the more honored get them first, and at the same honor young children come before adults. A household may be seated in part, even an adult without their child.
+- If seats are short, a household may be seated in part, even an adult without their child.
 - A wish never splits a household. To seat the court or the teenage cousins away from their parents, pass them as a household of their own.
 - A wish of an unplaced guest is unmet. One that names a guest who has cancelled isn't reported.
 - Languages are matched whatever their case. Ids and access needs have to match exactly.

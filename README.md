@@ -55,11 +55,12 @@ func main() {
 hosts/go/tableplan/types.go describes every field. Always look at `Unplaced`, which says who has no seat and why.
 
 ## How it chooses
-Within the rules below, it aims for these, in this order:
-1. Nobody who had a seat in the earlier plan goes without one.
-2. As many guests as possible are seated.
-3. Households stay whole, and few guests move. It will move three guests to avoid a split, but not four.
-4. The honored sit near the family, wishes are granted, guests sit away from the speakers, and tablemates share a language. costs.stet has the weights.
+Within the rules below, it aims for these, in this order. No amount of a later aim makes up for an earlier one. "The family" is the guests with the family's honor.
+1. Those who had a seat in the earlier plan have one: as many of the family as can be, and then as many guests.
+2. The rest are seated: again as many of the family as can be, and then as many guests.
+3. If seats are short, the more honored get them, and at the same honor young children come before adults.
+4. Households stay whole, and few guests move. It will move three guests to avoid a split, but not four.
+5. The honored sit near the family, wishes are granted, guests sit away from the speakers, and tablemates share a language. costs.stet has the weights.
 
 A young child is *stranded* if they have no named adult left at their earlier table, and anyone seated there has just cancelled. A request can't show whom a child used to name, so a child who names a new adult while a tablemate cancels is taken as stranded too. With no other change, that child is unplaced rather than moved. No seat at another table is held for them, so a waiting guest may get it before the next call.
 

@@ -6,13 +6,44 @@ import ./repair { Past }
 import ./request { Earlier, Guest, Honor, Request }
 import ./wishes { NumberedWish }
 
-// Each of these outweighs the ones below it, apart from a split, which is worth three moves and not
-// four. The last is far above all that a guest could gain from a better table, so nobody is moved
-// just for that.
-const lost_seat_cost = 1_000_000_000_000
-const stranded_cost = 30_000_000_000
-const unplaced_cost = 1_000_000_000
-const priority_cost = 10_000_000
+// The fields are compared in order, so no amount of a later one makes up for an earlier one.
+pub data Cost {
+  seats: SeatCost = SeatCost {},
+  // Split households, and guests who are moved.
+  upheaval: Int = 0,
+  // Where guests sit, and with whom.
+  preferences: Int = 0,
+}
+
+Cost is Ordered
+
+// Counts the guests with no seat. First are those who had one, then stranded children, and then
+// everyone, each time with the family ahead of the rest.
+pub data SeatCost {
+  family_lost: Int = 0,
+  lost: Int = 0,
+  family_stranded: Int = 0,
+  stranded: Int = 0,
+  family_unplaced: Int = 0,
+  unplaced: Int = 0,
+  // Their honor. At the same honor a young child's is higher, so that they aren't left out while
+  // their adults stay.
+  standing: Int = 0,
+}
+
+SeatCost is Ordered
+
+pub fn SeatCost.add(edit self, other: SeatCost, times: Int) {
+  @family_lost += times * other.family_lost
+  @lost += times * other.lost
+  @family_stranded += times * other.family_stranded
+  @stranded += times * other.stranded
+  @family_unplaced += times * other.family_unplaced
+  @unplaced += times * other.unplaced
+  @standing += times * other.standing
+}
+
+// A split is worth three moves and not four.
 const split_cost = 3_500_000
 const move_cost = 1_000_000
 
@@ -28,11 +59,19 @@ const wish_gain = 1_000
 // What's gained for each two guests at a table who can talk to each other.
 const conversation_gain = 15
 
-// A stranded child comes before any guest who had no seat, but can't take one from a guest who had.
-table cost_of_loss(past: Past) -> Int {
-  :seated(_) or :table_removed => lost_seat_cost
-  :stranded(_)                 => stranded_cost
-  :unlisted or :unplaced       => 0
+// A stranded child comes before any guest who had no seat. They can take one from a guest who had
+// only if they're family, and some earlier seats have become impossible.
+fn cost_of_no_seat(guest: Guest, past: Past, can_all_stay: Bool) -> SeatCost {
+  (is_family, is_stranded) = (guest.honor == :family, past is :stranded(_))
+  SeatCost {
+    family_lost: Int(is_family and (past.had_seat() or (is_stranded and not can_all_stay))),
+    lost: Int(past.had_seat()),
+    family_stranded: Int(is_family and is_stranded),
+    stranded: Int(is_stranded),
+    family_unplaced: Int(is_family),
+    unplaced: 1,
+    standing: 2 * Int(guest.honor) + Int(guest.is_young_child),
+  }
 }
 
 // What each step away from the family costs, where the farthest table is 100 steps away.
@@ -52,6 +91,8 @@ fn dislike_of_noise(guest: Guest) -> Int {
 pub type Costs {
   event: read Event,
   pasts: [Past],
+  // What it costs to leave each guest out.
+  pub readonly of_no_seat: List<SeatCost>,
   // For each household, how many tables beyond one the earlier plan had it at.
   earlier_splits: List<Int>,
   // For each table, from 0 to 100.
@@ -65,7 +106,20 @@ pub type Costs {
   wanted_tables: List<List<List<Bool>>>,
 }
 
-pub fn Costs.new(request: Request, event: Event, wishes: [NumberedWish], pasts: [Past]) -> Costs {
+// `can_all_stay` says whether the earlier seats are all still possible, apart from a stranded
+// child's.
+pub fn Costs.new(
+  request: Request,
+  event: Event,
+  wishes: [NumberedWish],
+  pasts: [Past],
+  can_all_stay: Bool,
+) -> Costs {
+  of_no_seat = List.filled_by(
+    pasts.size,
+    guest => cost_of_no_seat(event.guests[guest], pasts[guest], can_all_stay),
+  )
+
   var friends = List.filled(event.guests.size, List<Size>())
   var wanted_tables = List.filled(event.guests.size, List<List<Bool>>())
   for wish in wishes {
@@ -86,7 +140,17 @@ pub fn Costs.new(request: Request, event: Event, wishes: [NumberedWish], pasts: 
   remoteness = percents_of_range(request.distances_to_family())
   languages = number_languages(event.guests)
   earlier_splits = count_earlier_splits(request.earlier, event)
-  Costs { event, pasts, earlier_splits, remoteness, loudness, languages, friends, wanted_tables }
+  Costs {
+    event,
+    pasts,
+    of_no_seat,
+    earlier_splits,
+    remoteness,
+    loudness,
+    languages,
+    friends,
+    wanted_tables,
+  }
 }
 
 // This goes by the tables' ids, since some of them may be gone.
@@ -146,13 +210,14 @@ pub fn Costs.is_move(self, guest: Size, at: Size) -> Bool {
   @earlier_table(guest) is some(earlier) and earlier != at
 }
 
-// Returns what changes when a waiting guest joins the company at a table, apart from how their
-// household is spread.
+pub fn Costs.of_move(self, guest: Size, at: Size) -> Int { Int(@is_move(guest, at)) * move_cost }
+
+// Returns how the preferences change when a waiting guest joins the company at a table.
 pub fn Costs.of_joining(self, guest: Size, at: Size, company: [Size]) -> Int {
   gain = wish_gain * @wishes_granted(guest, at, company)
     + conversation_gain * company.count(other => @can_talk(guest, other))
 
-  @of_table(guest, at) + @of_being_alone(guest, company) - @of_no_seat(guest) - gain
+  @of_table(guest, at) + @of_being_alone(guest, company) - gain
 }
 
 fn Costs.wishes_granted(self, guest: Size, at: Size, company: [Size]) -> Int {
@@ -160,19 +225,9 @@ fn Costs.wishes_granted(self, guest: Size, at: Size, company: [Size]) -> Int {
     + @wanted_tables[guest].count(grants => grants[at])
 }
 
-// If seats are short, those who had one come first. Next are the honored, and then children, so
-// that they aren't left out while their adults stay.
-fn Costs.of_no_seat(self, number: Size) -> Int {
-  guest = @event.guests[number]
-  priority = 2 * Int(guest.honor) + Int(guest.is_young_child)
-  unplaced_cost + priority * priority_cost + cost_of_loss(@pasts[number])
-}
-
 fn Costs.of_table(self, number: Size, at: Size) -> Int {
   guest = @event.guests[number]
-  pull_to_family(guest.honor) * @remoteness[at]
-    + dislike_of_noise(guest) * @loudness[at]
-    + Int(@is_move(number, at)) * move_cost
+  pull_to_family(guest.honor) * @remoteness[at] + dislike_of_noise(guest) * @loudness[at]
 }
 
 fn Costs.can_talk(self, guest: Size, other: Size) -> Bool {

@@ -1,12 +1,12 @@
 // Keeps a seating's cost up to date as it changes, and can take changes back.
 
-import ./costs { Costs, Spread }
+import ./costs { Cost, Costs, Spread }
 import ./seating { Seating }
 
 pub type Draft {
   pub readonly seating: Seating,
   // The cost, relative to that of seating nobody.
-  pub readonly cost: Int = 0,
+  pub readonly cost: Cost = Cost {},
   // A count of the steps taken so far. It stands in for time, so that plans can be repeated.
   pub readonly work: Int = 0,
   // The guests at each table.
@@ -34,6 +34,10 @@ pub fn Draft.is_troubled(self, guest: Size) -> Bool {
   at = @seating.table_of[guest] else return true
   household = @seating.event.household_of[guest]
   @costs.is_move(guest, at) or @costs.new_splits(household, @spreads[household]) > 0
+}
+
+pub fn Draft.is_family_waiting(self, guest: Size) -> Bool {
+  @seating.event.guests[guest].honor == :family and @seating.is_waiting(guest)
 }
 
 // Seats the guest, if the rules allow it.
@@ -95,10 +99,12 @@ fn Draft.account(edit self, guest: Size, at: Size, sign: Int) {
   household = household_of[guest]
   has_housemate = @company[at].any(other => household_of[other] == household)
 
-  @cost -= @costs.of_spread(household, @spreads[household])
+  @cost.upheaval -= @costs.of_spread(household, @spreads[household])
   @spreads[household].waiting -= sign
   if not has_housemate { @spreads[household].tables += sign }
-  @cost += @costs.of_spread(household, @spreads[household])
-  @cost += sign * @costs.of_joining(guest, at, @company[at])
+  @cost.upheaval += @costs.of_spread(household, @spreads[household])
+  @cost.seats.add(@costs.of_no_seat[guest], -sign)
+  @cost.upheaval += sign * @costs.of_move(guest, at)
+  @cost.preferences += sign * @costs.of_joining(guest, at, @company[at])
   @work += @company[at].size + 1
 }

@@ -21,7 +21,7 @@ pub type Past =
   // A young child with no named adult left at their table, where someone has just cancelled.
   | stranded(Size)
 
-fn Past.had_seat(self) -> Bool { self is :seated(_) | :table_removed }
+pub fn Past.had_seat(self) -> Bool { self is :seated(_) | :table_removed }
 
 // Returns each guest's past. A guest who is no longer in the request is taken to have cancelled.
 pub fn read_pasts(earlier: Earlier, event: Event) -> List<Past> {
@@ -205,8 +205,9 @@ fn needs_repair(seating: Seating, pasts: [Past]) -> Bool {
   false
 }
 
-// Searches on from a restored seating. The costs make it very unlikely that a guest gives up their
-// seat for newcomers. If one does, this searches again with everyone fixed where they were.
+// Searches on from a restored seating. The costs should keep a guest from giving up their seat for
+// newcomers, but that isn't proved. If one does, this searches again with everyone fixed where they
+// were.
 pub fn rearrange(take restored: Seating, pasts: [Past], costs: Costs) -> Seating {
   proved require pasts.size == restored.table_of.size
   spec start = old restored
@@ -227,18 +228,24 @@ pub fn rearrange(take restored: Seating, pasts: [Past], costs: Costs) -> Seating
   improve(restored, costs)
 }
 
-// Says whether a guest has lost their seat, and it wasn't to make way for another who had one.
+// Says whether a guest has lost their seat, though the earlier seats were all still possible.
 fn costs_a_seat(restored: Seating, improved: Seating, pasts: [Past]) -> Bool {
   proved require pasts.size == restored.table_of.size and pasts.size == improved.table_of.size
   claim if is_seated_as_before(restored, pasts) { result == not is_still_seated(improved, pasts) }
 
-  var is_lost = false
-  for guest, past in pasts {
-    (was_seated, is_seated) =
-      (restored.table_of[guest] is not none, improved.table_of[guest] is not none)
-    if past.had_seat() and not was_seated and is_seated { return false }
-    if was_seated and not is_seated { is_lost = true }
+  seats_all_who_had_one(restored, pasts) and not seats_all_who_had_one(improved, pasts)
+}
+
+// A stranded child doesn't count.
+pub fn seats_all_who_had_one(seating: Seating, pasts: [Past]) -> Bool {
+  proved require pasts.size == seating.table_of.size
+  claim result == every guest, past in pasts {
+    if past.had_seat() { seating.table_of[guest] is not none }
   }
 
-  is_lost
+  for guest, past in pasts {
+    if past.had_seat() and seating.table_of[guest] is none { return false }
+  }
+
+  true
 }

@@ -16,7 +16,7 @@ import ./trades { trade_tables }
 const large_event = 200
 const work_per_pair = 2_500
 
-// How much worse a seating a round may leave at the start. That's far less than a split or a move.
+// How much worse a round may leave the preferences at the start. It may leave nothing else worse.
 const first_slack = 600.0
 
 // How often the list of guests who need attention is made again, in rounds.
@@ -86,12 +86,17 @@ fn Search.refine(edit self, movable: [Size], budget: Int) -> Seating {
 }
 
 fn Search.try_round(edit self, focus: Size, waiting: [Size], slack: F64) {
-  cost_before = @draft.cost
+  var limit = copy @draft.cost
+  limit.preferences += slack.to_int() else panic("the slack is small")
   is_troubled = @draft.is_troubled(focus)
+  is_owed_seat = @draft.is_family_waiting(focus)
 
   var order: List<Size> = [@party_of[focus]]
   @lift_around(focus, edit order)
   for at in @tables_to_open(focus) { @open_table(at, edit order) }
+  if is_owed_seat and @rng.chance(0.5) {
+    @make_way([focus], @rng.below(@draft.company.size), edit order)
+  }
 
   // One guest may be keeping several others out, and it only pays to seat those all at once.
   if not waiting.is_empty() {
@@ -116,7 +121,7 @@ fn Search.try_round(edit self, focus: Size, waiting: [Size], slack: F64) {
   for party in order { @seat_party(party, skip_chance) }
   for party in order { @seat_party(party, 0.0) }
 
-  if F64(@draft.cost - cost_before) > slack { @draft.undo_to(0) }
+  if @draft.cost > limit { @draft.undo_to(0) }
   @draft.keep()
 }
 
@@ -133,6 +138,31 @@ fn Search.tables_to_open(edit self, focus: Size) -> List<Size> {
   }
 
   tables
+}
+
+// Seats waiting guests at the table, by lifting whoever is in their way and bringing an adult for
+// each child. Other rounds lift too few for someone who outranks any number of rivals.
+fn Search.make_way(edit self, guests: [Size], at: Size, edit lifted: List<Size>) {
+  event = @draft.seating.event
+  var group = List<Size>()
+  for guest in guests {
+    if @rng.choice(event.adults[guest]) is some(adult) { group.push_unique(adult) }
+    group.push_unique(guest)
+  }
+
+  for guest in group {
+    @lift_guest(guest, edit lifted)
+    for rival in event.rivals[guest] {
+      if @draft.seating.table_of[rival] == at { @lift_guest(rival, edit lifted) }
+    }
+  }
+
+  for _ in group {
+    if @draft.company[at].size + group.size <= event.tables[at].capacity { break }
+    if @rng.choice(@draft.company[at]) is some(other) { @lift_around(other, edit lifted) }
+  }
+
+  for guest in group { _ = @draft.seat(guest, at) }
 }
 
 // Lifts a few of a table's guests, and adds their parties to `lifted`.

@@ -4,7 +4,7 @@ import ./costs { Costs }
 import ./event { Event }
 import ./faults
 import ./plan { Plan, moves_of, seats_of, splits_of, unplaced_of }
-import ./repair { read_pasts, rearrange, restore }
+import ./repair { read_pasts, rearrange, restore, seats_all_who_had_one }
 import ./request { Problem, Request }
 import ./rules
 import ./wishes { number_wishes, numbered_wishes_agree, unmet_wishes }
@@ -67,7 +67,9 @@ export fn arrange(request: Request) -> Plan fails Problem {
 
   wishes = number_wishes(request, event)
   pasts = read_pasts(request.earlier, event)
-  var seating = rearrange(restore(event, pasts), pasts, Costs(request, event, wishes, pasts))
+  restored = restore(event, pasts)
+  costs = Costs(request, event, wishes, pasts, can_all_stay: seats_all_who_had_one(restored, pasts))
+  var seating = rearrange(restored, pasts, costs)
   seating.fill()
   prove identical(seating.event, event)
   seats = seats_of(seating)

@@ -15,7 +15,7 @@ test "a draft's cost depends only on who sits where, and undoing restores both" 
   event = Event(request)
   pasts =
     List.filled_by(12, guest => if guest < 6 { Past.seated(guest % 3) } else { Past.unlisted })
-  costs = Costs(request, event, number_wishes(request, event), pasts)
+  costs = Costs(request, event, number_wishes(request, event), pasts, can_all_stay: true)
   var seating = Seating(event)
   seating.fill()
 

@@ -3,7 +3,7 @@
 import /plan { Move, Unplaced }
 import /request { Earlier, Guest, Household, Request }
 import /tableplan { arrange }
-import ./samples { as_earlier, head_and_lily, home, pair, seats_at, single }
+import ./samples { adult, as_earlier, cancel, head_and_lily, home, pair, seats_at, single }
 
 fn family(ids: List<Text>) -> Household { home(ids.map(id => Guest { id, honor: :family })) }
 
@@ -36,4 +36,26 @@ test "a late reply from one of the family costs nobody their seat" {
   plan = arrange(request)
   expect plan.moves == []
   expect plan.unplaced == [Unplaced { guest: "Papá", reason: :no_room }]
+}
+
+test "a stranded child of the family takes another's seat only if earlier seats are impossible" {
+  leo = Guest { id: "Leo", honor: :family, is_young_child: true, adults: ["Mom", "Dad"] }
+  var request = Request {
+    households: [
+      home([adult("Mom"), adult("Dad"), leo]),
+      single("Beto"),
+      single("Cruz"),
+      single("Luis"),
+    ],
+    tables: head_and_lily(1, 2),
+    earlier: Earlier {
+      seats: seats_at("Head", ["Mom", "Leo", "Beto"]) + seats_at("Lily", ["Dad", "Cruz"]),
+    },
+  }
+
+  cancel(edit request, "Mom")
+  expect arrange(request).moves == [Move { guest: "Leo", from: "Head", to: none }]
+
+  request.tables[0].capacity = 0
+  expect arrange(request).seats == seats_at("Lily", ["Dad", "Leo"])
 }

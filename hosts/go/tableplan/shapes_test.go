@@ -50,7 +50,7 @@ func TestAwkwardShapes(t *testing.T) {
 	}
 }
 
-// So many late replies outweigh, in the search's costs, the one guest who keeps them all out.
+// No number of late replies, even from the family, outweighs the one guest who keeps them all out.
 func TestACrowdOfLateRepliesCostsNobodyTheirSeat(t *testing.T) {
 	t.Parallel()
 	request := Request{Tables: row(1001, 2), Earlier: &Plan{Seats: []Seat{{"Ana", "A"}}}}
