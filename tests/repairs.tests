@@ -1,6 +1,6 @@
 import random
-import /plan { Move }
-import /request { Earlier, Guest, Household, Request, Wish }
+import /plan { Move, Unplaced }
+import /request { Earlier, Guest, Honor, Household, Request, Wish }
 import /tableplan { arrange }
 import ./model { coming, expect_rules }
 import ./random_events { random_event }
@@ -145,4 +145,30 @@ test "a guest who has to move anyway rejoins their household, even against a wis
   }
 
   expect arrange(request).moves == [Move { guest: "a1", from: "patio", to: "t1" }]
+}
+
+// Beto's seat is free, Wanda was waiting for one, and Luis has replied late.
+fn last_seat(honor_of_luis: Honor) -> Request {
+  guests: List<Guest> = [
+    Guest { id: "Ana", languages: ["Spanish"] },
+    Guest { id: "Beto", has_cancelled: true },
+    Guest { id: "Luis", languages: ["Spanish"], honor: honor_of_luis },
+    Guest { id: "Wanda", languages: ["English"] },
+  ]
+
+  earlier = Earlier { seats: seats_at("t0", ["Ana", "Beto"]), unplaced: ["Wanda"] }
+  Request { households: guests.map(guest => home([guest])), tables: row([2]), earlier }
+}
+
+test "a guest who was waiting gets the last seat before a late reply, in any order of the list" {
+  var request = last_seat(:guest)
+  for at in 1..4 { request.households.swap(at, each(0..=at)) }
+
+  plan = arrange(request)
+  expect plan.unplaced == [Unplaced { guest: "Luis", reason: :no_room }]
+  expect plan.moves == []
+}
+
+test "a late reply who is more honored gets it instead" {
+  expect arrange(last_seat(:godparent)).unplaced == [Unplaced { guest: "Wanda", reason: :no_room }]
 }
