@@ -2,7 +2,7 @@
 // in general, so the events are fixed ones.
 
 import random { Rng }
-import /request { Guest, Household, Request, Seat }
+import /request { Earlier, Guest, Household, Request, Seat }
 import /tableplan { arrange }
 import ./model { coming, has_just_lost_adult, is_allowed }
 import ./random_events { random_event, tangled_event }
@@ -81,6 +81,29 @@ fn cancellations_from(sample: Sample) -> Request {
   request
 }
 
+// Seats are short, and few guests are honored. Of those with no seat, some were waiting for one and
+// the rest have replied late.
+fn queue_for(sample: Sample) -> Request {
+  var rng = sample.rng()
+  var request = sample.draw(edit rng)
+  for edit place in request.tables { place.capacity = min(place.capacity, 2) }
+  for edit household in request.households {
+    for edit guest in household.guests {
+      if rng.chance(0.8) { guest.honor = :guest }
+    }
+  }
+
+  var early = copy request
+  for guest in coming(request) {
+    if rng.chance(0.6) { cancel(edit early, guest.id) }
+  }
+
+  seats = arrange(early).seats
+  left_out = coming(request).map(guest => guest.id).filter(id => not is_seated(id, seats))
+  request.earlier = Earlier { seats, unplaced: left_out.filter(_ => rng.chance(0.5)) }
+  request
+}
+
 fn allowed_seatings(request: Request) -> List<List<Seat>> {
   var seatings: List<List<Seat>> = [[]]
 
@@ -110,6 +133,14 @@ fn count_splits(request: Request, seats: [Seat]) -> Int {
   request.households.sum(household => {
     before = max(count_tables(household, request.earlier.seats), 1)
     max(count_tables(household, seats) - before, 0)
+  })
+}
+
+// How many households have both members with a seat and members without.
+fn count_part_seated(request: Request, seats: [Seat]) -> Int {
+  request.households.count(household => {
+    members = household.guests.filter(guest => not guest.has_cancelled)
+    0 < members.count(guest => is_seated(guest.id, seats)) < members.size
   })
 }
 
@@ -227,6 +258,21 @@ test "a repair only moves guests to seat someone, or to avoid a new split" {
         and seats.all(seat => is_seated(seat.guest, plan.seats))
         and count_splits(request, seats) <= count_splits(request, plan.seats) {
       expect moves <= seats.count(seat => is_moved(seat, request))
+    }
+  }
+}
+
+test "a waiting guest gives way to a late reply only for honor, a household or a move" {
+  request = queue_for(each(all_samples()))
+  (plan, groups) = (arrange(request).seats, groups_of(request))
+  waited = request.earlier.unplaced
+  for seats in allowed_seatings(request) {
+    if head_counts(groups, seats) == head_counts(groups, plan)
+        and total_standing(request, seats) == total_standing(request, plan)
+        and count_splits(request, seats) <= count_splits(request, plan)
+        and count_part_seated(request, seats) <= count_part_seated(request, plan)
+        and seats.all(seat => plan.has(seat) or not is_moved(seat, request)) {
+      expect waited.count(id => is_seated(id, seats)) <= waited.count(id => is_seated(id, plan))
     }
   }
 }
