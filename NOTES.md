@@ -2,7 +2,6 @@
 
 ## Open questions
 - **Should the family always have the nearest table?** We put whole households first. So a household of eleven takes the only table of twelve even if that's the head table. The alternative is a rule that reserves the table.
-- **Should a guest who was already unplaced come before a late reply?** We treat them alike, so honor decides, and the late reply may get the last seat.
 - **Is a search that sometimes misses the best plan good enough?** README.md has the known misses. The worst is that, after many earlier seats have become impossible, a late reply can be seated while a guest who had a seat is needlessly left out. The preferences are weights too, so some 3,500 wishes could split a household. An exact search would end both, but could take far longer.
 - **Is an access need a rule or a wish?** We take it as a rule, so a guest is listed as unplaced rather than seated at a table that they can't use.
 

@@ -60,7 +60,8 @@ Within the rules below, it aims for these, in this order. No amount of a later a
 2. The rest are seated: again as many of the family as can be, and then as many guests.
 3. If seats are short, the more honored get them, and at the same honor young children come before adults.
 4. Households stay whole, and few guests move. It will move three guests to avoid a split, but not four.
-5. The honored sit near the family, wishes are granted, guests sit away from the speakers, and tablemates share a language. costs.stet has the weights.
+5. A guest whom the earlier plan listed as unplaced gets a seat before a late reply.
+6. The honored sit near the family, wishes are granted, guests sit away from the speakers, and tablemates share a language. costs.stet has the weights.
 
 A young child is *stranded* if they have no named adult left at their earlier table, and anyone seated there has just cancelled. A request can't show whom a child used to name, so a child who names a new adult while a tablemate cancels is taken as stranded too. With no other change, that child is unplaced rather than moved. No seat at another table is held for them, so a waiting guest may get it before the next call.
 

@@ -11,6 +11,8 @@ pub data Cost {
   seats: SeatCost = SeatCost {},
   // Split households, and guests who are moved.
   upheaval: Int = 0,
+  // Guests whom the earlier plan listed as unplaced, and who still are.
+  still_waiting: Int = 0,
   // Where guests sit, and with whom.
   preferences: Int = 0,
 }
@@ -201,6 +203,8 @@ pub fn Costs.of_spread(self, household: Size, spread: Spread) -> Int {
   @new_splits(household, spread) * split_cost
     + (spread.tables - 1).clamp(0, @earlier_splits[household]) * earlier_split_cost
 }
+
+pub fn Costs.was_waiting(self, guest: Size) -> Bool { @pasts[guest] == :unplaced }
 
 pub fn Costs.earlier_table(self, guest: Size) -> Size? {
   if @pasts[guest] is :seated(at) | :stranded(at) { at } else { none }

@@ -105,6 +105,7 @@ fn Draft.account(edit self, guest: Size, at: Size, sign: Int) {
   @cost.upheaval += @costs.of_spread(household, @spreads[household])
   @cost.seats.add(@costs.of_no_seat[guest], -sign)
   @cost.upheaval += sign * @costs.of_move(guest, at)
+  @cost.still_waiting -= sign * Int(@costs.was_waiting(guest))
   @cost.preferences += sign * @costs.of_joining(guest, at, @company[at])
   @work += @company[at].size + 1
 }

@@ -169,6 +169,15 @@ test "a guest who was waiting gets the last seat before a late reply, in any ord
   expect plan.moves == []
 }
 
+test "no number of wishes gets it for the late reply" {
+  request = Request {
+    ..last_seat(:guest),
+    wishes: List.filled(1_000, Wish.together(pair("Ana", "Luis"))),
+  }
+
+  expect arrange(request).unplaced == [Unplaced { guest: "Luis", reason: :no_room }]
+}
+
 test "a late reply who is more honored gets it instead" {
   expect arrange(last_seat(:godparent)).unplaced == [Unplaced { guest: "Wanda", reason: :no_room }]
 }
