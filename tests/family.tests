@@ -3,9 +3,7 @@
 import /plan { Move, Unplaced }
 import /request { Earlier, Guest, Household, Request }
 import /tableplan { arrange }
-import ./samples { adult, as_earlier, cancel, head_and_lily, home, pair, seats_at, single }
-
-fn family(ids: List<Text>) -> Household { home(ids.map(id => Guest { id, honor: :family })) }
+import ./samples { adult, as_earlier, cancel, family, head_and_lily, home, pair, seats_at, single }
 
 fn only_head(capacity: Size, households: List<Household>) -> Request {
   Request { households, tables: [head_and_lily(capacity, 0)[0]] }

@@ -12,6 +12,8 @@ pub fn home(guests: List<Guest>) -> Household { Household { id: guests[0].id, gu
 
 pub fn single(id: Str) -> Household { home([adult(id)]) }
 
+pub fn family(ids: List<Text>) -> Household { home(ids.map(id => Guest { id, honor: :family })) }
+
 // A household of adults, named for it and numbered from 0.
 pub fn clan(id: Str, size: Size) -> Household {
   Household { id, guests: List.filled_by(size, at => adult("{id}{at}")) }
