@@ -4,7 +4,9 @@
 import random { Rng }
 import /request { Earlier, Guest, Household, Request, Seat }
 import /tableplan { arrange }
-import ./model { coming, has_just_lost_adult, is_allowed }
+import ./model {
+  coming, count_displaced, family_households, has_family_at_head, has_just_lost_adult, is_allowed,
+}
 import ./random_events { random_event, tangled_event }
 import ./samples { as_earlier, cancel, child, home, pair, row, seats_at, single }
 
@@ -104,6 +106,36 @@ fn queue_for(sample: Sample) -> Request {
   request
 }
 
+// One or two guests are family, and the first table is a large one at the place of honor. Now and
+// then another is there too.
+fn small_family(sample: Sample) -> Request {
+  var rng = sample.rng()
+  var request = sample.draw(edit rng)
+  chosen = rng.sample(request.guests(), rng.between(1, 2)).map(guest => guest.id)
+  for edit household in request.households {
+    for edit guest in household.guests {
+      guest.honor = if chosen.has(guest.id) { :family } else { :guest }
+    }
+  }
+
+  request.tables.sort_by(place => -place.capacity)
+  request.tables[0].position = request.place_of_honor
+  request
+}
+
+// A plan was made for most of the family and a few others, with no regard for households or for who
+// is to be kept apart. The rest have replied late.
+fn late_for_family(sample: Sample) -> Request {
+  var request = small_family(sample), rng = sample.rng()
+  early = request.guests().map(guest => {
+    is_late = rng.chance(if guest.honor == :family { 0.2 } else { 0.6 })
+    home([Guest { ..guest, has_cancelled: guest.has_cancelled or is_late }])
+  })
+
+  request.earlier = as_earlier(arrange(Request { ..request, households: early, keep_apart: [] }))
+  request
+}
+
 fn allowed_seatings(request: Request) -> List<List<Seat>> {
   var seatings: List<List<Seat>> = [[]]
 
@@ -149,6 +181,10 @@ fn is_moved(seat: Seat, request: Request) -> Bool {
 }
 
 fn is_seated(guest: Str, seats: [Seat]) -> Bool { seats.any(seat => seat.guest == guest) }
+
+fn seat_the_same_guests(one: [Seat], other: [Seat]) -> Bool {
+  one.size == other.size and one.all(seat => is_seated(seat.guest, other))
+}
 
 fn has_late_reply(request: Request) -> Bool {
   coming(request).any(guest => {
@@ -254,8 +290,7 @@ test "a repair only moves guests to seat someone, or to avoid a new split" {
   plan = arrange(request)
   moves = plan.seats.count(seat => is_moved(seat, request))
   for seats in allowed_seatings(request) {
-    if seats.size == plan.seats.size
-        and seats.all(seat => is_seated(seat.guest, plan.seats))
+    if seat_the_same_guests(seats, plan.seats)
         and count_splits(request, seats) <= count_splits(request, plan.seats) {
       expect moves <= seats.count(seat => is_moved(seat, request))
     }
@@ -273,6 +308,36 @@ test "a waiting guest gives way to a late reply only for honor, a household or a
         and count_part_seated(request, seats) <= count_part_seated(request, plan)
         and seats.all(seat => plan.has(seat) or not is_moved(seat, request)) {
       expect waited.count(id => is_seated(id, seats)) <= waited.count(id => is_seated(id, plan))
+    }
+  }
+}
+
+test "a first plan has the family at the head table, unless that would cost someone a seat" {
+  sample = each(all_samples())
+  request = if each(true, false) { small_family(sample) } else { event_of(sample) }
+  (plan, groups) = (arrange(request).seats, groups_of(request))
+  if has_family_at_head(request, plan) { return }
+
+  for seats in allowed_seatings(request) {
+    if head_counts(groups, seats) == head_counts(groups, plan)
+        and total_standing(request, seats) == total_standing(request, plan) {
+      expect not has_family_at_head(request, seats)
+    }
+  }
+}
+
+test "a repair takes the family from the head table only to seat someone, or to keep them together" {
+  sample = each(all_samples())
+  request = if each(true, false) { late_for_family(sample) } else { changes_to(sample) }
+  plan = arrange(request).seats
+  if count_displaced(request, plan) == 0 or not has_late_reply(request) { return }
+
+  own = Request { ..request, households: family_households(request) }
+  for seats in allowed_seatings(request) {
+    if seat_the_same_guests(seats, plan)
+        and (has_family_at_head(request, seats)
+          or count_splits(own, seats) <= count_splits(own, plan)) {
+      expect count_displaced(request, plan) <= count_displaced(request, seats)
     }
   }
 }

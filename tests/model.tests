@@ -1,7 +1,7 @@
 // The rules in the spec's words, on ids. This calls none of the library's code.
 
 import /plan { Plan, Reason }
-import /request { Guest, Position, Request, Seat, Wish }
+import /request { Guest, Household, Position, Request, Seat, Wish }
 
 pub fn coming(request: Request) -> List<Guest> {
   request.households.flat_map(
@@ -107,6 +107,41 @@ pub fn is_unmet(request: Request, seats: [Seat], wish: Wish) -> Bool {
       )
     }
   })
+}
+
+// None of the tables is nearer the place of honor.
+fn is_head(request: Request, table_id: Str) -> Bool {
+  place = request.tables.first_where(each => each.id == table_id) else return false
+  gap = squared(place.position, request.place_of_honor)
+  request.tables.all(other => gap <= squared(other.position, request.place_of_honor))
+}
+
+pub fn family_households(request: Request) -> List<Household> {
+  request.households.filter(
+    household => household.guests.any(guest => guest.honor == :family and not guest.has_cancelled)
+  )
+}
+
+// Each household with family in it is all at one head table.
+pub fn has_family_at_head(request: Request, seats: [Seat]) -> Bool {
+  family_households(request).all(household => request.tables.any(place => {
+    is_head(request, place.id) and household.guests.all(
+      guest => guest.has_cancelled or seats.has(Seat { guest: guest.id, table_id: place.id })
+    )
+  }))
+}
+
+// How many of the family had a seat at a head table, and no longer have.
+pub fn count_displaced(request: Request, seats: [Seat]) -> Int {
+  coming(request).count(guest => {
+    guest.honor == :family
+      and is_at_head(guest.id, request, request.earlier.seats)
+      and not is_at_head(guest.id, request, seats)
+  })
+}
+
+fn is_at_head(guest: Str, request: Request, seats: [Seat]) -> Bool {
+  seats.any(seat => seat.guest == guest and is_head(request, seat.table_id))
 }
 
 fn squared(a: Position, b: Position) -> Int { (Int(a.x) - b.x).pow(2) + (Int(a.y) - b.y).pow(2) }

@@ -2,6 +2,7 @@ package tableplan
 
 import (
 	"fmt"
+	"math/rand"
 	"testing"
 )
 
@@ -28,6 +29,52 @@ func TestTheFamilyIsSeatedHoweverManyThatLeavesOut(t *testing.T) {
 
 			if plan, tableOf := arrangeAndCheck(t, request); tableOf["Mamá"].ID == "" || len(plan.Seats) != 191 {
 				t.Errorf("seated %d, and left out %v", len(plan.Seats), plan.Unplaced)
+			}
+		})
+	}
+}
+
+// withHeadOfTwelve returns a party whose head table, T2, is the only one with room for eleven, and
+// a household of eleven who aren't yet in it. The family's households have these sizes.
+func withHeadOfTwelve(seed int64, sizes []int) (Request, Household) {
+	random := rand.New(rand.NewSource(seed))
+	request := celebration(seed, 18)
+	for _, guest := range guestsOf(request) {
+		if guest.Honor == Family {
+			guest.Honor = NoHonor
+		}
+	}
+	request.Tables = celebration(seed, 20).Tables
+	request.Tables[2].Capacity = 12
+
+	for i, size := range sizes {
+		household := inventHousehold(random, 901+i, size)
+		household.Guests[0].Honor = Family
+		request.Households = append(request.Households, household)
+	}
+	return request, inventHousehold(random, 999, 11)
+}
+
+func TestAHouseholdOfElevenNeverTakesTheHeadTable(t *testing.T) {
+	t.Parallel()
+	for seed, sizes := range [][]int{{2}, {4}, {9}, {4, 3}, {5, 4, 2}, {3, 3, 2, 2, 1}} {
+		t.Run(fmt.Sprint(sizes), func(t *testing.T) {
+			t.Parallel()
+			request, eleven := withHeadOfTwelve(int64(seed), sizes)
+			family := guestsOf(Request{Households: request.Households[len(request.Households)-len(sizes):]})
+			withoutEleven, _ := arrangeAndCheck(t, request)
+			request.Households = append(request.Households, eleven)
+
+			for _, request.Earlier = range []*Plan{nil, withoutEleven} {
+				plan, tableOf := arrangeAndCheck(t, request)
+				if len(plan.Unplaced) > 0 || len(plan.SplitHouseholds) > 1 && request.Earlier == nil {
+					t.Errorf("left out %v, and split %v", plan.Unplaced, plan.SplitHouseholds)
+				}
+				for _, guest := range family {
+					if tableOf[guest.ID].ID != "T2" {
+						t.Errorf("%s is at %s (repair: %v)", guest.ID, tableOf[guest.ID].ID, request.Earlier != nil)
+					}
+				}
 			}
 		})
 	}
