@@ -22,6 +22,7 @@
 - A young child with no named adult left at their earlier table is *stranded* if anyone seated there has just cancelled. If nobody there has, the child has changed adults, and that calls for a repair.
 - With no other change, a stranded child is unplaced rather than moved, unless another of their adults was unplaced and can join them. The next call gives them a seat if one is free beside a named adult. None is held, so a waiting guest may get it first.
 - If some earlier seats have become impossible, the repair aims to seat those who had one before any late reply.
+- One of the family who had the head table leaves it only for a rule, for someone's seat, or to keep a household of the family whole that can't be whole there. A move between two head tables in a tie isn't leaving it.
 - A repair moves nobody just for a wish, an honor or a language, and nobody to reunite a household that the earlier plan split. Those who have to move anyway rejoin their household if there's room. To have everything weighed again, leave out the earlier plan.
 - If seats are short, a household may be seated in part, even an adult without their child.
 - A wish never splits a household. To seat the court or the teenage cousins away from their parents, pass them as a household of their own.

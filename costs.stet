@@ -9,6 +9,10 @@ import ./wishes { NumberedWish }
 // The fields are compared in order, so no amount of a later one makes up for an earlier one.
 pub data Cost {
   seats: SeatCost = SeatCost {},
+  // Guests who are due a seat at the head table, and don't have one.
+  off_head: Int = 0,
+  // The splits of households that are due there as a whole, which may be between two in a tie.
+  head_splits: Int = 0,
   // Split households, and guests who are moved.
   upheaval: Int = 0,
   // Guests whom the earlier plan listed as unplaced, and who still are.
@@ -97,6 +101,11 @@ pub type Costs {
   pub readonly of_no_seat: List<SeatCost>,
   // For each household, how many tables beyond one the earlier plan had it at.
   earlier_splits: List<Int>,
+  pub readonly is_head: List<Bool>,
+  // The guests who are due the head table, and the households that are as a whole. At first, that's
+  // just those of the family who had it.
+  pub readonly is_due_head: List<Bool>,
+  is_household_due_head: List<Bool>,
   // For each table, from 0 to 100.
   remoteness: List<Int>,
   loudness: List<Int>,
@@ -142,17 +151,41 @@ pub fn Costs.new(
   remoteness = percents_of_range(request.distances_to_family())
   languages = number_languages(event.guests)
   earlier_splits = count_earlier_splits(request.earlier, event)
+
+  is_head = request.head_tables()
+  is_due_head = List.filled_by(pasts.size, guest => {
+    event.guests[guest].honor == :family
+      and pasts[guest].earlier_table() is some(at)
+      and is_head[at]
+  })
+
   Costs {
     event,
     pasts,
     of_no_seat,
     earlier_splits,
+    is_head,
+    is_due_head,
+    is_household_due_head: List.filled(event.members.size, false),
     remoteness,
     loudness,
     languages,
     friends,
     wanted_tables,
   }
+}
+
+pub fn Costs.with_nobody_due_head(take self) -> Costs {
+  Costs { ..self, is_due_head: List.filled(@pasts.size, false) }
+}
+
+pub fn Costs.with_households_due_head(take self, households: [Size]) -> Costs {
+  for household in households {
+    @is_household_due_head[household] = true
+    for guest in @event.members[household] { @is_due_head[guest] = true }
+  }
+
+  self
 }
 
 // This goes by the tables' ids, since some of them may be gone.
@@ -204,11 +237,13 @@ pub fn Costs.of_spread(self, household: Size, spread: Spread) -> Int {
     + (spread.tables - 1).clamp(0, @earlier_splits[household]) * earlier_split_cost
 }
 
+pub fn Costs.head_splits(self, household: Size, spread: Spread) -> Int {
+  if @is_household_due_head[household] { max(spread.tables - 1, 0) } else { 0 }
+}
+
 pub fn Costs.was_waiting(self, guest: Size) -> Bool { @pasts[guest] == :unplaced }
 
-pub fn Costs.earlier_table(self, guest: Size) -> Size? {
-  if @pasts[guest] is :seated(at) | :stranded(at) { at } else { none }
-}
+pub fn Costs.earlier_table(self, guest: Size) -> Size? { @pasts[guest].earlier_table() }
 
 pub fn Costs.is_move(self, guest: Size, at: Size) -> Bool {
   @earlier_table(guest) is some(earlier) and earlier != at

@@ -29,11 +29,22 @@ pub fn Draft.new(take seating: Seating, take costs: Costs) -> Draft {
   draft
 }
 
-// Says whether the guest has no seat, has been moved, or has had their household split.
+// Says whether the guest has no seat, has been moved, is missing from the head table, or has had
+// their household split.
 pub fn Draft.is_troubled(self, guest: Size) -> Bool {
   at = @seating.table_of[guest] else return true
-  household = @seating.event.household_of[guest]
-  @costs.is_move(guest, at) or @costs.new_splits(household, @spreads[household]) > 0
+  @costs.is_move(guest, at)
+    or @is_off_head(guest)
+    or @new_splits(@seating.event.household_of[guest]) > 0
+}
+
+pub fn Draft.new_splits(self, household: Size) -> Int {
+  @costs.new_splits(household, @spreads[household])
+}
+
+// Says whether the guest is due a seat at the head table, and doesn't have one.
+pub fn Draft.is_off_head(self, guest: Size) -> Bool {
+  @costs.is_due_head[guest] and not (@seating.table_of[guest] is some(at) and @costs.is_head[at])
 }
 
 pub fn Draft.is_family_waiting(self, guest: Size) -> Bool {
@@ -99,11 +110,18 @@ fn Draft.account(edit self, guest: Size, at: Size, sign: Int) {
   household = household_of[guest]
   has_housemate = @company[at].any(other => household_of[other] == household)
 
-  @cost.upheaval -= @costs.of_spread(household, @spreads[household])
-  @spreads[household].waiting -= sign
-  if not has_housemate { @spreads[household].tables += sign }
-  @cost.upheaval += @costs.of_spread(household, @spreads[household])
+  before = @spreads[household]
+  after = Spread {
+    tables: before.tables + if has_housemate { 0 } else { sign },
+    waiting: before.waiting - sign,
+  }
+
+  @spreads[household] = after
+  @cost.head_splits += @costs.head_splits(household, after) - @costs.head_splits(household, before)
+  @cost.upheaval += @costs.of_spread(household, after) - @costs.of_spread(household, before)
+
   @cost.seats.add(@costs.of_no_seat[guest], -sign)
+  @cost.off_head -= sign * Int(@costs.is_due_head[guest] and @costs.is_head[at])
   @cost.upheaval += sign * @costs.of_move(guest, at)
   @cost.still_waiting -= sign * Int(@costs.was_waiting(guest))
   @cost.preferences += sign * @costs.of_joining(guest, at, @company[at])

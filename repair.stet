@@ -5,6 +5,7 @@ part proofs/repair
 import ./costs { Costs }
 import ./event { Event }
 import ./faults
+import ./head_table { keep_family_at_head }
 import ./plan
 import ./request { Earlier, Guest, Seat }
 import ./roster { Roster }
@@ -22,6 +23,10 @@ pub type Past =
   | stranded(Size)
 
 pub fn Past.had_seat(self) -> Bool { self is :seated(_) | :table_removed }
+
+pub fn Past.earlier_table(self) -> Size? {
+  if self is :seated(at) | :stranded(at) { at } else { none }
+}
 
 // Returns each guest's past. A guest who is no longer in the request is taken to have cancelled.
 pub fn read_pasts(earlier: Earlier, event: Event) -> List<Past> {
@@ -221,7 +226,7 @@ pub fn rearrange(take restored: Seating, pasts: [Past], costs: Costs) -> Seating
     }
   }
 
-  improved = improve(restored, costs)
+  improved = keep_family_at_head(restored, costs)
   if not costs_a_seat(restored, improved, pasts) { return improved }
 
   restored.fix_seated()

@@ -65,6 +65,14 @@ pub fn Request.distances_to_family(self) -> List<F64> {
   @tables.map(each => each.position.distance_to(@place_of_honor))
 }
 
+// Says of each table whether it's the head table, which is any of the nearest to the place of
+// honor.
+pub fn Request.head_tables(self) -> List<Bool> {
+  gaps = @tables.map(each => each.position.squared_distance_to(@place_of_honor))
+  nearest = gaps.min()
+  gaps.map(gap => gap == nearest)
+}
+
 // Returns each table's distance to its nearest speaker, which is infinite if there's none.
 pub fn Request.distances_to_speakers(self) -> List<F64> {
   @tables.map(each => {

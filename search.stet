@@ -89,12 +89,14 @@ fn Search.try_round(edit self, focus: Size, waiting: [Size], slack: F64) {
   var limit = copy @draft.cost
   limit.preferences += slack.to_int() else panic("the slack is small")
   is_troubled = @draft.is_troubled(focus)
-  is_owed_seat = @draft.is_family_waiting(focus)
+  (is_off_head, is_family_waiting) = (@draft.is_off_head(focus), @draft.is_family_waiting(focus))
 
   var order: List<Size> = [@party_of[focus]]
   @lift_around(focus, edit order)
   for at in @tables_to_open(focus) { @open_table(at, edit order) }
-  if is_owed_seat and @rng.chance(0.5) {
+  if is_off_head and @rng.chance(0.5) {
+    @make_way_at_head(focus, edit order)
+  } else if is_family_waiting and @rng.chance(0.5) {
     @make_way([focus], @rng.below(@draft.company.size), edit order)
   }
 
@@ -140,14 +142,26 @@ fn Search.tables_to_open(edit self, focus: Size) -> List<Size> {
   tables
 }
 
-// Seats waiting guests at the table, by lifting whoever is in their way and bringing an adult for
+// Takes those of the guest's household who are due the head table there.
+fn Search.make_way_at_head(edit self, focus: Size, edit lifted: List<Size>) {
+  event = @draft.seating.event
+  due = event.members[event.household_of[focus]].filter(guest => @draft.costs.is_due_head[guest])
+  heads = List.filled_by(@draft.company.size, at => Size(at)).filter(at => @draft.costs.is_head[at])
+  @make_way(due, heads[@rng.below(heads.size)], edit lifted)
+}
+
+// Seats the guests at the table, by lifting whoever is in their way and bringing an adult for
 // each child. Other rounds lift too few for someone who outranks any number of rivals.
 fn Search.make_way(edit self, guests: [Size], at: Size, edit lifted: List<Size>) {
   event = @draft.seating.event
-  var group = List<Size>()
-  for guest in guests {
-    if @rng.choice(event.adults[guest]) is some(adult) { group.push_unique(adult) }
-    group.push_unique(guest)
+  var group = guests.filter(guest => not event.guests[guest].is_young_child)
+  for guest in guests.filter(guest => event.guests[guest].is_young_child) {
+    adults = event.adults[guest]
+    if not adults.any(adult => group.has(adult)) and @rng.choice(adults) is some(adult) {
+      group.push(adult)
+    }
+
+    group.push(guest)
   }
 
   for guest in group {

@@ -253,6 +253,7 @@ test "a repair seats those who had a seat first, and if it can seat everyone, wi
     expect head_counts(groups, seats) <= counts
     if seats.size < guest_count { continue }
     expect plan.unplaced == []
+    if count_displaced(request, seats) > count_displaced(request, plan.seats) { continue }
     expect plan.moves.size <= request.earlier.seats.count(seat => not seats.has(seat))
   }
 }
@@ -283,7 +284,7 @@ test "nobody loses their seat who could have one at the cost of only those who h
   }
 }
 
-test "a repair only moves guests to seat someone, or to avoid a new split" {
+test "a repair only moves guests to seat someone, to avoid a new split, or to leave the family be" {
   var request = changes_to(each(all_samples()))
   if each(true, false) { _ = request.tables.pop() }
 
@@ -291,6 +292,7 @@ test "a repair only moves guests to seat someone, or to avoid a new split" {
   moves = plan.seats.count(seat => is_moved(seat, request))
   for seats in allowed_seatings(request) {
     if seat_the_same_guests(seats, plan.seats)
+        and count_displaced(request, seats) <= count_displaced(request, plan.seats)
         and count_splits(request, seats) <= count_splits(request, plan.seats) {
       expect moves <= seats.count(seat => is_moved(seat, request))
     }

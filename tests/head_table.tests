@@ -1,7 +1,7 @@
-import /plan { Plan }
-import /request { Earlier, Guest, Household, Request }
+import /plan { Move, Plan }
+import /request { Earlier, Guest, Household, Request, Table }
 import /tableplan { arrange }
-import ./samples { clan, family, head_and_lily, home, seats_at }
+import ./samples { clan, family, head_and_lily, home, pair, seats_at, spot }
 
 fn is_at(table_id: Str, guests: List<Text>, plan: Plan) -> Bool {
   seats_at(table_id, guests).all(seat => plan.seats.has(seat))
@@ -31,4 +31,65 @@ test "the family gives up the head table to guests who could have no other seat"
   request.tables[0].access.push("wheelchair")
   expect arrange(request).seats
     == seats_at("Lily", ["Sofía", "Mamá", "Papá"]) + seats_at("Head", ["Ana", "Beto"])
+}
+
+// Sofía and Mamá are at Head, and Papá has replied late.
+fn papa_is_late(head: Size) -> Request {
+  Request {
+    households: [family(["Sofía", "Mamá", "Papá"])],
+    tables: head_and_lily(head, 6),
+    earlier: Earlier { seats: seats_at("Head", ["Sofía", "Mamá"]) },
+  }
+}
+
+test "the family still moves to stay together, if the head table has become too small for them" {
+  expect arrange(papa_is_late(2)).seats == seats_at("Lily", ["Sofía", "Mamá", "Papá"])
+}
+
+test "or if guests who could have no other seat leave too little room there" {
+  var request = papa_is_late(each(3, 4))
+  request.households += [in_wheelchair("Ana"), in_wheelchair("Beto")]
+  request.tables[0].access.push("wheelchair")
+  expect is_at("Lily", ["Sofía", "Mamá", "Papá"], arrange(request))
+}
+
+test "but not if another household could make room, however many moves that would take" {
+  size = each(3, 4)
+  var request = papa_is_late(2 + size)
+  request.households.push(clan("a", size))
+  request.earlier.seats += seats_at("Head", clan("a", size).guests.map(guest => guest.id))
+
+  plan = arrange(request)
+  expect is_at("Head", ["Sofía", "Mamá"], plan)
+  expect is_at(if size == 3 { "Head" } else { "Lily" }, ["Papá"], plan)
+}
+
+test "nor to spare a late household, when the rest of the family wouldn't fit there anyway" {
+  cousins: List<Text> = ["a", "b", "c", "d", "e"]
+  var request = Request {
+    households: [family(["Sofía", "Mamá"]), family(cousins), clan("five", 5)],
+    tables: head_and_lily(6, 4),
+    earlier: Earlier { seats: seats_at("Head", ["Sofía", "Mamá"]) + seats_at("Rose", cousins) },
+  }
+
+  request.tables.push(Table { id: "Rose", capacity: 5, position: spot(40) })
+  expect arrange(request).moves == []
+}
+
+test "when one of the family has to leave the head table, the others keep it" {
+  request = Request {
+    households: [family(["Sofía", "Mamá", "Papá"]), clan("five", 5)],
+    tables: head_and_lily(6, 3),
+    keep_apart: [pair("Papá", "Mamá"), pair("Papá", "Sofía")],
+    earlier: Earlier { seats: seats_at("Head", ["Sofía", "Mamá", "Papá"]) },
+  }
+
+  expect arrange(request).moves == [Move { guest: "Papá", from: "Head", to: "Lily" }]
+}
+
+test "a repair doesn't move the family to the head table, or anyone else from it for them" {
+  households = [family(["Sofía", "Mamá"]), clan("a", 2), family(["Tía"])]
+  earlier = Earlier { seats: seats_at("Lily", ["Sofía", "Mamá"]) + seats_at("Head", ["a0", "a1"]) }
+  expect arrange(Request { households, tables: head_and_lily(each(2, 3, 5), 5), earlier }).moves
+    == []
 }

@@ -125,9 +125,10 @@ pub fn family_households(request: Request) -> List<Household> {
 // Each household with family in it is all at one head table.
 pub fn has_family_at_head(request: Request, seats: [Seat]) -> Bool {
   family_households(request).all(household => request.tables.any(place => {
-    is_head(request, place.id) and household.guests.all(
-      guest => guest.has_cancelled or seats.has(Seat { guest: guest.id, table_id: place.id })
-    )
+    is_head(request, place.id)
+      and household.guests.all(
+        guest => guest.has_cancelled or seats.has(Seat { guest: guest.id, table_id: place.id })
+      )
   }))
 }
 
