@@ -1,7 +1,6 @@
 # Notes
 
 ## Open questions
-- **Should the family always have the nearest table?** We put whole households first. So a household of eleven takes the only table of twelve even if that's the head table. The alternative is a rule that reserves the table.
 - **Is a search that sometimes misses the best plan good enough?** README.md has the known misses. The worst is that, after many earlier seats have become impossible, a late reply can be seated while a guest who had a seat is needlessly left out. The preferences are weights too, so some 3,500 wishes could split a household. An exact search would end both, but could take far longer.
 - **Is an access need a rule or a wish?** We take it as a rule, so a guest is listed as unplaced rather than seated at a table that they can't use.
 
@@ -14,6 +13,7 @@
 6. A cancellation alone never moves anyone else, whether the guest is marked or deleted, and whether or not a child still names them.
 7. Nobody is left unplaced while a seat that they could take is free, apart from a seat at another table for a stranded child.
 8. A late reply costs nobody their seat, as long as the earlier seats are all still possible, even if it's from one of the family.
+9. The family never gives up the head table just to keep another household whole or to save it a move.
 
 ## Other rules
 - A guest who is coming, and whom the earlier plan neither seats nor lists as unplaced, is a late reply.
@@ -22,6 +22,8 @@
 - A young child with no named adult left at their earlier table is *stranded* if anyone seated there has just cancelled. If nobody there has, the child has changed adults, and that calls for a repair.
 - With no other change, a stranded child is unplaced rather than moved, unless another of their adults was unplaced and can join them. The next call gives them a seat if one is free beside a named adult. None is held, so a waiting guest may get it first.
 - If some earlier seats have become impossible, the repair aims to seat those who had one before any late reply.
+- The family's households *fit* at the head table if the rules let each sit whole at one, along with any adult that a child needs. If they don't, or other guests' seats keep them from it, nearness is only a preference, and a large household may get the head table.
+- In a repair, those of them who have no seat get the head table's free seats ahead of other households, if the family's households then all sit there.
 - One of the family who had the head table leaves it only for a rule, for someone's seat, or to keep a household of the family whole that can't be whole there. A move between two head tables in a tie isn't leaving it.
 - A repair moves nobody just for a wish, an honor or a language, and nobody to reunite a household that the earlier plan split. Those who have to move anyway rejoin their household if there's room. To have everything weighed again, leave out the earlier plan.
 - If seats are short, a household may be seated in part, even an adult without their child.

@@ -59,9 +59,10 @@ Within the rules below, it aims for these, in this order. No amount of a later a
 1. Those who had a seat in the earlier plan have one: as many of the family as can be, and then as many guests.
 2. The rest are seated: again as many of the family as can be, and then as many guests.
 3. If seats are short, the more honored get them, and at the same honor young children come before adults.
-4. Households stay whole, and few guests move. It will move three guests to avoid a split, but not four.
-5. A guest whom the earlier plan listed as unplaced gets a seat before a late reply.
-6. The honored sit near the family, wishes are granted, guests sit away from the speakers, and tablemates share a language. costs.stet has the weights.
+4. The family has the head table, which is the nearest to the place of honor, or any of the nearest in a tie. A first plan seats the households that have family in them there, if they can all sit there. A repair never moves one of the family from it to spare other households a split or a move, and moves nobody just for honor.
+5. Households stay whole, and few guests move. It will move three guests to avoid a split, but not four.
+6. A guest whom the earlier plan listed as unplaced gets a seat before a late reply.
+7. The honored sit near the family, wishes are granted, guests sit away from the speakers, and tablemates share a language. costs.stet has the weights.
 
 A young child is *stranded* if they have no named adult left at their earlier table, and anyone seated there has just cancelled. A request can't show whom a child used to name, so a child who names a new adult while a tablemate cancels is taken as stranded too. With no other change, that child is unplaced rather than moved. No seat at another table is held for them, so a waiting guest may get it before the next call.
 

@@ -6,10 +6,29 @@ import ./draft { Draft }
 import ./search { improve }
 import ./seating { Seating }
 
+// Returns the best seating that it finds. It may fix more guests, but only in seats that they have.
+pub fn search_from(take restored: Seating, take costs: Costs) -> Seating {
+  claim keeps_limits(result, old restored)
+
+  bring_family_to_head(keep_family_at_head(restored, costs), restored, costs)
+}
+
+pub spec fn keeps_limits(seating: Seating, start: Seating) -> Bool {
+  identical(seating.event, start.event)
+    and seating.tied_to == start.tied_to
+    and every guest, place in seating.table_of {
+      if start.is_fixed[guest] {
+        seating.is_fixed[guest] and place == start.table_of[guest]
+      } else {
+        not seating.is_fixed[guest] or place is not none
+      }
+    }
+}
+
 // Searches for a seating in which those of the family who had the head table keep it. They may
 // still leave to keep one of their own households whole, if it can't be whole there.
-pub fn keep_family_at_head(take restored: Seating, take costs: Costs) -> Seating {
-  claim has_same_limits(result, old restored)
+fn keep_family_at_head(take restored: Seating, take costs: Costs) -> Seating {
+  claim keeps_limits(result, old restored)
 
   households = households_with(restored, guest => costs.is_due_head[guest])
   kept = Draft(improve(restored, costs), costs)
@@ -35,11 +54,65 @@ pub fn keep_family_at_head(take restored: Seating, take costs: Costs) -> Seating
   if could_stay { kept.seating } else { freed.seating }
 }
 
-spec fn has_same_limits(seating: Seating, start: Seating) -> Bool {
-  identical(seating.event, start.event)
-    and seating.tied_to == start.tied_to
-    and seating.is_fixed == start.is_fixed
-    and seating.fixed_at == start.fixed_at
+// Seats the households that have family in them at the head table, if they can all sit there and
+// nobody has to move for it. Otherwise this leaves the plan as it is.
+fn bring_family_to_head(take plan: Seating, take restored: Seating, take costs: Costs) -> Seating {
+  claim keeps_limits(result, old plan)
+
+  event = restored.event
+  households = households_with(restored, guest => event.guests[guest].honor == :family)
+  if households.all(household => sit_at_head(event.members[household], plan, costs)) { return plan }
+
+  due = costs.with_households_due_head(households)
+  if not fit_at_head(households, restored, due) { return plan }
+
+  var start = plan
+  for guest in 0..start.table_of.size {
+    if start.table_of[guest] is some(at) and due.earlier_table(guest) == at { start.fix(guest) }
+  }
+
+  // Other guests' seats may have kept some of them away, or cost one of them their own.
+  brought = improve(start, due)
+  has_head = households.all(household => {
+    seated = event.members[household].filter(guest => brought.table_of[guest] is not none)
+    sit_at_head(seated, brought, due)
+  })
+
+  if has_head and count_owed(brought, due) >= count_owed(plan, due) { brought } else { plan }
+}
+
+// Says whether the households could have the head table's free seats, if nobody else wanted one.
+fn fit_at_head(households: [Size], restored: Seating, costs: Costs) -> Bool {
+  event = restored.event
+  var seats_needed = households.sum(household => event.members[household].size)
+  for at, place in event.tables {
+    if costs.is_head[at] { seats_needed -= min(place.capacity, seats_needed) }
+  }
+
+  if seats_needed > 0 { return false }
+
+  // A child's adult from another household may come too.
+  var alone = restored
+  alone.fix_seated()
+  for guest, children in event.wards {
+    if not costs.is_due_head[guest] and not children.any(child => costs.is_due_head[child]) {
+      alone.fix(guest)
+    }
+  }
+
+  tried = improve(alone, costs)
+  households.all(household => sit_at_head(event.members[household], tried, costs))
+}
+
+// Counts the seated guests who mustn't be left out for the head table's sake: those who are due it,
+// and those who were waiting for a seat.
+fn count_owed(seating: Seating, costs: Costs) -> Int {
+  var count = 0
+  for guest, place in seating.table_of {
+    count += Int(place is not none and (costs.is_due_head[guest] or costs.was_waiting(guest)))
+  }
+
+  count
 }
 
 fn households_with(seating: Seating, is_wanted: fn(Size) -> Bool) -> List<Size> {

@@ -5,7 +5,7 @@ part proofs/repair
 import ./costs { Costs }
 import ./event { Event }
 import ./faults
-import ./head_table { keep_family_at_head }
+import ./head_table { search_from }
 import ./plan
 import ./request { Earlier, Guest, Seat }
 import ./roster { Roster }
@@ -226,7 +226,7 @@ pub fn rearrange(take restored: Seating, pasts: [Past], costs: Costs) -> Seating
     }
   }
 
-  improved = keep_family_at_head(restored, costs)
+  improved = search_from(restored, costs)
   if not costs_a_seat(restored, improved, pasts) { return improved }
 
   restored.fix_seated()

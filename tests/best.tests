@@ -240,7 +240,11 @@ test "a plan seats most of the family, then most guests, then the honored, with 
   full = seatings.filter(seats => head_counts(groups, seats) == counts)
   expect full.all(seats => total_standing(request, seats) <= total_standing(request, plan.seats))
   if plan.unplaced.is_empty() {
-    expect full.all(seats => count_splits(request, seats) >= count_splits(request, plan.seats))
+    has_head = has_family_at_head(request, plan.seats)
+    for seats in full {
+      if has_head and not has_family_at_head(request, seats) { continue }
+      expect count_splits(request, seats) >= count_splits(request, plan.seats)
+    }
   }
 }
 

@@ -1,7 +1,7 @@
 import /plan { Move, Plan }
 import /request { Earlier, Guest, Household, Request, Table }
 import /tableplan { arrange }
-import ./samples { clan, family, head_and_lily, home, pair, seats_at, spot }
+import ./samples { adult, child, clan, family, head_and_lily, home, pair, seats_at, spot }
 
 fn is_at(table_id: Str, guests: List<Text>, plan: Plan) -> Bool {
   seats_at(table_id, guests).all(seat => plan.seats.has(seat))
@@ -92,4 +92,59 @@ test "a repair doesn't move the family to the head table, or anyone else from it
   earlier = Earlier { seats: seats_at("Lily", ["Sofía", "Mamá"]) + seats_at("Head", ["a0", "a1"]) }
   expect arrange(Request { households, tables: head_and_lily(each(2, 3, 5), 5), earlier }).moves
     == []
+}
+
+test "the family's households come to the head table whole, with any adult that a child needs" {
+  sofia = Guest { id: "Sofía", honor: :family }
+  households = [
+    home([sofia, child("Leo", ["Nana"])]),
+    home([adult("Nana")]),
+    family(["Tía"]),
+    clan("five", 5),
+  ]
+  plan = arrange(Request { households, tables: head_and_lily(5, 4) })
+  expect is_at("Head", ["Sofía", "Leo", "Nana", "Tía"], plan)
+}
+
+test "if they can't all sit there, no other household is split for them" {
+  var request = Request {
+    households: [family(["Sofía", "Mamá"]), family(["Tía", "Tío"]), clan("five", 5)],
+    tables: head_and_lily(5, 4),
+  }
+
+  request.tables.push(Table { id: "Rose", capacity: 2, position: spot(40) })
+  match each(0..3) {
+    0 => request.households.push(family(["Abuela", "Abuelo"]))
+    1 => request.keep_apart.push(pair("Mamá", "Tío"))
+    else => {
+      request.households[1].guests[0].needs.push("wheelchair")
+      request.tables[1].access.push("wheelchair")
+    }
+  }
+
+  plan = arrange(request)
+  expect plan.unplaced == [] and plan.split_households == []
+}
+
+test "any of the nearest tables will do in a tie" {
+  households = [family(["Sofía", "Mamá", "Papá"]), clan("five", 5)]
+  var request = Request { households, tables: head_and_lily(6, 4), place_of_honor: spot(10) }
+  expect arrange(request).split_households == []
+
+  // One that's too small for the family doesn't count.
+  request.tables[1].capacity = 2
+  request.tables.push(Table { id: "Rose", capacity: 3, position: spot(40) })
+  expect is_at("Head", ["Sofía", "Mamá", "Papá"], arrange(request))
+}
+
+test "a family who replies late gets free seats at the head table before another household" {
+  request = Request {
+    households: [family(["Sofía", "Mamá", "Papá"]), clan("five", 5), clan("a", 1)],
+    tables: head_and_lily(6, 5),
+    earlier: Earlier { seats: seats_at("Lily", ["a0"]) },
+  }
+
+  plan = arrange(request)
+  expect is_at("Head", ["Sofía", "Mamá", "Papá"], plan)
+  expect plan.unplaced == [] and plan.moves == []
 }

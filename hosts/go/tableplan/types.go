@@ -39,7 +39,7 @@ const (
 	Court         // The damas and chambelanes.
 	Grandparent
 	Godparent
-	Family // The quinceañera's own.
+	Family // The quinceañera's own. They come first for a seat, and for the head table.
 )
 
 // Table is one of the hall's tables.
