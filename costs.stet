@@ -11,8 +11,8 @@ pub data Cost {
   seats: SeatCost = SeatCost {},
   // Guests who are due a seat at the head table, and don't have one.
   off_head: Int = 0,
-  // The splits of households that are due there as a whole, which may be between two in a tie.
-  head_splits: Int = 0,
+  // New splits of the households that are to be kept whole ahead of the others.
+  family_splits: Int = 0,
   // Split households, and guests who are moved.
   upheaval: Int = 0,
   // Guests whom the earlier plan listed as unplaced, and who still are.
@@ -102,10 +102,10 @@ pub type Costs {
   // For each household, how many tables beyond one the earlier plan had it at.
   earlier_splits: List<Int>,
   pub readonly is_head: List<Bool>,
-  // The guests who are due the head table, and the households that are as a whole. At first, that's
-  // just those of the family who had it.
+  // The guests who are due the head table. At first, that's just those of the family who had it.
   pub readonly is_due_head: List<Bool>,
-  is_household_due_head: List<Bool>,
+  // The households that are to be kept whole ahead of the others. At first, there are none.
+  is_kept_whole: List<Bool>,
   // For each table, from 0 to 100.
   remoteness: List<Int>,
   loudness: List<Int>,
@@ -166,7 +166,7 @@ pub fn Costs.new(
     earlier_splits,
     is_head,
     is_due_head,
-    is_household_due_head: List.filled(event.members.size, false),
+    is_kept_whole: List.filled(event.members.size, false),
     remoteness,
     loudness,
     languages,
@@ -179,9 +179,15 @@ pub fn Costs.with_nobody_due_head(take self) -> Costs {
   Costs { ..self, is_due_head: List.filled(@pasts.size, false) }
 }
 
+pub fn Costs.with_households_kept_whole(take self, households: [Size]) -> Costs {
+  for household in households { @is_kept_whole[household] = true }
+  self
+}
+
+// They're kept whole too, or they might be split between two head tables in a tie.
 pub fn Costs.with_households_due_head(take self, households: [Size]) -> Costs {
   for household in households {
-    @is_household_due_head[household] = true
+    @is_kept_whole[household] = true
     for guest in @event.members[household] { @is_due_head[guest] = true }
   }
 
@@ -237,8 +243,8 @@ pub fn Costs.of_spread(self, household: Size, spread: Spread) -> Int {
     + (spread.tables - 1).clamp(0, @earlier_splits[household]) * earlier_split_cost
 }
 
-pub fn Costs.head_splits(self, household: Size, spread: Spread) -> Int {
-  if @is_household_due_head[household] { max(spread.tables - 1, 0) } else { 0 }
+pub fn Costs.family_splits(self, household: Size, spread: Spread) -> Int {
+  if @is_kept_whole[household] { @new_splits(household, spread) } else { 0 }
 }
 
 pub fn Costs.was_waiting(self, guest: Size) -> Bool { @pasts[guest] == :unplaced }

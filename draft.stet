@@ -117,7 +117,8 @@ fn Draft.account(edit self, guest: Size, at: Size, sign: Int) {
   }
 
   @spreads[household] = after
-  @cost.head_splits += @costs.head_splits(household, after) - @costs.head_splits(household, before)
+  @cost.family_splits += @costs.family_splits(household, after)
+    - @costs.family_splits(household, before)
   @cost.upheaval += @costs.of_spread(household, after) - @costs.of_spread(household, before)
 
   @cost.seats.add(@costs.of_no_seat[guest], -sign)

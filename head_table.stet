@@ -32,8 +32,7 @@ fn keep_family_at_head(take restored: Seating, take costs: Costs) -> Seating {
 
   households = households_with(restored, guest => costs.is_due_head[guest])
   kept = Draft(improve(restored, costs), costs)
-  split = households.filter(household => kept.new_splits(household) > 0)
-  if split.is_empty() { return kept.seating }
+  if count_splits(households, kept) == 0 { return kept.seating }
 
   freed = Draft(improve(kept.seating, costs.with_nobody_due_head()), costs)
   if freed.cost < kept.cost { return freed.seating }
@@ -45,13 +44,12 @@ fn keep_family_at_head(take restored: Seating, take costs: Costs) -> Seating {
   }
 
   // If other guests could make room for them, leaving would only spare those guests.
-  gathered = Draft(improve(kept.seating, costs.with_households_due_head(split)), costs)
-  could_stay = gathered.cost.off_head <= kept.cost.off_head
-    and split.all(
-      household => sit_at_head(restored.event.members[household], gathered.seating, costs)
-    )
-
-  if could_stay { kept.seating } else { freed.seating }
+  gathered = Draft(improve(kept.seating, costs.with_households_kept_whole(households)), costs)
+  if count_splits(households, gathered) <= count_splits(households, freed) {
+    kept.seating
+  } else {
+    freed.seating
+  }
 }
 
 // Seats the households that have family in them at the head table, if they can all sit there and
@@ -71,14 +69,14 @@ fn bring_family_to_head(take plan: Seating, take restored: Seating, take costs: 
     if start.table_of[guest] is some(at) and due.earlier_table(guest) == at { start.fix(guest) }
   }
 
-  // Other guests' seats may have kept some of them away, or cost one of them their own.
+  // Other guests' seats may keep some of them away.
   brought = improve(start, due)
   has_head = households.all(household => {
     seated = event.members[household].filter(guest => brought.table_of[guest] is not none)
     sit_at_head(seated, brought, due)
   })
 
-  if has_head and count_owed(brought, due) >= count_owed(plan, due) { brought } else { plan }
+  if has_head and is_harmless(brought, plan, restored, due) { brought } else { plan }
 }
 
 // Says whether the households could have the head table's free seats, if nobody else wanted one.
@@ -104,15 +102,17 @@ fn fit_at_head(households: [Size], restored: Seating, costs: Costs) -> Bool {
   households.all(household => sit_at_head(event.members[household], tried, costs))
 }
 
-// Counts the seated guests who mustn't be left out for the head table's sake: those who are due it,
-// and those who were waiting for a seat.
-fn count_owed(seating: Seating, costs: Costs) -> Int {
-  var count = 0
-  for guest, place in seating.table_of {
-    count += Int(place is not none and (costs.is_due_head[guest] or costs.was_waiting(guest)))
+// Says whether everyone who could keep their earlier seat has it, and the head table has cost no
+// seat of the family's households, or of a guest who was waiting.
+fn is_harmless(brought: Seating, plan: Seating, restored: Seating, costs: Costs) -> Bool {
+  for guest, place in brought.table_of {
+    if restored.table_of[guest] is some(at) and place != at { return false }
+
+    is_left_out = place is none and plan.table_of[guest] is not none
+    if is_left_out and (costs.is_due_head[guest] or costs.was_waiting(guest)) { return false }
   }
 
-  count
+  true
 }
 
 fn households_with(seating: Seating, is_wanted: fn(Size) -> Bool) -> List<Size> {
