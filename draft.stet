@@ -47,8 +47,11 @@ pub fn Draft.is_off_head(self, guest: Size) -> Bool {
   @costs.is_due_head[guest] and not (@seating.table_of[guest] is some(at) and @costs.is_head[at])
 }
 
-pub fn Draft.is_family_waiting(self, guest: Size) -> Bool {
-  @seating.event.guests[guest].honor == :family and @seating.is_waiting(guest)
+// Says whether the guest is family, and either they or one of their rivals has no seat.
+pub fn Draft.is_family_seat_in_doubt(self, guest: Size) -> Bool {
+  event = @seating.event
+  event.guests[guest].honor == :family
+    and (@seating.is_waiting(guest) or event.rivals[guest].any(rival => @seating.is_waiting(rival)))
 }
 
 // Seats the guest, if the rules allow it.

@@ -89,15 +89,15 @@ fn Search.try_round(edit self, focus: Size, waiting: [Size], slack: F64) {
   var limit = copy @draft.cost
   limit.preferences += slack.to_int() else panic("the slack is small")
   is_troubled = @draft.is_troubled(focus)
-  (is_off_head, is_family_waiting) = (@draft.is_off_head(focus), @draft.is_family_waiting(focus))
+  (is_off_head, is_in_doubt) = (@draft.is_off_head(focus), @draft.is_family_seat_in_doubt(focus))
 
   var order: List<Size> = [@party_of[focus]]
   @lift_around(focus, edit order)
   for at in @tables_to_open(focus) { @open_table(at, edit order) }
   if is_off_head and @rng.chance(0.5) {
     @make_way_at_head(focus, edit order)
-  } else if is_family_waiting and @rng.chance(0.5) {
-    @make_way([focus], @rng.below(@draft.company.size), edit order)
+  } else if is_in_doubt and @rng.chance(0.5) {
+    @make_way_anywhere(focus, edit order)
   }
 
   // One guest may be keeping several others out, and it only pays to seat those all at once.
@@ -148,6 +148,17 @@ fn Search.make_way_at_head(edit self, focus: Size, edit lifted: List<Size>) {
   due = event.members[event.household_of[focus]].filter(guest => @draft.costs.is_due_head[guest])
   heads = List.filled_by(@draft.company.size, at => Size(at)).filter(at => @draft.costs.is_head[at])
   @make_way(due, heads[@rng.below(heads.size)], edit lifted)
+}
+
+// Takes the guest to their earlier table or to any other, and lets the rivals that they had kept
+// out try again.
+fn Search.make_way_anywhere(edit self, focus: Size, edit lifted: List<Size>) {
+  for rival in @draft.seating.event.rivals[focus] {
+    if @draft.seating.is_waiting(rival) { lifted.push_unique(@party_of[rival]) }
+  }
+
+  earlier = if @rng.chance(0.5) { @draft.costs.earlier_table(focus) } else { none }
+  @make_way([focus], earlier else @rng.below(@draft.company.size), edit lifted)
 }
 
 // Seats the guests at the table, by lifting whoever is in their way and bringing an adult for

@@ -34,6 +34,33 @@ func TestTheFamilyIsSeatedHoweverManyThatLeavesOut(t *testing.T) {
 	}
 }
 
+// Mamá is now kept apart from everyone, so her nine tablemates lose their seats. Nobody need move.
+func TestTheFamilyKeepsTheirOwnTableIfNoOtherIsBetter(t *testing.T) {
+	t.Parallel()
+	for _, own := range []int{0, 7, 19} {
+		t.Run(fmt.Sprint(own), func(t *testing.T) {
+			t.Parallel()
+			request := Request{Tables: celebration(0, 20).Tables, Earlier: &Plan{}}
+			var guests []Guest
+			for i := range 200 {
+				guest := Guest{ID: fmt.Sprint(i)}
+				if i == own*10+9 {
+					guest = Guest{ID: "Mamá", Honor: Family}
+				} else {
+					request.KeepApart = append(request.KeepApart, Pair{"Mamá", guest.ID})
+				}
+				guests = append(guests, guest)
+				request.Earlier.Seats = append(request.Earlier.Seats, Seat{guest.ID, fmt.Sprint("T", i/10)})
+			}
+			request.Households = singles(guests...)
+
+			if plan, _ := arrangeAndCheck(t, request); len(plan.Seats) != 191 || len(plan.Moves) != 9 {
+				t.Errorf("seated %d, and moved %v", len(plan.Seats), plan.Moves)
+			}
+		})
+	}
+}
+
 // withHeadOfTwelve returns a party whose head table, T2, is the only one with room for eleven, and
 // a household of eleven who aren't yet in it. The family's households have these sizes.
 func withHeadOfTwelve(seed int64, sizes []int) (Request, Household) {
