@@ -16,6 +16,7 @@ type Sample = roomy(Int) | tangled(Int)
 // The search once missed the best plan or repair for these, and for some of the first 300.
 const roomy_misses: List<Int> = [
   359, 443, 483, 622, 684, 756, 852, 978, 1167, 1177, 1212, 1578, 2196, 2382, 3945, 4767, 5203,
+  15040,
 ]
 
 const tangled_misses: List<Int> = [448, 452, 457, 778, 842, 1493, 2792, 7166]

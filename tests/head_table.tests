@@ -106,6 +106,20 @@ test "the family's households come to the head table whole, with any adult that 
   expect is_at("Head", ["Sofía", "Leo", "Nana", "Tía"], plan)
 }
 
+test "they fit there with one of a child's adults, though the others would want those seats" {
+  leo = Guest { ..child("Leo", ["a3", "a1", "a2"]), honor: :family }
+  var minders = clan("a", 4)
+  for at in 2..4 { minders.guests[at].needs.push("wheelchair") }
+
+  households = [family(["Sofía"]), home([adult("Ana")]), minders, home([leo])]
+  var request = Request { households, tables: head_and_lily(3, 2) }
+  request.tables[0].access.push("wheelchair")
+
+  plan = arrange(request)
+  expect plan.seats.size == 5
+  expect is_at("Head", ["Sofía", "Leo"], plan)
+}
+
 test "if they can't all sit there, no other household is split for them" {
   var request = Request {
     households: [family(["Sofía", "Mamá"]), family(["Tía", "Tío"]), clan("five", 5)],
