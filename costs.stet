@@ -179,6 +179,10 @@ pub fn Costs.with_nobody_due_head(take self) -> Costs {
   Costs { ..self, is_due_head: List.filled(@pasts.size, false) }
 }
 
+pub fn Costs.with_nobody_due_seat(take self) -> Costs {
+  Costs { ..self, of_no_seat: List.filled(@pasts.size, SeatCost {}) }
+}
+
 pub fn Costs.with_households_kept_whole(take self, households: [Size]) -> Costs {
   for household in households { @is_kept_whole[household] = true }
   self

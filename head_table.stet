@@ -89,7 +89,7 @@ fn fit_at_head(households: [Size], restored: Seating, costs: Costs) -> Bool {
 
   if seats_needed > 0 { return false }
 
-  // A child's adult from another household may come too.
+  // A child's adult from another household may come too, but only for the child's sake.
   var alone = restored
   alone.fix_seated()
   for guest, children in event.wards {
@@ -98,7 +98,7 @@ fn fit_at_head(households: [Size], restored: Seating, costs: Costs) -> Bool {
     }
   }
 
-  tried = improve(alone, costs)
+  tried = improve(alone, costs.with_nobody_due_seat())
   households.all(household => sit_at_head(event.members[household], tried, costs))
 }
 
