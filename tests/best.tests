@@ -15,11 +15,11 @@ type Sample = roomy(Int) | tangled(Int)
 
 // The search once missed the best plan or repair for these, and for some of the first 300.
 const roomy_misses: List<Int> = [
-  359, 443, 483, 622, 684, 756, 852, 978, 1167, 1177, 1212, 1578, 2196, 2382, 3945, 4767, 5203,
-  15040,
+  359, 443, 483, 622, 684, 756, 846, 852, 978, 1167, 1177, 1212, 1578, 2196, 2382, 3945, 4767, 5203,
+  13932, 15040,
 ]
 
-const tangled_misses: List<Int> = [448, 452, 457, 778, 842, 1493, 2792, 7166]
+const tangled_misses: List<Int> = [448, 452, 457, 778, 842, 1493, 2792, 7166, 9917]
 
 fn all_samples() -> List<Sample> {
   first = List.filled_by(300, seed => Int(seed))
@@ -365,17 +365,28 @@ test "a child gives way to two adults whom they're kept apart from" {
   expect plan.seats == seats_at("t0", ["ana", "ben", "cruz"])
 }
 
-// This test and the next have every miss that was found in the first 20,000 seeds of each kind.
+// This test and the next two have every miss that was found in the first 20,000 seeds of each kind.
 test "where a plan is known to miss the most honored guests, it still seats as many as can be" {
-  request = event_of(each(Sample.roomy(846), :roomy(2432), :roomy(13932), :tangled(10239)))
+  request = event_of(each(Sample.roomy(2432), :roomy(4043), :tangled(10239), :tangled(17930)))
   plan = arrange(request)
   expect allowed_seatings(request).all(seats => seats.size <= plan.seats.size)
 }
 
 test "where a repair is known to leave out too many who had a seat, it's only one too many" {
-  request = repair_of(each(Sample.roomy(3940), :tangled(9917)))
+  var shrunk = changes_to(:tangled(18852))
+  shrunk.tables[0].capacity /= 2
+  request = if each(true, false) { repair_of(:roomy(3940)) } else { shrunk }
   kept = count_kept(request, arrange(request).seats)
   expect allowed_seatings(request).all(seats => count_kept(request, seats) <= kept + 1)
+}
+
+test "where a repair is known to move too many, or pass over a waiting guest, no seat is lost" {
+  var cramped = changes_to(:tangled(7239))
+  _ = cramped.tables.pop()
+  request = if each(true, false) { cramped } else { queue_for(:tangled(15454)) }
+  groups = groups_of(request)
+  counts = head_counts(groups, arrange(request).seats)
+  expect allowed_seatings(request).all(seats => head_counts(groups, seats) <= counts)
 }
 
 fn count_kept(request: Request, seats: [Seat]) -> Int {
