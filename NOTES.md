@@ -1,21 +1,21 @@
 # Notes
 
 ## Open questions
-- **Is a search that sometimes misses the best plan good enough?** README.md has the known misses. The worst is that, after many earlier seats have become impossible, a late reply can be seated while a guest who had a seat is needlessly left out. The preferences are weights too, so some 3,500 wishes could split a household. An exact search would end both, but could take far longer.
-- **Is an access need a rule or a wish?** We take it as a rule, so a guest is listed as unplaced rather than seated at a table that they can't use.
+None.
 
 ## Rules that must always hold
 1. Everyone who is coming has one seat or is listed as unplaced, never both, and nobody else is listed.
 2. No table has more guests than seats.
 3. A young child is never seated without one of their named adults.
 4. People who are to be kept apart never share a table.
-5. Nobody is put at a table that doesn't meet their access needs.
+5. Nobody is put at a table that doesn't meet their access needs, even if that leaves them unplaced.
 6. A cancellation alone never moves anyone else, whether the guest is marked or deleted, and whether or not a child still names them.
 7. Nobody is left unplaced while a seat that they could take is free, apart from a seat at another table for a stranded child.
 8. A late reply costs nobody their seat, as long as the earlier seats are all still possible, even if it's from one of the family.
 9. The family never gives up the head table just to keep another household whole or to save it a move.
 
 ## Other rules
+- The search may now and then miss the best plan by README.md's order of aims. That's good enough, so it needn't be exact.
 - A guest who is coming, and whom the earlier plan neither seats nor lists as unplaced, is a late reply.
 - With no late reply, and no earlier seat that has become impossible, nobody moves. Guests who were unplaced only get seats that are free. To let others move for one of them, drop them from the earlier plan's unplaced list.
 - If a late reply comes in the same call as a cancellation, a stranded child may be moved to another of their adults at once. They get a seat before any guest who had none. It's at the cost of one who had only if the child is family and some earlier seats have become impossible.

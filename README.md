@@ -66,7 +66,7 @@ Within the rules below, it aims for these, in this order. No amount of a later a
 
 A young child is *stranded* if they have no named adult left at their earlier table, and anyone seated there has just cancelled. A request can't show whom a child used to name, so a child who names a new adult while a tablemate cancels is taken as stranded too. With no other change, that child is unplaced rather than moved. No seat at another table is held for them, so a waiting guest may get it before the next call.
 
-The same request always gets the same plan. Two hundred guests take about a second, and two thousand about five.
+The same request always gets the same plan. Two hundred guests take a second or two, and two thousand about ten. It can take two or three times as long when another household wants the head table, or the family outgrows it.
 
 ## What's proved
 These are about the Stet library, and each call of it that ends without an internal error.
@@ -93,6 +93,8 @@ rules.stet, faults.stet and proved.stet have the exact statements.
 - That a call ends, and without an internal error. Indexes, sums and the search's own bookkeeping are checked as it runs, and Go gets an error if such a check fails.
 - Who keeps a seat when some earlier seats have become impossible, as when a table is taken away or two guests fall out.
 - That a stranded child gets a seat before any guest who had none.
-- How good the plan is, and how few guests a repair moves. The search is tried on two hundred guests in two hundred seats, and compared with every possible seating of some 600 events of two to eight guests at one to four tables. It doesn't always find the best. Of 40,000 such events, it seated as many as can be in all, but not the most honored in four. In two of 40,000 repairs of seatings drawn at random, it seated the late reply and left out one more of the earlier guests than it had to. tests/best.tests has those six. With two hundred guests, a repair now and then moves a few more than it has to, and the family can miss the nearest table if many children sit with other households.
+- That the family comes first for a seat, gets the head table in a first plan, and keeps it in a repair.
+- That a guest who was waiting comes before a late reply.
+- How good the plan is, and how few guests a repair moves. The search is tried on two hundred guests in two hundred seats, and compared with every possible seating of some 600 events of two to eight guests at one to four tables. It doesn't always find the best. Of 40,000 such events, it seated as many of the family, and then as many guests, as can be in all, but not the most honored in four. In repairs of those events, it twice left out one more of the earlier guests than it had to, once passed over a waiting guest, and once moved more guests than it had to. tests/best.tests has those eight. With two hundred guests, a repair now and then moves a few more than it has to.
 - The list of split households, and the reasons for being unplaced.
 - The Go package, which copies the request in and the plan out.
