@@ -13,7 +13,7 @@ pub data Cost {
   off_head: Int = 0,
   // New splits of the households that are to be kept whole ahead of the others.
   family_splits: Int = 0,
-  // Split households, and guests who are moved.
+  // Split units, and guests who are moved.
   upheaval: Int = 0,
   // Guests whom the earlier plan listed as unplaced, and who still are.
   still_waiting: Int = 0,
@@ -54,10 +54,10 @@ const split_cost = 3_500_000
 const move_cost = 1_000_000
 
 // A split that the earlier plan had too isn't worth a move. But guests who have to move anyway
-// should rejoin their household if they can.
+// should rejoin their unit if they can.
 const earlier_split_cost = 100_000
 
-// When a household has to be split, nobody should be the only one of it at their table.
+// When a unit has to be split, nobody should be the only one of it at their table.
 const alone_cost = 3_000
 
 const wish_gain = 1_000
@@ -99,7 +99,7 @@ pub type Costs {
   pasts: [Past],
   // What it costs to leave each guest out.
   pub readonly of_no_seat: List<SeatCost>,
-  // For each household, how many tables beyond one the earlier plan had it at.
+  // For each unit, how many tables beyond one the earlier plan had it at.
   earlier_splits: List<Int>,
   pub readonly is_head: List<Bool>,
   // The guests who are due the head table. At first, that's just those of the family who had it.
@@ -203,7 +203,7 @@ fn count_earlier_splits(earlier: Earlier, event: Event) -> List<Int> {
   var tables = List.filled(event.members.size, Set<Text>())
   for seat in earlier.seats {
     guest = event.coming_guest(seat.guest) else continue
-    tables[event.household_of[guest]].add(seat.table_id)
+    tables[event.unit_of[guest]].add(seat.table_id)
   }
 
   tables.map(ids => max(ids.size - 1, 0))
@@ -233,22 +233,21 @@ fn number_languages(guests: [Guest]) -> List<List<Size>> {
   languages
 }
 
-// How many tables a household is at, and how many of its members have no seat.
+// How many tables a unit is at, and how many of its members have no seat.
 pub data Spread { tables: Int, waiting: Int }
 
-// Seating only some of a household counts as one more split, whatever the earlier plan had.
-pub fn Costs.new_splits(self, household: Size, spread: Spread) -> Int {
-  max(spread.tables - 1 - @earlier_splits[household], 0)
-    + Int(spread.tables > 0 and spread.waiting > 0)
+// Seating only some of a unit counts as one more split, whatever the earlier plan had.
+pub fn Costs.new_splits(self, unit: Size, spread: Spread) -> Int {
+  max(spread.tables - 1 - @earlier_splits[unit], 0) + Int(spread.tables > 0 and spread.waiting > 0)
 }
 
-pub fn Costs.of_spread(self, household: Size, spread: Spread) -> Int {
-  @new_splits(household, spread) * split_cost
-    + (spread.tables - 1).clamp(0, @earlier_splits[household]) * earlier_split_cost
+pub fn Costs.of_spread(self, unit: Size, spread: Spread) -> Int {
+  @new_splits(unit, spread) * split_cost
+    + (spread.tables - 1).clamp(0, @earlier_splits[unit]) * earlier_split_cost
 }
 
-pub fn Costs.family_splits(self, household: Size, spread: Spread) -> Int {
-  if @is_kept_whole[household] { @new_splits(household, spread) } else { 0 }
+pub fn Costs.family_splits(self, unit: Size, spread: Spread) -> Int {
+  if @is_kept_whole[unit] { @new_splits(unit, spread) } else { 0 }
 }
 
 pub fn Costs.was_waiting(self, guest: Size) -> Bool { @pasts[guest] == :unplaced }
@@ -286,10 +285,10 @@ fn Costs.can_talk(self, guest: Size, other: Size) -> Bool {
 }
 
 fn Costs.of_being_alone(self, guest: Size, company: [Size]) -> Int {
-  household = @event.household_of[guest]
-  if @event.members[household].size == 1 { return 0 }
+  unit = @event.unit_of[guest]
+  if @event.members[unit].size == 1 { return 0 }
 
-  match company.count(other => @event.household_of[other] == household) {
+  match company.count(other => @event.unit_of[other] == unit) {
     0 => alone_cost
     1 => -alone_cost
     else => 0

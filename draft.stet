@@ -30,17 +30,13 @@ pub fn Draft.new(take seating: Seating, take costs: Costs) -> Draft {
 }
 
 // Says whether the guest has no seat, has been moved, is missing from the head table, or has had
-// their household split.
+// their unit split.
 pub fn Draft.is_troubled(self, guest: Size) -> Bool {
   at = @seating.table_of[guest] else return true
-  @costs.is_move(guest, at)
-    or @is_off_head(guest)
-    or @new_splits(@seating.event.household_of[guest]) > 0
+  @costs.is_move(guest, at) or @is_off_head(guest) or @new_splits(@seating.event.unit_of[guest]) > 0
 }
 
-pub fn Draft.new_splits(self, household: Size) -> Int {
-  @costs.new_splits(household, @spreads[household])
-}
+pub fn Draft.new_splits(self, unit: Size) -> Int { @costs.new_splits(unit, @spreads[unit]) }
 
 // Says whether the guest is due a seat at the head table, and doesn't have one.
 pub fn Draft.is_off_head(self, guest: Size) -> Bool {
@@ -109,20 +105,19 @@ fn Draft.leave(edit self, guest: Size, at: Size) {
 
 // Updates the cost for a guest who arrives (1) or has left (-1), and so isn't in the company.
 fn Draft.account(edit self, guest: Size, at: Size, sign: Int) {
-  household_of = @seating.event.household_of
-  household = household_of[guest]
-  has_housemate = @company[at].any(other => household_of[other] == household)
+  unit_of = @seating.event.unit_of
+  unit = unit_of[guest]
+  has_fellow = @company[at].any(other => unit_of[other] == unit)
 
-  before = @spreads[household]
+  before = @spreads[unit]
   after = Spread {
-    tables: before.tables + if has_housemate { 0 } else { sign },
+    tables: before.tables + if has_fellow { 0 } else { sign },
     waiting: before.waiting - sign,
   }
 
-  @spreads[household] = after
-  @cost.family_splits += @costs.family_splits(household, after)
-    - @costs.family_splits(household, before)
-  @cost.upheaval += @costs.of_spread(household, after) - @costs.of_spread(household, before)
+  @spreads[unit] = after
+  @cost.family_splits += @costs.family_splits(unit, after) - @costs.family_splits(unit, before)
+  @cost.upheaval += @costs.of_spread(unit, after) - @costs.of_spread(unit, before)
 
   @cost.seats.add(@costs.of_no_seat[guest], -sign)
   @cost.off_head -= sign * Int(@costs.is_due_head[guest] and @costs.is_head[at])

@@ -11,9 +11,10 @@ pub type Event {
   pub readonly roster: Roster,
   pub readonly tables: List<Table>,
   pub readonly table_roster: Roster,
-  // For each household, those of its members who are coming.
+  // A unit is kept whole if it can be, and each household is one. For each unit, these are its
+  // members who are coming.
   pub readonly members: List<List<Size>>,
-  pub readonly household_of: List<Size>,
+  pub readonly unit_of: List<Size>,
   // For each guest: their named adults, the children who name them, and who they're kept from.
   pub readonly adults: List<List<Size>>,
   pub readonly wards: List<List<Size>>,
@@ -91,11 +92,11 @@ pub fn Event.new(request: Request) -> Event {
   var adults = List<List<Size>>()
   for guest in guests { adults.push(named_adults(guest, guests, roster)) }
 
-  var members = List.filled(request.households.size, List<Size>()), household_of = List<Size>()
+  var members = List.filled(request.households.size, List<Size>()), unit_of = List<Size>()
   for number, household in request.households {
     for guest in household.guests {
-      if not guest.has_cancelled { members[number].push(household_of.size) }
-      household_of.push(number)
+      if not guest.has_cancelled { members[number].push(unit_of.size) }
+      unit_of.push(number)
     }
   }
 
@@ -107,7 +108,7 @@ pub fn Event.new(request: Request) -> Event {
     tables: request.tables,
     table_roster,
     members,
-    household_of,
+    unit_of,
     adults,
     wards,
     rivals,

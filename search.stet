@@ -2,7 +2,7 @@
 // them again where they cost least, and keeps the outcome unless it's too much worse. What counts
 // as too much shrinks to nothing as the search goes on. Last, whole tables may trade places.
 //
-// A party is a household, along with any children from elsewhere who have to sit with it.
+// A party is a unit, along with any children from elsewhere who have to sit with it.
 
 import random { Rng }
 import ./costs { Costs }
@@ -51,10 +51,10 @@ pub fn improve(take seating: Seating, take costs: Costs) -> Seating {
 }
 
 fn party_for(event: Event, guest: Size) -> Size {
-  own = event.household_of[guest]
+  own = event.unit_of[guest]
   adults = event.adults[guest].filter(adult => not event.guests[adult].has_cancelled)
-  if adults.any(adult => event.household_of[adult] == own) { return own }
-  if adults.first() is some(adult) { event.household_of[adult] } else { own }
+  if adults.any(adult => event.unit_of[adult] == own) { return own }
+  if adults.first() is some(adult) { event.unit_of[adult] } else { own }
 }
 
 // Makes a first seating. The largest parties are hardest to fit, so they go first.
@@ -133,8 +133,7 @@ fn Search.tables_to_open(edit self, focus: Size) -> List<Size> {
   for _ in 0..@rng.between(1, 3) { tables.push(@rng.below(@draft.company.size)) }
 
   event = @draft.seating.event
-  close =
-    event.members[event.household_of[focus]] + event.adults[focus] + @draft.costs.friends[focus]
+  close = event.members[event.unit_of[focus]] + event.adults[focus] + @draft.costs.friends[focus]
   if @rng.choice(close) is some(other) and @draft.seating.table_of[other] is some(at) {
     tables.push(at)
   }
@@ -145,7 +144,7 @@ fn Search.tables_to_open(edit self, focus: Size) -> List<Size> {
 // Takes those of the guest's household who are due the head table there.
 fn Search.make_way_at_head(edit self, focus: Size, edit lifted: List<Size>) {
   event = @draft.seating.event
-  due = event.members[event.household_of[focus]].filter(guest => @draft.costs.is_due_head[guest])
+  due = event.members[event.unit_of[focus]].filter(guest => @draft.costs.is_due_head[guest])
   heads = List.filled_by(@draft.company.size, at => Size(at)).filter(at => @draft.costs.is_head[at])
   @make_way(due, heads[@rng.below(heads.size)], edit lifted)
 }
@@ -165,29 +164,29 @@ fn Search.make_way_anywhere(edit self, focus: Size, edit lifted: List<Size>) {
 // each child. Other rounds lift too few for someone who outranks any number of rivals.
 fn Search.make_way(edit self, guests: [Size], at: Size, edit lifted: List<Size>) {
   event = @draft.seating.event
-  var group = guests.filter(guest => not event.guests[guest].is_young_child)
+  var arriving = guests.filter(guest => not event.guests[guest].is_young_child)
   for guest in guests.filter(guest => event.guests[guest].is_young_child) {
     adults = event.adults[guest]
-    if not adults.any(adult => group.has(adult)) and @rng.choice(adults) is some(adult) {
-      group.push(adult)
+    if not adults.any(adult => arriving.has(adult)) and @rng.choice(adults) is some(adult) {
+      arriving.push(adult)
     }
 
-    group.push(guest)
+    arriving.push(guest)
   }
 
-  for guest in group {
+  for guest in arriving {
     @lift_guest(guest, edit lifted)
     for rival in event.rivals[guest] {
       if @draft.seating.table_of[rival] == at { @lift_guest(rival, edit lifted) }
     }
   }
 
-  for _ in group {
-    if @draft.company[at].size + group.size <= event.tables[at].capacity { break }
+  for _ in arriving {
+    if @draft.company[at].size + arriving.size <= event.tables[at].capacity { break }
     if @rng.choice(@draft.company[at]) is some(other) { @lift_around(other, edit lifted) }
   }
 
-  for guest in group { _ = @draft.seat(guest, at) }
+  for guest in arriving { _ = @draft.seat(guest, at) }
 }
 
 // Lifts a few of a table's guests, and adds their parties to `lifted`.
@@ -231,7 +230,7 @@ fn Search.seat_by_chance(edit self, guest: Size) {
   if @rng.choice(open) is some(at) { _ = @draft.seat(guest, at) }
 }
 
-// Seats a few guests by chance, some with their household, and a child with any of their adults.
+// Seats a few guests by chance, some with their unit, and a child with any of their adults.
 // That finds seatings which are only better once several have a table that isn't their own best.
 fn Search.scatter(edit self, parties: [Size]) {
   event = @draft.seating.event
@@ -241,7 +240,7 @@ fn Search.scatter(edit self, parties: [Size]) {
     @seat_by_chance(guest)
 
     if @draft.seating.table_of[guest] is some(at) and @rng.chance(0.5) {
-      for other in event.members[event.household_of[guest]] { _ = @draft.seat(other, at) }
+      for other in event.members[event.unit_of[guest]] { _ = @draft.seat(other, at) }
     }
   }
 }

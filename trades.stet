@@ -1,5 +1,5 @@
-// Lets whole tables trade places. The search's rounds lift only a few parties, so they can't move a
-// group that children link across households.
+// Lets whole tables trade places. The search's rounds lift only a few parties, so they can't move
+// several units that are linked by children.
 
 import ./draft { Draft }
 
