@@ -1,7 +1,7 @@
 // Checks a request, and replaces its ids by numbers for the planner.
 
 import ./faults
-import ./request { Guest, Pair, Problem, Request, Table }
+import ./request { Fault, Group, Guest, Pair, Problem, Request, Table }
 import ./roster { Roster }
 import ./rules
 
@@ -11,10 +11,11 @@ pub type Event {
   pub readonly roster: Roster,
   pub readonly tables: List<Table>,
   pub readonly table_roster: Roster,
-  // A unit is kept whole if it can be, and each household is one. For each unit, these are its
-  // members who are coming.
+  // A unit is kept whole if it can be. The first ones are the households, without anyone who is in
+  // a group, and the rest are the groups. For each unit, these are its members who are coming.
   pub readonly members: List<List<Size>>,
   pub readonly unit_of: List<Size>,
+  pub readonly household_count: Size,
   // For each guest: their named adults, the children who name them, and who they're kept from.
   pub readonly adults: List<List<Size>>,
   pub readonly wards: List<List<Size>>,
@@ -92,16 +93,16 @@ pub fn Event.new(request: Request) -> Event {
   var adults = List<List<Size>>()
   for guest in guests { adults.push(named_adults(guest, guests, roster)) }
 
-  var members = List.filled(request.households.size, List<Size>()), unit_of = List<Size>()
-  for number, household in request.households {
-    for guest in household.guests {
-      if not guest.has_cancelled { members[number].push(unit_of.size) }
-      unit_of.push(number)
-    }
-  }
-
   wards = wards_of(adults)
   rivals = rivals_of(request.keep_apart, guests, roster)
+
+  check_groups(request.groups, guests, roster)
+  unit_of = units_of(request, roster)
+  var members = List.filled(request.households.size + request.groups.size, List<Size>())
+  for number, guest in guests {
+    if not guest.has_cancelled { members[unit_of[number]].push(number) }
+  }
+
   Event {
     guests,
     roster,
@@ -109,6 +110,7 @@ pub fn Event.new(request: Request) -> Event {
     table_roster,
     members,
     unit_of,
+    household_count: request.households.size,
     adults,
     wards,
     rivals,
@@ -123,6 +125,41 @@ pub fn Event.coming_guest(self, id: Str) -> Size? {
 
 pub fn Event.meets_needs(self, guest: Size, at: Size) -> Bool {
   @guests[guest].needs.all(need => @tables[at].access.has(need))
+}
+
+fn check_groups(groups: [Group], guests: [Guest], roster: Roster) {
+  proved require roster.ids == guests.map(each => each.id)
+  claim if succeeds { faults.are_sound_groups(groups, guests) }
+  claim if fails problem { faults.is_of_groups(problem, groups, guests) }
+
+  ids = groups.map(group => group.id)
+  if ids.has("") { fail Problem { fault: :empty_group_id, id: "" } }
+  _ = Roster(ids, :duplicate_group)
+  check_guest_ids(groups.flat_map(group => group.guests), guests, roster, :grouped_twice)
+}
+
+// Fails unless each id is a guest's, and is there only once.
+fn check_guest_ids(ids: [Text], guests: [Guest], roster: Roster, if_repeated: Fault) {
+  proved require roster.ids == guests.map(each => each.id)
+  claim if succeeds { faults.are_distinct_guests(ids, guests) }
+  claim if fails problem { faults.is_of_guest_ids(problem, ids, guests, if_repeated) }
+
+  for id in ids { _ = roster.guest_number(id) }
+  _ = Roster(ids, if_repeated)
+}
+
+// Returns each guest's unit.
+fn units_of(request: Request, roster: Roster) -> List<Size> {
+  var unit_of = List<Size>()
+  for number, household in request.households { unit_of.grow_by(household.guests.size, number) }
+  for number, group in request.groups {
+    for id in group.guests {
+      guest = roster.find(id) else panic("the groups have been checked")
+      unit_of[guest] = request.households.size + number
+    }
+  }
+
+  unit_of
 }
 
 fn named_adults(guest: Guest, guests: [Guest], roster: Roster) -> List<Size> {

@@ -1,6 +1,6 @@
 // Which requests are accepted, and what a refusal means, for claims to use. None of this runs.
 
-import ./request { Earlier, Fault, Guest, Pair, Problem, Request, Wish }
+import ./request { Earlier, Fault, Group, Guest, Pair, Problem, Request, Wish }
 import ./rules { is_guest }
 
 pub spec fn is_sound(request: Request) -> Bool {
@@ -14,8 +14,18 @@ pub spec fn has_sound_event(request: Request) -> Bool {
   are_sound_ids(guests.map(guest => guest.id))
     and are_sound_ids(request.households.map(household => household.id))
     and are_sound_ids(request.tables.map(place => place.id))
+    and are_sound_groups(request.groups, guests)
     and (every guest in guests { names_sound_adults(guest, guests) })
     and every pair in request.keep_apart { is_sound_pair(pair, guests) }
+}
+
+pub spec fn are_sound_groups(groups: [Group], guests: [Guest]) -> Bool {
+  are_sound_ids(groups.map(group => group.id))
+    and are_distinct_guests(groups.flat_map(group => group.guests), guests)
+}
+
+pub spec fn are_distinct_guests(ids: [Text], guests: [Guest]) -> Bool {
+  are_sound_ids(ids) and every id in ids { is_guest(id, guests) }
 }
 
 // None is empty or repeated.
@@ -54,6 +64,7 @@ pub spec fn is_of_event(problem: Problem, request: Request) -> Bool {
   is_of_ids(problem, guests.map(guest => guest.id), :duplicate_guest)
     or is_of_ids(problem, request.households.map(household => household.id), :duplicate_household)
     or is_of_ids(problem, request.tables.map(place => place.id), :duplicate_table)
+    or is_of_groups(problem, request.groups, guests)
     or (any guest in guests { is_of_adults(problem, guest, guests) })
     or any pair in request.keep_apart { is_of_pair(problem, pair, guests) }
 }
@@ -64,6 +75,23 @@ pub spec fn is_of_ids(problem: Problem, ids: [Text], if_repeated: Fault) -> Bool
       and ((problem.fault == :empty_id and id.is_empty())
         or (problem.fault == if_repeated and any before in 0..at { ids[before] == id }))
   }
+}
+
+pub spec fn is_of_groups(problem: Problem, groups: [Group], guests: [Guest]) -> Bool {
+  ids = groups.map(group => group.id)
+  (problem.fault == :empty_group_id and problem.id.is_empty() and ids.has(problem.id))
+    or is_of_ids(problem, ids, :duplicate_group)
+    or is_of_guest_ids(problem, groups.flat_map(group => group.guests), guests, :grouped_twice)
+}
+
+pub spec fn is_of_guest_ids(
+  problem: Problem,
+  ids: [Text],
+  guests: [Guest],
+  if_repeated: Fault,
+) -> Bool {
+  (problem.fault == :unknown_guest and ids.has(problem.id) and not is_guest(problem.id, guests))
+    or is_of_ids(problem, ids, if_repeated)
 }
 
 pub spec fn is_of_adults(problem: Problem, guest: Guest, guests: [Guest]) -> Bool {

@@ -15,8 +15,10 @@ pub data Plan {
   moves: List<Move>,
   // Positions in the request's wishes. A wish that names a guest who has cancelled is left out.
   unmet_wishes: List<Size>,
-  // The households that sit at more than one table.
+  // The households that sit at more than one table, not counting anyone who is in a group.
   split_households: List<Text>,
+  // The groups that sit at more than one table.
+  split_groups: List<Text>,
 }
 
 // `to` is none if the guest is now unplaced.
@@ -156,11 +158,13 @@ pub fn moves_of(earlier: Earlier, seating: Seating, seats: ProofOnly<List<Seat>>
   moves
 }
 
-pub fn splits_of(request: Request, seating: Seating) -> List<Text> {
+// Returns the ids of the units that sit at more than one table. `ids` starts at the unit `first`.
+pub fn splits_of(ids: [Text], first: Size, seating: Seating) -> List<Text> {
   var split = List<Text>()
-  for number, members in seating.event.members {
+  for number, id in ids {
+    members = seating.event.members[first + number]
     tables = Set.of(members.filter_map(guest => seating.table_of[guest]))
-    if tables.size > 1 { split.push(request.households[number].id) }
+    if tables.size > 1 { split.push(id) }
   }
 
   split

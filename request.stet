@@ -11,6 +11,7 @@ pub data Request {
   keep_apart: List<Pair> = [],
   // The plan to repair. Leave it empty to start afresh.
   earlier: Earlier = Earlier {},
+  groups: List<Group> = [],
 }
 
 // A guest who is coming and is in neither list has replied late.
@@ -19,6 +20,10 @@ pub data Earlier { seats: List<Seat> = [], unplaced: List<Text> = [] }
 pub data Seat { guest: Text, table_id: Text }
 
 pub data Household { id: Text, guests: List<Guest> }
+
+// Guests from any households who sit together, such as the court. For its members, it takes the
+// place of their household.
+pub data Group { id: Text, guests: List<Text> }
 
 pub data Guest {
   id: Text,
@@ -120,6 +125,9 @@ pub table Fault       | explanation: Str {
   adult_is_child      | "a young child is named as someone's adult"
   not_a_child         | "a guest has named adults but isn't marked as a young child"
   listed_twice        | "the earlier plan lists a guest twice"
+  empty_group_id      | "a group has an empty id"
+  duplicate_group     | "two groups have the same id"
+  grouped_twice       | "a guest is listed twice in groups"
 }
 
 export fn explain(fault: Fault) -> Str { fault.explanation }

@@ -93,6 +93,7 @@ export fn arrange(request: Request) -> Plan fails Problem {
     unplaced: unplaced_of(seating),
     moves: moves_of(request.earlier, seating, proof_only(seats)),
     unmet_wishes: unmet_wishes(wishes, seating),
-    split_households: splits_of(request, seating),
+    split_households: splits_of(request.households.map(household => household.id), 0, seating),
+    split_groups: splits_of(request.groups.map(group => group.id), event.household_count, seating),
   }
 }

@@ -1,11 +1,7 @@
-import /plan { Move, Plan }
+import /plan { Move }
 import /request { Earlier, Guest, Household, Request, Table }
 import /tableplan { arrange }
-import ./samples { adult, child, clan, family, head_and_lily, home, pair, seats_at, spot }
-
-fn is_at(table_id: Str, guests: List<Text>, plan: Plan) -> Bool {
-  seats_at(table_id, guests).all(seat => plan.seats.has(seat))
-}
+import ./samples { adult, child, clan, family, head_and_lily, home, is_at, pair, seats_at, spot }
 
 fn in_wheelchair(id: Str) -> Household { home([Guest { id, needs: ["wheelchair"] }]) }
 

@@ -32,7 +32,8 @@ pub fn expect_rules(request: Request, plan: Plan) {
   listed = plan.seats.map(seat => seat.guest) + plan.unplaced.map(each => each.guest)
   expect listed.sorted() == coming(request).map(guest => guest.id).sorted()
   expect is_allowed(request, plan.seats)
-  expect plan.split_households == split_households(request, plan.seats)
+  expect plan.split_households == split_ids(ungrouped_households(request), plan.seats)
+  expect plan.split_groups == split_ids(groups_as_households(request), plan.seats)
 
   for left_out in plan.unplaced {
     if left_out.reason == :adult_cancelled {
@@ -47,8 +48,24 @@ pub fn expect_rules(request: Request, plan: Plan) {
   }
 }
 
-fn split_households(request: Request, seats: [Seat]) -> List<Text> {
-  split = request.households.filter(household => {
+// The rest of each household, without those who are in a group.
+pub fn ungrouped_households(request: Request) -> List<Household> {
+  grouped = request.groups.flat_map(group => group.guests)
+  request.households.map(household => Household {
+    id: household.id,
+    guests: household.guests.filter(guest => not grouped.has(guest.id)),
+  })
+}
+
+pub fn groups_as_households(request: Request) -> List<Household> {
+  request.groups.map(group => Household {
+    id: group.id,
+    guests: coming(request).filter(guest => group.guests.has(guest.id)),
+  })
+}
+
+fn split_ids(households: [Household], seats: [Seat]) -> List<Text> {
+  split = households.filter(household => {
     own = seats.filter(seat => household.guests.any(guest => guest.id == seat.guest))
     own.any(seat => seat.table_id != own[0].table_id)
   })

@@ -1,9 +1,9 @@
 import random
-import /request { Earlier, Fault, Guest, Household, Limit, Problem, Request, Table }
+import /request { Earlier, Fault, Group, Guest, Household, Limit, Problem, Request, Table }
 import /tableplan { arrange }
 import ./model { expect_rules }
 import ./random_events { random_event }
-import ./samples { adult, child, home, pair, row, seats_at, single }
+import ./samples { adult, child, group, home, pair, row, seats_at, single }
 
 fn valid() -> Request {
   Request {
@@ -83,6 +83,24 @@ test "only young children name adults, and those are known adults" {
   expect_refusal(with_guest(child("mia", ["leo"])), :adult_is_child, "leo")
   expect_refusal(with_guest(child("mia", ["mia"])), :adult_is_child, "mia")
   expect_refusal(with_guest(Guest { id: "mia", adults: ["ana"] }), :not_a_child, "mia")
+}
+
+test "groups have distinct ids, and list known guests once" {
+  refuse_groups([group("", [])], :empty_group_id, "")
+  refuse_groups([group("Court", []), group("Court", [])], :duplicate_group, "Court")
+  refuse_groups([group("Court", ["ana", "Raul"])], :unknown_guest, "Raul")
+  refuse_groups([group("Court", [""])], :unknown_guest, "")
+  refuse_groups([group("Court", ["ana", "raul", "ana"])], :grouped_twice, "ana")
+  refuse_groups([group("Court", ["raul"]), group("Cousins", ["raul"])], :grouped_twice, "raul")
+}
+
+fn refuse_groups(groups: List<Group>, fault: Fault, id: Str) {
+  expect_refusal(Request { ..valid(), groups }, fault, id)
+}
+
+test "a group may be empty, or share its id with a household, a guest or a table" {
+  groups = [group("ana", []), group("leo", []), group("t0", [])]
+  expect arrange(Request { ..valid(), groups }) == arrange(valid())
 }
 
 test "a problem's message names the id" {

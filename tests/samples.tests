@@ -1,7 +1,7 @@
 // Short ways to write a request.
 
 import /plan { Plan }
-import /request { Earlier, Guest, Household, Pair, Position, Request, Seat, Table }
+import /request { Earlier, Group, Guest, Household, Pair, Position, Request, Seat, Table }
 
 pub fn adult(id: Str) -> Guest { Guest { id } }
 
@@ -12,12 +12,18 @@ pub fn home(guests: List<Guest>) -> Household { Household { id: guests[0].id, gu
 
 pub fn single(id: Str) -> Household { home([adult(id)]) }
 
+pub fn singles(ids: List<Text>) -> List<Household> { ids.map(id => single(id)) }
+
 pub fn family(ids: List<Text>) -> Household { home(ids.map(id => Guest { id, honor: :family })) }
+
+pub fn ruiz(ids: List<Text>) -> Household { Household { ..family(ids), id: "Ruiz" } }
 
 // A household of adults, named for it and numbered from 0.
 pub fn clan(id: Str, size: Size) -> Household {
   Household { id, guests: List.filled_by(size, at => adult("{id}{at}")) }
 }
+
+pub fn group(id: Str, guests: List<Text>) -> Group { Group { id, guests } }
 
 pub fn pair(first: Str, second: Str) -> Pair { Pair { first, second } }
 
@@ -37,12 +43,21 @@ pub fn head_and_lily(head: Size, lily: Size) -> List<Table> {
   [Table { id: "Head", capacity: head }, Table { id: "Lily", capacity: lily, position: spot(20) }]
 }
 
+// Rose is 40 away.
+pub fn head_lily_and_rose(head: Size, lily: Size, rose: Size) -> List<Table> {
+  head_and_lily(head, lily) + [Table { id: "Rose", capacity: rose, position: spot(40) }]
+}
+
 pub fn table_of(plan: Plan, guest: Str) -> Text? {
   plan.seats.first_where(seat => seat.guest == guest)?.table_id
 }
 
 pub fn seats_at(table_id: Str, guests: List<Text>) -> List<Seat> {
   guests.map(guest => Seat { guest, table_id })
+}
+
+pub fn is_at(table_id: Str, guests: List<Text>, plan: Plan) -> Bool {
+  seats_at(table_id, guests).all(seat => plan.seats.has(seat))
 }
 
 pub fn as_earlier(plan: Plan) -> Earlier {
@@ -54,6 +69,7 @@ pub fn delete(edit request: Request, id: Str) {
   for edit household in request.households { household.guests.retain(guest => guest.id != id) }
 
   stop_naming(edit request, id)
+  for edit each in request.groups { each.guests.retain(member => member != id) }
   request.keep_apart.retain(two => two.first != id and two.second != id)
   request.wishes.retain(wish => match wish {
     :together(two) => two.first != id and two.second != id
