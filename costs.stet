@@ -32,6 +32,8 @@ pub data SeatCost {
   stranded: Int = 0,
   family_unplaced: Int = 0,
   unplaced: Int = 0,
+  // Those of them who are pinned.
+  pinned: Int = 0,
   // Their honor. At the same honor a young child's is higher, so that they aren't left out while
   // their adults stay.
   standing: Int = 0,
@@ -46,6 +48,7 @@ pub fn SeatCost.add(edit self, other: SeatCost, times: Int) {
   @stranded += times * other.stranded
   @family_unplaced += times * other.family_unplaced
   @unplaced += times * other.unplaced
+  @pinned += times * other.pinned
   @standing += times * other.standing
 }
 
@@ -67,7 +70,7 @@ const conversation_gain = 15
 
 // A stranded child comes before any guest who had no seat. They can take one from a guest who had
 // only if they're family, and some earlier seats have become impossible.
-fn cost_of_no_seat(guest: Guest, past: Past, can_all_stay: Bool) -> SeatCost {
+fn cost_of_no_seat(guest: Guest, past: Past, is_pinned: Bool, can_all_stay: Bool) -> SeatCost {
   (is_family, is_stranded) = (guest.honor == :family, past is :stranded(_))
   SeatCost {
     family_lost: Int(is_family and (past.had_seat() or (is_stranded and not can_all_stay))),
@@ -76,6 +79,7 @@ fn cost_of_no_seat(guest: Guest, past: Past, can_all_stay: Bool) -> SeatCost {
     stranded: Int(is_stranded),
     family_unplaced: Int(is_family),
     unplaced: 1,
+    pinned: Int(is_pinned),
     standing: 2 * Int(guest.honor) + Int(guest.is_young_child),
   }
 }
@@ -126,10 +130,10 @@ pub fn Costs.new(
   pasts: [Past],
   can_all_stay: Bool,
 ) -> Costs {
-  of_no_seat = List.filled_by(
-    pasts.size,
-    guest => cost_of_no_seat(event.guests[guest], pasts[guest], can_all_stay),
-  )
+  of_no_seat = List.filled_by(pasts.size, guest => {
+    is_pinned = event.pinned_to[guest] is not none
+    cost_of_no_seat(event.guests[guest], pasts[guest], is_pinned, can_all_stay)
+  })
 
   var friends = List.filled(event.guests.size, List<Size>())
   var wanted_tables = List.filled(event.guests.size, List<List<Bool>>())

@@ -1,7 +1,7 @@
 // Checks a request, and replaces its ids by numbers for the planner.
 
 import ./faults
-import ./request { Fault, Group, Guest, Pair, Problem, Request, Table }
+import ./request { Fault, Group, Guest, Pair, Pin, Problem, Request, Table }
 import ./roster { Roster }
 import ./rules
 
@@ -20,6 +20,8 @@ pub type Event {
   pub readonly adults: List<List<Size>>,
   pub readonly wards: List<List<Size>>,
   pub readonly rivals: List<List<Size>>,
+  // Each guest's table, if they're pinned to one.
+  pub readonly pinned_to: List<Size?>,
 }
   claim @roster.ids == @guests.map(guest => guest.id)
   claim @table_roster.ids == @tables.map(each => each.id)
@@ -95,6 +97,7 @@ pub fn Event.new(request: Request) -> Event {
 
   wards = wards_of(adults)
   rivals = rivals_of(request.keep_apart, guests, roster)
+  pinned_to = number_pins(request.pins, guests, roster, request.tables, table_roster)
 
   check_groups(request.groups, guests, roster)
   unit_of = units_of(request, roster)
@@ -114,6 +117,7 @@ pub fn Event.new(request: Request) -> Event {
     adults,
     wards,
     rivals,
+    pinned_to,
   }
 }
 
@@ -125,6 +129,34 @@ pub fn Event.coming_guest(self, id: Str) -> Size? {
 
 pub fn Event.meets_needs(self, guest: Size, at: Size) -> Bool {
   @guests[guest].needs.all(need => @tables[at].access.has(need))
+}
+
+// Says whether no pin keeps the guest from the table.
+pub fn Event.admits(self, guest: Size, at: Size) -> Bool {
+  if @pinned_to[guest] is some(own) { own == at } else { true }
+}
+
+fn number_pins(
+  pins: [Pin],
+  guests: [Guest],
+  roster: Roster,
+  tables: [Table],
+  table_roster: Roster,
+) -> List<Size?> {
+  proved require roster.ids == guests.map(each => each.id)
+  proved require table_roster.ids == tables.map(each => each.id)
+  claim if succeeds { faults.are_sound_pins(pins, guests, tables) }
+  claim if fails problem { faults.is_of_pins(problem, pins, guests, tables) }
+
+  check_guest_ids(pins.map(pin => pin.guest), guests, roster, :pinned_twice)
+  var pinned_to = List<Size?>.filled(guests.size, none)
+  for pin in pins {
+    at = table_roster.find(pin.table_id)
+      else fail Problem { fault: :unknown_table, id: pin.table_id }
+    pinned_to[roster.guest_number(pin.guest)] = at
+  }
+
+  pinned_to
 }
 
 fn check_groups(groups: [Group], guests: [Guest], roster: Roster) {

@@ -1,6 +1,6 @@
 // Which requests are accepted, and what a refusal means, for claims to use. None of this runs.
 
-import ./request { Earlier, Fault, Group, Guest, Pair, Problem, Request, Wish }
+import ./request { Earlier, Fault, Group, Guest, Pair, Pin, Problem, Request, Table, Wish }
 import ./rules { is_guest }
 
 pub spec fn is_sound(request: Request) -> Bool {
@@ -15,6 +15,7 @@ pub spec fn has_sound_event(request: Request) -> Bool {
     and are_sound_ids(request.households.map(household => household.id))
     and are_sound_ids(request.tables.map(place => place.id))
     and are_sound_groups(request.groups, guests)
+    and are_sound_pins(request.pins, guests, request.tables)
     and (every guest in guests { names_sound_adults(guest, guests) })
     and every pair in request.keep_apart { is_sound_pair(pair, guests) }
 }
@@ -22,6 +23,11 @@ pub spec fn has_sound_event(request: Request) -> Bool {
 pub spec fn are_sound_groups(groups: [Group], guests: [Guest]) -> Bool {
   are_sound_ids(groups.map(group => group.id))
     and are_distinct_guests(groups.flat_map(group => group.guests), guests)
+}
+
+pub spec fn are_sound_pins(pins: [Pin], guests: [Guest], tables: [Table]) -> Bool {
+  are_distinct_guests(pins.map(pin => pin.guest), guests)
+    and every pin in pins { is_table(pin.table_id, tables) }
 }
 
 pub spec fn are_distinct_guests(ids: [Text], guests: [Guest]) -> Bool {
@@ -65,6 +71,7 @@ pub spec fn is_of_event(problem: Problem, request: Request) -> Bool {
     or is_of_ids(problem, request.households.map(household => household.id), :duplicate_household)
     or is_of_ids(problem, request.tables.map(place => place.id), :duplicate_table)
     or is_of_groups(problem, request.groups, guests)
+    or is_of_pins(problem, request.pins, guests, request.tables)
     or (any guest in guests { is_of_adults(problem, guest, guests) })
     or any pair in request.keep_apart { is_of_pair(problem, pair, guests) }
 }
@@ -82,6 +89,13 @@ pub spec fn is_of_groups(problem: Problem, groups: [Group], guests: [Guest]) -> 
   (problem.fault == :empty_group_id and problem.id.is_empty() and ids.has(problem.id))
     or is_of_ids(problem, ids, :duplicate_group)
     or is_of_guest_ids(problem, groups.flat_map(group => group.guests), guests, :grouped_twice)
+}
+
+pub spec fn is_of_pins(problem: Problem, pins: [Pin], guests: [Guest], tables: [Table]) -> Bool {
+  is_of_guest_ids(problem, pins.map(pin => pin.guest), guests, :pinned_twice)
+    or (problem.fault == :unknown_table
+      and not is_table(problem.id, tables)
+      and any pin in pins { pin.table_id == problem.id })
 }
 
 pub spec fn is_of_guest_ids(
@@ -124,6 +138,10 @@ pub spec fn is_of_wish(problem: Problem, wish: Wish, guests: [Guest]) -> Bool {
 
 pub spec fn listed_ids(earlier: Earlier) -> [Text] {
   earlier.seats.map(seat => seat.guest) + earlier.unplaced
+}
+
+spec fn is_table(id: Str, tables: [Table]) -> Bool {
+  any place in tables { place.id == id }
 }
 
 spec fn is_child(id: Str, guests: [Guest]) -> Bool {

@@ -27,6 +27,7 @@ pub data Move { guest: Text, from: Text, to: Text? }
 // A guest who is coming and has no seat.
 pub data Unplaced { guest: Text, reason: Reason }
 
+// For a pinned guest, only their table and those seated at it are looked at.
 pub type Reason =
   // The tables that the guest could use are full.
   | no_room
@@ -127,12 +128,14 @@ fn why_unplaced(seating: Seating, guest: Size) -> Reason {
   if seating.tied_to[guest] is not none { return :adult_cancelled }
 
   event = seating.event
-  has_adult = event.adults[guest].any(adult => seating.table_of[adult] is not none)
+  pin = event.pinned_to[guest]
+  has_adult =
+    event.adults[guest].any(adult => seating.table_of[adult] is some(at) and allows(pin, at))
   if event.guests[guest].is_young_child and not has_adult { return :no_adult }
 
   var has_suitable_table = false
   for at in 0..event.tables.size {
-    if not seating.suits(guest, at) { continue }
+    if not allows(pin, at) or not seating.suits(guest, at) { continue }
     if seating.has_room(at) { return :kept_apart }
     has_suitable_table = true
   }

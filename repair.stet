@@ -19,7 +19,8 @@ pub type Past =
   | unplaced
   | seated(Size)
   | table_removed
-  // A young child with no named adult left at their table, where someone has just cancelled.
+  // A young child with no named adult left at their table, where someone has just cancelled. One
+  // who is now pinned to another table has to move like anyone else, and so isn't stranded.
   | stranded(Size)
 
 pub fn Past.had_seat(self) -> Bool { self is :seated(_) | :table_removed }
@@ -60,6 +61,7 @@ pub fn read_pasts(earlier: Earlier, event: Event) -> List<Past> {
     }
 
     if past is :seated(at)
+        and event.admits(guest, at)
         and lacks_adult(guest, at, listed, event)
         and has_cancellation(at, earlier.seats, event) {
       pasts[guest] = :stranded(at)

@@ -12,6 +12,7 @@ pub data Request {
   // The plan to repair. Leave it empty to start afresh.
   earlier: Earlier = Earlier {},
   groups: List<Group> = [],
+  pins: List<Pin> = [],
 }
 
 // A guest who is coming and is in neither list has replied late.
@@ -24,6 +25,9 @@ pub data Household { id: Text, guests: List<Guest> }
 // Guests from any households who sit together, such as the court. For its members, it takes the
 // place of their household.
 pub data Group { id: Text, guests: List<Text> }
+
+// The guest sits at this table, or is unplaced.
+pub data Pin { guest: Text, table_id: Text }
 
 pub data Guest {
   id: Text,
@@ -128,6 +132,8 @@ pub table Fault       | explanation: Str {
   empty_group_id      | "a group has an empty id"
   duplicate_group     | "two groups have the same id"
   grouped_twice       | "a guest is listed twice in groups"
+  unknown_table       | "no table has this id"
+  pinned_twice        | "a guest is pinned twice"
 }
 
 export fn explain(fault: Fault) -> Str { fault.explanation }

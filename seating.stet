@@ -88,6 +88,7 @@ pub fn Seating.can_seat(self, guest: Size, at: Size) -> Bool {
   @is_waiting(guest)
     and allows(@tied_to[guest], at)
     and @has_room(at)
+    and @event.admits(guest, at)
     and @suits(guest, at)
     and not @any_at(@event.rivals[guest], at)
 }

@@ -9,7 +9,7 @@ pub fn coming(request: Request) -> List<Guest> {
   )
 }
 
-// Says whether these seats respect capacities, children, access needs and pairs to keep apart.
+// Says whether these seats respect capacities, children, needs, pins and pairs to keep apart.
 pub fn is_allowed(request: Request, seats: [Seat]) -> Bool {
   guests = coming(request)
   for seat in seats {
@@ -17,6 +17,7 @@ pub fn is_allowed(request: Request, seats: [Seat]) -> Bool {
     place = request.tables.first_where(each => each.id == seat.table_id) else return false
     company = seats.filter(each => each.table_id == seat.table_id).map(each => each.guest)
 
+    if request.pins.any(pin => pin.guest == guest.id and pin.table_id != place.id) { return false }
     if company.size > place.capacity { return false }
     if guest.needs.any(need => not place.access.has(need)) { return false }
     if guest.is_young_child and not guest.adults.any(id => company.has(id)) { return false }
@@ -75,6 +76,12 @@ fn split_ids(households: [Household], seats: [Seat]) -> List<Text> {
 
 // Finds what keeps a guest out, by dropping one rule after another until they could sit somewhere.
 fn reason_for(request: Request, seats: [Seat], id: Str) -> Reason {
+  if request.pins.first_where(each => each.guest == id) is some(pin) {
+    tables = request.tables.filter(place => place.id == pin.table_id)
+    company = seats.filter(seat => seat.table_id == pin.table_id)
+    return reason_for(Request { ..request, tables, pins: [] }, company, id)
+  }
+
   guest =
     coming(request).first_where(each => each.id == id) else panic("only those who come are listed")
   if guest.is_young_child and not seats.any(seat => guest.adults.has(seat.guest)) {

@@ -3,7 +3,7 @@ import /request { Earlier, Fault, Group, Guest, Household, Limit, Problem, Reque
 import /tableplan { arrange }
 import ./model { expect_rules }
 import ./random_events { random_event }
-import ./samples { adult, child, group, home, pair, row, seats_at, single }
+import ./samples { adult, cancel, child, group, home, pair, pins_to, row, seats_at, single }
 
 fn valid() -> Request {
   Request {
@@ -101,6 +101,16 @@ fn refuse_groups(groups: List<Group>, fault: Fault, id: Str) {
 test "a group may be empty, or share its id with a household, a guest or a table" {
   groups = [group("ana", []), group("leo", []), group("t0", [])]
   expect arrange(Request { ..valid(), groups }) == arrange(valid())
+}
+
+test "a pin names a known guest and table, and nobody has two, even if they've cancelled" {
+  var request = Request { ..valid(), tables: row([4, 4]) }
+  if each(false, true) { cancel(edit request, "raul") }
+
+  twice = pins_to("t0", ["raul"]) + pins_to(each("t0", "t1"), ["raul"])
+  expect_refusal(Request { ..request, pins: twice }, :pinned_twice, "raul")
+  expect_refusal(Request { ..request, pins: pins_to("t0", ["Raul"]) }, :unknown_guest, "Raul")
+  expect_refusal(Request { ..request, pins: pins_to("Tulip", ["raul"]) }, :unknown_table, "Tulip")
 }
 
 test "a problem's message names the id" {

@@ -4,7 +4,7 @@ import /request { Guest, Request }
 import /tableplan { arrange }
 import ./model { expect_rules, is_allowed }
 import ./random_events { random_event, tangled_event }
-import ./samples { adult, child, home, pair, row, seats_at, single, table_of }
+import ./samples { adult, child, home, pair, pins_to, row, seats_at, single, table_of }
 
 test "every plan keeps the rules" (seed: u32) {
   var rng = random.new(seed)
@@ -81,4 +81,7 @@ test "the model rejects each kind of bad seating" {
   expect not is_allowed(request, seats_at("t0", ["raul", "ana"]))
   expect not is_allowed(request, seats_at("t0", ["abuela"]))
   expect not is_allowed(request, seats_at("t9", ["ana"]))
+  expect not is_allowed(Request { ..request, pins: pins_to("t1", ["ana"]) }, seats_at("t0", [
+    "ana",
+  ]))
 }

@@ -1,7 +1,7 @@
 // Short ways to write a request.
 
 import /plan { Plan }
-import /request { Earlier, Group, Guest, Household, Pair, Position, Request, Seat, Table }
+import /request { Earlier, Group, Guest, Household, Pair, Pin, Position, Request, Seat, Table }
 
 pub fn adult(id: Str) -> Guest { Guest { id } }
 
@@ -56,6 +56,10 @@ pub fn seats_at(table_id: Str, guests: List<Text>) -> List<Seat> {
   guests.map(guest => Seat { guest, table_id })
 }
 
+pub fn pins_to(table_id: Str, guests: List<Text>) -> List<Pin> {
+  guests.map(guest => Pin { guest, table_id })
+}
+
 pub fn is_at(table_id: Str, guests: List<Text>, plan: Plan) -> Bool {
   seats_at(table_id, guests).all(seat => plan.seats.has(seat))
 }
@@ -70,6 +74,7 @@ pub fn delete(edit request: Request, id: Str) {
 
   stop_naming(edit request, id)
   for edit each in request.groups { each.guests.retain(member => member != id) }
+  request.pins.retain(pin => pin.guest != id)
   request.keep_apart.retain(two => two.first != id and two.second != id)
   request.wishes.retain(wish => match wish {
     :together(two) => two.first != id and two.second != id
