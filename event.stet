@@ -131,9 +131,11 @@ pub fn Event.meets_needs(self, guest: Size, at: Size) -> Bool {
   @guests[guest].needs.all(need => @tables[at].access.has(need))
 }
 
-// Says whether no pin keeps the guest from the table.
+// Says whether no pin or reservation keeps the guest from the table. A young child needs no pin at
+// a reserved one, since they can only sit beside a named adult, who does.
 pub fn Event.admits(self, guest: Size, at: Size) -> Bool {
-  if @pinned_to[guest] is some(own) { own == at } else { true }
+  if @pinned_to[guest] is some(own) { return own == at }
+  not @tables[at].is_reserved or @guests[guest].is_young_child
 }
 
 fn number_pins(

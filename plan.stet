@@ -41,6 +41,8 @@ pub type Reason =
   // cancellation moves nobody. Repairing this plan in its turn gives them a free seat beside
   // another of their adults, if any.
   | adult_cancelled
+  // The guest has no pin, and only a reservation keeps them from some free seat.
+  | reserved
 
 pub spec fn is_seat_of(seat: Seat, guest: Int, seating: Seating) -> Bool {
   0 <= guest < seating.table_of.size
@@ -133,13 +135,16 @@ fn why_unplaced(seating: Seating, guest: Size) -> Reason {
     event.adults[guest].any(adult => seating.table_of[adult] is some(at) and allows(pin, at))
   if event.guests[guest].is_young_child and not has_adult { return :no_adult }
 
-  var has_suitable_table = false
+  var has_suitable_table = false, has_free_seat = false
   for at in 0..event.tables.size {
     if not allows(pin, at) or not seating.suits(guest, at) { continue }
-    if seating.has_room(at) { return :kept_apart }
     has_suitable_table = true
+    if not seating.has_room(at) { continue }
+    has_free_seat = true
+    if not event.admits(guest, at) and not seating.has_rival_at(guest, at) { return :reserved }
   }
 
+  if has_free_seat { return :kept_apart }
   if has_suitable_table or event.tables.is_empty() { :no_room } else { :needs_not_met }
 }
 

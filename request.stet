@@ -53,6 +53,8 @@ pub data Table {
   position: Position = Position {},
   // The access needs that this table meets.
   access: List<Text> = [],
+  // Only the guests who are pinned here, and their young children, may sit here.
+  is_reserved: Bool = false,
 }
 
 // A point on the floor, in any one unit, such as feet.

@@ -80,6 +80,10 @@ pub fn Seating.suits(self, guest: Size, at: Size) -> Bool {
     and (not @event.guests[guest].is_young_child or @any_at(@event.adults[guest], at))
 }
 
+pub fn Seating.has_rival_at(self, guest: Size, at: Size) -> Bool {
+  @any_at(@event.rivals[guest], at)
+}
+
 fn Seating.any_at(self, guests: [Size], at: Size) -> Bool {
   guests.any(guest => @table_of[guest] == at)
 }
@@ -90,7 +94,7 @@ pub fn Seating.can_seat(self, guest: Size, at: Size) -> Bool {
     and @has_room(at)
     and @event.admits(guest, at)
     and @suits(guest, at)
-    and not @any_at(@event.rivals[guest], at)
+    and not @has_rival_at(guest, at)
 }
 
 // Returns false, and changes nothing, if the guest can't sit there.

@@ -1,7 +1,7 @@
 // The rules in the spec's words, on ids. This calls none of the library's code.
 
 import /plan { Plan, Reason }
-import /request { Guest, Household, Position, Request, Seat, Wish }
+import /request { Guest, Household, Position, Request, Seat, Table, Wish }
 
 pub fn coming(request: Request) -> List<Guest> {
   request.households.flat_map(
@@ -9,7 +9,8 @@ pub fn coming(request: Request) -> List<Guest> {
   )
 }
 
-// Says whether these seats respect capacities, children, needs, pins and pairs to keep apart.
+// Says whether these seats respect pins, reservations, capacities, children, access needs and pairs
+// to keep apart.
 pub fn is_allowed(request: Request, seats: [Seat]) -> Bool {
   guests = coming(request)
   for seat in seats {
@@ -18,6 +19,11 @@ pub fn is_allowed(request: Request, seats: [Seat]) -> Bool {
     company = seats.filter(each => each.table_id == seat.table_id).map(each => each.guest)
 
     if request.pins.any(pin => pin.guest == guest.id and pin.table_id != place.id) { return false }
+    is_invited = request.pins.any(pin => {
+      pin.table_id == place.id and (pin.guest == guest.id or guest.adults.has(pin.guest))
+    })
+
+    if place.is_reserved and not is_invited { return false }
     if company.size > place.capacity { return false }
     if guest.needs.any(need => not place.access.has(need)) { return false }
     if guest.is_young_child and not guest.adults.any(id => company.has(id)) { return false }
@@ -74,14 +80,23 @@ fn split_ids(households: [Household], seats: [Seat]) -> List<Text> {
   split.map(household => household.id)
 }
 
-// Finds what keeps a guest out, by dropping one rule after another until they could sit somewhere.
 fn reason_for(request: Request, seats: [Seat], id: Str) -> Reason {
   if request.pins.first_where(each => each.guest == id) is some(pin) {
     tables = request.tables.filter(place => place.id == pin.table_id)
     company = seats.filter(seat => seat.table_id == pin.table_id)
-    return reason_for(Request { ..request, tables, pins: [] }, company, id)
+    return plain_reason_for(Request { ..request, tables }, company, id)
   }
 
+  open = Request {
+    ..request,
+    tables: request.tables.map(place => Table { ..place, is_reserved: false }),
+  }
+
+  if could_sit(open, seats, id) { :reserved } else { plain_reason_for(open, seats, id) }
+}
+
+// Finds what keeps a guest out, by dropping one rule after another until they could sit somewhere.
+fn plain_reason_for(request: Request, seats: [Seat], id: Str) -> Reason {
   guest =
     coming(request).first_where(each => each.id == id) else panic("only those who come are listed")
   if guest.is_young_child and not seats.any(seat => guest.adults.has(seat.guest)) {

@@ -1,6 +1,6 @@
 import random
 import /plan { Unplaced }
-import /request { Guest, Request }
+import /request { Guest, Request, Table }
 import /tableplan { arrange }
 import ./model { expect_rules, is_allowed }
 import ./random_events { random_event, tangled_event }
@@ -84,4 +84,9 @@ test "the model rejects each kind of bad seating" {
   expect not is_allowed(Request { ..request, pins: pins_to("t1", ["ana"]) }, seats_at("t0", [
     "ana",
   ]))
+
+  tables = [Table { id: "t0", capacity: 4, is_reserved: true }]
+  reserved = Request { ..request, tables, pins: pins_to("t0", ["ana"]) }
+  expect is_allowed(reserved, seats_at("t0", ["ana", "leo"]))
+  expect not is_allowed(reserved, seats_at("t0", ["ana", "luz"]))
 }
