@@ -11,7 +11,7 @@ pub data Cost {
   seats: SeatCost = SeatCost {},
   // Guests who are due a seat at the head table, and don't have one.
   off_head: Int = 0,
-  // New splits of the households that are to be kept whole ahead of the others.
+  // New splits of the cores that are to be kept whole ahead of the others.
   family_splits: Int = 0,
   // Split units, and guests who are moved.
   upheaval: Int = 0,
@@ -103,12 +103,19 @@ pub type Costs {
   pasts: [Past],
   // What it costs to leave each guest out.
   pub readonly of_no_seat: List<SeatCost>,
-  // For each unit, how many tables beyond one the earlier plan had it at.
+  // For each unit, its core: the members who count in judging whether it fits at the head table,
+  // and is whole there. Only the family's households have any.
+  pub readonly cores: List<List<Size>>,
+  pub readonly is_in_core: List<Bool>,
+  // For each unit, how many tables beyond one the earlier plan had it at, and the same for its
+  // core.
   earlier_splits: List<Int>,
+  earlier_core_splits: List<Int>,
   pub readonly is_head: List<Bool>,
-  // The guests who are due the head table. At first, that's just those of the family who had it.
+  // The guests who are due the head table. At first, that's just those of the family who had it and
+  // aren't pinned away from it.
   pub readonly is_due_head: List<Bool>,
-  // The households that are to be kept whole ahead of the others. At first, there are none.
+  // The households whose cores are to be kept whole ahead of the others. At first, there are none.
   is_kept_whole: List<Bool>,
   // For each table, from 0 to 100.
   remoteness: List<Int>,
@@ -154,20 +161,29 @@ pub fn Costs.new(
 
   remoteness = percents_of_range(request.distances_to_family())
   languages = number_languages(event.guests)
-  earlier_splits = count_earlier_splits(request.earlier, event)
 
   is_head = request.head_tables()
+  cores = List.filled_by(event.members.size, unit => core_of(unit, event, is_head))
+  var is_in_core = List.filled(pasts.size, false)
+  for core in cores {
+    for guest in core { is_in_core[guest] = true }
+  }
+
   is_due_head = List.filled_by(pasts.size, guest => {
     event.guests[guest].honor == :family
       and pasts[guest].earlier_table() is some(at)
       and is_head[at]
+      and not is_pinned_away(guest, event, is_head)
   })
 
   Costs {
     event,
     pasts,
     of_no_seat,
-    earlier_splits,
+    cores,
+    is_in_core,
+    earlier_splits: count_earlier_splits(request.earlier, event, _ => true),
+    earlier_core_splits: count_earlier_splits(request.earlier, event, guest => is_in_core[guest]),
     is_head,
     is_due_head,
     is_kept_whole: List.filled(event.members.size, false),
@@ -179,8 +195,22 @@ pub fn Costs.new(
   }
 }
 
-pub fn Costs.with_nobody_due_head(take self) -> Costs {
-  Costs { ..self, is_due_head: List.filled(@pasts.size, false) }
+fn core_of(unit: Size, event: Event, is_head: [Bool]) -> List<Size> {
+  if unit >= event.household_count { return [] }
+  core = event.members[unit].filter(guest => not is_pinned_away(guest, event, is_head))
+  if core.any(guest => event.guests[guest].honor == :family) { core } else { [] }
+}
+
+fn is_pinned_away(guest: Size, event: Event, is_head: [Bool]) -> Bool {
+  event.pinned_to[guest] is some(at) and not is_head[at]
+}
+
+pub fn Costs.with_households_free_to_leave(take self, households: [Size]) -> Costs {
+  for household in households {
+    for guest in @cores[household] { @is_due_head[guest] = false }
+  }
+
+  self
 }
 
 pub fn Costs.with_nobody_due_seat(take self) -> Costs {
@@ -196,18 +226,18 @@ pub fn Costs.with_households_kept_whole(take self, households: [Size]) -> Costs 
 pub fn Costs.with_households_due_head(take self, households: [Size]) -> Costs {
   for household in households {
     @is_kept_whole[household] = true
-    for guest in @event.members[household] { @is_due_head[guest] = true }
+    for guest in @cores[household] { @is_due_head[guest] = true }
   }
 
   self
 }
 
 // This goes by the tables' ids, since some of them may be gone.
-fn count_earlier_splits(earlier: Earlier, event: Event) -> List<Int> {
+fn count_earlier_splits(earlier: Earlier, event: Event, counts: fn(Size) -> Bool) -> List<Int> {
   var tables = List.filled(event.members.size, Set<Text>())
   for seat in earlier.seats {
     guest = event.coming_guest(seat.guest) else continue
-    tables[event.unit_of[guest]].add(seat.table_id)
+    if counts(guest) { tables[event.unit_of[guest]].add(seat.table_id) }
   }
 
   tables.map(ids => max(ids.size - 1, 0))
@@ -240,9 +270,22 @@ fn number_languages(guests: [Guest]) -> List<List<Size>> {
 // How many tables a unit is at, and how many of its members have no seat.
 pub data Spread { tables: Int, waiting: Int }
 
+// Returns the spread once a member has arrived at a table (1) or left it (-1).
+pub fn Spread.after(self, sign: Int, has_fellow: Bool) -> Spread {
+  Spread { tables: @tables + if has_fellow { 0 } else { sign }, waiting: @waiting - sign }
+}
+
 // Seating only some of a unit counts as one more split, whatever the earlier plan had.
+fn Spread.new_splits(self, earlier_splits: Int) -> Int {
+  max(@tables - 1 - earlier_splits, 0) + Int(@tables > 0 and @waiting > 0)
+}
+
 pub fn Costs.new_splits(self, unit: Size, spread: Spread) -> Int {
-  max(spread.tables - 1 - @earlier_splits[unit], 0) + Int(spread.tables > 0 and spread.waiting > 0)
+  spread.new_splits(@earlier_splits[unit])
+}
+
+pub fn Costs.new_core_splits(self, unit: Size, core: Spread) -> Int {
+  core.new_splits(@earlier_core_splits[unit])
 }
 
 pub fn Costs.of_spread(self, unit: Size, spread: Spread) -> Int {
@@ -250,8 +293,8 @@ pub fn Costs.of_spread(self, unit: Size, spread: Spread) -> Int {
     + (spread.tables - 1).clamp(0, @earlier_splits[unit]) * earlier_split_cost
 }
 
-pub fn Costs.family_splits(self, unit: Size, spread: Spread) -> Int {
-  if @is_kept_whole[unit] { @new_splits(unit, spread) } else { 0 }
+pub fn Costs.family_splits(self, unit: Size, core: Spread) -> Int {
+  if @is_kept_whole[unit] { @new_core_splits(unit, core) } else { 0 }
 }
 
 pub fn Costs.was_waiting(self, guest: Size) -> Bool { @pasts[guest] == :unplaced }

@@ -12,7 +12,9 @@ pub type Draft {
   // The guests at each table.
   pub readonly company: List<List<Size>>,
   pub readonly costs: Costs,
+  // For each unit, and for its core.
   spreads: List<Spread>,
+  core_spreads: List<Spread>,
   changes: List<Change> = [],
 }
 
@@ -21,7 +23,8 @@ type Change = seated(Size) | lifted(Size, Size)
 pub fn Draft.new(take seating: Seating, take costs: Costs) -> Draft {
   company = List.filled(seating.taken.size, List<Size>())
   spreads = seating.event.members.map(members => Spread { tables: 0, waiting: members.size })
-  var draft = Draft { seating, company, costs, spreads }
+  core_spreads = costs.cores.map(core => Spread { tables: 0, waiting: core.size })
+  var draft = Draft { seating, company, costs, spreads, core_spreads }
   for guest in 0..draft.seating.table_of.size {
     if draft.seating.table_of[guest] is some(at) { draft.arrive(guest, at) }
   }
@@ -36,7 +39,11 @@ pub fn Draft.is_troubled(self, guest: Size) -> Bool {
   @costs.is_move(guest, at) or @is_off_head(guest) or @new_splits(@seating.event.unit_of[guest]) > 0
 }
 
-pub fn Draft.new_splits(self, unit: Size) -> Int { @costs.new_splits(unit, @spreads[unit]) }
+fn Draft.new_splits(self, unit: Size) -> Int { @costs.new_splits(unit, @spreads[unit]) }
+
+pub fn Draft.new_core_splits(self, household: Size) -> Int {
+  @costs.new_core_splits(household, @core_spreads[household])
+}
 
 // Says whether the guest is due a seat at the head table, and doesn't have one.
 pub fn Draft.is_off_head(self, guest: Size) -> Bool {
@@ -110,14 +117,10 @@ fn Draft.account(edit self, guest: Size, at: Size, sign: Int) {
   has_fellow = @company[at].any(other => unit_of[other] == unit)
 
   before = @spreads[unit]
-  after = Spread {
-    tables: before.tables + if has_fellow { 0 } else { sign },
-    waiting: before.waiting - sign,
-  }
-
+  after = before.after(sign, has_fellow)
   @spreads[unit] = after
-  @cost.family_splits += @costs.family_splits(unit, after) - @costs.family_splits(unit, before)
   @cost.upheaval += @costs.of_spread(unit, after) - @costs.of_spread(unit, before)
+  if @costs.is_in_core[guest] { @account_for_core(unit, at, sign) }
 
   @cost.seats.add(@costs.of_no_seat[guest], -sign)
   @cost.off_head -= sign * Int(@costs.is_due_head[guest] and @costs.is_head[at])
@@ -125,4 +128,14 @@ fn Draft.account(edit self, guest: Size, at: Size, sign: Int) {
   @cost.still_waiting -= sign * Int(@costs.was_waiting(guest))
   @cost.preferences += sign * @costs.of_joining(guest, at, @company[at])
   @work += @company[at].size + 1
+}
+
+fn Draft.account_for_core(edit self, unit: Size, at: Size, sign: Int) {
+  unit_of = @seating.event.unit_of
+  has_fellow = @company[at].any(other => @costs.is_in_core[other] and unit_of[other] == unit)
+
+  before = @core_spreads[unit]
+  after = before.after(sign, has_fellow)
+  @core_spreads[unit] = after
+  @cost.family_splits += @costs.family_splits(unit, after) - @costs.family_splits(unit, before)
 }

@@ -1,5 +1,7 @@
 // Settles when the family has the head table. That depends on whether they could all sit there,
 // which only a search can tell, so this may search more than once.
+//
+// Here a household is judged by its core, which leaves out anyone who is in a group or pinned away.
 
 import ./costs { Costs }
 import ./draft { Draft }
@@ -30,11 +32,17 @@ pub spec fn keeps_limits(seating: Seating, start: Seating) -> Bool {
 fn keep_family_at_head(take restored: Seating, take costs: Costs) -> Seating {
   claim keeps_limits(result, old restored)
 
-  households = households_with(restored, guest => costs.is_due_head[guest])
+  households = households_with(costs, costs.is_due_head)
   kept = Draft(improve(restored, costs), costs)
   if count_splits(households, kept) == 0 { return kept.seating }
 
-  freed = Draft(improve(kept.seating, costs.with_nobody_due_head()), costs)
+  // One that only a pin splits would leave just to follow whoever is pinned away.
+  may_leave = households.filter(household => {
+    kept.new_core_splits(household) > 0
+      or costs.cores[household] == restored.event.members[household]
+  })
+
+  freed = Draft(improve(kept.seating, costs.with_households_free_to_leave(may_leave)), costs)
   if freed.cost < kept.cost { return freed.seating }
 
   // If more of their households were upset, some would be leaving for other guests' sake.
@@ -57,9 +65,10 @@ fn keep_family_at_head(take restored: Seating, take costs: Costs) -> Seating {
 fn bring_family_to_head(take plan: Seating, take restored: Seating, take costs: Costs) -> Seating {
   claim keeps_limits(result, old plan)
 
-  event = restored.event
-  households = households_with(restored, guest => event.guests[guest].honor == :family)
-  if households.all(household => sit_at_head(event.members[household], plan, costs)) { return plan }
+  households = households_with(costs, costs.is_in_core)
+  if households.all(household => are_whole_at_head(costs.cores[household], plan, costs)) {
+    return plan
+  }
 
   due = costs.with_households_due_head(households)
   if not fit_at_head(households, restored, due) { return plan }
@@ -72,7 +81,7 @@ fn bring_family_to_head(take plan: Seating, take restored: Seating, take costs: 
   // Other guests' seats may keep some of them away.
   brought = improve(start, due)
   has_head = households.all(household => {
-    seated = event.members[household].filter(guest => brought.table_of[guest] is not none)
+    seated = due.cores[household].filter(guest => brought.table_of[guest] is not none)
     sit_at_head(seated, brought, due)
   })
 
@@ -82,7 +91,7 @@ fn bring_family_to_head(take plan: Seating, take restored: Seating, take costs: 
 // Says whether the households could have the head table's free seats, if nobody else wanted one.
 fn fit_at_head(households: [Size], restored: Seating, costs: Costs) -> Bool {
   event = restored.event
-  var seats_needed = households.sum(household => event.members[household].size)
+  var seats_needed = households.sum(household => costs.cores[household].size)
   for at, place in event.tables {
     if costs.is_head[at] { seats_needed -= min(place.capacity, seats_needed) }
   }
@@ -99,7 +108,7 @@ fn fit_at_head(households: [Size], restored: Seating, costs: Costs) -> Bool {
   }
 
   tried = improve(alone, costs.with_nobody_due_seat())
-  households.all(household => sit_at_head(event.members[household], tried, costs))
+  households.all(household => sit_at_head(costs.cores[household], tried, costs))
 }
 
 // Says whether everyone who could keep their earlier seat has it, and the head table has cost no
@@ -115,30 +124,38 @@ fn is_harmless(brought: Seating, plan: Seating, restored: Seating, costs: Costs)
   true
 }
 
-fn households_with(seating: Seating, is_wanted: fn(Size) -> Bool) -> List<Size> {
+// Returns those whose cores have a wanted guest.
+fn households_with(costs: Costs, is_wanted: [Bool]) -> List<Size> {
   var households = List<Size>()
-  for household, members in seating.event.members {
-    if members.any(guest => is_wanted(guest)) { households.push(household) }
+  for household, core in costs.cores {
+    if core.any(guest => is_wanted[guest]) { households.push(household) }
   }
 
   households
 }
 
 fn count_splits(households: [Size], draft: Draft) -> Int {
-  households.sum(household => draft.new_splits(household))
+  households.sum(household => draft.new_core_splits(household))
 }
 
 // Counts those that are newly split, or have lost a seat at the head table.
 fn count_upset(households: [Size], draft: Draft) -> Int {
   households.count(household => {
-    draft.new_splits(household) > 0
-      or draft.seating.event.members[household].any(guest => draft.is_off_head(guest))
+    draft.new_core_splits(household) > 0
+      or draft.costs.cores[household].any(guest => draft.is_off_head(guest))
   })
 }
 
 // Says whether these guests are all at one head table.
+fn are_whole_at_head(guests: [Size], seating: Seating, costs: Costs) -> Bool {
+  sit_at_head(guests, seating, costs)
+    and guests.all(guest => seating.table_of[guest] == seating.table_of[guests[0]])
+}
+
+// The same, except that in a tie they may also be at other head tables that some are pinned to.
 fn sit_at_head(guests: [Size], seating: Seating, costs: Costs) -> Bool {
-  guests.all(guest => {
-    seating.table_of[guest] is some(at) and costs.is_head[at] and seating.table_of[guests[0]] == at
-  })
+  pinned = Set.of(guests.filter_map(guest => seating.event.pinned_to[guest]))
+  used = Set.of(guests.filter_map(guest => seating.table_of[guest]))
+  guests.all(guest => seating.table_of[guest] is some(at) and costs.is_head[at])
+    and used.difference(pinned).size <= 1
 }

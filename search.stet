@@ -141,7 +141,7 @@ fn Search.tables_to_open(edit self, focus: Size) -> List<Size> {
   tables
 }
 
-// Takes those of the guest's household who are due the head table there.
+// Takes those of the guest's unit who are due the head table there.
 fn Search.make_way_at_head(edit self, focus: Size, edit lifted: List<Size>) {
   event = @draft.seating.event
   due = event.members[event.unit_of[focus]].filter(guest => @draft.costs.is_due_head[guest])

@@ -1,7 +1,10 @@
 import /plan { Move }
 import /request { Earlier, Guest, Household, Request, Table }
 import /tableplan { arrange }
-import ./samples { adult, child, clan, family, head_and_lily, home, is_at, pair, seats_at, spot }
+import ./samples {
+  adult, child, clan, family, group, head_and_lily, head_lily_and_rose, home, is_at, pair, pins_to,
+  ruiz, seats_at, singles, spot,
+}
 
 fn in_wheelchair(id: Str) -> Household { home([Guest { id, needs: ["wheelchair"] }]) }
 
@@ -157,4 +160,95 @@ test "a family who replies late gets free seats at the head table before another
   plan = arrange(request)
   expect is_at("Head", ["Sofía", "Mamá", "Papá"], plan)
   expect plan.unplaced == [] and plan.moves == []
+}
+
+test "one of the family who is pinned away doesn't draw the others after him" {
+  var request = Request {
+    households: [ruiz(["Sofía", "Mamá", "Nico"])],
+    tables: head_and_lily(4, 4),
+    pins: pins_to("Lily", ["Nico"]),
+  }
+
+  plan = arrange(request)
+  expect plan.seats == seats_at("Head", ["Sofía", "Mamá"]) + seats_at("Lily", ["Nico"])
+  expect plan.split_households == ["Ruiz"]
+
+  request.earlier.seats = seats_at("Head", ["Sofía", "Mamá", "Nico"])
+  repaired = arrange(request)
+  expect repaired.seats == plan.seats and repaired.split_households == ["Ruiz"]
+  expect repaired.moves == [Move { guest: "Nico", from: "Head", to: "Lily" }]
+}
+
+fn nico_is_in_the_court() -> Request {
+  Request {
+    households: [ruiz(["Sofía", "Mamá", "Nico"])] + singles(["Ana", "Beto", "Cruz"]),
+    tables: head_and_lily(4, 4),
+    groups: [group("Court", ["Nico", "Ana", "Beto", "Cruz"])],
+  }
+}
+
+test "nor does one who sits with the court" {
+  plan = arrange(nico_is_in_the_court())
+  expect plan.seats
+    == seats_at("Head", ["Sofía", "Mamá"]) + seats_at("Lily", ["Nico", "Ana", "Beto", "Cruz"])
+  expect plan.split_households == [] and plan.split_groups == []
+}
+
+test "a group has no claim on the head table, even with family in it" {
+  var request = Request { ..nico_is_in_the_court(), tables: head_and_lily(7, 4) }
+  request.households.push(clan("five", 5))
+  plan = arrange(request)
+  expect is_at("Head", ["Sofía", "Mamá"], plan) and is_at("Lily", ["Nico"], plan)
+  expect plan.split_households == [] and plan.split_groups == []
+}
+
+test "one of the family who had the head table doesn't leave it to keep a group whole" {
+  var request = nico_is_in_the_court()
+  request.earlier.seats = seats_at("Head", ["Sofía", "Mamá", "Nico"])
+  plan = arrange(request)
+  expect plan.moves == [] and plan.split_groups == ["Court"]
+}
+
+test "the family fits at the head table without those who are in a group or pinned away" {
+  plan = arrange(Request {
+    households: [ruiz(["Sofía", "Mamá", "Nico", "Papá"])] + singles(["Ana"]),
+    tables: head_and_lily(2, 5),
+    groups: [group("Court", ["Nico", "Ana"])],
+    pins: pins_to("Lily", ["Papá"]),
+  })
+
+  expect is_at("Head", ["Sofía", "Mamá"], plan)
+}
+
+test "a household whose only family is pinned away follows them" {
+  plan = arrange(Request {
+    households: [home([Guest { id: "Tía", honor: :family }, adult("Bob")])],
+    tables: head_and_lily(2, 2),
+    pins: pins_to("Lily", ["Tía"]),
+  })
+
+  expect plan.seats == seats_at("Lily", ["Tía", "Bob"])
+}
+
+test "a pin draws nobody away while another of the family's households leaves to stay whole" {
+  plan = arrange(Request {
+    households: [ruiz(["Sofía", "Mamá", "Nico"]), family(["Tía", "Tío", "Prima"])],
+    tables: head_lily_and_rose(4, 3, 3),
+    pins: pins_to("Lily", ["Nico"]),
+    earlier: Earlier { seats: seats_at("Head", ["Sofía", "Mamá", "Nico", "Tía"]) },
+  })
+
+  expect is_at("Head", ["Sofía", "Mamá"], plan) and is_at("Rose", ["Tía", "Tío", "Prima"], plan)
+}
+
+test "in a tie, a pin to one head table doesn't cost the rest of the family the other" {
+  plan = arrange(Request {
+    households: [ruiz(["Sofía", "Mamá", "Papá", "Nico"]), clan("five", 5)],
+    tables: head_lily_and_rose(5, each(1, 2), 4),
+    place_of_honor: spot(10),
+    pins: pins_to("Lily", ["Nico"]),
+  })
+
+  expect plan.unplaced == []
+  expect not ["Sofía", "Mamá", "Papá"].any(id => is_at("Rose", [id], plan))
 }
