@@ -2,16 +2,18 @@
 // in general, so the events are fixed ones.
 
 import random { Rng }
-import /request { Earlier, Guest, Household, Request, Seat }
+import /request { Earlier, Guest, Household, Request, Seat, Table }
 import /tableplan { arrange }
 import ./model {
-  coming, count_displaced, family_households, has_family_at_head, has_just_lost_adult, is_allowed,
+  coming, count_displaced, family_households, groups_as_households, has_family_at_head,
+  has_just_lost_adult, is_allowed, ungrouped_households,
 }
-import ./random_events { random_event, tangled_event }
+import ./random_events { random_event, tangled_event, with_choices }
 import ./samples { as_earlier, cancel, child, home, pair, row, seats_at, single }
 
-// The seed of an event with seven guests and three tables, or of a tangled one of any small size.
-type Sample = roomy(Int) | tangled(Int)
+// The seed of an event with seven guests and three tables, or of a tangled one of any small size,
+// or of either kind with groups, pins and reserved tables.
+type Sample = roomy(Int) | tangled(Int) | chosen(Int)
 
 // The search once missed the best plan or repair for these, and for some of the first 300.
 const roomy_misses: List<Int> = [
@@ -25,16 +27,24 @@ fn all_samples() -> List<Sample> {
   first = List.filled_by(300, seed => Int(seed))
   (first + roomy_misses).map(seed => Sample.roomy(seed))
     + (first + tangled_misses).map(seed => Sample.tangled(seed))
+    + first.map(seed => Sample.chosen(seed))
 }
 
 fn Sample.rng(self) -> Rng {
   match self {
-    :roomy(seed) | :tangled(seed) => random.new(seed)
+    :roomy(seed) | :tangled(seed) | :chosen(seed) => random.new(seed)
   }
 }
 
 fn Sample.draw(self, edit rng: Rng) -> Request {
-  if self is :roomy(_) { random_event(edit rng, 7, 3) } else { tangled_event(edit rng) }
+  match self {
+    :roomy(_) => random_event(edit rng, 7, 3)
+    :tangled(_) => tangled_event(edit rng)
+    :chosen(seed) => {
+      plain = if seed % 2 == 0 { random_event(edit rng, 7, 3) } else { tangled_event(edit rng) }
+      with_choices(plain, edit rng)
+    }
+  }
 }
 
 fn event_of(sample: Sample) -> Request {
@@ -42,13 +52,14 @@ fn event_of(sample: Sample) -> Request {
   sample.draw(edit rng)
 }
 
-// There are no households to keep together. One guest has replied late, and the others were seated
-// with no regard for the rules.
+// There are no households or groups to keep together. One guest has replied late, and the others
+// were seated with no regard for the rules.
 fn repair_of(sample: Sample) -> Request {
   var rng = sample.rng()
   var request = sample.draw(edit rng)
   request.households =
     request.households.flat_map(household => household.guests.map(guest => home([guest])))
+  request.groups = []
 
   guests = coming(request)
   for at in 1..guests.size {
@@ -124,8 +135,8 @@ fn small_family(sample: Sample) -> Request {
   request
 }
 
-// A plan was made for most of the family and a few others, with no regard for households or for who
-// is to be kept apart. The rest have replied late.
+// A plan was made for most of the family and a few others, with no regard for households, pins,
+// reservations or who is to be kept apart. The rest have replied late.
 fn late_for_family(sample: Sample) -> Request {
   var request = small_family(sample), rng = sample.rng()
   early = request.guests().map(guest => {
@@ -133,8 +144,16 @@ fn late_for_family(sample: Sample) -> Request {
     home([Guest { ..guest, has_cancelled: guest.has_cancelled or is_late }])
   })
 
-  request.earlier = as_earlier(arrange(Request { ..request, households: early, keep_apart: [] }))
+  tables = request.tables.map(place => Table { ..place, is_reserved: false })
+  request.earlier =
+    as_earlier(arrange(Request { ..request, households: early, tables, keep_apart: [], pins: [] }))
   request
+}
+
+// Its pins go too, or the request would be refused.
+fn remove_last_table(edit request: Request) {
+  place = request.tables.pop() else panic("every sample has a table")
+  request.pins.retain(pin => pin.table_id != place.id)
 }
 
 fn allowed_seatings(request: Request) -> List<List<Seat>> {
@@ -161,17 +180,21 @@ fn count_tables(household: Household, seats: [Seat]) -> Int {
   Set.of(own.map(seat => seat.table_id)).size
 }
 
+fn kept_whole(request: Request) -> List<Household> {
+  ungrouped_households(request) + groups_as_households(request)
+}
+
 // This leaves out those that the earlier plan had already.
 fn count_splits(request: Request, seats: [Seat]) -> Int {
-  request.households.sum(household => {
+  kept_whole(request).sum(household => {
     before = max(count_tables(household, request.earlier.seats), 1)
     max(count_tables(household, seats) - before, 0)
   })
 }
 
-// How many households have both members with a seat and members without.
+// How many households and groups have both members with a seat and members without.
 fn count_part_seated(request: Request, seats: [Seat]) -> Int {
-  request.households.count(household => {
+  kept_whole(request).count(household => {
     members = household.guests.filter(guest => not guest.has_cancelled)
     0 < members.count(guest => is_seated(guest.id, seats)) < members.size
   })
@@ -193,14 +216,17 @@ fn has_late_reply(request: Request) -> Bool {
   })
 }
 
-// A child whose table is gone has to move like anyone else, and so isn't stranded.
+// A child whose table is gone, or who is pinned to another, has to move like anyone else, and so
+// isn't stranded.
 fn is_stranded(seat: Seat, request: Request) -> Bool {
-  has_just_lost_adult(request, seat.guest) and request.tables.any(each => each.id == seat.table_id)
+  has_just_lost_adult(request, seat.guest)
+    and request.tables.any(each => each.id == seat.table_id)
+    and request.pins.all(pin => pin.guest != seat.guest or pin.table_id == seat.table_id)
 }
 
-// The guests, in the groups that come first for a seat. Seating one more of a group is worth any
-// number from later groups.
-fn groups_of(request: Request) -> List<List<Text>> {
+// The guests, in the ranks that come first for a seat. Seating one more of a rank is worth any
+// number from later ranks.
+fn ranks_of(request: Request) -> List<List<Text>> {
   everyone = coming(request).map(guest => guest.id)
   family = coming(request).filter(guest => guest.honor == :family).map(guest => guest.id)
   earlier = request.earlier.seats.filter(seat => everyone.has(seat.guest))
@@ -216,11 +242,12 @@ fn groups_of(request: Request) -> List<List<Text>> {
     had_seat,
     family,
     everyone,
+    request.pins.map(pin => pin.guest),
   ]
 }
 
-fn head_counts(groups: [List<Text>], seats: [Seat]) -> List<Int> {
-  groups.map(group => Int(group.count(guest => is_seated(guest, seats))))
+fn head_counts(ranks: [List<Text>], seats: [Seat]) -> List<Int> {
+  ranks.map(rank => Int(rank.count(guest => is_seated(guest, seats))))
 }
 
 // Adds up the standing of those who are seated. At the same honor, a young child's is higher.
@@ -234,11 +261,11 @@ test "a plan seats most of the family, then most guests, then the honored, with 
   request = event_of(each(all_samples()))
   seatings = allowed_seatings(request)
   plan = arrange(request)
-  groups = groups_of(request)
-  counts = head_counts(groups, plan.seats)
-  expect seatings.all(seats => head_counts(groups, seats) <= counts)
+  ranks = ranks_of(request)
+  counts = head_counts(ranks, plan.seats)
+  expect seatings.all(seats => head_counts(ranks, seats) <= counts)
 
-  full = seatings.filter(seats => head_counts(groups, seats) == counts)
+  full = seatings.filter(seats => head_counts(ranks, seats) == counts)
   expect full.all(seats => total_standing(request, seats) <= total_standing(request, plan.seats))
   if plan.unplaced.is_empty() {
     has_head = has_family_at_head(request, plan.seats)
@@ -252,10 +279,10 @@ test "a plan seats most of the family, then most guests, then the honored, with 
 test "a repair seats those who had a seat first, and if it can seat everyone, with fewest moves" {
   request = repair_of(each(all_samples()))
   plan = arrange(request)
-  groups = groups_of(request)
-  (guest_count, counts) = (coming(request).size, head_counts(groups, plan.seats))
+  ranks = ranks_of(request)
+  (guest_count, counts) = (coming(request).size, head_counts(ranks, plan.seats))
   for seats in allowed_seatings(request) {
-    expect head_counts(groups, seats) <= counts
+    expect head_counts(ranks, seats) <= counts
     if seats.size < guest_count { continue }
     expect plan.unplaced == []
     if count_displaced(request, seats) > count_displaced(request, plan.seats) { continue }
@@ -265,12 +292,12 @@ test "a repair seats those who had a seat first, and if it can seat everyone, wi
 
 test "after cancellations, late replies and a smaller table, the family is first in each group" {
   var request = changes_to(each(all_samples()))
-  if each(true, false) { request.tables[0].capacity /= 2 } else { _ = request.tables.pop() }
+  if each(true, false) { request.tables[0].capacity /= 2 } else { remove_last_table(edit request) }
   if not has_late_reply(request) { return }
 
-  groups = groups_of(request)
-  counts = head_counts(groups, arrange(request).seats)
-  expect allowed_seatings(request).all(seats => head_counts(groups, seats) <= counts)
+  ranks = ranks_of(request)
+  counts = head_counts(ranks, arrange(request).seats)
+  expect allowed_seatings(request).all(seats => head_counts(ranks, seats) <= counts)
 }
 
 test "nobody loses their seat who could have one at the cost of only those who had none" {
@@ -291,7 +318,7 @@ test "nobody loses their seat who could have one at the cost of only those who h
 
 test "a repair only moves guests to seat someone, to avoid a new split, or to leave the family be" {
   var request = changes_to(each(all_samples()))
-  if each(true, false) { _ = request.tables.pop() }
+  if each(true, false) { remove_last_table(edit request) }
 
   plan = arrange(request)
   moves = plan.seats.count(seat => is_moved(seat, request))
@@ -306,10 +333,10 @@ test "a repair only moves guests to seat someone, to avoid a new split, or to le
 
 test "a waiting guest gives way to a late reply only for honor, a household or a move" {
   request = queue_for(each(all_samples()))
-  (plan, groups) = (arrange(request).seats, groups_of(request))
+  (plan, ranks) = (arrange(request).seats, ranks_of(request))
   waited = request.earlier.unplaced
   for seats in allowed_seatings(request) {
-    if head_counts(groups, seats) == head_counts(groups, plan)
+    if head_counts(ranks, seats) == head_counts(ranks, plan)
         and total_standing(request, seats) == total_standing(request, plan)
         and count_splits(request, seats) <= count_splits(request, plan)
         and count_part_seated(request, seats) <= count_part_seated(request, plan)
@@ -322,11 +349,11 @@ test "a waiting guest gives way to a late reply only for honor, a household or a
 test "a first plan has the family at the head table, unless that would cost someone a seat" {
   sample = each(all_samples())
   request = if each(true, false) { small_family(sample) } else { event_of(sample) }
-  (plan, groups) = (arrange(request).seats, groups_of(request))
+  (plan, ranks) = (arrange(request).seats, ranks_of(request))
   if has_family_at_head(request, plan) { return }
 
   for seats in allowed_seatings(request) {
-    if head_counts(groups, seats) == head_counts(groups, plan)
+    if head_counts(ranks, seats) == head_counts(ranks, plan)
         and total_standing(request, seats) == total_standing(request, plan) {
       expect not has_family_at_head(request, seats)
     }
@@ -339,7 +366,7 @@ test "a repair takes the family from the head table only to seat someone, or to 
   plan = arrange(request).seats
   if count_displaced(request, plan) == 0 or not has_late_reply(request) { return }
 
-  own = Request { ..request, households: family_households(request) }
+  own = Request { ..request, households: family_households(request), groups: [] }
   for seats in allowed_seatings(request) {
     if seat_the_same_guests(seats, plan)
         and (has_family_at_head(request, seats)
@@ -384,9 +411,9 @@ test "where a repair is known to move too many, or pass over a waiting guest, no
   var cramped = changes_to(:tangled(7239))
   _ = cramped.tables.pop()
   request = if each(true, false) { cramped } else { queue_for(:tangled(15454)) }
-  groups = groups_of(request)
-  counts = head_counts(groups, arrange(request).seats)
-  expect allowed_seatings(request).all(seats => head_counts(groups, seats) <= counts)
+  ranks = ranks_of(request)
+  counts = head_counts(ranks, arrange(request).seats)
+  expect allowed_seatings(request).all(seats => head_counts(ranks, seats) <= counts)
 }
 
 fn count_kept(request: Request, seats: [Seat]) -> Int {

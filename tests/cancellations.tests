@@ -3,7 +3,7 @@ import /plan { Move, Unplaced }
 import /request { Earlier, Guest, Request, Seat }
 import /tableplan { arrange }
 import ./model { coming, expect_rules, is_allowed }
-import ./random_events { random_event }
+import ./random_events { random_event, with_choices }
 import ./samples {
   adult, as_earlier, cancel, child, clan, delete, head_and_lily, home, pair, row, seats_at, single,
   stop_naming, table_of,
@@ -25,9 +25,21 @@ test "nor if children stop naming some or all of them" (seed: u32) {
   )
 }
 
-fn expect_nobody_moves(seed: u32, share_deleted: F64, share_unnamed: F64 = 0.0) {
+test "nor if there are groups, pins and reserved tables" (seed: u32) {
+  expect_nobody_moves(seed, share_deleted: 0.5, share_unnamed: 0.5, has_choices: true)
+}
+
+fn expect_nobody_moves(
+  seed: u32,
+  share_deleted: F64,
+  share_unnamed: F64 = 0.0,
+  has_choices: Bool = false,
+) {
   var rng = random.new(seed)
-  var request = random_event(edit rng, 12, 3), before = arrange(request)
+  var request = random_event(edit rng, 12, 3)
+  if has_choices { request = with_choices(request, edit rng) }
+
+  var before = arrange(request)
   for _ in 0..3 {
     request.earlier = as_earlier(before)
     for _ in 0..rng.below(4) {

@@ -155,20 +155,27 @@ fn is_head(request: Request, table_id: Str) -> Bool {
   request.tables.all(other => gap <= squared(other.position, request.place_of_honor))
 }
 
+// These leave out anyone who is in a group, or pinned away from the head table.
 pub fn family_households(request: Request) -> List<Household> {
-  request.households.filter(
-    household => household.guests.any(guest => guest.honor == :family and not guest.has_cancelled)
-  )
+  away = request.pins.filter(pin => not is_head(request, pin.table_id)).map(pin => pin.guest)
+  var households = ungrouped_households(request)
+  for edit household in households {
+    household.guests.retain(guest => not guest.has_cancelled and not away.has(guest.id))
+  }
+
+  households.filter(household => household.guests.any(guest => guest.honor == :family))
 }
 
-// Each household with family in it is all at one head table.
+// Each of those is all at one head table, or in a tie, at others that some of it are pinned to.
 pub fn has_family_at_head(request: Request, seats: [Seat]) -> Bool {
-  family_households(request).all(household => request.tables.any(place => {
-    is_head(request, place.id)
-      and household.guests.all(
-        guest => guest.has_cancelled or seats.has(Seat { guest: guest.id, table_id: place.id })
-      )
-  }))
+  family_households(request).all(household => {
+    ids = household.guests.map(guest => guest.id)
+    pinned = request.pins.filter(pin => ids.has(pin.guest)).map(pin => pin.table_id)
+    own = seats.filter(seat => ids.has(seat.guest))
+    rest = own.filter(seat => not pinned.has(seat.table_id))
+    own.size == ids.size
+      and rest.all(seat => is_head(request, seat.table_id) and seat.table_id == rest[0].table_id)
+  })
 }
 
 // How many of the family had a seat at a head table, and no longer have.

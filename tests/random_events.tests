@@ -1,7 +1,7 @@
 // Small, crowded events, in which the rules often get in each other's way.
 
 import random { Rng }
-import /request { Guest, Honor, Household, Limit, Pair, Position, Request, Table, Wish }
+import /request { Group, Guest, Honor, Household, Limit, Pair, Pin, Position, Request, Table, Wish }
 import ./samples { home, spot }
 
 const languages: List<Text> = ["Spanish", "English", "ASL"]
@@ -79,5 +79,26 @@ pub fn tangled_event(edit rng: Rng) -> Request {
   for edit place in request.tables { place.capacity = share + rng.below(3) - 1 }
 
   if rng.chance(0.5) { request.households = guests.map(guest => home([guest])) }
+  request
+}
+
+// Replaces the groups, the pins and the reservations. The pins often can't all be met.
+pub fn with_choices(take request: Request, edit rng: Rng) -> Request {
+  request.groups = List.filled_by(rng.below(3), number => Group { id: "group{number}", guests: [] })
+  request.pins = []
+  for edit place in request.tables { place.is_reserved = rng.chance(0.2) }
+
+  pin_chance = 0.5 * rng.float()
+  for guest in request.guests() {
+    if not request.groups.is_empty() and rng.chance(0.4) {
+      request.groups[rng.below(request.groups.size)].guests.push(guest.id)
+    }
+
+    if rng.choice(request.tables) is some(place)
+        and rng.chance(if place.is_reserved { 0.6 } else { pin_chance }) {
+      request.pins.push(Pin { guest: guest.id, table_id: place.id })
+    }
+  }
+
   request
 }

@@ -3,9 +3,9 @@ import /plan { Move, Unplaced }
 import /request { Earlier, Guest, Honor, Household, Request, Wish }
 import /tableplan { arrange }
 import ./model { coming, expect_rules }
-import ./random_events { random_event }
+import ./random_events { random_event, with_choices }
 import ./samples {
-  adult, as_earlier, cancel, child, clan, home, pair, row, seats_at, single, table_of,
+  adult, as_earlier, cancel, child, clan, home, pair, pins_to, row, seats_at, single, table_of,
 }
 
 test "a repair keeps the rules and reports its moves, whatever has changed" (seed: u32) {
@@ -38,6 +38,28 @@ test "late replies never cost anyone their seat" (seed: u32) {
 
   request.earlier = as_earlier(arrange(early))
   expect arrange(request).moves.all(move => move.to is not none)
+}
+
+test "nobody moves for new groups, lifted pins or reservations, or pins on waiting guests" (
+  seed: u32,
+) {
+  var rng = random.new(seed)
+  plain = random_event(edit rng, 12, 3)
+  var request = with_choices(plain, edit rng)
+  request.earlier = as_earlier(arrange(request))
+
+  request.groups = with_choices(plain, edit rng).groups
+  for edit place in request.tables { place.is_reserved = place.is_reserved and rng.chance(0.5) }
+  reserved = request.tables.filter(place => place.is_reserved).map(place => place.id)
+  request.pins.retain(pin => reserved.has(pin.table_id) or rng.chance(0.5))
+  for id in request.earlier.unplaced {
+    request.pins.retain(pin => pin.guest != id)
+    request.pins += pins_to("t{rng.below(3)}", [id])
+  }
+
+  plan = arrange(request)
+  expect_rules(request, plan)
+  expect plan.moves == []
 }
 
 test "a late reply that fits moves nobody, however much better the plan could be" {

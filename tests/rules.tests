@@ -3,8 +3,8 @@ import /plan { Unplaced }
 import /request { Guest, Request, Table }
 import /tableplan { arrange }
 import ./model { expect_rules, is_allowed }
-import ./random_events { random_event, tangled_event }
-import ./samples { adult, child, home, pair, pins_to, row, seats_at, single, table_of }
+import ./random_events { random_event, tangled_event, with_choices }
+import ./samples { adult, as_earlier, child, home, pair, pins_to, row, seats_at, single, table_of }
 
 test "every plan keeps the rules" (seed: u32) {
   var rng = random.new(seed)
@@ -16,6 +16,17 @@ test "so does every plan for a tangled event" (seed: u32) {
   var rng = random.new(seed)
   request = tangled_event(edit rng)
   expect_rules(request, arrange(request))
+}
+
+test "so does every plan and repair as the groups, pins and reservations change" (seed: u32) {
+  var rng = random.new(seed)
+  var request = random_event(edit rng, rng.below(16), rng.below(5))
+  for _ in 0..2 {
+    request = with_choices(request, edit rng)
+    plan = arrange(request)
+    expect_rules(request, plan)
+    request.earlier = as_earlier(plan)
+  }
 }
 
 test "a guest for whom there's no seat is listed as unplaced" {
