@@ -89,6 +89,11 @@ func arrangeAndCheck(t *testing.T, request Request) (*Plan, map[string]Table) {
 		listed[each.Guest]++
 	}
 
+	pinnedTo := map[string]string{}
+	for _, pin := range request.Pins {
+		pinnedTo[pin.Guest] = pin.Table
+	}
+
 	for _, guest := range guestsOf(request) {
 		if listed[guest.ID] > 1 || (listed[guest.ID] == 0) != guest.Cancelled {
 			t.Errorf("%s is listed %d times", guest.ID, listed[guest.ID])
@@ -98,6 +103,11 @@ func arrangeAndCheck(t *testing.T, request Request) (*Plan, map[string]Table) {
 		lacksAccess := slices.ContainsFunc(guest.Needs, func(need string) bool { return !slices.Contains(table.Access, need) })
 		if isSeated && (guest.YoungChild && !hasAdult || lacksAccess) {
 			t.Errorf("%s can't sit at %s", guest.ID, table.ID)
+		}
+		pin, isPinned := pinnedTo[guest.ID]
+		hasPinnedAdult := slices.ContainsFunc(guest.Adults, func(id string) bool { return pinnedTo[id] == table.ID })
+		if isSeated && (isPinned && pin != table.ID || table.Reserved && !isPinned && !hasPinnedAdult) {
+			t.Errorf("a pin or a reservation keeps %s from %s", guest.ID, table.ID)
 		}
 	}
 	for _, pair := range request.KeepApart {

@@ -110,6 +110,8 @@ func (a *arena) request(r Request) (out C.tableplan_Request) {
 	out.speakers.data, out.speakers.size = list(a, r.Speakers, position)
 	out.wishes.data, out.wishes.size = list(a, r.Wishes, a.wish)
 	out.keep_apart.data, out.keep_apart.size = list(a, r.KeepApart, a.pair)
+	out.groups.data, out.groups.size = list(a, r.Groups, a.group)
+	out.pins.data, out.pins.size = list(a, r.Pins, a.pin)
 	if r.Earlier != nil {
 		out.earlier = a.earlier(r.Earlier)
 	}
@@ -120,6 +122,14 @@ func (a *arena) household(h Household) (out C.tableplan_Household) {
 	out.id = a.text(h.ID)
 	out.guests.data, out.guests.size = list(a, h.Guests, a.guest)
 	return out
+}
+
+func (a *arena) group(g Group) C.tableplan_Group {
+	return C.tableplan_Group{id: a.text(g.ID), guests: a.texts(g.Guests)}
+}
+
+func (a *arena) pin(p Pin) C.tableplan_Pin {
+	return C.tableplan_Pin{guest: a.text(p.Guest), table_id: a.text(p.Table)}
 }
 
 func (a *arena) guest(g Guest) C.tableplan_Guest {
@@ -138,10 +148,11 @@ func (a *arena) guest(g Guest) C.tableplan_Guest {
 func (a *arena) table(t Table) C.tableplan_Table {
 	a.require(0 <= t.Capacity && t.Capacity <= 1<<56, "a table's capacity is out of range", t.ID)
 	return C.tableplan_Table{
-		id:       a.text(t.ID),
-		capacity: C.int64_t(t.Capacity),
-		position: position(t.Position),
-		access:   a.texts(t.Access),
+		id:          a.text(t.ID),
+		capacity:    C.int64_t(t.Capacity),
+		position:    position(t.Position),
+		access:      a.texts(t.Access),
+		is_reserved: C.bool(t.Reserved),
 	}
 }
 
@@ -182,6 +193,7 @@ var reasons = [...]Reason{
 	C.tableplan_Reason_needs_not_met:   NeedsNotMet,
 	C.tableplan_Reason_no_adult:        NoAdult,
 	C.tableplan_Reason_adult_cancelled: AdultCancelled,
+	C.tableplan_Reason_reserved:        Reserved,
 }
 
 func readText(t C.tableplan_Text) string { return readString(t.data, t.size) }
@@ -215,6 +227,9 @@ func readPlan(p *C.tableplan_Plan, wishes []Wish) *Plan {
 	}
 	for _, id := range unsafe.Slice(p.split_households.data, p.split_households.size) {
 		plan.SplitHouseholds = append(plan.SplitHouseholds, readText(id))
+	}
+	for _, id := range unsafe.Slice(p.split_groups.data, p.split_groups.size) {
+		plan.SplitGroups = append(plan.SplitGroups, readText(id))
 	}
 	return &plan
 }

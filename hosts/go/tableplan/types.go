@@ -11,13 +11,25 @@ type Request struct {
 	Wishes       []Wish
 	KeepApart    []Pair // Guests who must never share a table.
 	Earlier      *Plan  // The plan to repair, or nil. Only its Seats and Unplaced are read.
+	Groups       []Group
+	Pins         []Pin
 }
 
-// Household is a group of guests who sit together if they can.
+// Household is guests who sit together if they can, apart from any who are in a Group.
 type Household struct {
 	ID     string
 	Guests []Guest
 }
+
+// Group is guests from any households who sit together if they can, such as the court. For its
+// members, it takes the place of their household.
+type Group struct {
+	ID     string
+	Guests []string // A guest may be in only one group.
+}
+
+// Pin says that a guest sits at this table, or is unplaced. A guest may have only one.
+type Pin struct{ Guest, Table string }
 
 // Guest is someone who was invited.
 type Guest struct {
@@ -48,6 +60,7 @@ type Table struct {
 	Capacity int
 	Position Position
 	Access   []string // The needs that it meets, in the hall's own words, such as "wheelchair".
+	Reserved bool     // Only the guests who are pinned here, and their young children, may sit here.
 }
 
 // Position is a point on the floor, in any one unit, such as feet.
@@ -79,7 +92,8 @@ type Plan struct {
 	Unplaced        []Unplaced
 	Moves           []Move
 	UnmetWishes     []Wish   // A wish that names a guest who has cancelled is left out.
-	SplitHouseholds []string // Those that sit at more than one table.
+	SplitHouseholds []string // Those that sit at more than one table, not counting anyone in a group.
+	SplitGroups     []string // Those that sit at more than one table.
 }
 
 // Seat says which table a guest is at.
@@ -94,7 +108,8 @@ type Unplaced struct {
 	Reason Reason
 }
 
-// Reason says why a guest has no seat.
+// Reason says why a guest has no seat. For a pinned guest, only their table and those seated at it
+// are looked at.
 type Reason string
 
 const (
@@ -111,6 +126,8 @@ const (
 	// just cancelled. Repairing this plan in its turn gives them a free seat beside another of their
 	// adults, if any.
 	AdultCancelled Reason = "adult cancelled"
+	// Reserved means that the guest has no pin, and only a reservation keeps them from some free seat.
+	Reserved Reason = "reserved"
 )
 
 // Problem is the error for a request that makes no sense.

@@ -1,0 +1,77 @@
+package tableplan
+
+import (
+	"math/rand"
+	"slices"
+	"testing"
+)
+
+func TestGroupsPinsAndAReservedTable(t *testing.T) {
+	request := Request{
+		Households: singles(Guest{ID: "Ana"}, Guest{ID: "Cruz"}, Guest{ID: "Wanda"}),
+		Tables:     row(2, 1),
+		Groups:     []Group{{"Cousins", []string{"Ana", "Cruz"}}},
+		Pins:       []Pin{{"Ana", "A"}},
+	}
+	request.Tables[0].Reserved = true
+	request.Households[1].Guests[0].Honor = Court
+	expectPlan(t, request, Plan{
+		Seats:       []Seat{{"Ana", "A"}, {"Cruz", "B"}},
+		Unplaced:    []Unplaced{{"Wanda", Reserved}},
+		SplitGroups: []string{"Cousins"},
+	})
+
+	request.Pins[0].Table = "Tulip"
+	if _, err := Arrange(request); err == nil || err.Error() != `tableplan: no table has this id: "Tulip"` {
+		t.Errorf("got %v", err)
+	}
+}
+
+// withCourtAndCousins invents two hundred guests, for Head and twenty other tables of ten. The first
+// household is the family's. Each member of the two groups is from a different household.
+func withCourtAndCousins(seed int64) Request {
+	random := rand.New(rand.NewSource(seed))
+	family := inventHousehold(random, 0, 5)
+	for i := range family.Guests {
+		family.Guests[i].Honor = Family
+	}
+	request := Request{
+		Households: []Household{family},
+		Tables:     append(celebration(seed, 20).Tables, Table{ID: "Head", Capacity: 10}),
+	}
+	for left := 195; left > 0; {
+		size := min(1+random.Intn(6), left)
+		request.Households = append(request.Households, inventHousehold(random, len(request.Households), size))
+		left -= size
+	}
+
+	var teens []string
+	for _, household := range request.Households {
+		if last := household.Guests[len(household.Guests)-1]; !last.YoungChild {
+			teens = append(teens, last.ID)
+		}
+	}
+	request.Groups = []Group{{"Court", teens[:8]}, {"Cousins", teens[8:18]}}
+	return request
+}
+
+func expectAllWhole(t *testing.T, plan *Plan) {
+	t.Helper()
+	if len(plan.Unplaced)+len(plan.SplitHouseholds)+len(plan.SplitGroups) > 0 {
+		t.Errorf("left out %v, and split %v and %v", plan.Unplaced, plan.SplitHouseholds, plan.SplitGroups)
+	}
+}
+
+func TestACourtAndCousinsAmongTwoHundred(t *testing.T) {
+	t.Parallel()
+	for seed := range int64(6) {
+		request := withCourtAndCousins(seed)
+		plan, tableOf := arrangeAndCheck(t, request)
+		expectAllWhole(t, plan)
+		for _, guest := range request.Households[0].Guests {
+			if tableOf[guest.ID].ID != "Head" && !slices.Contains(request.Groups[0].Guests, guest.ID) {
+				t.Errorf("seed %d: %s is at %s", seed, guest.ID, tableOf[guest.ID].ID)
+			}
+		}
+	}
+}
