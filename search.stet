@@ -98,6 +98,8 @@ fn Search.try_round(edit self, focus: Size, waiting: [Size], slack: F64) {
     @make_way_at_head(focus, edit order)
   } else if is_in_doubt and @rng.chance(0.5) {
     @make_way_anywhere(focus, edit order)
+  } else if is_troubled and @draft.seating.event.pinned_to[focus] is some(at) and @rng.chance(0.5) {
+    @make_way_at_pin(focus, at, edit order)
   }
 
   // One guest may be keeping several others out, and it only pays to seat those all at once.
@@ -158,6 +160,18 @@ fn Search.make_way_anywhere(edit self, focus: Size, edit lifted: List<Size>) {
 
   earlier = if @rng.chance(0.5) { @draft.costs.earlier_table(focus) } else { none }
   @make_way([focus], earlier else @rng.below(@draft.company.size), edit lifted)
+}
+
+// Takes a pinned guest to their table, alone or with those of their unit who may sit there.
+fn Search.make_way_at_pin(edit self, focus: Size, at: Size, edit lifted: List<Size>) {
+  event = @draft.seating.event
+  guests: List<Size> = if @rng.chance(0.5) {
+    [focus]
+  } else {
+    event.members[event.unit_of[focus]].filter(guest => event.admits(guest, at))
+  }
+
+  @make_way(guests, at, edit lifted)
 }
 
 // Seats the guests at the table, by lifting whoever is in their way and bringing an adult for

@@ -75,3 +75,36 @@ func TestACourtAndCousinsAmongTwoHundred(t *testing.T) {
 		}
 	}
 }
+
+// The pins are taken from another plan for the same guests, so it's known that they can all be met.
+func TestPinnedGuestsComeFirstAtFullSize(t *testing.T) {
+	t.Parallel()
+	for seed, tableCount := range map[int64]int{0: 18, 2: 12} {
+		random := rand.New(rand.NewSource(seed))
+		request := celebration(seed, 20)
+		request.Tables = request.Tables[:tableCount]
+		anyAdult := func() string { return request.Households[random.Intn(50)].Guests[0].ID }
+		isChild := map[string]bool{}
+		for _, guest := range guestsOf(request) {
+			if isChild[guest.ID] = guest.YoungChild; guest.YoungChild {
+				guest.Adults = []string{anyAdult(), anyAdult()}
+			}
+		}
+
+		other := request
+		other.PlaceOfHonor, other.Wishes = Position{30, 60}, nil
+		known, _ := arrangeAndCheck(t, other)
+		for _, seat := range known.Seats {
+			if random.Float64() < 0.1 || isChild[seat.Guest] {
+				request.Pins = append(request.Pins, Pin(seat))
+			}
+		}
+
+		plan, _ := arrangeAndCheck(t, request)
+		for _, pin := range request.Pins {
+			if !slices.Contains(plan.Seats, Seat(pin)) {
+				t.Errorf("seed %d: %s has no seat", seed, pin.Guest)
+			}
+		}
+	}
+}
