@@ -22,6 +22,7 @@ pub type Event {
   pub readonly rivals: List<List<Size>>,
   // Each guest's table, if they're pinned to one.
   pub readonly pinned_to: List<Size?>,
+  pub readonly pins: ProofOnly<List<Pin>>,
 }
   claim @roster.ids == @guests.map(guest => guest.id)
   claim @table_roster.ids == @tables.map(each => each.id)
@@ -36,6 +37,20 @@ pub type Event {
     every child in children { child < @guests.size }
   }
   claim are_mutual(@rivals)
+  claim lists_pins(@pinned_to, @pins, @guests, @tables)
+
+spec fn lists_pins(pinned_to: [Size?], pins: [Pin], guests: [Guest], tables: [Table]) -> Bool {
+  pinned_to.size == guests.size and every number, guest in guests {
+    (if pinned_to[number] is some(at) {
+      at < tables.size and rules.is_pinned_to(guest.id, tables[at].id, pins)
+    })
+      and every pin in pins {
+        if pin.guest == guest.id {
+          pinned_to[number] is some(at) and at < tables.size and tables[at].id == pin.table_id
+        }
+      }
+  }
+}
 
 spec fn are_adults_of(child: Guest, adults: [Size], guests: [Guest]) -> Bool {
   every adult in adults {
@@ -80,7 +95,9 @@ pub fn Event.new(request: Request) -> Event {
   }
 
   claim if succeeds {
-    result.guests == request.guests() and result.tables == request.tables
+    result.guests == request.guests()
+      and result.tables == request.tables
+      and result.pins == request.pins
   }
 
   claim if succeeds {
@@ -118,6 +135,7 @@ pub fn Event.new(request: Request) -> Event {
     wards,
     rivals,
     pinned_to,
+    pins: proof_only(request.pins),
   }
 }
 
@@ -134,6 +152,8 @@ pub fn Event.meets_needs(self, guest: Size, at: Size) -> Bool {
 // Says whether no pin or reservation keeps the guest from the table. A young child needs no pin at
 // a reserved one, since they can only sit beside a named adult, who does.
 pub fn Event.admits(self, guest: Size, at: Size) -> Bool {
+  claim if at < @tables.size { result == rules.admits(@guests[guest], @tables[at], @pins) }
+
   if @pinned_to[guest] is some(own) { return own == at }
   not @tables[at].is_reserved or @guests[guest].is_young_child
 }
@@ -147,6 +167,7 @@ fn number_pins(
 ) -> List<Size?> {
   proved require roster.ids == guests.map(each => each.id)
   proved require table_roster.ids == tables.map(each => each.id)
+  claim if succeeds { lists_pins(result, pins, guests, tables) }
   claim if succeeds { faults.are_sound_pins(pins, guests, tables) }
   claim if fails problem { faults.is_of_pins(problem, pins, guests, tables) }
 

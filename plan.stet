@@ -3,7 +3,7 @@
 part proofs/plan
 
 import ./event as events { lists_only, lists_pair }
-import ./request { Earlier, Pair, Request, Seat }
+import ./request { Earlier, Pair, Pin, Request, Seat }
 import ./rules
 import ./seating { Seating, allows }
 

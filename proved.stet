@@ -20,13 +20,20 @@ pub proof fn cancelling_moves_nobody(before: Request, after: Request) {
   }
 }
 
-// `after` passes the plan back for the same tables, with no new guest and no new pair to keep
-// apart. Any guests may have been marked as cancelled, or deleted.
+// `after` passes the plan back for the same tables, with no new guest, no new pair to keep apart
+// and the same pins for those who are still coming. Any guests may have been marked as cancelled,
+// or deleted, and the groups may have changed in any way.
 spec fn only_cancels(before: Request, plan: Plan, after: Request) -> Bool {
   after.earlier.seats == plan.seats
     and after.earlier.unplaced == plan.unplaced.map(each => each.guest)
     and after.tables == before.tables
     and (every pair in after.keep_apart { before.keep_apart.has(pair) })
+    and (every pin in after.pins {
+      before.pins.has(pin) or not rules.is_coming(pin.guest, after.guests())
+    })
+    and (every pin in before.pins {
+      after.pins.has(pin) or not rules.is_coming(pin.guest, after.guests())
+    })
     and every guest in after.guests() {
       guest.has_cancelled or any was in before.guests() { is_unchanged(guest, was, after.guests()) }
     }
@@ -49,6 +56,8 @@ spec fn keeps_the_rules(plan: Plan, request: Request) -> Bool {
     and rules.is_within_capacity(request.tables, plan.seats)
     and rules.children_have_adults(guests, plan.seats)
     and (every pair in request.keep_apart { rules.are_apart(pair, plan.seats) })
+    and rules.keeps_pins(request.pins, plan.seats)
+    and rules.keeps_reservations(guests, request.tables, request.pins, plan.seats)
     and every seat in plan.seats { rules.is_usable(seat, guests, request.tables) }
 }
 
@@ -57,5 +66,5 @@ proof fn plan_still_works(before: Request, plan: Plan, after: Request) {
   claim rules.has_only_cancellations(after)
 
   prove rules.have_room(after.tables, after.guests(), plan.seats)
-  prove rules.still_suit(after.guests(), after.tables, plan.seats)
+  prove rules.still_suit(after.guests(), after.tables, after.pins, plan.seats)
 }

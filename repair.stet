@@ -3,11 +3,11 @@
 part proofs/repair
 
 import ./costs { Costs }
-import ./event { Event }
+import ./event { Event, lists_only }
 import ./faults
 import ./head_table { search_from }
 import ./plan
-import ./request { Earlier, Guest, Seat }
+import ./request { Earlier, Guest, Request, Seat }
 import ./roster { Roster }
 import ./rules
 import ./search { improve }

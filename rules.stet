@@ -1,7 +1,7 @@
 // The rules in the caller's terms, for claims to use. None of this runs.
 
 import ./plan { Move, Unplaced }
-import ./request { Earlier, Guest, Pair, Position, Request, Seat, Table, Wish }
+import ./request { Earlier, Guest, Pair, Pin, Position, Request, Seat, Table, Wish }
 
 // Each guest is in one of the lists, once, unless they've cancelled. Then they're in neither.
 pub spec fn lists_everyone_once(guests: [Guest], seats: [Seat], unplaced: [Unplaced]) -> Bool {
@@ -36,6 +36,49 @@ pub spec fn can_use(guest: Guest, place: Table) -> Bool {
   every need in guest.needs { place.access.has(need) }
 }
 
+pub spec fn keeps_pins(pins: [Pin], seats: [Seat]) -> Bool {
+  every pin in pins {
+    every seat in seats {
+      if seat.guest == pin.guest { seat.table_id == pin.table_id }
+    }
+  }
+}
+
+// Whoever sits at a reserved table is pinned there, or is the young child of someone who is pinned
+// and seated there.
+pub spec fn keeps_reservations(
+  guests: [Guest],
+  tables: [Table],
+  pins: [Pin],
+  seats: [Seat],
+) -> Bool {
+  every place in tables {
+    every seat in seats {
+      if place.is_reserved and seat.table_id == place.id {
+        is_pinned_to(seat.guest, place.id, pins) or any child in guests {
+          child.id == seat.guest and child.is_young_child and any other in seats {
+            other.table_id == place.id
+              and child.adults.has(other.guest)
+              and is_pinned_to(other.guest, place.id, pins)
+          }
+        }
+      }
+    }
+  }
+}
+
+pub spec fn is_pinned_to(id: Str, table_id: Str, pins: [Pin]) -> Bool {
+  any pin in pins { pin.guest == id and pin.table_id == table_id }
+}
+
+// No pin or reservation forbids the guest this table. A reservation only keeps a young child away
+// by keeping their adults away.
+pub spec fn admits(guest: Guest, place: Table, pins: [Pin]) -> Bool {
+  (every pin in pins {
+    if pin.guest == guest.id { pin.table_id == place.id }
+  }) and (not place.is_reserved or guest.is_young_child or is_pinned_to(guest.id, place.id, pins))
+}
+
 pub spec fn has_adult_beside(child: Guest, seat: Seat, seats: [Seat]) -> Bool {
   any other in seats {
     other.table_id == seat.table_id and child.adults.has(other.guest)
@@ -59,9 +102,16 @@ pub spec fn are_apart(pair: Pair, seats: [Seat]) -> Bool {
 }
 
 // There's a free seat at the table, and no rule keeps the guest from it.
-pub spec fn could_join(guest: Guest, place: Table, keep_apart: [Pair], seats: [Seat]) -> Bool {
+pub spec fn could_join(
+  guest: Guest,
+  place: Table,
+  keep_apart: [Pair],
+  pins: [Pin],
+  seats: [Seat],
+) -> Bool {
   seats.count(seat => seat.table_id == place.id) < place.capacity
     and can_use(guest, place)
+    and admits(guest, place, pins)
     and (not guest.is_young_child
       or any seat in seats { seat.table_id == place.id and guest.adults.has(seat.guest) })
     and every pair in keep_apart {
@@ -78,16 +128,18 @@ pub spec fn is_pair_of(pair: Pair, one: Str, other: Str) -> Bool {
 pub spec fn wastes_no_seat(request: Request, seats: [Seat]) -> Bool {
   every guest in request.guests() {
     guest.has_cancelled or has_seat(guest, seats) or every place in request.tables {
-      if could_join(guest, place, request.keep_apart, seats) {
+      if could_join(guest, place, request.keep_apart, request.pins, seats) {
         must_not_move_to(guest, place, request)
       }
     }
   }
 }
 
-// A cancellation alone mustn't move a stranded child to another table.
+// A cancellation alone mustn't move a stranded child to another table. That never keeps a pinned
+// child from their own.
 pub spec fn must_not_move_to(child: Guest, place: Table, request: Request) -> Bool {
   is_stranded(child, request.guests(), request.earlier.seats)
+    and (every pin in request.pins { pin.guest != child.id })
     and nobody_is_late(request.guests(), request.earlier)
     and every seat in request.earlier.seats {
       if seat.guest == child.id { seat.table_id != place.id }
@@ -129,7 +181,7 @@ pub spec fn earlier_seats_still_work(request: Request) -> Bool {
   guests = request.guests()
   seats = request.earlier.seats
   have_room(request.tables, guests, seats)
-    and still_suit(guests, request.tables, seats)
+    and still_suit(guests, request.tables, request.pins, seats)
     and every pair in request.keep_apart {
       if is_coming(pair.first, guests) and is_coming(pair.second, guests) { are_apart(pair, seats) }
     }
@@ -146,11 +198,13 @@ pub spec fn have_room(tables: [Table], guests: [Guest], earlier: [Seat]) -> Bool
   }
 }
 
-pub spec fn still_suit(guests: [Guest], tables: [Table], earlier: [Seat]) -> Bool {
+pub spec fn still_suit(guests: [Guest], tables: [Table], pins: [Pin], earlier: [Seat]) -> Bool {
   every guest in guests {
     every seat in earlier {
       if seat.guest == guest.id and not guest.has_cancelled {
-        (any place in tables { place.id == seat.table_id and can_use(guest, place) })
+        (any place in tables {
+          place.id == seat.table_id and can_use(guest, place) and admits(guest, place, pins)
+        })
           and (not guest.is_young_child
             or has_adult_left(guest, seat, guests, earlier)
             or has_cancellation(seat.table_id, guests, earlier))

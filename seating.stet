@@ -1,7 +1,7 @@
 // Who sits where. Every change goes through here, and one that would break a rule is refused.
 
 import ./event { Event }
-import ./rules { can_use }
+import ./rules { admits, can_use }
 
 pub type Seating {
   pub readonly event: read Event,
@@ -50,6 +50,11 @@ pub type Seating {
     if place is not none {
       every rival in @event.rivals[guest] { @table_of[rival] != place }
     }
+  }
+
+  // No pin or reservation forbids anyone's seat.
+  claim every guest, place in @table_of {
+    if place is some(at) { admits(@event.guests[guest], @event.tables[at], @event.pins) }
   }
 
 pub fn allows(tie: Size?, at: Int) -> Bool {
@@ -205,6 +210,7 @@ pub spec fn Seating.is_open_to(self, guest: Int, at: Int) -> Bool {
     and allows(@tied_to[guest], at)
     and @taken[at] < @event.tables[at].capacity
     and can_use(@event.guests[guest], @event.tables[at])
+    and admits(@event.guests[guest], @event.tables[at], @event.pins)
     and (not @event.guests[guest].is_young_child
       or any adult in @event.adults[guest] { @table_of[adult] is some(place) and place == at })
     and every rival in @event.rivals[guest] {

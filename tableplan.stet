@@ -32,6 +32,11 @@ export fn arrange(request: Request) -> Plan fails Problem {
     every seat in result.seats { rules.is_usable(seat, guests, request.tables) }
   }
 
+  claim if succeeds { rules.keeps_pins(request.pins, result.seats) }
+  claim if succeeds {
+    rules.keeps_reservations(guests, request.tables, request.pins, result.seats)
+  }
+
   // Leaving everyone out would keep the rules above.
   claim if succeeds { rules.wastes_no_seat(request, result.seats) }
 
@@ -83,7 +88,8 @@ export fn arrange(request: Request) -> Plan fails Problem {
   }
 
   proof numbered_wishes_agree(wishes, request, seats, seating)
-  proof plan.free_seats_are_open(request.keep_apart, seats, seating)
+  proof plan.seats_are_admitted(seats, seating)
+  proof repair.no_seat_is_wasted(request, seats, seating)
   prove every pair in request.keep_apart { rules.are_apart(pair, seats) } by {
     plan.listed_pair_is_apart(pair, seats, seating)
   }

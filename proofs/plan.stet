@@ -11,12 +11,22 @@ pub proof fn listed_pair_is_apart(pair: Pair, seats: [Seat], seating: Seating) {
   claim rules.are_apart(pair, seats)
 }
 
-pub proof fn free_seats_are_open(keep_apart: [Pair], seats: [Seat], seating: Seating) {
+pub proof fn seats_are_admitted(seats: [Seat], seating: Seating) {
+  require are_seats_of(seats, seating)
+  claim rules.keeps_pins(seating.event.pins, seats)
+  claim rules.keeps_reservations(
+    seating.event.guests, seating.event.tables, seating.event.pins, seats,
+  )
+}
+
+pub proof fn free_seats_are_open(keep_apart: [Pair], pins: [Pin], seats: [Seat], seating: Seating) {
   require lists_only(seating.event.rivals, keep_apart, seating.event.roster.ids),
+    pins == seating.event.pins,
     are_seats_of(seats, seating)
   claim every number, guest in seating.event.guests {
     every at, place in seating.event.tables {
-      if rules.could_join(guest, place, keep_apart, seats) and allows(seating.tied_to[number], at) {
+      if rules.could_join(guest, place, keep_apart, pins, seats)
+          and allows(seating.tied_to[number], at) {
         seating.is_open_to(number, at)
       }
     }
@@ -35,7 +45,7 @@ pub proof fn free_seats_are_open(keep_apart: [Pair], seats: [Seat], seating: Sea
   prove every number, guest in seating.event.guests {
     every rival in seating.event.rivals[number] {
       if seating.table_of[rival] is some(at) {
-        not rules.could_join(guest, seating.event.tables[at], keep_apart, seats)
+        not rules.could_join(guest, seating.event.tables[at], keep_apart, pins, seats)
       }
     }
   }

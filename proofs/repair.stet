@@ -4,7 +4,7 @@ part of repair
 
 pub spec fn fits(earlier: Earlier, event: Event) -> Bool {
   rules.have_room(event.tables, event.guests, earlier.seats)
-    and rules.still_suit(event.guests, event.tables, earlier.seats)
+    and rules.still_suit(event.guests, event.tables, event.pins, earlier.seats)
     and rivals_are_apart(earlier.seats, event)
 }
 
@@ -43,9 +43,12 @@ pub spec fn follow_seats(pasts: [Past], seats: [Seat], event: Event) -> Bool {
 }
 
 pub spec fn is_stranded_at(child: Guest, at: Size, seats: [Seat], event: Event) -> Bool {
-  rules.is_stranded(child, event.guests, seats) and at < event.tables.size and every seat in seats {
-    if seat.guest == child.id { seat.table_id == event.tables[at].id }
-  }
+  rules.is_stranded(child, event.guests, seats)
+    and at < event.tables.size
+    and rules.admits(child, event.tables[at], event.pins)
+    and every seat in seats {
+      if seat.guest == child.id { seat.table_id == event.tables[at].id }
+    }
 }
 
 spec fn are_listed(pasts: [Past], earlier: Earlier, event: Event) -> Bool {
@@ -108,6 +111,7 @@ spec fn is_marked(past: Past, guest: Int, listed: [Past], seats: [Seat], event: 
     and listed.size == event.guests.size
     and if listed[guest] is :seated(at)
         and at < event.tables.size
+        and rules.admits(event.guests[guest], event.tables[at], event.pins)
         and event.guests[guest].is_young_child
         and (every adult in event.adults[guest] { listed[adult] != :seated(at) })
         and rules.has_cancellation(event.tables[at].id, event.guests, seats) {
@@ -168,6 +172,7 @@ spec fn may_stay(guest: Int, at: Size, pasts: [Past], event: Event) -> Bool {
     and at < event.tables.size
     and not event.guests[guest].has_cancelled
     and rules.can_use(event.guests[guest], event.tables[at])
+    and rules.admits(event.guests[guest], event.tables[at], event.pins)
     and (every rival in event.rivals[guest] { pasts[rival] != :seated(at) })
     and (not event.guests[guest].is_young_child
       or any adult in event.adults[guest] { pasts[adult] == :seated(at) })
@@ -223,6 +228,32 @@ proof fn counts_fewer(table_of: [Size?], pasts: [Past], at: Size, missing: Int) 
   if pasts.size > 0 {
     counts_fewer(table_of[..pasts.size - 1], pasts[..pasts.size - 1], at, missing)
   }
+}
+
+// Once everyone is settled, only a stranded child's tie can keep a guest from a free seat.
+pub proof fn no_seat_is_wasted(request: Request, seats: [Seat], seating: Seating) {
+  spec event = seating.event
+
+  require event.guests == request.guests(),
+    event.tables == request.tables,
+    event.pins == request.pins
+  require lists_only(event.rivals, request.keep_apart, event.roster.ids),
+    plan.are_seats_of(seats, seating)
+  require every number in 0..seating.table_of.size { seating.is_settled(number) }
+  require every number, guest in event.guests {
+    if seating.is_fixed[number] and seating.table_of[number] is none { guest.has_cancelled }
+  }
+
+  require every number, guest in event.guests {
+    if seating.tied_to[number] is some(at) {
+      is_stranded_at(guest, at, request.earlier.seats, event)
+        and rules.nobody_is_late(event.guests, request.earlier)
+    }
+  }
+
+  claim rules.wastes_no_seat(request, seats)
+
+  plan.free_seats_are_open(request.keep_apart, request.pins, seats, seating)
 }
 
 // Guests who are fixed where they were have the same seats in the new plan.

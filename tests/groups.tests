@@ -1,4 +1,3 @@
-import /plan { Move }
 import /request { Earlier, Guest, Household, Request }
 import /tableplan { arrange }
 import ./samples {
