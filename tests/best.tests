@@ -392,9 +392,18 @@ test "a child gives way to two adults whom they're kept apart from" {
   expect plan.seats == seats_at("t0", ["ana", "ben", "cruz"])
 }
 
-// This test and the next two have every miss that was found in the first 20,000 seeds of each kind.
+// This test and the next two have every miss that was found in the first 20,000 roomy and tangled
+// seeds, and the first 40,000 chosen ones.
 test "where a plan is known to miss the most honored guests, it still seats as many as can be" {
-  request = event_of(each(Sample.roomy(2432), :roomy(4043), :tangled(10239), :tangled(17930)))
+  misses: List<Sample> = [
+    :roomy(2432),
+    :roomy(4043),
+    :tangled(10239),
+    :tangled(17930),
+    :chosen(8451),
+    :chosen(10640),
+  ]
+  request = each(misses.map(sample => event_of(sample)) + [small_family(:chosen(10640))])
   plan = arrange(request)
   expect allowed_seatings(request).all(seats => seats.size <= plan.seats.size)
 }
@@ -402,7 +411,7 @@ test "where a plan is known to miss the most honored guests, it still seats as m
 test "where a repair is known to leave out too many who had a seat, it's only one too many" {
   var shrunk = changes_to(:tangled(18852))
   shrunk.tables[0].capacity /= 2
-  request = if each(true, false) { repair_of(:roomy(3940)) } else { shrunk }
+  request = each(repair_of(:roomy(3940)), repair_of(:chosen(8735)), shrunk)
   kept = count_kept(request, arrange(request).seats)
   expect allowed_seatings(request).all(seats => count_kept(request, seats) <= kept + 1)
 }
@@ -410,7 +419,7 @@ test "where a repair is known to leave out too many who had a seat, it's only on
 test "where a repair is known to move too many, or pass over a waiting guest, no seat is lost" {
   var cramped = changes_to(:tangled(7239))
   _ = cramped.tables.pop()
-  request = if each(true, false) { cramped } else { queue_for(:tangled(15454)) }
+  request = each(cramped, repair_of(:chosen(18686)), queue_for(:tangled(15454)))
   ranks = ranks_of(request)
   counts = head_counts(ranks, arrange(request).seats)
   expect allowed_seatings(request).all(seats => head_counts(ranks, seats) <= counts)
