@@ -9,7 +9,7 @@ You need Stet, Go 1.22 or later, and a C compiler.
     go run ./cmd/hall
     go test ./...
 
-The demo plans a small party, and repairs it after a cancellation and a late reply. To use the library from another Go module, run this there, with the path to hosts/go:
+The demo plans a small party with a court and a reserved head table, and repairs it after a cancellation and a late reply. To use the library from another Go module, run this there, with the path to hosts/go:
 
     go mod edit -require quinceanera@v0.0.0 -replace quinceanera=PATH
 
@@ -26,22 +26,28 @@ import (
 func main() {
 	request := tp.Request{
 		Households: []tp.Household{
-			{ID: "Ruiz", Guests: []tp.Guest{{ID: "Sofía", Honor: tp.Family}}},
+			{ID: "Ruiz", Guests: []tp.Guest{
+				{ID: "Sofía", Honor: tp.Family},
+				{ID: "Nico", Honor: tp.Family},
+			}},
 			{ID: "Garza", Guests: []tp.Guest{
 				{ID: "Rosa", Honor: tp.Godparent},
 				{ID: "Leo", YoungChild: true, Adults: []string{"Rosa"}},
+				{ID: "Ana", Honor: tp.Court},
 			}},
 		},
 		Tables: []tp.Table{
-			{ID: "Head", Capacity: 3},
+			{ID: "Head", Capacity: 6, Reserved: true},
 			{ID: "Lily", Capacity: 8, Position: tp.Position{X: 12, Y: 12}},
 		},
+		Groups: []tp.Group{{ID: "Court", Guests: []string{"Nico", "Ana"}}},
+		Pins:   []tp.Pin{{Guest: "Sofía", Table: "Head"}, {Guest: "Rosa", Table: "Head"}},
 	}
 	plan, err := tp.Arrange(request)
 	if err != nil {
 		log.Fatal(err)
 	}
-	fmt.Println(plan.Seats, plan.Unplaced) // [{Sofía Head} {Rosa Head} {Leo Head}] []
+	fmt.Println(plan.Seats, plan.Unplaced) // [{Sofía Head} {Nico Lily} {Rosa Head} {Leo Head} {Ana Lily}] []
 
 	// To repair a plan, pass it in with the guest list as it now stands.
 	request.Earlier = plan
@@ -49,24 +55,31 @@ func main() {
 	if plan, err = tp.Arrange(request); err != nil {
 		log.Fatal(err)
 	}
-	fmt.Println(plan.Seats[3], plan.Moves, plan.Unplaced) // {Bob Lily} [] []
+	fmt.Println(plan.Seats[5], plan.Moves, plan.Unplaced) // {Bob Lily} [] []
 }
 ```
 hosts/go/tableplan/types.go describes every field. Always look at `Unplaced`, which says who has no seat and why.
+
+## Groups, pins and reserved tables
+- A **group** seats guests from any households together, such as the court or the cousins. For its members, it takes the place of their household. `SplitGroups` lists any that sit at several tables.
+- A **pin** is a rule: the guest sits at that table or is unplaced. Their household or group is kept with them by the aims below, so one pin is usually enough to choose its table.
+- A **reserved** table is only for the guests who are pinned to it, and the young children who name them. The family needs pins too. Its other seats stay empty even if guests are unplaced.
+
+Pass them in again with each repair. A pin or a reservation that forbids an earlier seat calls for a repair, so lifting a guest's pin to a reserved table takes that seat from them. No other change to the three moves anyone by itself.
 
 ## How it chooses
 Within the rules below, it aims for these, in this order. No amount of a later aim makes up for an earlier one. "The family" is the guests with the family's honor.
 1. Those who had a seat in the earlier plan have one: as many of the family as can be, and then as many guests.
 2. The rest are seated: again as many of the family as can be, and then as many guests.
-3. If seats are short, the more honored get them, and at the same honor young children come before adults.
-4. The family has the head table, which is the nearest to the place of honor, or any of the nearest in a tie. A first plan seats the households that have family in them there, if they can all sit there. A repair never moves one of the family from it to spare other households a split or a move, and moves nobody just for honor.
-5. Households stay whole, and few guests move. It will move three guests to avoid a split, but not four.
+3. If seats are short, pinned guests get them, and then the more honored. At the same honor, young children come before adults.
+4. The family has the head table, which is the nearest to the place of honor, or any of the nearest in a tie. A first plan seats the households that have family in them there, if they can all sit there, not counting anyone who is in a group or pinned away from it. A repair never moves one of the family from it to spare a group or other households a split or a move, and moves nobody just for honor.
+5. Households and groups stay whole, and few guests move. It will move three guests to avoid a split, but not four.
 6. A guest whom the earlier plan listed as unplaced gets a seat before a late reply.
 7. The honored sit near the family, wishes are granted, guests sit away from the speakers, and tablemates share a language. costs.stet has the weights.
 
-A young child is *stranded* if they have no named adult left at their earlier table, and anyone seated there has just cancelled. A request can't show whom a child used to name, so a child who names a new adult while a tablemate cancels is taken as stranded too. With no other change, that child is unplaced rather than moved. No seat at another table is held for them, so a waiting guest may get it before the next call.
+A young child is *stranded* if they have no named adult left at their earlier table, and anyone seated there has just cancelled, unless they're now pinned to another table. A request can't show whom a child used to name, so a child who names a new adult while a tablemate cancels is taken as stranded too. With no other change, that child is unplaced rather than moved. No seat at another table is held for them, so a waiting guest may get it before the next call.
 
-The same request always gets the same plan. Two hundred guests take a second or two, and two thousand about ten. It can take two or three times as long when another household wants the head table, or the family outgrows it.
+The same request always gets the same plan. Two hundred guests take a second or two, and two thousand about ten. It can take two or three times as long when a group or another household wants the head table, others are pinned to it, or the family outgrows it.
 
 ## What's proved
 These are about the Stet library, and each call of it that ends without an internal error.
@@ -79,22 +92,24 @@ For every plan:
 - A seated young child shares a table with one of their named adults.
 - Two people who are to be kept apart never share a table.
 - Every seat is at one of the hall's tables, which meets its guest's access needs.
+- A pinned guest is never seated at any other table.
+- Nobody sits at a reserved table but guests who are pinned there, and young children beside a named adult who is.
 - Nobody is left unplaced while there's a free seat that these rules would let them take. The one exception is that, with no late reply, a stranded child may be denied a seat at a table other than their earlier one.
 - The unmet wishes are exactly those that the seats don't grant, in order, leaving out any that name a guest who has cancelled.
 - The moves are exactly the earlier seats that guests who are still coming no longer have, in order. Each gives the guest's new table, or says that they have none.
 
 For a repair in which the earlier seats of those who are still coming keep the rules, except that a stranded child has no adult:
 - A late reply costs nobody their seat. Each of those guests but a stranded child has one, though perhaps at another table. This is checked on every call, and if the search fails the check, it's run again with those guests fixed in their seats.
-- A cancellation alone never moves anyone else. With no late reply, each of those guests has the same seat, except that a stranded child may have none. That holds whether those who cancelled are marked or deleted, and whether or not a child still names them. It's proved to apply whenever a plan is passed back with no other change.
+- A cancellation alone never moves anyone else. With no late reply, each of those guests has the same seat, except that a stranded child may have none. That holds whether those who cancelled are marked or deleted, and whether or not a child still names them. It's proved to apply whenever a plan is passed back with no other change, except to the groups or to the pins of those who aren't coming.
 
 rules.stet, faults.stet and proved.stet have the exact statements.
 
 ## What's only tested
 - That a call ends, and without an internal error. Indexes, sums and the search's own bookkeeping are checked as it runs, and Go gets an error if such a check fails.
-- Who keeps a seat when some earlier seats have become impossible, as when a table is taken away or two guests fall out.
+- Who keeps a seat when some earlier seats have become impossible, as when a table is taken away or reserved, a guest is pinned elsewhere, or two guests fall out.
 - That a stranded child gets a seat before any guest who had none.
 - That the family comes first for a seat, gets the head table in a first plan, and keeps it in a repair.
-- That a guest who was waiting comes before a late reply.
-- How good the plan is, and how few guests a repair moves. The search is tried on two hundred guests in two hundred seats, and compared with every possible seating of some 600 events of two to eight guests at one to four tables. It doesn't always find the best. Of 40,000 such events, it seated as many of the family, and then as many guests, as can be in all, but not the most honored in four. In repairs of those events, it twice left out one more of the earlier guests than it had to, once passed over a waiting guest, and once moved more guests than it had to. tests/best.tests has those eight. With two hundred guests, a repair now and then moves a few more than it has to.
-- The list of split households, and the reasons for being unplaced.
+- That a guest who was waiting comes before a late reply, and a pinned guest before the more honored.
+- How good the plan is, such as whether households and groups stay whole, and how few guests a repair moves. The search is tried on two hundred guests in two hundred seats, and compared with every possible seating of some 900 events of two to eight guests at one to four tables. It doesn't always find the best. Of 40,000 such events with no groups, pins or reservations, it seated as many of the family, and then as many guests, as can be in all, but not the most honored in four. In repairs of those events, it twice left out one more of the earlier guests than it had to, once passed over a waiting guest, and once moved more guests than it had to. In 40,000 more that were given those at random, it missed the most honored three times, once left out one more of the earlier guests than it had to, and once moved too many. tests/best.tests has those thirteen. With two hundred guests, a repair now and then moves a few more than it has to.
+- The lists of split households and groups, and the reasons for being unplaced.
 - The Go package, which copies the request in and the plan out.

@@ -1,4 +1,5 @@
-// Hall plans a small quinceañera, and then repairs the plan after a cancellation and a late reply.
+// Hall plans a small quinceañera with a court and a reserved head table, and then repairs the plan
+// after a cancellation and a late reply.
 package main
 
 import (
@@ -28,6 +29,7 @@ func party() tp.Request {
 				{ID: "Sofía", Honor: tp.Family},
 				{ID: "Elena", Honor: tp.Family},
 				{ID: "Marco", Honor: tp.Family},
+				{ID: "Diego", Honor: tp.Family},
 			}},
 			{ID: "Abuela", Guests: []tp.Guest{
 				{ID: "Abuela", Honor: tp.Grandparent, Languages: spanish, Needs: []string{"wheelchair"}},
@@ -37,24 +39,30 @@ func party() tp.Request {
 				{ID: "Hugo", Honor: tp.Godparent},
 				{ID: "Leo", YoungChild: true, Adults: []string{"Rosa", "Hugo"}},
 			}},
-			{ID: "Treviño", Guests: []tp.Guest{{ID: "Raúl", Languages: spanish}, {ID: "Dani"}}},
+			{ID: "Treviño", Guests: []tp.Guest{{ID: "Raúl", Languages: spanish}, {ID: "Dani", Honor: tp.Court}}},
 			{ID: "Miller", Guests: []tp.Guest{{ID: "Bob", Languages: english}, {ID: "Sue", Languages: english}}},
 			{ID: "Paloma", Guests: []tp.Guest{{ID: "Paloma", Honor: tp.Court}}},
 			{ID: "Chuy", Guests: []tp.Guest{{ID: "Chuy", Languages: spanish}}},
 		},
 		Tables: []tp.Table{
-			{ID: "Head", Capacity: 4, Position: tp.Position{X: 0, Y: 0}, Access: []string{"wheelchair"}},
+			{ID: "Head", Capacity: 5, Position: tp.Position{X: 0, Y: 0}, Access: []string{"wheelchair"}, Reserved: true},
 			{ID: "Rose", Capacity: 4, Position: tp.Position{X: -10, Y: 12}},
 			{ID: "Lily", Capacity: 4, Position: tp.Position{X: 12, Y: 12}},
 			{ID: "Iris", Capacity: 4, Position: tp.Position{X: 0, Y: 30}},
 		},
 		Speakers: []tp.Position{{X: 20, Y: 30}},
 		Wishes: []tp.Wish{
-			{Kind: tp.Together, Guest: "Dani", Other: "Paloma"},
 			{Kind: tp.Together, Guest: "Chuy", Other: "Sofía"},
 			{Kind: tp.AwayFromSpeakers, Guest: "Leo", Distance: 25},
 		},
 		KeepApart: []tp.Pair{{First: "Raúl", Second: "Chuy"}},
+		Groups:    []tp.Group{{ID: "Court", Guests: []string{"Diego", "Dani", "Paloma"}}},
+		Pins: []tp.Pin{
+			{Guest: "Sofía", Table: "Head"},
+			{Guest: "Elena", Table: "Head"},
+			{Guest: "Marco", Table: "Head"},
+			{Guest: "Abuela", Table: "Head"},
+		},
 	}
 }
 

@@ -6,19 +6,19 @@ func Example() {
 	// The first plan
 	//   Head: Sofía, Elena, Marco, Abuela
 	//   Rose: Rosa, Hugo, Leo, Chuy
-	//   Lily: Raúl, Dani, Paloma
+	//   Lily: Diego, Raúl, Dani, Paloma
 	//   Iris: Bob, Sue
 	//   Unmet: Chuy with Sofía
 	// Sue cancels
 	//   Head: Sofía, Elena, Marco, Abuela
 	//   Rose: Rosa, Hugo, Leo, Chuy
-	//   Lily: Raúl, Dani, Paloma
+	//   Lily: Diego, Raúl, Dani, Paloma
 	//   Iris: Bob
 	//   Unmet: Chuy with Sofía
 	// Nico Garza replies late
 	//   Head: Sofía, Elena, Marco, Abuela
 	//   Rose: Rosa, Hugo, Leo, Nico
-	//   Lily: Raúl, Dani, Paloma
+	//   Lily: Diego, Raúl, Dani, Paloma
 	//   Iris: Bob, Chuy
 	//   Moved: Chuy, from Rose to Iris
 	//   Unmet: Chuy with Sofía
