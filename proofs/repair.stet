@@ -149,6 +149,16 @@ proof fn marking_follows_seats(pasts: [Past], listed: [Past], earlier: Earlier, 
   require fits(earlier, event), are_listed(listed, earlier, event), pasts.size == listed.size
   require every guest, past in pasts { is_marked(past, guest, listed, earlier.seats, event) }
   claim follow_seats(pasts, earlier.seats, event)
+
+  // Without these, the claim takes a long search.
+  prove every past in listed { past != :table_removed }
+  prove every number, guest in event.guests {
+    every seat in earlier.seats {
+      if seat.guest == guest.id and pasts[number] is :stranded(_) {
+        not rules.has_adult_left(guest, seat, event.guests, earlier.seats)
+      }
+    }
+  }
 }
 
 // The rules let everyone who was seated stay.
