@@ -1,8 +1,8 @@
 # Notes
 
 ## Open questions
-- Lifting a pin is to move nobody, but only pinned guests may sit at a reserved table. For now the reservation wins: a guest whose pin to a reserved table is lifted has to leave it, and that calls for a repair.
-- May one of the family who had the head table leave it to keep their group whole? For now they stay, and the group is split.
+- Should a minimum that's raised in the same call as a cancellation be mended at once? A request can't show that a minimum has changed, so that call looks like a cancellation alone. For now rule 6 wins: nobody moves, and the hall passes the new plan back to have it mended.
+- May others move for a waiting guest when a plan is passed back to be mended? For now they may, since the earlier aims come first, but only if some thin table can be mended.
 
 ## Rules that must always hold
 1. Everyone who is coming has one seat or is listed as unplaced, never both, and nobody else is listed.
@@ -16,11 +16,14 @@
 9. The family never gives up the head table just to keep another household or a group whole, or to save it a move.
 10. A pinned guest is never seated at any other table, in a first plan or a repair.
 11. Nobody sits at a reserved table but guests pinned there and their young children.
+12. The plan lists exactly the tables that are thin, in the request's order.
+13. A request with no minimums gets the plan that it got before there were minimums, about as fast.
 
 ## Other rules
 - The search may now and then miss the best plan by README.md's order of aims. That's good enough, so it needn't be exact.
 - A guest who is coming, and whom the earlier plan neither seats nor lists as unplaced, is a late reply.
-- With no late reply, and no earlier seat that has become impossible, nobody moves. Guests who were unplaced only get seats that are free. To let others move for one of them, drop them from the earlier plan's unplaced list.
+- With no late reply, no earlier seat that has become impossible, and no thin table to mend, nobody moves. Guests who were unplaced only get seats that are free. To let others move for one of them, drop them from the earlier plan's unplaced list.
+- A table that's thin in the earlier plan, by today's minimums, calls for a repair if mending it is worth the moves and splits, however it came to be thin. It doesn't if waiting guests can mend it from free seats, or if anyone whom that plan seats or lists as unplaced has cancelled. It's a repair like any other, so seating a waiting guest comes first, even if the table then stays thin.
 - If a late reply comes in the same call as a cancellation, a stranded child may be moved to another of their adults at once. They get a seat before any guest who had none. It's at the cost of one who had only if the child is family and some earlier seats have become impossible.
 - A young child with no named adult left at their earlier table is *stranded* if anyone seated there has just cancelled. If nobody there has, the child has changed adults, and that calls for a repair.
 - A child who is now pinned to another table isn't stranded, and has to move like anyone else. One at a reserved table is stranded as at any other, whether or not the adult who cancelled is still pinned.
@@ -29,6 +32,7 @@
 - The family's households *fit* at the head table if the rules let each sit whole at one, along with any adult that a child needs. If they don't, or other guests' seats keep them from it, nearness is only a preference, and a large household may get the head table.
 - In a repair, those of them who have no seat get the head table's free seats ahead of other households, if the family's households then all sit there, no guest is moved from a seat that they could keep, and no waiting guest is left out for it.
 - One of the family who had the head table leaves it only for a rule, for someone's seat, or to keep a household of the family whole that can't be whole there. A move between two head tables in a tie isn't leaving it.
+- If the family's households would all sit at the head table with no minimums, they sit there with them, even if it or another table is then thin.
 - A repair moves nobody just for a wish, an honor or a language, and nobody to reunite a household that the earlier plan split. Those who have to move anyway rejoin their household if there's room. To have everything weighed again, leave out the earlier plan.
 - If seats are short, a household may be seated in part, even an adult without their child.
 - A wish never splits a household.
@@ -37,8 +41,9 @@
 - At a reserved table, the family needs pins too. A pinned guest's young children are those who name them, from any household. Its other seats stay empty even if guests are unplaced, whoever cancels.
 - Whether a household has family in it, fits at the head table and is whole there is judged without anyone who is in a group or pinned away from it. A young child still counts, even if their only adult is pinned away.
 - In a tie, a household that has someone pinned to one head table, and can't be whole there, still fits if the rest of it can share another.
-- In a first plan, a group has no claim on the head table beyond the usual preferences, even with family in it. In a repair, one of the family who had it doesn't leave it for their group.
-- A pin or a reservation that forbids an earlier seat makes that seat impossible. Otherwise, adding or lifting one moves nobody by itself, and nor does changing groups. A group that the earlier plan had at several tables is like a household that it split.
+- In a first plan, a group has no claim on the head table beyond the usual preferences, even with family in it.
+- One of the family who had the head table doesn't leave it for their group, which is split instead.
+- A pin or a reservation that forbids an earlier seat makes that seat impossible. So a guest whose pin to a reserved table is lifted leaves it, unless they may stay as a pinned guest's young child. Otherwise, adding or lifting one moves nobody by itself, and nor does changing groups, though either may let a thin table be mended. A group that the earlier plan had at several tables is like a household that it split.
 - A guest marked as cancelled may be named in a pin or a group, to no effect. That pin or group is still checked like any other.
 - Of the reasons for being unplaced, "adult cancelled" comes first. Otherwise a pinned guest gets the reason that they'd get if only their table, and those seated at it, were looked at. One with no pin gets "reserved" if some free seat is denied them by a reservation alone, and otherwise the reason that they'd get if no table were reserved.
 - A wish of an unplaced guest is unmet. One that names a guest who has cancelled isn't reported.
@@ -46,4 +51,5 @@
 - A request is refused if an id is empty or repeated, or if a wish, a pair or a child names an unknown guest. The earlier plan may name guests and tables that are gone, but mustn't list a guest twice or with an empty id.
 - It's also refused if a pair names one guest twice, a young child is named as an adult, or a guest names adults without being marked as a young child. A young child who names no adult is just unplaced.
 - It's also refused if a group's id is empty or repeated among groups, a group or a pin names an unknown guest, a pin names an unknown table, or a guest is listed twice in groups or pinned twice. An empty group is fine, and so are pins that can't all be met.
+- It's also refused if a table's minimum is negative or above its capacity.
 - The Go package also refuses text that isn't UTF-8, a capacity that's negative or over 2^56, and an unknown honor or kind of wish.
