@@ -108,6 +108,7 @@ pub fn Event.new(request: Request) -> Event {
   roster = Roster(guests.map(guest => guest.id), :duplicate_guest)
   _ = Roster(request.households.map(household => household.id), :duplicate_household)
   table_roster = Roster(request.tables.map(each => each.id), :duplicate_table)
+  check_minimums(request.tables)
 
   var adults = List<List<Size>>()
   for guest in guests { adults.push(named_adults(guest, guests, roster)) }
@@ -156,6 +157,17 @@ pub fn Event.admits(self, guest: Size, at: Size) -> Bool {
 
   if @pinned_to[guest] is some(own) { return own == at }
   not @tables[at].is_reserved or @guests[guest].is_young_child
+}
+
+fn check_minimums(tables: [Table]) {
+  claim if succeeds { faults.are_sound_minimums(tables) }
+  claim if fails problem { faults.is_of_minimums(problem, tables) }
+
+  for place in tables {
+    if place.minimum < 0 or place.minimum > place.capacity {
+      fail Problem { fault: :bad_minimum, id: place.id }
+    }
+  }
 }
 
 fn number_pins(

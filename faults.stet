@@ -14,10 +14,15 @@ pub spec fn has_sound_event(request: Request) -> Bool {
   are_sound_ids(guests.map(guest => guest.id))
     and are_sound_ids(request.households.map(household => household.id))
     and are_sound_ids(request.tables.map(place => place.id))
+    and are_sound_minimums(request.tables)
     and are_sound_groups(request.groups, guests)
     and are_sound_pins(request.pins, guests, request.tables)
     and (every guest in guests { names_sound_adults(guest, guests) })
     and every pair in request.keep_apart { is_sound_pair(pair, guests) }
+}
+
+pub spec fn are_sound_minimums(tables: [Table]) -> Bool {
+  every place in tables { 0 <= place.minimum <= place.capacity }
 }
 
 pub spec fn are_sound_groups(groups: [Group], guests: [Guest]) -> Bool {
@@ -70,6 +75,7 @@ pub spec fn is_of_event(problem: Problem, request: Request) -> Bool {
   is_of_ids(problem, guests.map(guest => guest.id), :duplicate_guest)
     or is_of_ids(problem, request.households.map(household => household.id), :duplicate_household)
     or is_of_ids(problem, request.tables.map(place => place.id), :duplicate_table)
+    or is_of_minimums(problem, request.tables)
     or is_of_groups(problem, request.groups, guests)
     or is_of_pins(problem, request.pins, guests, request.tables)
     or (any guest in guests { is_of_adults(problem, guest, guests) })
@@ -81,6 +87,12 @@ pub spec fn is_of_ids(problem: Problem, ids: [Text], if_repeated: Fault) -> Bool
     id == problem.id
       and ((problem.fault == :empty_id and id.is_empty())
         or (problem.fault == if_repeated and any before in 0..at { ids[before] == id }))
+  }
+}
+
+pub spec fn is_of_minimums(problem: Problem, tables: [Table]) -> Bool {
+  problem.fault == :bad_minimum and any place in tables {
+    place.id == problem.id and not (0 <= place.minimum <= place.capacity)
   }
 }
 

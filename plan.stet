@@ -19,6 +19,8 @@ pub data Plan {
   split_households: List<Text>,
   // The groups that sit at more than one table.
   split_groups: List<Text>,
+  // The tables at which someone sits, but fewer guests than their minimum.
+  thin_tables: List<Text>,
 }
 
 // `to` is none if the guest is now unplaced.
@@ -176,4 +178,13 @@ pub fn splits_of(ids: [Text], first: Size, seating: Seating) -> List<Text> {
   }
 
   split
+}
+
+pub fn thin_tables_of(seating: Seating) -> List<Text> {
+  var thin = List<Text>()
+  for at, place in seating.event.tables {
+    if seating.is_thin(at) { thin.push(place.id) }
+  }
+
+  thin
 }

@@ -55,7 +55,11 @@ pub data Table {
   access: List<Text> = [],
   // Only the guests who are pinned here, and their young children, may sit here.
   is_reserved: Bool = false,
+  // The table is thin if someone sits here, but fewer guests than this. From 0 to the capacity.
+  minimum: Int = 0,
 }
+
+pub fn Table.is_thin_with(self, guest_count: Int) -> Bool { 0 < guest_count < @minimum }
 
 // A point on the floor, in any one unit, such as feet.
 pub data Position { x: i32 = 0, y: i32 = 0 }
@@ -136,6 +140,7 @@ pub table Fault       | explanation: Str {
   grouped_twice       | "a guest is listed twice in groups"
   unknown_table       | "no table has this id"
   pinned_twice        | "a guest is pinned twice"
+  bad_minimum         | "a table's minimum is negative or above its capacity"
 }
 
 export fn explain(fault: Fault) -> Str { fault.explanation }

@@ -79,6 +79,8 @@ pub fn Seating.is_waiting(self, guest: Size) -> Bool {
 
 pub fn Seating.has_room(self, at: Size) -> Bool { @taken[at] < @event.tables[at].capacity }
 
+pub fn Seating.is_thin(self, at: Size) -> Bool { @event.tables[at].is_thin_with(@taken[at]) }
+
 // Says whether the guest's access needs are met there, and a young child would have an adult.
 pub fn Seating.suits(self, guest: Size, at: Size) -> Bool {
   @event.meets_needs(guest, at)

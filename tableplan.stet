@@ -3,7 +3,7 @@
 import ./costs { Costs }
 import ./event { Event }
 import ./faults
-import ./plan { Plan, moves_of, seats_of, splits_of, unplaced_of }
+import ./plan { Plan, moves_of, seats_of, splits_of, thin_tables_of, unplaced_of }
 import ./repair { read_pasts, rearrange, restore, seats_all_who_had_one }
 import ./request { Problem, Request }
 import ./rules
@@ -101,5 +101,6 @@ export fn arrange(request: Request) -> Plan fails Problem {
     unmet_wishes: unmet_wishes(wishes, seating),
     split_households: splits_of(request.households.map(household => household.id), 0, seating),
     split_groups: splits_of(request.groups.map(group => group.id), event.household_count, seating),
+    thin_tables: thin_tables_of(seating),
   }
 }

@@ -41,6 +41,7 @@ pub fn expect_rules(request: Request, plan: Plan) {
   expect is_allowed(request, plan.seats)
   expect plan.split_households == split_ids(ungrouped_households(request), plan.seats)
   expect plan.split_groups == split_ids(groups_as_households(request), plan.seats)
+  expect plan.thin_tables == thin_ids(request, plan.seats)
 
   for left_out in plan.unplaced {
     if left_out.reason == :adult_cancelled {
@@ -78,6 +79,15 @@ fn split_ids(households: [Household], seats: [Seat]) -> List<Text> {
   })
 
   split.map(household => household.id)
+}
+
+pub fn thin_ids(request: Request, seats: [Seat]) -> List<Text> {
+  thin = request.tables.filter(place => {
+    company = seats.filter(seat => seat.table_id == place.id)
+    not company.is_empty() and company.size < place.minimum
+  })
+
+  thin.map(place => place.id)
 }
 
 fn reason_for(request: Request, seats: [Seat], id: Str) -> Reason {

@@ -102,3 +102,12 @@ pub fn with_choices(take request: Request, edit rng: Rng) -> Request {
 
   request
 }
+
+// Replaces the minimums. They often can't all be met.
+pub fn with_random_minimums(take request: Request, edit rng: Rng) -> Request {
+  for edit place in request.tables {
+    place.minimum = max(rng.below(place.capacity + 1), rng.below(place.capacity + 1))
+  }
+
+  request
+}

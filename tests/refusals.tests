@@ -73,7 +73,10 @@ test "a sound request gets a plan in any hall at all" (seed: u32, hall: Request)
   var rng = random.new(seed)
   var request = random_event(edit rng, rng.below(8), 0)
   (request.place_of_honor, request.speakers) = (hall.place_of_honor, hall.speakers)
-  for number, place in hall.tables { request.tables.push(Table { ..place, id: "t{number}" }) }
+  for number, place in hall.tables {
+    minimum = place.minimum.floor_mod(place.capacity + 1)
+    request.tables.push(Table { ..place, id: "t{number}", minimum })
+  }
 
   expect_rules(request, arrange(request))
 }
@@ -111,6 +114,15 @@ test "a pin names a known guest and table, and nobody has two, even if they've c
   expect_refusal(Request { ..request, pins: twice }, :pinned_twice, "raul")
   expect_refusal(Request { ..request, pins: pins_to("t0", ["Raul"]) }, :unknown_guest, "Raul")
   expect_refusal(Request { ..request, pins: pins_to("Tulip", ["raul"]) }, :unknown_table, "Tulip")
+}
+
+test "a minimum is from zero to the table's capacity" {
+  var request = Request { ..valid(), tables: row([4]) + [Table { id: "Lily", capacity: 4 }] }
+  request.tables[1].minimum = each(5, -1, Int.max_value(), Int.min_value())
+  expect_refusal(request, :bad_minimum, "Lily")
+
+  request.tables[1].minimum = 4
+  _ = arrange(request)
 }
 
 test "a problem's message names the id" {

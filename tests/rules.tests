@@ -3,7 +3,7 @@ import /plan { Unplaced }
 import /request { Guest, Request, Table }
 import /tableplan { arrange }
 import ./model { expect_rules, is_allowed }
-import ./random_events { random_event, tangled_event, with_choices }
+import ./random_events { random_event, tangled_event, with_choices, with_random_minimums }
 import ./samples { adult, as_earlier, child, home, pair, pins_to, row, seats_at, single, table_of }
 
 test "every plan keeps the rules" (seed: u32) {
@@ -23,6 +23,18 @@ test "so does every plan and repair as the groups, pins and reservations change"
   var request = random_event(edit rng, rng.below(16), rng.below(5))
   for _ in 0..2 {
     request = with_choices(request, edit rng)
+    plan = arrange(request)
+    expect_rules(request, plan)
+    request.earlier = as_earlier(plan)
+  }
+}
+
+test "so does every plan and repair as the minimums change" (seed: u32) {
+  var rng = random.new(seed)
+  var request = random_event(edit rng, rng.below(16), rng.below(5))
+  if seed % 2 == 1 { request = with_choices(request, edit rng) }
+  for _ in 0..2 {
+    request = with_random_minimums(request, edit rng)
     plan = arrange(request)
     expect_rules(request, plan)
     request.earlier = as_earlier(plan)
