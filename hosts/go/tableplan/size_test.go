@@ -89,6 +89,16 @@ func arrangeAndCheck(t *testing.T, request Request) (*Plan, map[string]Table) {
 		listed[each.Guest]++
 	}
 
+	var thin []string
+	for _, table := range request.Tables {
+		if taken[table.ID] > 0 && taken[table.ID] < table.Minimum {
+			thin = append(thin, table.ID)
+		}
+	}
+	if !slices.Equal(plan.ThinTables, thin) {
+		t.Errorf("%v are listed as thin, but %v are", plan.ThinTables, thin)
+	}
+
 	pinnedTo := map[string]string{}
 	for _, pin := range request.Pins {
 		pinnedTo[pin.Guest] = pin.Table

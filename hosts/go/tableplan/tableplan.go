@@ -153,6 +153,7 @@ func (a *arena) table(t Table) C.tableplan_Table {
 		position:    position(t.Position),
 		access:      a.texts(t.Access),
 		is_reserved: C.bool(t.Reserved),
+		minimum:     C.int64_t(t.Minimum),
 	}
 }
 
@@ -230,6 +231,9 @@ func readPlan(p *C.tableplan_Plan, wishes []Wish) *Plan {
 	}
 	for _, id := range unsafe.Slice(p.split_groups.data, p.split_groups.size) {
 		plan.SplitGroups = append(plan.SplitGroups, readText(id))
+	}
+	for _, id := range unsafe.Slice(p.thin_tables.data, p.thin_tables.size) {
+		plan.ThinTables = append(plan.ThinTables, readText(id))
 	}
 	return &plan
 }

@@ -61,6 +61,7 @@ type Table struct {
 	Position Position
 	Access   []string // The needs that it meets, in the hall's own words, such as "wheelchair".
 	Reserved bool     // Only the guests who are pinned here, and their young children, may sit here.
+	Minimum  int      // The table is thin if someone sits here, but fewer than this. From 0 to Capacity.
 }
 
 // Position is a point on the floor, in any one unit, such as feet.
@@ -94,6 +95,7 @@ type Plan struct {
 	UnmetWishes     []Wish   // A wish that names a guest who has cancelled is left out.
 	SplitHouseholds []string // Those that sit at more than one table, not counting anyone in a group.
 	SplitGroups     []string // Those that sit at more than one table.
+	ThinTables      []string // Those at which someone sits, but fewer guests than their Minimum.
 }
 
 // Seat says which table a guest is at.
