@@ -13,7 +13,7 @@ pub data Cost {
   off_head: Int = 0,
   // New splits of the cores that are to be kept whole ahead of the others.
   family_splits: Int = 0,
-  // Split units, and guests who are moved.
+  // Split units, thin tables, and guests who are moved.
   upheaval: Int = 0,
   // Guests whom the earlier plan listed as unplaced, and who still are.
   still_waiting: Int = 0,
@@ -52,8 +52,9 @@ pub fn SeatCost.add(edit self, other: SeatCost, times: Int) {
   @standing += times * other.standing
 }
 
-// A split is worth three moves and not four.
+// A split is worth three moves and not four, and a thin table two and not three.
 const split_cost = 3_500_000
+const thin_cost = 2_500_000
 const move_cost = 1_000_000
 
 // A split that the earlier plan had too isn't worth a move. But guests who have to move anyway
@@ -117,6 +118,8 @@ pub type Costs {
   pub readonly is_due_head: List<Bool>,
   // The households whose cores are to be kept whole ahead of the others. At first, there are none.
   is_kept_whole: List<Bool>,
+  // At first, a thin table costs nothing.
+  weighs_minimums: Bool = false,
   // For each table, from 0 to 100.
   remoteness: List<Int>,
   loudness: List<Int>,
@@ -217,6 +220,8 @@ pub fn Costs.with_nobody_due_seat(take self) -> Costs {
   Costs { ..self, of_no_seat: List.filled(@pasts.size, SeatCost {}) }
 }
 
+pub fn Costs.with_minimums(take self) -> Costs { Costs { ..self, weighs_minimums: true } }
+
 pub fn Costs.with_households_kept_whole(take self, households: [Size]) -> Costs {
   for household in households { @is_kept_whole[household] = true }
   self
@@ -306,6 +311,10 @@ pub fn Costs.is_move(self, guest: Size, at: Size) -> Bool {
 }
 
 pub fn Costs.of_move(self, guest: Size, at: Size) -> Int { Int(@is_move(guest, at)) * move_cost }
+
+pub fn Costs.of_headcount(self, at: Size, guest_count: Int) -> Int {
+  if @weighs_minimums and @event.tables[at].is_thin_with(guest_count) { thin_cost } else { 0 }
+}
 
 // Returns how the preferences change when a waiting guest joins the company at a table.
 pub fn Costs.of_joining(self, guest: Size, at: Size, company: [Size]) -> Int {

@@ -122,6 +122,9 @@ fn Draft.account(edit self, guest: Size, at: Size, sign: Int) {
   @cost.upheaval += @costs.of_spread(unit, after) - @costs.of_spread(unit, before)
   if @costs.is_in_core[guest] { @account_for_core(unit, at, sign) }
 
+  others = @company[at].size
+  @cost.upheaval += sign * (@costs.of_headcount(at, others + 1) - @costs.of_headcount(at, others))
+
   @cost.seats.add(@costs.of_no_seat[guest], -sign)
   @cost.off_head -= sign * Int(@costs.is_due_head[guest] and @costs.is_head[at])
   @cost.upheaval += sign * @costs.of_move(guest, at)

@@ -12,7 +12,8 @@ import ./seating { Seating }
 pub fn search_from(take restored: Seating, take costs: Costs) -> Seating {
   claim keeps_limits(result, old restored)
 
-  bring_family_to_head(keep_family_at_head(restored, costs), restored, costs)
+  plan = bring_family_to_head(keep_family_at_head(restored, costs), restored, costs)
+  avoid_thin_tables(plan, restored, costs)
 }
 
 pub spec fn keeps_limits(seating: Seating, start: Seating) -> Bool {
@@ -80,12 +81,39 @@ fn bring_family_to_head(take plan: Seating, take restored: Seating, take costs: 
 
   // Other guests' seats may keep some of them away.
   brought = improve(start, due)
-  has_head = households.all(household => {
-    seated = due.cores[household].filter(guest => brought.table_of[guest] is not none)
-    sit_at_head(seated, brought, due)
-  })
-
+  has_head = have_head(households, brought, due)
   if has_head and is_harmless(brought, plan, restored, due) { brought } else { plan }
+}
+
+// Searches on from a plan that was made with no regard for minimums. That plan has settled whether
+// the family's households are due the head table, so no thin table can draw them from it.
+fn avoid_thin_tables(take plan: Seating, take restored: Seating, take costs: Costs) -> Seating {
+  proved require keeps_limits(plan, restored)
+  claim keeps_limits(result, old restored)
+
+  if plan.thin_tables().is_empty() { return plan }
+
+  households = households_with(costs, costs.is_in_core)
+  if have_head(households, plan, costs) and not has_move_at_head(plan, restored, costs) {
+    costs = costs.with_households_due_head(households)
+  }
+
+  for guest, was_fixed in restored.is_fixed {
+    if not was_fixed { plan.unfix(guest) }
+  }
+
+  keep_family_at_head(plan, costs.with_minimums())
+}
+
+// Says whether someone who could keep their earlier seat has moved to a head table, or from one.
+fn has_move_at_head(plan: Seating, restored: Seating, costs: Costs) -> Bool {
+  for guest, place in plan.table_of {
+    if restored.table_of[guest] is some(from) and place is some(to) and from != to {
+      if costs.is_head[from] or costs.is_head[to] { return true }
+    }
+  }
+
+  false
 }
 
 // Says whether the households could have the head table's free seats, if nobody else wanted one.
@@ -143,6 +171,14 @@ fn count_upset(households: [Size], draft: Draft) -> Int {
   households.count(household => {
     draft.new_core_splits(household) > 0
       or draft.costs.cores[household].any(guest => draft.is_off_head(guest))
+  })
+}
+
+// Says whether the households sit at the head table, apart from any of them who have no seat.
+fn have_head(households: [Size], seating: Seating, costs: Costs) -> Bool {
+  households.all(household => {
+    seated = costs.cores[household].filter(guest => seating.table_of[guest] is not none)
+    sit_at_head(seated, seating, costs)
   })
 }
 

@@ -81,6 +81,10 @@ pub fn Seating.has_room(self, at: Size) -> Bool { @taken[at] < @event.tables[at]
 
 pub fn Seating.is_thin(self, at: Size) -> Bool { @event.tables[at].is_thin_with(@taken[at]) }
 
+pub fn Seating.thin_tables(self) -> List<Size> {
+  List.filled_by(@taken.size, at => Size(at)).filter(at => @is_thin(at))
+}
+
 // Says whether the guest's access needs are met there, and a young child would have an adult.
 pub fn Seating.suits(self, guest: Size, at: Size) -> Bool {
   @event.meets_needs(guest, at)
@@ -133,6 +137,12 @@ fn Seating.depends_on(self, child: Size, adult: Size, at: Size) -> Bool {
 pub fn Seating.fix(edit self, guest: Size) {
   @is_fixed[guest] = true
   @fixed_at = proof_only(@table_of)
+}
+
+pub fn Seating.unfix(edit self, guest: Size) {
+  require not @event.guests[guest].has_cancelled
+
+  @is_fixed[guest] = false
 }
 
 // From now on, this guest either sits at this table or has no seat.

@@ -6,18 +6,20 @@ import /repair { Past }
 import /request { Seat }
 import /seating { Seating }
 import /wishes { number_wishes }
-import ./random_events { random_event, with_choices }
+import ./random_events { random_event, with_choices, with_random_minimums }
 
 test "a draft's cost depends only on who sits where, and undoing restores both" (seed: u32) {
   var rng = random.new(seed)
   var request = random_event(edit rng, 12, 3)
   if seed % 2 == 1 { request = with_choices(request, edit rng) }
+  if seed % 3 > 0 { request = with_random_minimums(request, edit rng) }
   request.earlier.seats = List.filled_by(6, at => Seat { guest: "g{at}", table_id: "t{at % 3}" })
   event = Event(request)
   pasts =
     List.filled_by(12, guest => if guest < 6 { Past.seated(guest % 3) } else { Past.unlisted })
   costs = Costs(request, event, number_wishes(request, event), pasts, can_all_stay: true)
     .with_households_kept_whole([0])
+    .with_minimums()
   var seating = Seating(event)
   seating.fill()
 

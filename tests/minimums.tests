@@ -1,7 +1,10 @@
 import /plan { Unplaced }
-import /request { Household, Request, Table }
+import /request { Earlier, Household, Request, Table }
 import /tableplan { arrange }
-import ./samples { adult, child, head_and_lily, home, pins_to, ruiz, seats_at, single, singles }
+import ./samples {
+  adult, child, clan, family, head_and_lily, head_lily_and_rose, home, is_at, pair, pins_to, ruiz,
+  seats_at, single, singles,
+}
 
 fn with_minimums(take tables: List<Table>, minimums: List<Int>) -> List<Table> {
   for at, minimum in minimums { tables[at].minimum = minimum }
@@ -46,4 +49,92 @@ test "a household isn't split to avoid one thin table" {
 
   expect plan.unplaced == [] and plan.split_households == []
   expect plan.thin_tables == [plan.seats[4].table_id]
+}
+
+test "guests are brought to a table that would be thin" {
+  plan = arrange(Request {
+    households: singles(["Ana", "Beto", "Cruz", "Dani", "Luis"]),
+    tables: with_minimums(head_and_lily(4, 4), [2, 2]),
+  })
+
+  expect plan.seats.size == 5 and plan.thin_tables == []
+  expect plan.seats.count(seat => seat.table_id == "Head") is 2 | 3
+}
+
+test "a table that would be thin is left empty, but the family doesn't leave Head to fill it" {
+  var request = Request {
+    households: [ruiz(["Sofía", "Mamá"]), adults(["Bob", "Sue"])],
+    tables: with_minimums(head_lily_and_rose(2, 4, 2), [0, 4, 0]),
+  }
+
+  plan = arrange(request)
+  expect plan.seats == seats_at("Head", ["Sofía", "Mamá"]) + seats_at("Rose", ["Bob", "Sue"])
+  expect plan.thin_tables == []
+
+  _ = request.tables.pop()
+  cramped = arrange(request)
+  expect cramped.seats == seats_at("Head", ["Sofía", "Mamá"]) + seats_at("Lily", ["Bob", "Sue"])
+  expect cramped.thin_tables == ["Lily"]
+}
+
+test "nor does the family leave Head to empty it" {
+  plan = arrange(Request {
+    households: [ruiz(["Sofía", "Mamá"])],
+    tables: with_minimums(head_and_lily(4, 4), [3, 0]),
+    earlier: Earlier { seats: seats_at("Head", each([], ["Sofía"])) },
+  })
+
+  expect plan.seats == seats_at("Head", ["Sofía", "Mamá"]) and plan.thin_tables == ["Head"]
+}
+
+test "two guests move to keep a late reply company, but not if the table would still be thin" {
+  var request = Request {
+    households: [ruiz(["Sofía", "Mamá"]), adults(["Bob", "Sue"]), single("Luis")],
+    tables: with_minimums(head_and_lily(4, 4), [0, 3]),
+    earlier: Earlier { seats: seats_at("Head", ["Sofía", "Mamá", "Bob", "Sue"]) },
+  }
+
+  plan = arrange(request)
+  expect is_at("Lily", ["Bob", "Sue", "Luis"], plan)
+  expect plan.moves.size == 2 and plan.thin_tables == []
+
+  request.tables[1].minimum = 4
+  thin = arrange(request)
+  expect is_at("Lily", ["Luis"], thin)
+  expect thin.moves == [] and thin.thin_tables == ["Lily"]
+}
+
+test "a late reply from the family gets Head, and a thin table is mended some other way" {
+  plan = arrange(Request {
+    households: [ruiz(["Sofía", "Mamá"]), family(["Tía"]), single("Luis")],
+    tables: with_minimums(head_and_lily(4, 4), [0, 2]),
+    earlier: Earlier { seats: seats_at("Head", ["Sofía", "Mamá"]) + seats_at("Lily", ["Luis"]) },
+  })
+
+  expect is_at("Head", ["Sofía", "Mamá", "Tía", "Luis"], plan)
+}
+
+test "a thin table is mended even when a late family has to take Head from a larger household" {
+  plan = arrange(Request {
+    households: [ruiz(["Sofía", "Mamá", "Papá"]), clan("five", 5), single("Luis")],
+    tables: with_minimums(head_lily_and_rose(6, 4, 4), [0, 0, 4]),
+    keep_apart: clan("five", 5).guests.map(guest => pair(guest.id, "Luis")),
+    earlier: Earlier { seats: seats_at("Rose", ["Luis"]) },
+  })
+
+  expect is_at("Head", ["Sofía", "Mamá", "Papá"], plan)
+  expect plan.moves.size == 1 and plan.thin_tables == []
+}
+
+test "one of the family for whom others would have to leave Head is weighed like anyone else" {
+  // A split weighs less than two moves and a thin table.
+  seats = seats_at("Head", ["Sofía", "Mamá", "Bob", "Sue"]) + seats_at("Lily", ["Luis"])
+  plan = arrange(Request {
+    households: [ruiz(["Sofía", "Mamá", "Papá"]), adults(["Bob", "Sue"]), single("Luis")],
+    tables: with_minimums(head_lily_and_rose(4, 2, 2), [0, 2, 0]),
+    pins: pins_to("Lily", ["Luis"]),
+    earlier: Earlier { seats },
+  })
+
+  expect is_at("Lily", ["Papá"], plan) and plan.moves == []
 }
