@@ -91,7 +91,7 @@ fn avoid_thin_tables(take plan: Seating, take restored: Seating, take costs: Cos
   proved require keeps_limits(plan, restored)
   claim keeps_limits(result, old restored)
 
-  if plan.thin_tables().is_empty() { return plan }
+  if plan.count_thin() == 0 { return plan }
 
   households = households_with(costs, costs.is_in_core)
   if have_head(households, plan, costs) and not has_move_at_head(plan, restored, costs) {

@@ -22,11 +22,15 @@ pub proof fn cancelling_moves_nobody(before: Request, after: Request) {
 
 // `after` passes the plan back for the same tables, with no new guest, no new pair to keep apart
 // and the same pins for those who are still coming. Any guests may have been marked as cancelled,
-// or deleted, and the groups may have changed in any way.
+// or deleted, and the groups may have changed in any way. If the plan has a thin table, at least
+// one guest has cancelled, or it would be passed back to be mended.
 spec fn only_cancels(before: Request, plan: Plan, after: Request) -> Bool {
   after.earlier.seats == plan.seats
     and after.earlier.unplaced == plan.unplaced.map(each => each.guest)
     and after.tables == before.tables
+    and (plan.thin_tables.is_empty() or any was in before.guests() {
+      not was.has_cancelled and not rules.is_coming(was.id, after.guests())
+    })
     and (every pair in after.keep_apart { before.keep_apart.has(pair) })
     and (every pin in after.pins {
       before.pins.has(pin) or not rules.is_coming(pin.guest, after.guests())

@@ -147,9 +147,7 @@ pub fn restore(event: Event, pasts: [Past]) -> Seating {
     is_fixed_as_before(result, pasts)
   }
 
-  var seating = Seating(event)
-  seat_again(edit seating, pasts, children: false)
-  seat_again(edit seating, pasts, children: true)
+  var seating = seat_as_before(event, pasts)
   if needs_repair(seating, pasts) { return seating }
 
   for guest, past in pasts {
@@ -160,6 +158,15 @@ pub fn restore(event: Event, pasts: [Past]) -> Seating {
     }
   }
 
+  seating
+}
+
+fn seat_as_before(event: Event, pasts: [Past]) -> Seating {
+  proved require pasts.size == event.guests.size
+
+  var seating = Seating(event)
+  seat_again(edit seating, pasts, children: false)
+  seat_again(edit seating, pasts, children: true)
   seating
 }
 
@@ -233,6 +240,46 @@ pub fn rearrange(take restored: Seating, pasts: [Past], costs: Costs) -> Seating
 
   restored.fix_seated()
   improve(restored, costs)
+}
+
+// Says whether a thin table in the earlier plan is all that calls for a repair. A request can't
+// show that a minimum was raised, so one in which anyone has just cancelled is a cancellation
+// alone.
+pub fn needs_only_mending(earlier: Earlier, restored: Seating, pasts: [Past]) -> Bool {
+  proved require pasts.size == restored.table_of.size
+  claim if result {
+    rules.asks_for_mending(restored.event.guests, restored.event.tables, earlier)
+  }
+
+  event = restored.event
+  not needs_repair(restored, pasts)
+    and earlier.seats.all(seat => event.coming_guest(seat.guest) is not none)
+    and earlier.unplaced.all(id => event.coming_guest(id) is not none)
+    and event.tables.any(place => {
+      place.minimum > 0
+        and place.is_thin_with(earlier.seats.count(seat => seat.table_id == place.id))
+    })
+}
+
+// Returns a repair in place of `unmoved`, if moving guests can leave fewer thin tables. One that
+// can't be mended is no reason to move anyone for a waiting guest.
+pub fn mend(take unmoved: Seating, event: Event, pasts: [Past], costs: Costs) -> Seating {
+  proved require pasts.size == event.guests.size
+
+  thin_count = unmoved.count_thin()
+  if thin_count == 0 { return unmoved }
+
+  var restored = seat_as_before(event, pasts)
+  repaired = rearrange(restored, pasts, costs)
+  if repaired.count_thin() < thin_count { return repaired }
+  if repaired.table_of == unmoved.table_of { return unmoved }
+
+  // Waiting guests come first, and may have been given the seats that would have mended a table.
+  for guest, place in unmoved.table_of {
+    if place is none { restored.fix(guest) }
+  }
+
+  if search_from(restored, costs).count_thin() < thin_count { repaired } else { unmoved }
 }
 
 // Says whether a guest has lost their seat, though the earlier seats were all still possible.

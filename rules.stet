@@ -23,6 +23,11 @@ pub spec fn is_within_capacity(tables: [Table], seats: [Seat]) -> Bool {
   }
 }
 
+// Someone sits at the table, but fewer guests than its minimum.
+pub spec fn is_thin(place: Table, seats: [Seat]) -> Bool {
+  0 < seats.count(seat => seat.table_id == place.id) < place.minimum
+}
+
 // The seat is a real guest's, at a real table that meets their needs.
 pub spec fn is_usable(seat: Seat, guests: [Guest], tables: [Table]) -> Bool {
   any guest in guests {
@@ -173,7 +178,16 @@ pub spec fn has_seat(guest: Guest, seats: [Seat]) -> Bool {
 // The earlier plan would do as it is, but for any guests in it who have now cancelled. Those may be
 // marked as cancelled, or deleted from the request.
 pub spec fn has_only_cancellations(request: Request) -> Bool {
-  earlier_seats_still_work(request) and nobody_is_late(request.guests(), request.earlier)
+  earlier_seats_still_work(request)
+    and nobody_is_late(request.guests(), request.earlier)
+    and not asks_for_mending(request.guests(), request.tables, request.earlier)
+}
+
+// The earlier plan has a thin table, and nobody in it has cancelled, with a seat or without.
+pub spec fn asks_for_mending(guests: [Guest], tables: [Table], earlier: Earlier) -> Bool {
+  (any place in tables { is_thin(place, earlier.seats) })
+    and (every seat in earlier.seats { is_coming(seat.guest, guests) })
+    and every id in earlier.unplaced { is_coming(id, guests) }
 }
 
 // The earlier seats of those who are still coming keep the rules, apart from a stranded child's.

@@ -4,7 +4,7 @@ import ./costs { Costs }
 import ./event { Event }
 import ./faults
 import ./plan { Plan, moves_of, seats_of, splits_of, thin_tables_of, unplaced_of }
-import ./repair { read_pasts, rearrange, restore, seats_all_who_had_one }
+import ./repair { mend, needs_only_mending, read_pasts, rearrange, restore, seats_all_who_had_one }
 import ./request { Problem, Request }
 import ./rules
 import ./wishes { number_wishes, numbered_wishes_agree, unmet_wishes }
@@ -75,6 +75,10 @@ export fn arrange(request: Request) -> Plan fails Problem {
   restored = restore(event, pasts)
   costs = Costs(request, event, wishes, pasts, can_all_stay: seats_all_who_had_one(restored, pasts))
   var seating = rearrange(restored, pasts, costs)
+  if needs_only_mending(request.earlier, restored, pasts) {
+    seating = mend(seating, event, pasts, costs)
+  }
+
   seating.fill()
   prove identical(seating.event, event)
   seats = seats_of(seating)

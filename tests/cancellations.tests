@@ -3,7 +3,7 @@ import /plan { Move, Unplaced }
 import /request { Earlier, Guest, Request, Seat }
 import /tableplan { arrange }
 import ./model { coming, expect_rules, is_allowed }
-import ./random_events { random_event, with_choices }
+import ./random_events { random_event, with_choices, with_random_minimums }
 import ./samples {
   adult, as_earlier, cancel, child, clan, delete, head_and_lily, home, pair, row, seats_at, single,
   stop_naming, table_of,
@@ -27,6 +27,22 @@ test "nor if children stop naming some or all of them" (seed: u32) {
 
 test "nor if there are groups, pins and reserved tables" (seed: u32) {
   expect_nobody_moves(seed, share_deleted: 0.5, share_unnamed: 0.5, has_choices: true)
+}
+
+test "nor if tables are thin, or their minimums change in the same call" (seed: u32) {
+  var rng = random.new(seed)
+  var request = with_random_minimums(random_event(edit rng, 12, 4), edit rng)
+  request.earlier = as_earlier(arrange(request))
+  guests = coming(request)
+  guest = rng.choice(guests) else return
+  if rng.chance(0.5) { delete(edit request, guest.id) } else { cancel(edit request, guest.id) }
+  if rng.chance(0.5) { request = with_random_minimums(request, edit rng) }
+
+  plan = arrange(request)
+  expect_rules(request, plan)
+  for move in plan.moves {
+    expect plan.unplaced.has(Unplaced { guest: move.guest, reason: :adult_cancelled })
+  }
 }
 
 fn expect_nobody_moves(

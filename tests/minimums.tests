@@ -2,16 +2,9 @@ import /plan { Unplaced }
 import /request { Earlier, Household, Request, Table }
 import /tableplan { arrange }
 import ./samples {
-  adult, child, clan, family, head_and_lily, head_lily_and_rose, home, is_at, pair, pins_to, ruiz,
-  seats_at, single, singles,
+  adult, adults, child, clan, family, head_and_lily, head_lily_and_rose, home, is_at, pair, pins_to,
+  ruiz, seats_at, single, singles, with_minimums,
 }
-
-fn with_minimums(take tables: List<Table>, minimums: List<Int>) -> List<Table> {
-  for at, minimum in minimums { tables[at].minimum = minimum }
-  tables
-}
-
-fn adults(ids: List<Text>) -> Household { home(ids.map(id => adult(id))) }
 
 test "a reserved table is thin like any other, and young children count" {
   var request = Request {

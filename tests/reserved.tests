@@ -72,6 +72,17 @@ test "a guest with no pin has to leave a reserved table, and gets a seat before 
   expect arrange(request).moves == [Move { guest: "Beto", from: "Head", to: "Lily" }]
 }
 
+test "a young child whose pin is lifted stays beside a pinned adult" {
+  plan = arrange(Request {
+    households: [home([adult("Rosa"), child("Leo", ["Rosa"])])],
+    tables: reserved_head_and_lily(2, 2),
+    pins: pins_to("Head", ["Rosa"]),
+    earlier: Earlier { seats: seats_at("Head", ["Rosa", "Leo"]) },
+  })
+
+  expect plan.seats == seats_at("Head", ["Rosa", "Leo"])
+}
+
 test "the reason is the reservation only if nothing else keeps the guest from that seat" {
   var request = wanda_waits(1)
   expect arrange(request).unplaced[0].reason == :no_room

@@ -14,6 +14,8 @@ pub fn single(id: Str) -> Household { home([adult(id)]) }
 
 pub fn singles(ids: List<Text>) -> List<Household> { ids.map(id => single(id)) }
 
+pub fn adults(ids: List<Text>) -> Household { home(ids.map(id => adult(id))) }
+
 pub fn family(ids: List<Text>) -> Household { home(ids.map(id => Guest { id, honor: :family })) }
 
 pub fn ruiz(ids: List<Text>) -> Household { Household { ..family(ids), id: "Ruiz" } }
@@ -46,6 +48,11 @@ pub fn head_and_lily(head: Size, lily: Size) -> List<Table> {
 // Rose is 40 away.
 pub fn head_lily_and_rose(head: Size, lily: Size, rose: Size) -> List<Table> {
   head_and_lily(head, lily) + [Table { id: "Rose", capacity: rose, position: spot(40) }]
+}
+
+pub fn with_minimums(take tables: List<Table>, minimums: List<Int>) -> List<Table> {
+  for at, minimum in minimums { tables[at].minimum = minimum }
+  tables
 }
 
 pub fn table_of(plan: Plan, guest: Str) -> Text? {
