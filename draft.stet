@@ -32,12 +32,18 @@ pub fn Draft.new(take seating: Seating, take costs: Costs) -> Draft {
   draft
 }
 
-// Says whether the guest has no seat, has been moved, is missing from the head table, or has had
-// their unit split.
+// Says whether the guest has no seat, has been moved, is missing from the head table, is at a thin
+// one, or has had their unit split.
 pub fn Draft.is_troubled(self, guest: Size) -> Bool {
   at = @seating.table_of[guest] else return true
-  @costs.is_move(guest, at) or @is_off_head(guest) or @new_splits(@seating.event.unit_of[guest]) > 0
+  @costs.is_move(guest, at)
+    or @is_off_head(guest)
+    or @is_thin(at)
+    or @new_splits(@seating.event.unit_of[guest]) > 0
 }
+
+// No table is thin until the costs weigh minimums.
+pub fn Draft.is_thin(self, at: Size) -> Bool { @costs.of_headcount(at, @company[at].size) > 0 }
 
 fn Draft.new_splits(self, unit: Size) -> Int { @costs.new_splits(unit, @spreads[unit]) }
 

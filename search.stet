@@ -90,8 +90,10 @@ fn Search.try_round(edit self, focus: Size, waiting: [Size], slack: F64) {
   limit.preferences += slack.to_int() else panic("the slack is small")
   is_troubled = @draft.is_troubled(focus)
   (is_off_head, is_in_doubt) = (@draft.is_off_head(focus), @draft.is_family_seat_in_doubt(focus))
+  is_thin = @draft.seating.table_of[focus] is some(own) and @draft.is_thin(own)
 
   var order: List<Size> = [@party_of[focus]]
+  if is_thin and @rng.chance(0.5) { @clear_table_of(focus, edit order) }
   @lift_around(focus, edit order)
   for at in @tables_to_open(focus) { @open_table(at, edit order) }
   if is_off_head and @rng.chance(0.5) {
@@ -124,6 +126,7 @@ fn Search.try_round(edit self, focus: Size, waiting: [Size], slack: F64) {
   skip_chance = if @rng.chance(0.3) { 0.4 } else { 0.0 }
   for party in order { @seat_party(party, skip_chance) }
   for party in order { @seat_party(party, 0.0) }
+  if is_thin and @rng.chance(0.5) { @top_up_table_of(focus) }
 
   if @draft.cost > limit { @draft.undo_to(0) }
   @draft.keep()
@@ -201,6 +204,43 @@ fn Search.make_way(edit self, guests: [Size], at: Size, edit lifted: List<Size>)
   }
 
   for guest in arriving { _ = @draft.seat(guest, at) }
+}
+
+// Lifts everyone at the guest's table. Emptying a thin table only pays once the last has left.
+fn Search.clear_table_of(edit self, focus: Size, edit lifted: List<Size>) {
+  at = @draft.seating.table_of[focus] else return
+  for guest in copy @draft.company[at] { @lift_guest(guest, edit lifted) }
+}
+
+// Brings parties that other tables can spare to the guest's, for as long as it's thin. That too
+// only pays once the last has come.
+fn Search.top_up_table_of(edit self, focus: Size) {
+  at = @draft.seating.table_of[focus] else return
+  first = @rng.below(@party_of.size)
+  for step in 0..@party_of.size {
+    if not @draft.is_thin(at) { return }
+    @draft.add_work(1)
+    @bring_if_spare((first + step) % @party_of.size, at)
+  }
+}
+
+// Moves the guest with those of their party who sit beside them, unless one of them can't come, or
+// it would make their own table thin.
+fn Search.bring_if_spare(edit self, guest: Size, to: Size) {
+  from = @draft.seating.table_of[guest] else return
+  if from == to { return }
+
+  (mark, was_thin) = (@draft.mark(), @draft.is_thin(from))
+  leaving = @parties[@party_of[guest]].filter(other => @draft.seating.table_of[other] == from)
+
+  // This takes two turns, since an adult can't leave before their child.
+  for _ in 0..2 {
+    for other in leaving { @draft.lift(other) }
+  }
+
+  @seat_at(leaving, to)
+  have_come = leaving.all(other => @draft.seating.table_of[other] == to)
+  if not have_come or (@draft.is_thin(from) and not was_thin) { @draft.undo_to(mark) }
 }
 
 // Lifts a few of a table's guests, and adds their parties to `lifted`.

@@ -2,6 +2,8 @@ package tableplan
 
 import (
 	"errors"
+	"fmt"
+	"math/rand"
 	"testing"
 )
 
@@ -15,5 +17,70 @@ func TestAMinimumIsFromZeroToTheCapacity(t *testing.T) {
 		if _, err := Arrange(request); !errors.As(err, &problem) || problem.ID != "Lily" {
 			t.Errorf("got %v for a minimum of %d", err, minimum)
 		}
+	}
+}
+
+// withReservedHead invents two hundred guests, for Head and twenty other tables of ten. Two
+// households of four are pinned to Head, and the first is the family's.
+func withReservedHead(seed int64, minimum int) Request {
+	random := rand.New(rand.NewSource(seed))
+	request := Request{
+		Households: []Household{inventHousehold(random, 0, 4), inventHousehold(random, 1, 4)},
+		Tables:     append(celebration(seed, 20).Tables, Table{ID: "Head", Capacity: 10, Reserved: true}),
+	}
+	for i, guest := range guestsOf(request) {
+		request.Pins = append(request.Pins, Pin{guest.ID, "Head"})
+		if i < 4 {
+			guest.Honor = Family
+		}
+	}
+	for left := 192; left > 0; {
+		size := min(1+random.Intn(6), left)
+		request.Households = append(request.Households, inventHousehold(random, len(request.Households), size))
+		left -= size
+	}
+	setMinimums(request, minimum)
+	return request
+}
+
+func setMinimums(request Request, minimum int) {
+	for i := range request.Tables {
+		request.Tables[i].Minimum = minimum
+	}
+}
+
+func TestNoTableIsThinAmongTwoHundred(t *testing.T) {
+	t.Parallel()
+	for seed := range int64(8) {
+		plan, _ := arrangeAndCheck(t, withReservedHead(seed, 6))
+		expectAllWhole(t, plan)
+		if len(plan.ThinTables) > 0 {
+			t.Errorf("seed %d: %v are thin", seed, plan.ThinTables)
+		}
+	}
+}
+
+// Four tables would be full, and the fifth would be twenty-two guests short.
+func TestManyGuestsAreBroughtToOneLongTable(t *testing.T) {
+	t.Parallel()
+	request := Request{Tables: row(48, 48, 48, 48, 48)}
+	for i := range 200 {
+		request.Households = append(request.Households, singles(Guest{ID: fmt.Sprint(i)})...)
+	}
+	setMinimums(request, 30)
+	if plan, _ := arrangeAndCheck(t, request); len(plan.Unplaced)+len(plan.ThinTables) > 0 {
+		t.Errorf("left out %v, and %v are thin", plan.Unplaced, plan.ThinTables)
+	}
+}
+
+func TestMendingAtFullSize(t *testing.T) {
+	t.Parallel()
+	request := withReservedHead(0, 0)
+	request.Earlier, _ = arrangeAndCheck(t, request)
+	setMinimums(request, 4)
+	plan, _ := arrangeAndCheck(t, request)
+	expectAllWhole(t, plan)
+	if len(plan.Moves) != 2 || len(plan.ThinTables) > 0 {
+		t.Errorf("moved %v, and %v are thin", plan.Moves, plan.ThinTables)
 	}
 }
