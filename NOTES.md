@@ -32,7 +32,7 @@
 - The family's households *fit* at the head table if the rules let each sit whole at one, along with any adult that a child needs. If they don't, or other guests' seats keep them from it, nearness is only a preference, and a large household may get the head table.
 - In a repair, those of them who have no seat get the head table's free seats ahead of other households, if the family's households then all sit there, no guest is moved from a seat that they could keep, and no waiting guest is left out for it.
 - One of the family who had the head table leaves it only for a rule, for someone's seat, or to keep a household of the family whole that can't be whole there. A move between two head tables in a tie isn't leaving it.
-- If the family's households would all sit at the head table with no minimums, and nobody would be moved to it or from it, they sit there, even if it or another table is then thin.
+- If the family's households fit at the head table and would have it with no minimums, and nobody would be moved to it or from it, they sit there, even if it or another table is then thin.
 - A repair moves nobody just for a wish, an honor or a language, and nobody to reunite a household that the earlier plan split. Those who have to move anyway rejoin their household if there's room. To have everything weighed again, leave out the earlier plan.
 - If seats are short, a household may be seated in part, even an adult without their child.
 - A wish never splits a household.

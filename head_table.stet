@@ -91,18 +91,22 @@ fn avoid_thin_tables(take plan: Seating, take restored: Seating, take costs: Cos
   proved require keeps_limits(plan, restored)
   claim keeps_limits(result, old restored)
 
-  if plan.count_thin() == 0 { return plan }
+  thin_count = plan.count_thin()
+  if thin_count == 0 { return plan }
 
   households = households_with(costs, costs.is_in_core)
-  if have_head(households, plan, costs) and not has_move_at_head(plan, restored, costs) {
-    costs = costs.with_households_due_head(households)
-  }
+  due = costs.with_households_due_head(households)
+  are_due = have_head(households, plan, due)
+    and not has_move_at_head(plan, restored, due)
+    and (households.all(household => sit_at_head(due.cores[household], plan, due))
+      or fit_at_head(households, restored, due))
 
   for guest, was_fixed in restored.is_fixed {
     if not was_fixed { plan.unfix(guest) }
   }
 
-  keep_family_at_head(plan, costs.with_minimums())
+  mended = keep_family_at_head(plan, (if are_due { due } else { costs }).with_minimums())
+  if mended.count_thin() < thin_count { mended } else { plan }
 }
 
 // Says whether someone who could keep their earlier seat has moved to a head table, or from one.

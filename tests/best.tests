@@ -6,14 +6,14 @@ import /request { Earlier, Guest, Household, Request, Seat, Table }
 import /tableplan { arrange }
 import ./model {
   coming, count_displaced, family_households, groups_as_households, has_family_at_head,
-  has_just_lost_adult, is_allowed, ungrouped_households,
+  has_just_lost_adult, is_allowed, thin_ids, ungrouped_households,
 }
-import ./random_events { random_event, tangled_event, with_choices }
+import ./random_events { random_event, tangled_event, with_choices, with_random_minimums }
 import ./samples { as_earlier, cancel, child, home, pair, row, seats_at, single }
 
 // The seed of an event with seven guests and three tables, or of a tangled one of any small size,
-// or of either kind with groups, pins and reserved tables.
-type Sample = roomy(Int) | tangled(Int) | chosen(Int)
+// or of either kind with groups, pins and reserved tables, or of any of those with minimums.
+type Sample = roomy(Int) | tangled(Int) | chosen(Int) | sparse(Int)
 
 // The search once missed the best plan or repair for these, and for some of the first 300.
 const roomy_misses: List<Int> = [
@@ -32,7 +32,7 @@ fn all_samples() -> List<Sample> {
 
 fn Sample.rng(self) -> Rng {
   match self {
-    :roomy(seed) | :tangled(seed) | :chosen(seed) => random.new(seed)
+    :roomy(seed) | :tangled(seed) | :chosen(seed) | :sparse(seed) => random.new(seed)
   }
 }
 
@@ -43,6 +43,10 @@ fn Sample.draw(self, edit rng: Rng) -> Request {
     :chosen(seed) => {
       plain = if seed % 2 == 0 { random_event(edit rng, 7, 3) } else { tangled_event(edit rng) }
       with_choices(plain, edit rng)
+    }
+    :sparse(seed) => {
+      kinds: List<Sample> = [:roomy(seed), :tangled(seed), :chosen(seed)]
+      with_random_minimums(kinds[seed % 3].draw(edit rng), edit rng)
     }
   }
 }
@@ -148,6 +152,13 @@ fn late_for_family(sample: Sample) -> Request {
   request.earlier =
     as_earlier(arrange(Request { ..request, households: early, tables, keep_apart: [], pins: [] }))
   request
+}
+
+// A plan was made with no minimums, and is passed back with them.
+fn passed_back(sample: Sample) -> Request {
+  request = event_of(sample)
+  tables = request.tables.map(place => Table { ..place, minimum: 0 })
+  Request { ..request, earlier: as_earlier(arrange(Request { ..request, tables })) }
 }
 
 // Its pins go too, or the request would be refused.
@@ -374,6 +385,56 @@ test "a repair takes the family from the head table only to seat someone, or to 
       expect count_displaced(request, plan) <= count_displaced(request, seats)
     }
   }
+}
+
+// The fifth aim, in halves of a move.
+fn upheaval(request: Request, seats: [Seat]) -> Int {
+  7 * (count_splits(request, seats) + count_part_seated(request, seats))
+    + 5 * thin_ids(request, seats).size
+    + 2 * seats.count(seat => is_moved(seat, request))
+}
+
+test "splits, thin tables and moves weigh as little as the earlier aims allow" {
+  sample = Sample.sparse(each(0..300))
+  request = match each(0..4) {
+    0 => event_of(sample)
+    1 => small_family(sample)
+    2 => passed_back(sample)
+    else => changes_to(sample)
+  }
+
+  expect better_than(arrange(request).seats, request) == none
+}
+
+// Returns a seating that's better by the first five aims, if there is one.
+fn better_than(plan: [Seat], request: Request) -> List<Seat>? {
+  ranks = ranks_of(request)
+  seated = (head_counts(ranks, plan), total_standing(request, plan))
+  listed = request.earlier.seats.map(seat => seat.guest) + request.earlier.unplaced
+  may_move = has_late_reply(request) or listed.size == coming(request).size
+
+  // If the family's households fit at the head table, they may have it though some have no seat.
+  seatings = allowed_seatings(request)
+  fit = seatings.any(seats => has_family_at_head(request, seats))
+  var present = copy request
+  for guest in coming(request) {
+    if fit and not is_seated(guest.id, plan) { cancel(edit present, guest.id) }
+  }
+
+  for seats in seatings {
+    if not may_move and seats.any(seat => is_moved(seat, request)) { continue }
+    rival = (head_counts(ranks, seats), total_standing(request, seats))
+    if rival > seated { return seats }
+    if rival < seated { continue }
+
+    gains_head = has_family_at_head(request, seats) and not has_family_at_head(request, plan)
+    if listed.is_empty() and gains_head { return seats }
+    if has_family_at_head(present, plan) and not has_family_at_head(present, seats) { continue }
+    if count_displaced(request, seats) > count_displaced(request, plan) { continue }
+    if upheaval(request, seats) < upheaval(request, plan) { return seats }
+  }
+
+  none
 }
 
 test "a child gives way to two adults whom they're kept apart from" {

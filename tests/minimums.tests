@@ -80,6 +80,16 @@ test "nor does the family leave Head to empty it" {
   expect plan.seats == seats_at("Head", ["Sofía", "Mamá"]) and plan.thin_tables == ["Head"]
 }
 
+test "a household that doesn't fit at Head has no claim to sit there at a thin table" {
+  var request = Request {
+    households: [ruiz(["Sofía", "Mamá", "Abuela"])],
+    tables: with_minimums(head_and_lily(4, 4), [3, 0]),
+  }
+
+  request.households[0].guests[2].needs.push("ramp")
+  expect arrange(request).seats == seats_at("Lily", ["Sofía", "Mamá"])
+}
+
 test "two guests move to keep a late reply company, but not if the table would still be thin" {
   var request = Request {
     households: [ruiz(["Sofía", "Mamá"]), adults(["Bob", "Sue"]), single("Luis")],
