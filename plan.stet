@@ -180,9 +180,14 @@ pub fn splits_of(ids: [Text], first: Size, seating: Seating) -> List<Text> {
   split
 }
 
-pub fn thin_tables_of(seating: Seating) -> List<Text> {
+pub fn thin_tables_of(seating: Seating, seats: ProofOnly<List<Seat>>) -> List<Text> {
+  proved require are_seats_of(seats, seating)
+  claim result == rules.thin_ids(seating.event.tables, seats)
+
   var thin = List<Text>()
   for at, place in seating.event.tables {
+    invariant thin == rules.thin_ids(seating.event.tables[..at], seats)
+
     if seating.is_thin(at) { thin.push(place.id) }
   }
 

@@ -6,10 +6,12 @@ import ./request { Guest, Request }
 import ./rules
 import ./tableplan { arrange }
 
-// This doesn't rest on how rules.stet tells a cancellation from any other change.
+// This doesn't rest on how rules.stet tells a cancellation from any other change. It leaves out a
+// plan that's passed back with a thin table and no cancellation, since that one is to be mended.
 pub proof fn cancelling_moves_nobody(before: Request, after: Request) {
   claim if arrange(before) returns first
       and only_cancels(before, first, after)
+      and (first.thin_tables.is_empty() or someone_cancels(before, after))
       and arrange(after) returns second {
     rules.nobody_changes_table(first.seats, second.seats)
       and rules.seats_are_kept(after.guests(), first.seats, second.seats)
@@ -17,20 +19,17 @@ pub proof fn cancelling_moves_nobody(before: Request, after: Request) {
 
   if arrange(before) returns first and only_cancels(before, first, after) {
     plan_still_works(before, first, after)
+    no_mending_is_asked(before, first, after)
   }
 }
 
 // `after` passes the plan back for the same tables, with no new guest, no new pair to keep apart
 // and the same pins for those who are still coming. Any guests may have been marked as cancelled,
-// or deleted, and the groups may have changed in any way. If the plan has a thin table, at least
-// one guest has cancelled, or it would be passed back to be mended.
+// or deleted, and the groups may have changed in any way.
 spec fn only_cancels(before: Request, plan: Plan, after: Request) -> Bool {
   after.earlier.seats == plan.seats
     and after.earlier.unplaced == plan.unplaced.map(each => each.guest)
     and after.tables == before.tables
-    and (plan.thin_tables.is_empty() or any was in before.guests() {
-      not was.has_cancelled and not rules.is_coming(was.id, after.guests())
-    })
     and (every pair in after.keep_apart { before.keep_apart.has(pair) })
     and (every pin in after.pins {
       before.pins.has(pin) or not rules.is_coming(pin.guest, after.guests())
@@ -41,6 +40,12 @@ spec fn only_cancels(before: Request, plan: Plan, after: Request) -> Bool {
     and every guest in after.guests() {
       guest.has_cancelled or any was in before.guests() { is_unchanged(guest, was, after.guests()) }
     }
+}
+
+spec fn someone_cancels(before: Request, after: Request) -> Bool {
+  any was in before.guests() {
+    not was.has_cancelled and not rules.is_coming(was.id, after.guests())
+  }
 }
 
 // A child may stop naming an adult who is no longer coming.
@@ -58,6 +63,7 @@ spec fn keeps_the_rules(plan: Plan, request: Request) -> Bool {
   faults.is_sound(request)
     and rules.lists_everyone_once(guests, plan.seats, plan.unplaced)
     and rules.is_within_capacity(request.tables, plan.seats)
+    and plan.thin_tables == rules.thin_ids(request.tables, plan.seats)
     and rules.children_have_adults(guests, plan.seats)
     and (every pair in request.keep_apart { rules.are_apart(pair, plan.seats) })
     and rules.keeps_pins(request.pins, plan.seats)
@@ -67,8 +73,16 @@ spec fn keeps_the_rules(plan: Plan, request: Request) -> Bool {
 
 proof fn plan_still_works(before: Request, plan: Plan, after: Request) {
   require keeps_the_rules(plan, before), only_cancels(before, plan, after)
-  claim rules.has_only_cancellations(after)
+  claim rules.earlier_seats_still_work(after)
+    and rules.nobody_is_late(after.guests(), after.earlier)
 
   prove rules.have_room(after.tables, after.guests(), plan.seats)
   prove rules.still_suit(after.guests(), after.tables, after.pins, plan.seats)
+}
+
+proof fn no_mending_is_asked(before: Request, plan: Plan, after: Request) {
+  require keeps_the_rules(plan, before), only_cancels(before, plan, after)
+  claim if plan.thin_tables.is_empty() or someone_cancels(before, after) {
+    not rules.asks_for_mending(after.guests(), after.tables, after.earlier)
+  }
 }

@@ -163,6 +163,14 @@ pub fn restore(event: Event, pasts: [Past]) -> Seating {
 
 fn seat_as_before(event: Event, pasts: [Past]) -> Seating {
   proved require pasts.size == event.guests.size
+  claim identical(result.event, event)
+  claim every number, guest in event.guests {
+    result.is_fixed[number] == guest.has_cancelled
+      and result.tied_to[number] is none
+      and (pasts[number] is :seated(_) or result.table_of[number] is none)
+  }
+
+  claim if may_all_stay(pasts, event) { is_seated_as_before(result, pasts) }
 
   var seating = Seating(event)
   seat_again(edit seating, pasts, children: false)
@@ -265,6 +273,12 @@ pub fn needs_only_mending(earlier: Earlier, restored: Seating, pasts: [Past]) ->
 // can't be mended is no reason to move anyone for a waiting guest.
 pub fn mend(take unmoved: Seating, event: Event, pasts: [Past], costs: Costs) -> Seating {
   proved require pasts.size == event.guests.size
+  proved require identical(unmoved.event, event) and fixes_nobody_out(unmoved)
+  claim identical(result.event, event) and fixes_nobody_out(result)
+  claim every guest, tie in result.tied_to { tie is none or tie == (old unmoved).tied_to[guest] }
+  claim if may_all_stay(pasts, event) and is_still_seated(old unmoved, pasts) {
+    is_still_seated(result, pasts)
+  }
 
   thin_count = unmoved.count_thin()
   if thin_count == 0 { return unmoved }

@@ -28,6 +28,10 @@ pub spec fn is_thin(place: Table, seats: [Seat]) -> Bool {
   0 < seats.count(seat => seat.table_id == place.id) < place.minimum
 }
 
+pub spec fn thin_ids(tables: [Table], seats: [Seat]) -> [Text] {
+  tables.filter(place => is_thin(place, seats)).map(place => place.id)
+}
+
 // The seat is a real guest's, at a real table that meets their needs.
 pub spec fn is_usable(seat: Seat, guests: [Guest], tables: [Table]) -> Bool {
   any guest in guests {

@@ -44,6 +44,10 @@ export fn arrange(request: Request) -> Plan fails Problem {
     rules.are_the_unmet_wishes(result.unmet_wishes, request, result.seats)
   }
 
+  claim if succeeds {
+    result.thin_tables == rules.thin_ids(request.tables, result.seats)
+  }
+
   // The hall reprints its place cards from these.
   claim if succeeds {
     rules.are_the_moves(result.moves, guests, request.earlier.seats, result.seats)
@@ -105,6 +109,6 @@ export fn arrange(request: Request) -> Plan fails Problem {
     unmet_wishes: unmet_wishes(wishes, seating),
     split_households: splits_of(request.households.map(household => household.id), 0, seating),
     split_groups: splits_of(request.groups.map(group => group.id), event.household_count, seating),
-    thin_tables: thin_tables_of(seating),
+    thin_tables: thin_tables_of(seating, proof_only(seats)),
   }
 }

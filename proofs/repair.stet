@@ -204,6 +204,12 @@ pub spec fn is_still_seated(seating: Seating, pasts: [Past]) -> Bool {
   }
 }
 
+pub spec fn fixes_nobody_out(seating: Seating) -> Bool {
+  every number, guest in seating.event.guests {
+    if seating.is_fixed[number] and seating.table_of[number] is none { guest.has_cancelled }
+  }
+}
+
 pub spec fn is_fixed_as_before(seating: Seating, pasts: [Past]) -> Bool {
   pasts.size == seating.table_of.size and every guest, past in pasts {
     match past {
