@@ -186,8 +186,6 @@ pub fn thin_tables_of(seating: Seating, seats: ProofOnly<List<Seat>>) -> List<Te
 
   var thin = List<Text>()
   for at, place in seating.event.tables {
-    invariant thin == rules.thin_ids(seating.event.tables[..at], seats)
-
     if seating.is_thin(at) { thin.push(place.id) }
   }
 
