@@ -65,7 +65,21 @@ hosts/go/tableplan/types.go describes every field. Always look at `Unplaced`, wh
 - A **pin** is a rule: the guest sits at that table or is unplaced. Their household or group is kept with them by the aims below, so one pin is usually enough to choose its table.
 - A **reserved** table is only for the guests who are pinned to it, and the young children who name them. The family needs pins too. Its other seats stay empty even if guests are unplaced.
 
-Pass them in again with each repair. A pin or a reservation that forbids an earlier seat calls for a repair, so lifting a guest's pin to a reserved table takes that seat from them. No other change to the three moves anyone by itself.
+Pass them in again with each repair. A pin or a reservation that forbids an earlier seat calls for a repair, so lifting a guest's pin to a reserved table takes that seat from them. No other change to the three moves anyone by itself, though it may let a thin table be mended.
+
+## Minimums
+Give a table a `Minimum`, so that two guests aren't left to dine at a table for ten:
+
+```go
+tp.Table{ID: "Lily", Capacity: 10, Minimum: 6}
+```
+A table is **thin** if someone sits at it, but fewer guests than its minimum. Young children count, and a reserved table is judged like any other. The minimum is zero unless it's given, and one that's negative or above the capacity is refused, naming the table.
+
+A plan avoids thin tables by bringing guests to them or by emptying them, as far as the fifth aim below allows. One that remains isn't an error: `ThinTables` lists them, for the hall to see to.
+
+To have a plan's thin tables mended, as after setting or raising a minimum, pass it back as `Earlier`. No late reply is needed. If a table can be mended, that's a repair like any other, so guests may also move to seat one who was waiting, which comes first. If none can, nobody moves.
+
+A cancellation alone still moves nobody, even if it leaves a table thin, or a minimum is raised in the same call. Pass the new plan back to have it mended.
 
 ## How it chooses
 Within the rules below, it aims for these, in this order. No amount of a later aim makes up for an earlier one. "The family" is the guests with the family's honor.
@@ -73,13 +87,13 @@ Within the rules below, it aims for these, in this order. No amount of a later a
 2. The rest are seated: again as many of the family as can be, and then as many guests.
 3. If seats are short, pinned guests get them, and then the more honored. At the same honor, young children come before adults.
 4. The family has the head table, which is the nearest to the place of honor, or any of the nearest in a tie. A first plan seats the households that have family in them there, if they can all sit there, not counting anyone who is in a group or pinned away from it. A repair never moves one of the family from it to spare a group or other households a split or a move, and moves nobody just for honor.
-5. Households and groups stay whole, and few guests move. It will move three guests to avoid a split, but not four.
+5. Households and groups stay whole, no table is thin, and few guests move. A split weighs three and a half moves, and each thin table two and a half.
 6. A guest whom the earlier plan listed as unplaced gets a seat before a late reply.
 7. The honored sit near the family, wishes are granted, guests sit away from the speakers, and tablemates share a language. costs.stet has the weights.
 
 A young child is *stranded* if they have no named adult left at their earlier table, and anyone seated there has just cancelled, unless they're now pinned to another table. A request can't show whom a child used to name, so a child who names a new adult while a tablemate cancels is taken as stranded too. With no other change, that child is unplaced rather than moved. No seat at another table is held for them, so a waiting guest may get it before the next call.
 
-The same request always gets the same plan. Two hundred guests take a second or two, and two thousand about ten. It can take two or three times as long when a group or another household wants the head table, others are pinned to it, or the family outgrows it.
+The same request always gets the same plan. Two hundred guests take a second or two, and two thousand about ten. It can take two or three times as long when a group or another household wants the head table, others are pinned to it, or the family outgrows it. It takes about twice as long when there's a thin table to avoid.
 
 ## What's proved
 These are about the Stet library, and each call of it that ends without an internal error.
@@ -95,12 +109,13 @@ For every plan:
 - A pinned guest is never seated at any other table.
 - Nobody sits at a reserved table but guests who are pinned there, and young children beside a named adult who is.
 - Nobody is left unplaced while there's a free seat that these rules would let them take. The one exception is that, with no late reply, a stranded child may be denied a seat at a table other than their earlier one.
+- The tables listed as thin are exactly those that are, in the request's order.
 - The unmet wishes are exactly those that the seats don't grant, in order, leaving out any that name a guest who has cancelled.
 - The moves are exactly the earlier seats that guests who are still coming no longer have, in order. Each gives the guest's new table, or says that they have none.
 
 For a repair in which the earlier seats of those who are still coming keep the rules, except that a stranded child has no adult:
 - A late reply costs nobody their seat. Each of those guests but a stranded child has one, though perhaps at another table. This is checked on every call, and if the search fails the check, it's run again with those guests fixed in their seats.
-- A cancellation alone never moves anyone else. With no late reply, each of those guests has the same seat, except that a stranded child may have none. That holds whether those who cancelled are marked or deleted, and whether or not a child still names them. It's proved to apply whenever a plan is passed back with no other change, except to the groups or to the pins of those who aren't coming.
+- A cancellation alone never moves anyone else. With no late reply, each of those guests has the same seat, except that a stranded child may have none. This leaves out only an earlier plan that has a thin table and in which nobody has cancelled, since that one is to be mended. It holds whether those who cancelled are marked or deleted, and whether or not a child still names them. It's proved to apply whenever a plan is passed back with no other change, except to the groups or to the pins of those who aren't coming, so long as someone has cancelled or no table was listed as thin.
 
 rules.stet, faults.stet and proved.stet have the exact statements.
 
@@ -111,5 +126,6 @@ rules.stet, faults.stet and proved.stet have the exact statements.
 - That the family comes first for a seat, gets the head table in a first plan, and keeps it in a repair.
 - That a guest who was waiting comes before a late reply, and a pinned guest before the more honored.
 - How good the plan is, such as whether households and groups stay whole, and how few guests a repair moves. The search is tried on two hundred guests in two hundred seats, and compared with every possible seating of some 900 events of two to eight guests at one to four tables. It doesn't always find the best. Of 40,000 such events with no groups, pins or reservations, it seated as many of the family, and then as many guests, as can be in all, but not the most honored in four. In repairs of those events, it twice left out one more of the earlier guests than it had to, once passed over a waiting guest, and once moved more guests than it had to. In 40,000 more that were given those at random, it missed the most honored three times, once left out one more of the earlier guests than it had to, and once moved too many. tests/best.tests has those thirteen. With two hundred guests, a repair now and then moves a few more than it has to.
+- That thin tables are avoided and mended, that the family keeps the head table when one is, and that nobody moves for one that can't be. Of 40,000 small plans and repairs with minimums, five missed the best, and tests/best.tests has them. With two hundred guests, a table or two may stay thin if pins leave almost no guest to spare, and a repair now and then leaves one that two more moves would mend.
 - The lists of split households and groups, and the reasons for being unplaced.
 - The Go package, which copies the request in and the plan out.

@@ -1,5 +1,5 @@
 // Settles when the family has the head table. That depends on whether they could all sit there,
-// which only a search can tell, so this may search more than once.
+// which only a search can tell, so this may search more than once. Minimums are weighed last.
 //
 // Here a household is judged by its core, which leaves out anyone who is in a group or pinned away.
 

@@ -128,7 +128,7 @@ fn has_cancellation(at: Size, seats: [Seat], event: Event) -> Bool {
 // Puts the guests back where they were, as far as the rules allow. If nothing but cancellations
 // has happened, they're fixed there, and only those who were unplaced can still be given seats. One
 // of those may be a stranded child's adult, so the child can have their own seat back, but no
-// other.
+// other. Only `mend` may then move anyone.
 pub fn restore(event: Event, pasts: [Past]) -> Seating {
   proved require pasts.size == event.guests.size
   claim identical(result.event, event)

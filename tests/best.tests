@@ -486,6 +486,21 @@ test "where a repair is known to move too many, or pass over a waiting guest, no
   expect allowed_seatings(request).all(seats => head_counts(ranks, seats) <= counts)
 }
 
+// These are all the misses that were found in the first 10,000 sparse seeds.
+test "where a plan with minimums is known to miss the best, no seat is lost" {
+  request = each(
+    small_family(:sparse(4938)),
+    passed_back(:sparse(4764)),
+    passed_back(:sparse(6366)),
+    changes_to(:sparse(4083)),
+    changes_to(:sparse(9531)),
+  )
+
+  ranks = ranks_of(request)
+  counts = head_counts(ranks, arrange(request).seats)
+  expect allowed_seatings(request).all(seats => head_counts(ranks, seats) <= counts)
+}
+
 fn count_kept(request: Request, seats: [Seat]) -> Int {
   request.earlier.seats.count(before => is_seated(before.guest, seats))
 }
