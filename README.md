@@ -108,14 +108,19 @@ For every plan:
 - Every seat is at one of the hall's tables, which meets its guest's access needs.
 - A pinned guest is never seated at any other table.
 - Nobody sits at a reserved table but guests who are pinned there, and young children beside a named adult who is.
-- Nobody is left unplaced while there's a free seat that these rules would let them take. The one exception is that, with no late reply, a stranded child may be denied a seat at a table other than their earlier one.
+- Nobody is left unplaced while there's a free seat that these rules would let them take. The one exception is that, with no late reply, a stranded child may be denied a seat at a table other than their earlier one. That others are moved to make room for a guest is only tested.
 - The tables listed as thin are exactly those that are, in the request's order.
 - The unmet wishes are exactly those that the seats don't grant, in order, leaving out any that name a guest who has cancelled.
 - The moves are exactly the earlier seats that guests who are still coming no longer have, in order. Each gives the guest's new table, or says that they have none.
 
-For a repair in which the earlier seats of those who are still coming keep the rules, except that a stranded child has no adult:
-- A late reply costs nobody their seat. Each of those guests but a stranded child has one, though perhaps at another table. This is checked on every call, and if the search fails the check, it's run again with those guests fixed in their seats.
-- A cancellation alone never moves anyone else. With no late reply, each of those guests has the same seat, except that a stranded child may have none. This leaves out only an earlier plan that has a thin table and in which nobody has cancelled, since that one is to be mended. It holds whether those who cancelled are marked or deleted, and whether or not a child still names them. It's proved to apply whenever a plan is passed back with no other change, except to the groups or to the pins of those who aren't coming, so long as someone has cancelled or no table was listed as thin.
+For a repair in which the guests who are still coming could all keep their earlier seats, stranded children aside:
+- A late reply costs nobody their seat, though they may be moved to another table. This doesn't cover a stranded child. It's checked on every call, and if the search fails the check, it's run again with the earlier guests fixed in their seats.
+- A cancellation alone never moves anyone else, though a stranded child may lose their seat. That holds whether the guest is marked as cancelled or deleted, and whether or not a child still names them.
+- With no late reply and no thin table in the earlier plan, nobody changes tables.
+
+A cancellation counts only in the call whose earlier plan still lists that guest. If it leaves a table thin, the next call may move guests to mend it.
+
+The library's own plans are proved to meet the condition for these repairs when they're passed back with no change but cancellations, different groups, or different pins for guests who aren't coming.
 
 rules.stet, faults.stet and proved.stet have the exact statements.
 
@@ -123,7 +128,7 @@ rules.stet, faults.stet and proved.stet have the exact statements.
 - That a call ends, and without an internal error. Indexes, sums and the search's own bookkeeping are checked as it runs, and Go gets an error if such a check fails.
 - Who keeps a seat when some earlier seats have become impossible, as when a table is taken away or reserved, a guest is pinned elsewhere, or two guests fall out.
 - That a stranded child gets a seat before any guest who had none.
-- That the family comes first for a seat, gets the head table in a first plan, and keeps it in a repair.
+- That the family comes first for a seat, gets the head table in a first plan, and keeps it in a repair. REVIEWS.md has two repairs in which they wrongly lose it.
 - That a guest who was waiting comes before a late reply, and a pinned guest before the more honored.
 - How good the plan is, such as whether households and groups stay whole, and how few guests a repair moves. The search is tried on two hundred guests in two hundred seats, and compared with every possible seating of some 900 events of two to eight guests at one to four tables. It doesn't always find the best. Of 40,000 such events with no groups, pins or reservations, it seated as many of the family, and then as many guests, as can be in all, but not the most honored in four. In repairs of those events, it twice left out one more of the earlier guests than it had to, once passed over a waiting guest, and once moved more guests than it had to. In 40,000 more that were given those at random, it missed the most honored three times, once left out one more of the earlier guests than it had to, and once moved too many. tests/best.tests has those thirteen. With two hundred guests, a repair now and then moves a few more than it has to.
 - That thin tables are avoided and mended, that the family keeps the head table when one is, and that nobody moves for one that can't be. Of 40,000 small plans and repairs with minimums, five missed the best, and tests/best.tests has them. With two hundred guests, a table or two may stay thin if pins leave almost no guest to spare, and a repair now and then leaves one that two more moves would mend.
