@@ -42,3 +42,33 @@ README.md or NOTES.md allows each of these, but they could hurt.
 - The slowest call took 6 s for about 200 guests, and 11 s for 2,000.
 
 Bugs 2 to 4 came from comparing 24,000 small plans and repairs with every seating, where everyone had a seat. Many had several family households and several late replies.
+
+## 2027-01-08, second review, at af037e8
+One bug, which is a new way into bug 3 above. I looked where the first review didn't: wishes, languages, access needs, children, pins, groups, short seats, earlier seats that become impossible, and the Go package inside a caller's process. The code hasn't changed, so the four bugs above are still open.
+
+The cases use the names and places above, and each was seen through the Go package.
+
+### Bug
+**5. Taking away the head table splits a couple whom one move would keep together.** Unlike bug 3, it needs no late reply from the family.
+- Input: Head seats 3, Lily 4 and Rose 10. The earlier plan, which the library made, has Sofía, Mamá and Papá at Head, and Bob at Lily. Head is taken away, and Sue replies late.
+- Right: the family sits at Lily, and Bob moves to Rose with Sue. The family has the nearest table either way, and a split weighs three and a half moves.
+- Seen: the family joins Bob at Lily, and Sue dines alone at Rose. With 192 guests, the couple was split in all eight parties that were set up for it, though a table for ten was empty.
+
+### For the owner to decide
+README.md or NOTES.md allows the first four, but they could hurt. The numbers go on from those above.
+
+6. **A young child can stay unplaced as "no room" beside an empty table.** Head and Lily seat 2, and Rose 10. Sofía and Mamá are at Head, Bob and Sue at Lily, and Rosa and her young child Leo at Rose. Rosa cancels, and Leo now names Sue. He's unplaced as "adult cancelled", and as "no room" in each call after that, though Rose is empty. In all eight parties of about 200, he was still unplaced after the second call, with 14 seats free. Adding a table for a waiting child whose adult's table is full doesn't help either. Dropping him from the earlier plan's unplaced list seats him, but only NOTES.md says so.
+7. **A change for someone else can move the quinceañera and her parents off the head table.** Her household leaves so as to stay whole, and only `Moves` shows it. Each of these also happened in all eight parties of about 200 that were set up for it. Should she keep Head, even if her household is then split?
+   - Head and Lily seat 6, and only Lily has a ramp. Sofía, Mamá and Papá are at Head. Abuela, a grandparent of their household who needs the ramp, replies late. All four sit at Lily, and Head is empty.
+   - Head seats 4 and Lily 6. The same three and Luis are at Head. Two godparents reply late, and are pinned to Head. The three are moved to Lily, and Luis stays at Head.
+   - Head and Lily seat 4. Ana and her young child Leo are of Sofía's household, and sit at Head with Sofía and Mamá. Ana is pinned to Lily. All four go there, and Head is empty. Without Leo, only Ana moves.
+8. **If her parents are kept apart, the other household can get the head table.** Head and Lily seat 6. Sofía and Mamá are one household, and Papá and two more of the family are another. Mamá and Papá are kept apart. A first plan gives Head to Papá's three, and Lily to Sofía. A request can't say which guest is the quinceañera, and README.md doesn't advise pinning her.
+9. **Taking a table from a full hall can unseat guests at other tables.** Take the seats in 6, with Leo naming Rosa and nobody cancelling, and take Rose away. Bob and Sue lose their seats at Lily to Rosa and Leo, since a young child comes before an adult.
+10. **A Go program that vendors its modules can't build.** After README.md's `go mod edit`, run `go mod vendor`. The build then stops with "lib/tableplan.h: No such file or directory". README.md doesn't promise vendoring, and its own steps work.
+
+### What else I tried
+- 64 first plans for 200 guests in 200 seats, built from a known answer with wishes, languages, access needs, 300 pairs to keep apart, 25 pins, or children who name another household's adult. Everyone was seated, with no household split. One of the eight that had all of these at once missed 5 of its 47 wishes.
+- 264 repairs of parties of 195 to 225 with a court: two guests fall out, a new need, a pin, a table shrunk, reserved or taken away, a late child, or a late guest who needs a ramp. None broke a rule. With the request shuffled, each seated as many, and three did better by two or three moves.
+- 100,000 small events with all of those features, each planned and repaired, and most compared with every seating of the same guests. Bug 5 came from these, along with more cases like bug 3. Of 60,000 whose plans were also passed back unchanged, one moved guests with no cancellation before it.
+- Seventeen odd shapes of 200 guests, such as two feuding sides, one household, every guest pinned, tables of 2 or of 100, and no positions. The slowest took 7 s, with 19,900 wishes.
+- 160,000 calls in one Go process, half of them refused, and 6,000 more on threads that then ended. Memory stayed flat, and Go's profiler, signals and `recover` still worked.
