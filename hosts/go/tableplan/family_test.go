@@ -106,3 +106,43 @@ func TestAHouseholdOfElevenNeverTakesTheHeadTable(t *testing.T) {
 		})
 	}
 }
+
+// withFullHead invents two hundred guests, for Head and twenty-one other tables of ten. The family's
+// two households come first, and fill Head between them.
+func withFullHead(seed int64) Request {
+	random := rand.New(rand.NewSource(seed))
+	ruiz := Household{"Ruiz", []Guest{{ID: "Sofía", Honor: Family}, {ID: "Mamá", Honor: Family}, {ID: "Papá", Honor: Family}}}
+	aunts := Household{"Tía", []Guest{{ID: "Tía", Honor: Family}}}
+	for i := range 6 {
+		aunts.Guests = append(aunts.Guests, Guest{ID: fmt.Sprint("cousin", i)})
+	}
+	request := Request{
+		Households: []Household{ruiz, aunts},
+		Tables:     append(celebration(seed, 21).Tables, Table{ID: "Head", Capacity: 10}),
+	}
+	for left := 190; left > 0; {
+		size := min(1+random.Intn(6), left)
+		request.Households = append(request.Households, inventHousehold(random, len(request.Households), size))
+		left -= size
+	}
+	return request
+}
+
+func TestALateReplyInTheAuntsHouseholdMovesNobody(t *testing.T) {
+	t.Parallel()
+	for seed := range int64(4) {
+		request := withFullHead(seed)
+		first, tableOf := arrangeAndCheck(t, request)
+		for _, guest := range guestsOf(request)[:10] {
+			if tableOf[guest.ID].ID != "Head" {
+				t.Fatalf("seed %d: %s is at %s in the first plan", seed, guest.ID, tableOf[guest.ID].ID)
+			}
+		}
+
+		request.Earlier = first
+		request.Households[1].Guests = append(request.Households[1].Guests, Guest{ID: "Dani"})
+		if plan, _ := arrangeAndCheck(t, request); len(plan.Unplaced)+len(plan.Moves) > 0 {
+			t.Errorf("seed %d: left out %v, and moved %v", seed, plan.Unplaced, plan.Moves)
+		}
+	}
+}

@@ -1,0 +1,70 @@
+// Two of the family's households share the head table, and no longer both fit there.
+
+import /plan { Move }
+import /request { Earlier, Guest, Household, Request }
+import /tableplan { arrange }
+import ./samples { adult, adults, child, family, head_and_lily, is_at, ruiz, seats_at }
+
+// Only the first is family.
+fn led_by_family(ids: List<Text>) -> Household {
+  var household = adults(ids)
+  household.guests[0].honor = :family
+  household
+}
+
+// The earlier plan has them at Head, which they fill.
+fn sharing_head(households: List<Household>) -> Request {
+  ids = households.flat_map(household => household.guests.map(guest => guest.id))
+  earlier = Earlier { seats: seats_at("Head", ids) }
+  Request { households, tables: head_and_lily(ids.size, 6), earlier }
+}
+
+fn dani_joins(ids: List<Text>) -> Request {
+  var request = sharing_head([ruiz(["Sofía", "Mamá"]), led_by_family(ids)])
+  request.households[1].guests.push(adult("Dani"))
+  request
+}
+
+fn to_lily(ids: List<Text>) -> List<Move> {
+  ids.map(guest => Move { guest, from: "Head", to: "Lily" })
+}
+
+test "a household that outgrows Head is split, if leaving would take four moves" {
+  plan = arrange(dani_joins(["Tía", "Ana", "Beto", "Cruz"]))
+  expect plan.moves == [] and is_at("Lily", ["Dani"], plan)
+  expect plan.split_households == ["Tía"]
+}
+
+test "it leaves if that takes three, even if the other has someone who can't be seated" {
+  var request = dani_joins(["Tía", "Ana", "Beto"])
+  if each(false, true) {
+    request.households[0].guests.push(Guest { id: "Abuela", needs: ["ramp"] })
+    request.earlier.unplaced.push("Abuela")
+  }
+
+  plan = arrange(request)
+  expect plan.moves == to_lily(["Tía", "Ana", "Beto"]) and is_at("Lily", ["Dani"], plan)
+}
+
+test "a late child doesn't take the seat of anyone in a household that's whole at Head" {
+  own = each(ruiz(["Sofía"]), ruiz(["Sofía", "Mamá"]), led_by_family(["Sofía", "Abuela"]))
+  var aunts = family(["Tía"])
+  aunts.guests.push(Guest { ..child("Leo", ["Tía"]), honor: :family })
+  var request = sharing_head([own, aunts])
+  request.households[1].guests.push(child("Nico", ["Tía"]))
+
+  plan = arrange(request)
+  expect plan.moves == to_lily(["Tía", "Leo"]) and is_at("Lily", ["Nico"], plan)
+}
+
+test "if Head loses a seat, the family doesn't leave so that a guest with no honor can stay" {
+  var request = sharing_head([ruiz(["Sofía", "Mamá"]), led_by_family(["Tía", "Ana", "Beto"])])
+  request.tables[0].capacity -= 1
+  expect arrange(request).moves == to_lily(["Tía", "Ana", "Beto"])
+}
+
+test "if one of the family has to give that seat up, the household that takes fewer moves leaves" {
+  var request = sharing_head([ruiz(["Sofía", "Mamá", "Papá"]), family(["Tía", "Tío"])])
+  request.tables[0].capacity -= 1
+  expect arrange(request).moves == to_lily(["Tía", "Tío"])
+}
