@@ -197,7 +197,7 @@ pub fn count_displaced(request: Request, seats: [Seat]) -> Int {
   })
 }
 
-fn is_at_head(guest: Str, request: Request, seats: [Seat]) -> Bool {
+pub fn is_at_head(guest: Str, request: Request, seats: [Seat]) -> Bool {
   seats.any(seat => seat.guest == guest and is_head(request, seat.table_id))
 }
 

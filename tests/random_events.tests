@@ -2,7 +2,7 @@
 
 import random { Rng }
 import /request { Group, Guest, Honor, Household, Limit, Pair, Pin, Position, Request, Table, Wish }
-import ./samples { home, spot }
+import ./samples { adult, child, clan, head_lily_and_rose, home, seats_at, spot }
 
 const languages: List<Text> = ["Spanish", "English", "ASL"]
 
@@ -110,4 +110,46 @@ pub fn with_random_minimums(take request: Request, edit rng: Rng) -> Request {
   }
 
   request
+}
+
+// Two or three households, most with family in them, about fill Head, and another may be at Lily.
+// Some of them have a late reply, and one more household is all late.
+pub fn crowded_head(edit rng: Rng) -> Request {
+  var request = Request { households: [], tables: [] }
+  at_head = rng.between(2, 3)
+  for number in 0..at_head + rng.below(2) {
+    var household =
+      random_household(edit rng, "h{number}", if number < at_head { 0.7 } else { 0.1 })
+    ids = household.guests.map(guest => guest.id)
+    request.earlier.seats += seats_at(if number < at_head { "Head" } else { "Lily" }, ids)
+    if rng.chance(0.4) {
+      var late = if rng.chance(0.3) {
+        child("late{number}", [ids[0]])
+      } else {
+        adult("late{number}")
+      }
+
+      if rng.chance(0.5) { late.honor = household.guests[0].honor }
+      household.guests.push(late)
+    }
+
+    request.households.push(household)
+  }
+
+  request.households.push(random_household(edit rng, "new", 0.4))
+  taken = request.earlier.seats.count(seat => seat.table_id == "Head")
+  request.tables = head_lily_and_rose(taken + rng.below(3), 3 + rng.below(4), 2 + rng.below(3))
+  request
+}
+
+// One to three adults. If the first is family, the others may be too.
+fn random_household(edit rng: Rng, id: Str, family_chance: F64) -> Household {
+  var household = clan(id, 1 + rng.below(3))
+  if rng.chance(family_chance) {
+    for at, edit guest in household.guests {
+      if at == 0 or rng.chance(0.5) { guest.honor = :family }
+    }
+  }
+
+  household
 }
