@@ -13,11 +13,10 @@
 6. A cancellation alone never moves anyone else, whether the guest is marked or deleted, and whether or not a child still names them.
 7. Nobody is left unplaced while a seat that they could take is free, apart from a seat at another table for a stranded child. A seat that a pin or a reservation forbids isn't one that they could take.
 8. A late reply costs nobody their seat, as long as the earlier seats are all still possible, even if it's from one of the family.
-9. The family never gives up the head table just to keep another household or a group whole, or to save it a move.
+9. The family never gives up the head table just to keep another household or a group whole, or to save it a move. A household of the family that's whole there never leaves it for that, even if the other has family in it.
 10. A pinned guest is never seated at any other table, in a first plan or a repair.
 11. Nobody sits at a reserved table but guests pinned there and their young children.
 12. The plan lists exactly the tables that are thin, in the request's order.
-13. A request with no minimums gets the plan that it got before there were minimums, about as fast.
 
 ## Other rules
 - The search may now and then miss the best plan by README.md's order of aims. That's good enough, so it needn't be exact.
@@ -31,7 +30,8 @@
 - If some earlier seats have become impossible, the repair aims to seat those who had one before any late reply.
 - The family's households *fit* at the head table if the rules let each sit whole at one, along with any adult that a child needs. If they don't, or other guests' seats keep them from it, nearness is only a preference, and a large household may get the head table.
 - In a repair, those of them who have no seat get the head table's free seats ahead of other households, if the family's households then all sit there, no guest is moved from a seat that they could keep, and no waiting guest is left out for it.
-- One of the family who had the head table leaves it only for a rule, for someone's seat, or to keep a household of the family whole that can't be whole there. A move between two head tables in a tie isn't leaving it.
+- One of the family who had the head table leaves it only for a rule, for someone's seat, or to keep their own household whole if it can't be whole there. A household that has outgrown the table is split or leaves, whichever weighs less. A move between two head tables in a tie isn't leaving it.
+- If one of the family's households has to give up a seat at the head table, it's first one whose own newcomer, such as a late young child, has taken a seat there. Otherwise a member who isn't family leaves before one who is.
 - If the family's households fit at the head table and would have it with no minimums, and nobody would be moved to it or from it, they sit there, even if it or another table is then thin.
 - A repair moves nobody just for a wish, an honor or a language, and nobody to reunite a household that the earlier plan split. Those who have to move anyway rejoin their household if there's room. To have everything weighed again, leave out the earlier plan.
 - If seats are short, a household may be seated in part, even an adult without their child.

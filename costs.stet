@@ -9,8 +9,8 @@ import ./wishes { NumberedWish }
 // The fields are compared in order, so no amount of a later one makes up for an earlier one.
 pub data Cost {
   seats: SeatCost = SeatCost {},
-  // Guests who are due a seat at the head table, and don't have one.
-  off_head: Int = 0,
+  // Guests who are due a seat at the head table, and don't have one, for each `Precedence`.
+  off_head: [Int; 3] = [0; 3],
   // New splits of the cores that are to be kept whole ahead of the others.
   family_splits: Int = 0,
   // Split units, thin tables, and guests who are moved.
@@ -22,6 +22,14 @@ pub data Cost {
 }
 
 Cost is Ordered
+
+// Who keeps the head table when it can't seat all who are due it, from first to last.
+pub type Precedence =
+  | family
+  // One who isn't family, but whose household is whole there.
+  | housemate
+  // One whose own household has outgrown it.
+  | outgrown
 
 // Counts the guests with no seat. First are those who had one, then stranded children, and then
 // everyone, each time with the family ahead of the rest.
@@ -113,11 +121,12 @@ pub type Costs {
   earlier_splits: List<Int>,
   earlier_core_splits: List<Int>,
   pub readonly is_head: List<Bool>,
-  // The guests who are due the head table. At first, that's just those of the family who had it and
-  // aren't pinned away from it.
+  // The guests who are due the head table. At first, that's those of the family who had it and
+  // aren't pinned away from it, and the rest of each core that's whole there.
   pub readonly is_due_head: List<Bool>,
-  // The households whose cores are to be kept whole ahead of the others. At first, there are none.
-  is_kept_whole: List<Bool>,
+  pub readonly precedence: List<Precedence>,
+  // For each unit, how many `family_splits` a split of its core counts as. At first, that's none.
+  core_weights: List<Int>,
   // At first, a thin table costs nothing.
   weighs_minimums: Bool = false,
   // For each table, from 0 to 100.
@@ -172,12 +181,19 @@ pub fn Costs.new(
     for guest in core { is_in_core[guest] = true }
   }
 
-  is_due_head = List.filled_by(pasts.size, guest => {
+  var is_due_head = List.filled_by(pasts.size, guest => {
     event.guests[guest].honor == :family
       and pasts[guest].earlier_table() is some(at)
       and is_head[at]
       and not is_pinned_away(guest, event, is_head)
   })
+
+  var precedence = List.filled(pasts.size, Precedence.family)
+  for core in cores {
+    for guest in whole_at_head(core, pasts, is_head) {
+      if not is_due_head[guest] { (is_due_head[guest], precedence[guest]) = (true, :housemate) }
+    }
+  }
 
   Costs {
     event,
@@ -189,7 +205,8 @@ pub fn Costs.new(
     earlier_core_splits: count_earlier_splits(request.earlier, event, guest => is_in_core[guest]),
     is_head,
     is_due_head,
-    is_kept_whole: List.filled(event.members.size, false),
+    precedence,
+    core_weights: List.filled(event.members.size, 0),
     remoteness,
     loudness,
     languages,
@@ -204,6 +221,19 @@ fn core_of(unit: Size, event: Event, is_head: [Bool]) -> List<Size> {
   if core.any(guest => event.guests[guest].honor == :family) { core } else { [] }
 }
 
+// Returns the core without those who were unplaced, if the rest all had one head table, and
+// otherwise nobody.
+fn whole_at_head(core: [Size], pasts: [Past], is_head: [Bool]) -> List<Size> {
+  placed = core.filter(guest => pasts[guest] != :unplaced)
+  is_whole = placed.all(guest => {
+    pasts[guest].earlier_table() is some(at)
+      and is_head[at]
+      and pasts[placed[0]].earlier_table() == at
+  })
+
+  if is_whole { placed } else { [] }
+}
+
 fn is_pinned_away(guest: Size, event: Event, is_head: [Bool]) -> Bool {
   event.pinned_to[guest] is some(at) and not is_head[at]
 }
@@ -216,21 +246,29 @@ pub fn Costs.with_households_free_to_leave(take self, households: [Size]) -> Cos
   self
 }
 
+pub fn Costs.with_households_outgrown(take self, households: [Size]) -> Costs {
+  for household in households {
+    for guest in @cores[household] { @precedence[guest] = :outgrown }
+  }
+
+  self
+}
+
 pub fn Costs.with_nobody_due_seat(take self) -> Costs {
   Costs { ..self, of_no_seat: List.filled(@pasts.size, SeatCost {}) }
 }
 
 pub fn Costs.with_minimums(take self) -> Costs { Costs { ..self, weighs_minimums: true } }
 
-pub fn Costs.with_households_kept_whole(take self, households: [Size]) -> Costs {
-  for household in households { @is_kept_whole[household] = true }
+pub fn Costs.with_households_kept_whole(take self, households: [Size], weight: Int = 1) -> Costs {
+  for household in households { @core_weights[household] = weight }
   self
 }
 
 // They're kept whole too, or they might be split between two head tables in a tie.
 pub fn Costs.with_households_due_head(take self, households: [Size]) -> Costs {
   for household in households {
-    @is_kept_whole[household] = true
+    @core_weights[household] = 1
     for guest in @cores[household] { @is_due_head[guest] = true }
   }
 
@@ -299,8 +337,10 @@ pub fn Costs.of_spread(self, unit: Size, spread: Spread) -> Int {
 }
 
 pub fn Costs.family_splits(self, unit: Size, core: Spread) -> Int {
-  if @is_kept_whole[unit] { @new_core_splits(unit, core) } else { 0 }
+  @core_weights[unit] * @new_core_splits(unit, core)
 }
+
+pub fn Costs.is_at_head(self, place: Size?) -> Bool { place is some(at) and @is_head[at] }
 
 pub fn Costs.was_waiting(self, guest: Size) -> Bool { @pasts[guest] == :unplaced }
 

@@ -53,7 +53,11 @@ pub fn Draft.new_core_splits(self, household: Size) -> Int {
 
 // Says whether the guest is due a seat at the head table, and doesn't have one.
 pub fn Draft.is_off_head(self, guest: Size) -> Bool {
-  @costs.is_due_head[guest] and not (@seating.table_of[guest] is some(at) and @costs.is_head[at])
+  @costs.is_due_head[guest] and not @costs.is_at_head(@seating.table_of[guest])
+}
+
+pub fn Draft.all_off_head(self) -> List<Size> {
+  List.filled_by(@seating.table_of.size, guest => Size(guest)).filter(guest => @is_off_head(guest))
 }
 
 // Says whether the guest is family, and either they or one of their rivals has no seat.
@@ -132,7 +136,10 @@ fn Draft.account(edit self, guest: Size, at: Size, sign: Int) {
   @cost.upheaval += sign * (@costs.of_headcount(at, others + 1) - @costs.of_headcount(at, others))
 
   @cost.seats.add(@costs.of_no_seat[guest], -sign)
-  @cost.off_head -= sign * Int(@costs.is_due_head[guest] and @costs.is_head[at])
+  if @costs.is_due_head[guest] and @costs.is_head[at] {
+    @cost.off_head[Int(@costs.precedence[guest])] -= sign
+  }
+
   @cost.upheaval += sign * @costs.of_move(guest, at)
   @cost.still_waiting -= sign * Int(@costs.was_waiting(guest))
   @cost.preferences += sign * @costs.of_joining(guest, at, @company[at])

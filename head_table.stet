@@ -29,36 +29,68 @@ pub spec fn keeps_limits(seating: Seating, start: Seating) -> Bool {
 }
 
 // Searches for a seating in which those of the family who had the head table keep it. They may
-// still leave to keep one of their own households whole, if it can't be whole there.
+// still leave to keep their own household whole, if it can't be whole there.
 fn keep_family_at_head(take restored: Seating, take costs: Costs) -> Seating {
   claim keeps_limits(result, old restored)
 
   households = households_with(costs, costs.is_due_head)
-  kept = Draft(improve(restored, costs), costs)
-  if count_splits(households, kept) == 0 { return kept.seating }
+  var kept = Draft(improve(restored, costs), costs)
+  crowding = households.filter(household => crowds_out_another(household, kept, restored))
+  if not crowding.is_empty() {
+    costs = costs.with_households_outgrown(crowding)
+    kept = Draft(improve(kept.seating, costs), costs)
+  }
 
-  // One that only a pin splits would leave just to follow whoever is pinned away.
-  may_leave = households.filter(household => {
-    kept.new_core_splits(household) > 0
-      or costs.cores[household] == restored.event.members[household]
+  if households.all(household => kept.new_core_splits(household) == 0) { return kept.seating }
+
+  var may_leave = households.filter(household => could_be_split(household, kept))
+  while not may_leave.is_empty() {
+    relaxed = (copy costs).with_households_free_to_leave(may_leave)
+    freed = Draft(improve(copy kept.seating, relaxed), copy costs)
+    if freed.cost < kept.cost { return freed.seating }
+
+    leaving = may_leave.filter(household => {
+      costs.cores[household].any(guest => freed.is_off_head(guest) and not kept.is_off_head(guest))
+    })
+
+    staying = leaving.first_where(household => could_stay(household, leaving, kept, freed))
+      else return freed.seating
+    may_leave.retain(household => household != staying)
+  }
+
+  kept.seating
+}
+
+// Says whether the household has gained a seat at the head table, as a late child may beside their
+// adult, while someone else who is due one has lost theirs.
+fn crowds_out_another(household: Size, kept: Draft, restored: Seating) -> Bool {
+  costs = kept.costs
+  core = costs.cores[household]
+  now = core.count(guest => costs.is_at_head(kept.seating.table_of[guest]))
+  before = core.count(guest => costs.is_at_head(costs.earlier_table(guest)))
+  now > before and kept.all_off_head().any(guest => {
+    not core.has(guest) and costs.is_at_head(restored.table_of[guest])
   })
+}
 
-  freed = Draft(improve(kept.seating, costs.with_households_free_to_leave(may_leave)), costs)
-  if freed.cost < kept.cost { return freed.seating }
+// Says whether the household is split, or has no better claim to the head table than someone who
+// has had to leave it.
+fn could_be_split(household: Size, kept: Draft) -> Bool {
+  precedence = kept.costs.precedence
+  lost = kept.all_off_head().map(guest => precedence[guest])
+  kept.new_core_splits(household) > 0
+    or kept.costs.cores[household].any(guest => lost.has(precedence[guest]))
+}
 
-  // If more of their households were upset, some would be leaving for other guests' sake.
-  if count_splits(households, freed) >= count_splits(households, kept)
-      or count_upset(households, freed) > count_upset(households, kept) {
-    return kept.seating
-  }
-
-  // If other guests could make room for them, leaving would only spare those guests.
-  gathered = Draft(improve(kept.seating, costs.with_households_kept_whole(households)), costs)
-  if count_splits(households, gathered) <= count_splits(households, freed) {
-    kept.seating
-  } else {
-    freed.seating
-  }
+// Says whether the household could be as whole at the head table as it is for leaving, once the
+// others have left. Any guests may make room for it, but none of the family's other households is
+// split for it.
+fn could_stay(household: Size, leaving: [Size], kept: Draft, freed: Draft) -> Bool {
+  costs = kept.costs.with_households_free_to_leave(leaving.filter(other => other != household))
+    .with_households_kept_whole(households_with(kept.costs, kept.costs.is_due_head), weight: 2)
+    .with_households_kept_whole([household], weight: 1)
+  gathered = Draft(improve(kept.seating, costs), costs)
+  gathered.new_core_splits(household) <= freed.new_core_splits(household)
 }
 
 // Seats the households that have family in them at the head table, if they can all sit there and
@@ -164,18 +196,6 @@ fn households_with(costs: Costs, is_wanted: [Bool]) -> List<Size> {
   }
 
   households
-}
-
-fn count_splits(households: [Size], draft: Draft) -> Int {
-  households.sum(household => draft.new_core_splits(household))
-}
-
-// Counts those that are newly split, or have lost a seat at the head table.
-fn count_upset(households: [Size], draft: Draft) -> Int {
-  households.count(household => {
-    draft.new_core_splits(household) > 0
-      or draft.costs.cores[household].any(guest => draft.is_off_head(guest))
-  })
 }
 
 // Says whether the households sit at the head table, apart from any of them who have no seat.

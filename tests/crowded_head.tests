@@ -13,23 +13,18 @@ fn crowded(seed: Int) -> Request {
   crowded_head(edit rng)
 }
 
-// Returns every allowed seating of the plan's guests that has the given seats.
-fn reseatings(request: Request, plan: [Seat], given: List<Seat>) -> List<List<Seat>> {
-  var seatings: List<List<Seat>> = [[]]
-  for guest in request.guests().sorted_by(guest => guest.is_young_child) {
-    if not plan.any(seat => seat.guest == guest.id) { continue }
+// Returns an allowed seating that adds the rest of the plan's guests to these seats, if any does.
+fn reseat(request: Request, plan: [Seat], seats: List<Seat>) -> List<Seat>? {
+  if not is_allowed(request, seats) { return none }
 
-    var choices = given.filter(seat => seat.guest == guest.id)
-    if choices.is_empty() {
-      choices = request.tables.map(place => Seat { guest: guest.id, table_id: place.id })
-    }
-
-    seatings = seatings
-      .flat_map(seats => choices.map(seat => seats + [seat]))
-      .filter(seats => is_allowed(request, seats))
+  // Each child comes after their adult in these events.
+  next = plan.first_where(seat => seats.all(other => other.guest != seat.guest)) else return seats
+  for place in request.tables {
+    more = seats + [Seat { guest: next.guest, table_id: place.id }]
+    if reseat(request, plan, more) is some(found) { return found }
   }
 
-  seatings
+  none
 }
 
 fn ids_of(households: [Household]) -> List<Text> {
@@ -45,16 +40,15 @@ test "a household of the family that's whole at Head stays there, unless that co
   plan = arrange(request).seats
   whole = family_households(request)
     .filter(household => is_whole_at_head(household, request, request.earlier.seats))
-  if whole.all(household => is_whole_at_head(household, request, plan)) { return }
+  if reseat(request, plan, seats_at("Head", ids_of(whole))) is none { return }
 
-  expect reseatings(request, plan, seats_at("Head", ids_of(whole))).first() is none
+  expect whole.all(household => is_whole_at_head(household, request, plan))
 }
 
 test "one that has grown only leaves if it can't be whole beside those of them who are at Head" {
   request = crowded(each(0..300))
   plan = arrange(request).seats
   households = family_households(request)
-  staying = ids_of(households).filter(id => is_at_head(id, request, plan))
   for household in households {
     has_left = household.guests.any(guest => {
       guest.honor == :family
@@ -63,8 +57,9 @@ test "one that has grown only leaves if it can't be whole beside those of them w
     })
 
     if has_left {
-      expect reseatings(request, plan, seats_at("Head", staying + ids_of([household]))).first()
-        is none
+      own = ids_of([household])
+      at_head = ids_of(households).filter(id => own.has(id) or is_at_head(id, request, plan))
+      expect reseat(request, plan, seats_at("Head", at_head)) == none
     }
   }
 }

@@ -3,7 +3,9 @@
 import /plan { Move }
 import /request { Earlier, Guest, Household, Request }
 import /tableplan { arrange }
-import ./samples { adult, adults, child, family, head_and_lily, is_at, ruiz, seats_at }
+import ./samples {
+  adult, adults, child, clan, family, head_and_lily, head_lily_and_rose, is_at, ruiz, seats_at,
+}
 
 // Only the first is family.
 fn led_by_family(ids: List<Text>) -> Household {
@@ -55,6 +57,19 @@ test "a late child doesn't take the seat of anyone in a household that's whole a
 
   plan = arrange(request)
   expect plan.moves == to_lily(["Tía", "Leo"]) and is_at("Lily", ["Nico"], plan)
+}
+
+test "if both outgrow it, one stays, though a late household would be whole if both left" {
+  var request = sharing_head([ruiz(["Sofía", "Mamá"]), family(["Tía", "Tío"])])
+  request.households = [
+    ruiz(["Sofía", "Mamá", "Papá"]),
+    family(["Tía", "Tío", "Nico"]),
+    clan("four", 4),
+  ]
+  request.tables = head_lily_and_rose(4, 3, 3)
+
+  plan = arrange(request)
+  expect plan.moves.size == 2 and plan.split_households == ["four"]
 }
 
 test "if Head loses a seat, the family doesn't leave so that a guest with no honor can stay" {
