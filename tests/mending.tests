@@ -4,8 +4,8 @@ import /plan { Move }
 import /request { Earlier, Guest, Request, Table }
 import /tableplan { arrange }
 import ./samples {
-  adults, as_earlier, cancel, clan, delete, head_and_lily, home, is_at, pair, pins_to, seats_at,
-  single, singles, spot, with_minimums,
+  adults, as_earlier, cancel, clan, delete, head_and_lily, home, is_at, pair, pins_to, ruiz,
+  seats_at, single, singles, spot, with_minimums,
 }
 
 // Luis is alone at Lily, which now has a minimum of 2.
@@ -111,4 +111,15 @@ test "but a table that can't be mended is no reason to move anyone for them" {
   var request = wanda_needs_bobs_seat()
   request.pins = pins_to("Lily", ["Luis"])
   expect arrange(request).moves == []
+}
+
+test "the family doesn't leave Head to mend a table, even to join one of theirs who was waiting" {
+  seats = seats_at("Head", ["Sofía", "Mamá"]) + seats_at("Lily", ["Luis"])
+  plan = arrange(Request {
+    households: [ruiz(["Sofía", "Mamá", "Papá"]), single("Luis")],
+    tables: with_minimums(head_and_lily(2, 4), [0, 3]),
+    earlier: Earlier { seats, unplaced: ["Papá"] },
+  })
+
+  expect plan.moves == [] and plan.unplaced == [] and plan.thin_tables == ["Lily"]
 }

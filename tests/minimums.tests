@@ -2,8 +2,8 @@ import /plan { Unplaced }
 import /request { Earlier, Household, Request, Table }
 import /tableplan { arrange }
 import ./samples {
-  adult, adults, child, clan, family, head_and_lily, head_lily_and_rose, home, is_at, pair, pins_to,
-  ruiz, seats_at, single, singles, with_minimums,
+  adult, adults, child, clan, family, group, head_and_lily, head_lily_and_rose, home, is_at, pair,
+  pins_to, ruiz, seats_at, single, singles, with_minimums,
 }
 
 test "a reserved table is thin like any other, and young children count" {
@@ -140,4 +140,46 @@ test "one of the family for whom others would have to leave Head is weighed like
   })
 
   expect is_at("Lily", ["Papá"], plan) and plan.moves == []
+}
+
+test "if the family's households don't both fit at Head, one has it, as with no minimum" {
+  var request = Request {
+    households: [ruiz(["Sofía", "Mamá", "Papá"]), family(["Tía", "Tío", "Nico"])],
+    tables: head_and_lily(4, 10),
+    earlier: Earlier { seats: seats_at("Head", each([], ["Sofía", "Mamá", "Tía", "Tío"])) },
+  }
+
+  plain = arrange(request)
+  request.tables[1].minimum = 6
+  plan = arrange(request)
+  expect plan.seats == plain.seats and plan.seats.count(seat => seat.table_id == "Head") == 3
+  expect plan.unplaced == [] and plan.split_households == [] and plan.thin_tables == ["Lily"]
+}
+
+test "a family that's also a group doesn't leave Head to fill a table" {
+  plan = arrange(Request {
+    households: [ruiz(["Sofía", "Mamá", "Papá"]), adults(["Ana", "Beto", "Cruz"])],
+    tables: with_minimums(head_and_lily(4, 10), [0, 6]),
+    groups: [group("Family", ["Sofía", "Mamá", "Papá"])],
+  })
+
+  expect is_at("Head", ["Sofía", "Mamá", "Papá"], plan)
+    and is_at("Lily", ["Ana", "Beto", "Cruz"], plan)
+  expect plan.thin_tables == ["Lily"]
+}
+
+test "nor does a late reply from the family, when someone else has to move to Head" {
+  seats =
+    seats_at("Head", ["Sofía", "Mamá"]) + seats_at("Lily", ["Luis"]) + seats_at("Rose", ["Bob"])
+  var request = Request {
+    households: [ruiz(["Sofía", "Mamá"]), family(["Tía"])] + singles(["Luis", "Bob", "Wanda"]),
+    tables: with_minimums(head_lily_and_rose(4, 2, 1), [0, 2, 0]),
+    keep_apart: [pair("Bob", "Luis")],
+    earlier: Earlier { seats },
+  }
+
+  request.households[4].guests[0].needs.push("ramp")
+  request.tables[2].access.push("ramp")
+  plan = arrange(request)
+  expect is_at("Head", ["Sofía", "Mamá", "Tía", "Bob"], plan) and plan.thin_tables == ["Lily"]
 }
