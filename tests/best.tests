@@ -6,9 +6,11 @@ import /request { Earlier, Guest, Household, Request, Seat, Table }
 import /tableplan { arrange }
 import ./model {
   coming, count_displaced, family_households, groups_as_households, has_family_at_head,
-  has_just_lost_adult, is_allowed, thin_ids, ungrouped_households,
+  has_just_lost_adult, is_allowed, is_at_head, thin_ids, ungrouped_households,
 }
-import ./random_events { random_event, tangled_event, with_choices, with_random_minimums }
+import ./random_events {
+  crowded_head, random_event, tangled_event, with_choices, with_random_minimums,
+}
 import ./samples { as_earlier, cancel, child, home, pair, row, seats_at, single }
 
 // The seed of an event with seven guests and three tables, or of a tangled one of any small size,
@@ -92,8 +94,9 @@ fn changes_to(sample: Sample) -> Request {
 }
 
 // The same, but those whom the plan left out are listed as unplaced, so nobody is late.
-fn cancellations_from(sample: Sample) -> Request {
-  var request = changes_to(sample)
+fn cancellations_from(sample: Sample) -> Request { with_nobody_late(changes_to(sample)) }
+
+fn with_nobody_late(take request: Request) -> Request {
   request.earlier.unplaced =
     coming(request).map(guest => guest.id).filter(id => not is_seated(id, request.earlier.seats))
   request
@@ -157,8 +160,11 @@ fn late_for_family(sample: Sample) -> Request {
 // A plan was made with no minimums, and is passed back with them.
 fn passed_back(sample: Sample) -> Request {
   request = event_of(sample)
-  tables = request.tables.map(place => Table { ..place, minimum: 0 })
-  Request { ..request, earlier: as_earlier(arrange(Request { ..request, tables })) }
+  Request { ..request, earlier: as_earlier(arrange(without_minimums(request))) }
+}
+
+fn without_minimums(request: Request) -> Request {
+  Request { ..request, tables: request.tables.map(place => Table { ..place, minimum: 0 }) }
 }
 
 // Its pins go too, or the request would be refused.
@@ -435,6 +441,27 @@ fn better_than(plan: [Seat], request: Request) -> List<Seat>? {
   }
 
   none
+}
+
+test "a minimum never costs one of the family the head table, unless that seats another guest" {
+  sample = Sample.sparse(each(0..300))
+  var rng = sample.rng()
+  crowded = with_random_minimums(crowded_head(edit rng), edit rng)
+  request = match each(0..5) {
+    0 => event_of(sample)
+    1 => passed_back(sample)
+    2 => late_for_family(sample)
+    3 => crowded
+    else => with_nobody_late(crowded)
+  }
+
+  (plain, plan) = (arrange(without_minimums(request)).seats, arrange(request).seats)
+  due = coming(request)
+    .filter(guest => guest.honor == :family and is_at_head(guest.id, request, plain))
+  expect due.all(guest => is_at_head(guest.id, request, plan))
+    or (plan.size > plain.size and not allowed_seatings(request).any(seats => {
+      seat_the_same_guests(seats, plan) and due.all(guest => is_at_head(guest.id, request, seats))
+    }))
 }
 
 test "a child gives way to two adults whom they're kept apart from" {
