@@ -17,6 +17,7 @@
 10. A pinned guest is never seated at any other table, in a first plan or a repair.
 11. Nobody sits at a reserved table but guests pinned there and their young children.
 12. The plan lists exactly the tables that are thin, in the request's order.
+13. A minimum never costs one of the family the head table, unless that seats another guest.
 
 ## Other rules
 - The search may now and then miss the best plan by README.md's order of aims. That's good enough, so it needn't be exact.
@@ -32,7 +33,7 @@
 - In a repair, those of them who have no seat get the head table's free seats ahead of other households, if the family's households then all sit there, no guest is moved from a seat that they could keep, and no waiting guest is left out for it.
 - One of the family who had the head table leaves it only for a rule, for someone's seat, or to keep their own household whole if it can't be whole there. A household that has outgrown the table is split or leaves, whichever weighs less. A move between two head tables in a tie isn't leaving it.
 - If one of the family's households has to give up a seat at the head table, it's first one whose own newcomer, such as a late young child, has taken a seat there. Otherwise a member who isn't family leaves before one who is.
-- If the family's households fit at the head table and would have it with no minimums, and nobody would be moved to it or from it, they sit there, even if it or another table is then thin.
+- A household of the family that would be whole at the head table with no minimums is whole there with them, including its members who aren't family.
 - A repair moves nobody just for a wish, an honor or a language, and nobody to reunite a household that the earlier plan split. Those who have to move anyway rejoin their household if there's room. To have everything weighed again, leave out the earlier plan.
 - If seats are short, a household may be seated in part, even an adult without their child.
 - A wish never splits a household.

@@ -28,7 +28,7 @@ pub type Precedence =
   | family
   // One who isn't family, but whose household is whole there.
   | housemate
-  // One whose own household has outgrown it.
+  // One of the family whose own household has outgrown it.
   | outgrown
 
 // Counts the guests with no seat. First are those who had one, then stranded children, and then
@@ -248,7 +248,10 @@ pub fn Costs.with_households_free_to_leave(take self, households: [Size]) -> Cos
 
 pub fn Costs.with_households_outgrown(take self, households: [Size]) -> Costs {
   for household in households {
-    for guest in @cores[household] { @precedence[guest] = :outgrown }
+    for guest in @cores[household] {
+      if @precedence[guest] == :housemate { @is_due_head[guest] = false }
+      @precedence[guest] = :outgrown
+    }
   }
 
   self
@@ -270,6 +273,27 @@ pub fn Costs.with_households_due_head(take self, households: [Size]) -> Costs {
   for household in households {
     @core_weights[household] = 1
     for guest in @cores[household] { @is_due_head[guest] = true }
+  }
+
+  self
+}
+
+// Just those who have the head table in a plan are due it: the family, the rest of each core that
+// sits nowhere else, and any who were due it already.
+pub fn Costs.with_head_as_in(take self, table_of: [Size?]) -> Costs {
+  for guest, place in table_of {
+    is_family = @event.guests[guest].honor == :family
+    @is_due_head[guest] = @is_at_head(place) and (is_family or @is_due_head[guest])
+    @precedence[guest] = if is_family { :family } else { :housemate }
+  }
+
+  for unit, core in @cores {
+    seated = core.filter(guest => table_of[guest] is not none)
+    if not seated.all(guest => @is_at_head(table_of[guest])) { continue }
+    for guest in seated { @is_due_head[guest] = true }
+
+    // In a tie, a whole one might otherwise be split between two head tables.
+    if core.all(guest => table_of[guest] == table_of[core[0]]) { @core_weights[unit] = 1 }
   }
 
   self

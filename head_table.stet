@@ -8,23 +8,24 @@ import ./draft { Draft }
 import ./search { improve }
 import ./seating { Seating }
 
-// Returns the best seating that it finds. It may fix more guests, but only in seats that they have.
+// Returns the best seating that it finds.
 pub fn search_from(take restored: Seating, take costs: Costs) -> Seating {
   claim keeps_limits(result, old restored)
 
   plan = bring_family_to_head(keep_family_at_head(restored, costs), restored, costs)
-  avoid_thin_tables(plan, restored, costs)
+  thin_count = plan.count_thin()
+  if thin_count == 0 { return plan }
+
+  mended = avoid_thin_tables(plan, costs)
+  if mended.count_thin() < thin_count { mended } else { plan }
 }
 
 pub spec fn keeps_limits(seating: Seating, start: Seating) -> Bool {
   identical(seating.event, start.event)
     and seating.tied_to == start.tied_to
+    and seating.is_fixed == start.is_fixed
     and every guest, place in seating.table_of {
-      if start.is_fixed[guest] {
-        seating.is_fixed[guest] and place == start.table_of[guest]
-      } else {
-        not seating.is_fixed[guest] or place is not none
-      }
+      if start.is_fixed[guest] { place == start.table_of[guest] }
     }
 }
 
@@ -34,19 +35,13 @@ fn keep_family_at_head(take restored: Seating, take costs: Costs) -> Seating {
   claim keeps_limits(result, old restored)
 
   households = households_with(costs, costs.is_due_head)
-  var kept = Draft(improve(restored, costs), costs)
-  crowding = households.filter(household => crowds_out_another(household, kept, restored))
-  if not crowding.is_empty() {
-    costs = costs.with_households_outgrown(crowding)
-    kept = Draft(improve(kept.seating, costs), costs)
-  }
-
+  kept = hold_head(restored, costs)
   if households.all(household => kept.new_core_splits(household) == 0) { return kept.seating }
 
   var may_leave = households.filter(household => could_be_split(household, kept))
   while not may_leave.is_empty() {
-    relaxed = (copy costs).with_households_free_to_leave(may_leave)
-    freed = Draft(improve(copy kept.seating, relaxed), copy costs)
+    relaxed = (copy kept.costs).with_households_free_to_leave(may_leave)
+    freed = Draft(improve(copy kept.seating, relaxed), copy kept.costs)
     if freed.cost < kept.cost { return freed.seating }
 
     leaving = may_leave.filter(household => {
@@ -61,15 +56,29 @@ fn keep_family_at_head(take restored: Seating, take costs: Costs) -> Seating {
   kept.seating
 }
 
+// Searches for a seating in which those who are due the head table only leave it for a rule, or for
+// someone's seat.
+fn hold_head(take start: Seating, take costs: Costs) -> Draft {
+  claim keeps_limits(result.seating, old start)
+
+  kept = Draft(improve(start, costs), costs)
+  crowding = households_with(costs, costs.is_due_head)
+    .filter(household => crowds_out_another(household, kept, start))
+  if crowding.is_empty() { return kept }
+
+  yielding = costs.with_households_outgrown(crowding)
+  Draft(improve(kept.seating, yielding), yielding)
+}
+
 // Says whether the household has gained a seat at the head table, as a late child may beside their
 // adult, while someone else who is due one has lost theirs.
-fn crowds_out_another(household: Size, kept: Draft, restored: Seating) -> Bool {
+fn crowds_out_another(household: Size, kept: Draft, start: Seating) -> Bool {
   costs = kept.costs
   core = costs.cores[household]
   now = core.count(guest => costs.is_at_head(kept.seating.table_of[guest]))
   before = core.count(guest => costs.is_at_head(costs.earlier_table(guest)))
   now > before and kept.all_off_head().any(guest => {
-    not core.has(guest) and costs.is_at_head(restored.table_of[guest])
+    not core.has(guest) and costs.is_at_head(start.table_of[guest])
   })
 }
 
@@ -112,44 +121,24 @@ fn bring_family_to_head(take plan: Seating, take restored: Seating, take costs: 
   }
 
   // Other guests' seats may keep some of them away.
-  brought = improve(start, due)
-  has_head = have_head(households, brought, due)
-  if has_head and is_harmless(brought, plan, restored, due) { brought } else { plan }
-}
-
-// Searches on from a plan that was made with no regard for minimums. That plan has settled whether
-// the family's households are due the head table, so no thin table can draw them from it.
-fn avoid_thin_tables(take plan: Seating, take restored: Seating, take costs: Costs) -> Seating {
-  proved require keeps_limits(plan, restored)
-  claim keeps_limits(result, old restored)
-
-  thin_count = plan.count_thin()
-  if thin_count == 0 { return plan }
-
-  households = households_with(costs, costs.is_in_core)
-  due = costs.with_households_due_head(households)
-  are_due = have_head(households, plan, due)
-    and not has_move_at_head(plan, restored, due)
-    and (households.all(household => sit_at_head(due.cores[household], plan, due))
-      or fit_at_head(households, restored, due))
-
-  for guest, was_fixed in restored.is_fixed {
-    if not was_fixed { plan.unfix(guest) }
+  var brought = improve(start, due)
+  if not have_head(households, brought, due) or not is_harmless(brought, plan, restored, due) {
+    return plan
   }
 
-  mended = keep_family_at_head(plan, (if are_due { due } else { costs }).with_minimums())
-  if mended.count_thin() < thin_count { mended } else { plan }
-}
-
-// Says whether someone who could keep their earlier seat has moved to a head table, or from one.
-fn has_move_at_head(plan: Seating, restored: Seating, costs: Costs) -> Bool {
-  for guest, place in plan.table_of {
-    if restored.table_of[guest] is some(from) and place is some(to) and from != to {
-      if costs.is_head[from] or costs.is_head[to] { return true }
-    }
+  for guest, was_fixed in plan.is_fixed {
+    if not was_fixed { brought.unfix(guest) }
   }
 
-  false
+  brought
+}
+
+// Searches on from a plan that has settled who is at the head table, so that no thin table can draw
+// the family from it.
+pub fn avoid_thin_tables(take plan: Seating, take costs: Costs) -> Seating {
+  claim keeps_limits(result, old plan)
+
+  hold_head(plan, costs.with_head_as_in(plan.table_of).with_minimums()).seating
 }
 
 // Says whether the households could have the head table's free seats, if nobody else wanted one.

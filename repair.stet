@@ -5,7 +5,7 @@ part proofs/repair
 import ./costs { Costs }
 import ./event { Event, lists_only }
 import ./faults
-import ./head_table { search_from }
+import ./head_table { avoid_thin_tables, search_from }
 import ./plan
 import ./request { Earlier, Guest, Request, Seat }
 import ./roster { Roster }
@@ -271,29 +271,32 @@ pub fn needs_only_mending(earlier: Earlier, restored: Seating, pasts: [Past]) ->
 
 // Returns a repair in place of `unmoved`, if moving guests can leave fewer thin tables. One that
 // can't be mended is no reason to move anyone for a waiting guest.
-pub fn mend(take unmoved: Seating, event: Event, pasts: [Past], costs: Costs) -> Seating {
-  proved require pasts.size == event.guests.size
-  proved require identical(unmoved.event, event) and fixes_nobody_out(unmoved)
-  claim identical(result.event, event) and fixes_nobody_out(result)
-  claim every guest, tie in result.tied_to { tie is none or tie == (old unmoved).tied_to[guest] }
-  claim if may_all_stay(pasts, event) and is_still_seated(old unmoved, pasts) {
-    is_still_seated(result, pasts)
-  }
+pub fn mend(take unmoved: Seating, pasts: [Past], costs: Costs) -> Seating {
+  proved require pasts.size == unmoved.table_of.size and fixes_nobody_out(unmoved)
+  claim identical(result.event, (old unmoved).event) and fixes_nobody_out(result)
+  claim result.tied_to == (old unmoved).tied_to
+  claim if is_still_seated(old unmoved, pasts) { is_still_seated(result, pasts) }
 
   thin_count = unmoved.count_thin()
   if thin_count == 0 { return unmoved }
 
-  var restored = seat_as_before(event, pasts)
-  repaired = rearrange(restored, pasts, costs)
+  var start = unmoved
+  for guest, place in unmoved.table_of {
+    if place is not none { start.unfix(guest) }
+  }
+
+  // As in `rearrange`, the costs should keep everyone seated, but that isn't proved.
+  repaired = avoid_thin_tables(start, costs)
+  if not seats_all_who_had_one(repaired, pasts) { return unmoved }
   if repaired.count_thin() < thin_count { return repaired }
   if repaired.table_of == unmoved.table_of { return unmoved }
 
   // Waiting guests come first, and may have been given the seats that would have mended a table.
   for guest, place in unmoved.table_of {
-    if place is none { restored.fix(guest) }
+    if place is none { start.fix(guest) }
   }
 
-  if search_from(restored, costs).count_thin() < thin_count { repaired } else { unmoved }
+  if avoid_thin_tables(start, costs).count_thin() < thin_count { repaired } else { unmoved }
 }
 
 // Says whether a guest has lost their seat, though the earlier seats were all still possible.

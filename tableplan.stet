@@ -79,9 +79,7 @@ export fn arrange(request: Request) -> Plan fails Problem {
   restored = restore(event, pasts)
   costs = Costs(request, event, wishes, pasts, can_all_stay: seats_all_who_had_one(restored, pasts))
   var seating = rearrange(restored, pasts, costs)
-  if needs_only_mending(request.earlier, restored, pasts) {
-    seating = mend(seating, event, pasts, costs)
-  }
+  if needs_only_mending(request.earlier, restored, pasts) { seating = mend(seating, pasts, costs) }
 
   seating.fill()
   prove identical(seating.event, event)

@@ -6,7 +6,7 @@ import /request { Earlier, Guest, Household, Request, Seat, Table }
 import /tableplan { arrange }
 import ./model {
   coming, count_displaced, family_households, groups_as_households, has_family_at_head,
-  has_just_lost_adult, is_allowed, is_at_head, thin_ids, ungrouped_households,
+  has_just_lost_adult, is_allowed, is_at_head, reseat, thin_ids, ungrouped_households,
 }
 import ./random_events {
   crowded_head, random_event, tangled_event, with_choices, with_random_minimums,
@@ -393,6 +393,12 @@ test "a repair takes the family from the head table only to seat someone, or to 
   }
 }
 
+fn family_at_head(request: Request, seats: [Seat]) -> List<Text> {
+  coming(request)
+    .filter(guest => guest.honor == :family and is_at_head(guest.id, request, seats))
+    .map(guest => guest.id)
+}
+
 // The fifth aim, in halves of a move.
 fn upheaval(request: Request, seats: [Seat]) -> Int {
   7 * (count_splits(request, seats) + count_part_seated(request, seats))
@@ -427,6 +433,8 @@ fn better_than(plan: [Seat], request: Request) -> List<Seat>? {
     if fit and not is_seated(guest.id, plan) { cancel(edit present, guest.id) }
   }
 
+  due = family_at_head(request, arrange(without_minimums(request)).seats)
+    .filter(id => is_at_head(id, request, plan))
   for seats in seatings {
     if not may_move and seats.any(seat => is_moved(seat, request)) { continue }
     rival = (head_counts(ranks, seats), total_standing(request, seats))
@@ -437,6 +445,7 @@ fn better_than(plan: [Seat], request: Request) -> List<Seat>? {
     if listed.is_empty() and gains_head { return seats }
     if has_family_at_head(present, plan) and not has_family_at_head(present, seats) { continue }
     if count_displaced(request, seats) > count_displaced(request, plan) { continue }
+    if not due.all(id => is_at_head(id, request, seats)) { continue }
     if upheaval(request, seats) < upheaval(request, plan) { return seats }
   }
 
@@ -456,12 +465,14 @@ test "a minimum never costs one of the family the head table, unless that seats 
   }
 
   (plain, plan) = (arrange(without_minimums(request)).seats, arrange(request).seats)
-  due = coming(request)
-    .filter(guest => guest.honor == :family and is_at_head(guest.id, request, plain))
-  expect due.all(guest => is_at_head(guest.id, request, plan))
-    or (plan.size > plain.size and not allowed_seatings(request).any(seats => {
-      seat_the_same_guests(seats, plan) and due.all(guest => is_at_head(guest.id, request, seats))
-    }))
+  due = family_at_head(request, plain)
+
+  // The rest of the family's households needn't make room for them.
+  staying = family_households(request)
+    .flat_map(household => household.guests.map(guest => guest.id))
+    .filter(id => is_at_head(id, request, plan))
+  expect due.all(id => is_at_head(id, request, plan))
+    or (plan.size > plain.size and reseat(request, plan, at_head: due + staying) is none)
 }
 
 test "a child gives way to two adults whom they're kept apart from" {

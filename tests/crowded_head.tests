@@ -4,27 +4,12 @@
 import random
 import /request { Household, Request, Seat }
 import /tableplan { arrange }
-import ./model { family_households, is_allowed, is_at_head }
+import ./model { family_households, is_at_head, reseat }
 import ./random_events { crowded_head }
-import ./samples { seats_at }
 
 fn crowded(seed: Int) -> Request {
   var rng = random.new(seed)
   crowded_head(edit rng)
-}
-
-// Returns an allowed seating that adds the rest of the plan's guests to these seats, if any does.
-fn reseat(request: Request, plan: [Seat], seats: List<Seat>) -> List<Seat>? {
-  if not is_allowed(request, seats) { return none }
-
-  // Each child comes after their adult in these events.
-  next = plan.first_where(seat => seats.all(other => other.guest != seat.guest)) else return seats
-  for place in request.tables {
-    more = seats + [Seat { guest: next.guest, table_id: place.id }]
-    if reseat(request, plan, more) is some(found) { return found }
-  }
-
-  none
 }
 
 fn ids_of(households: [Household]) -> List<Text> {
@@ -40,7 +25,7 @@ test "a household of the family that's whole at Head stays there, unless that co
   plan = arrange(request).seats
   whole = family_households(request)
     .filter(household => is_whole_at_head(household, request, request.earlier.seats))
-  if reseat(request, plan, seats_at("Head", ids_of(whole))) is none { return }
+  if reseat(request, plan, at_head: ids_of(whole)) is none { return }
 
   expect whole.all(household => is_whole_at_head(household, request, plan))
 }
@@ -59,7 +44,7 @@ test "one that has grown only leaves if it can't be whole beside those of them w
     if has_left {
       own = ids_of([household])
       at_head = ids_of(households).filter(id => own.has(id) or is_at_head(id, request, plan))
-      expect reseat(request, plan, seats_at("Head", at_head)) == none
+      expect reseat(request, plan, at_head) == none
     }
   }
 }

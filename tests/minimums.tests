@@ -80,14 +80,14 @@ test "nor does the family leave Head to empty it" {
   expect plan.seats == seats_at("Head", ["Sofía", "Mamá"]) and plan.thin_tables == ["Head"]
 }
 
-test "a household that doesn't fit at Head has no claim to sit there at a thin table" {
+test "nor does a household of the family that can't be seated whole" {
   var request = Request {
     households: [ruiz(["Sofía", "Mamá", "Abuela"])],
     tables: with_minimums(head_and_lily(4, 4), [3, 0]),
   }
 
   request.households[0].guests[2].needs.push("ramp")
-  expect arrange(request).seats == seats_at("Lily", ["Sofía", "Mamá"])
+  expect arrange(request).seats == seats_at("Head", ["Sofía", "Mamá"])
 }
 
 test "two guests move to keep a late reply company, but not if the table would still be thin" {
@@ -129,8 +129,8 @@ test "a thin table is mended even when a late family has to take Head from a lar
   expect plan.moves.size == 1 and plan.thin_tables == []
 }
 
-test "one of the family for whom others would have to leave Head is weighed like anyone else" {
-  // A split weighs less than two moves and a thin table.
+test "one of the family for whom others would leave Head with no minimum still has it" {
+  // A split would weigh less than two moves and a thin table.
   seats = seats_at("Head", ["Sofía", "Mamá", "Bob", "Sue"]) + seats_at("Lily", ["Luis"])
   plan = arrange(Request {
     households: [ruiz(["Sofía", "Mamá", "Papá"]), adults(["Bob", "Sue"]), single("Luis")],
@@ -139,7 +139,8 @@ test "one of the family for whom others would have to leave Head is weighed like
     earlier: Earlier { seats },
   })
 
-  expect is_at("Lily", ["Papá"], plan) and plan.moves == []
+  expect is_at("Head", ["Sofía", "Mamá", "Papá"], plan) and is_at("Rose", ["Bob", "Sue"], plan)
+  expect plan.thin_tables == ["Lily"]
 }
 
 test "if the family's households don't both fit at Head, one has it, as with no minimum" {

@@ -201,4 +201,30 @@ pub fn is_at_head(guest: Str, request: Request, seats: [Seat]) -> Bool {
   seats.any(seat => seat.guest == guest and is_head(request, seat.table_id))
 }
 
+// Returns an allowed seating of the plan's guests that has these at a head table, if there's one.
+pub fn reseat(request: Request, plan: [Seat], at_head: [Text]) -> List<Seat>? {
+  guests = coming(request)
+    .filter(guest => plan.any(seat => seat.guest == guest.id))
+    .sorted_by(guest => (guest.is_young_child, not at_head.has(guest.id)))
+  seat_the_rest(request, guests, at_head, [])
+}
+
+fn seat_the_rest(
+  request: Request,
+  guests: [Guest],
+  at_head: [Text],
+  seats: List<Seat>,
+) -> List<Seat>? {
+  if not is_allowed(request, seats) { return none }
+
+  next = guests.get(seats.size) else return seats
+  for place in request.tables {
+    if at_head.has(next.id) and not is_head(request, place.id) { continue }
+    more = seats + [Seat { guest: next.id, table_id: place.id }]
+    if seat_the_rest(request, guests, at_head, more) is some(found) { return found }
+  }
+
+  none
+}
+
 fn squared(a: Position, b: Position) -> Int { (Int(a.x) - b.x).pow(2) + (Int(a.y) - b.y).pow(2) }
