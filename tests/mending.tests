@@ -68,6 +68,23 @@ test "nor does one that makes a table thin, or one from a guest who had no seat"
   expect plan.moves == [] and plan.thin_tables == ["Lily"]
 }
 
+test "a table that a cancellation left thin moves nobody, however often the plan is passed back" {
+  var request = Request {
+    households: [ruiz(["Sofía", "Mamá"])] + singles(["Luis", "Dani"]),
+    tables: with_minimums(head_and_lily(3, 4), [0, 2]),
+    earlier: Earlier {
+      seats: seats_at("Head", ["Sofía", "Mamá"]) + seats_at("Lily", ["Luis", "Dani"]),
+    },
+  }
+
+  cancel(edit request, "Dani")
+  for _ in 0..3 {
+    plan = arrange(request)
+    expect plan.moves == [] and plan.thin_tables == ["Lily"]
+    request.earlier = as_earlier(plan)
+  }
+}
+
 test "a waiting guest is given a free seat at a thin table, whether or not someone has cancelled" {
   var request = luis_is_alone(5)
   request.households.push(single("Wanda"))

@@ -20,6 +20,25 @@ func TestAMinimumIsFromZeroToTheCapacity(t *testing.T) {
 	}
 }
 
+func TestAListedThinTableIsOnlyMendedOnceItIsDropped(t *testing.T) {
+	request := Request{
+		Households: append([]Household{{"Ruiz", []Guest{{ID: "Sofía", Honor: Family}, {ID: "Mamá", Honor: Family}}}},
+			singles(Guest{ID: "Luis"}, Guest{ID: "Dani", Cancelled: true})...),
+		Tables:  []Table{{ID: "Head", Capacity: 3}, {ID: "Lily", Capacity: 4, Minimum: 2, Position: Position{X: 20}}},
+		Earlier: &Plan{Seats: []Seat{{"Sofía", "Head"}, {"Mamá", "Head"}, {"Luis", "Lily"}, {"Dani", "Lily"}}},
+	}
+	unmoved := Plan{Seats: request.Earlier.Seats[:3], ThinTables: []string{"Lily"}}
+	expectPlan(t, request, unmoved)
+	request.Earlier = &unmoved
+	expectPlan(t, request, unmoved)
+
+	mended := Plan{Seats: []Seat{{"Sofía", "Head"}, {"Mamá", "Head"}, {"Luis", "Head"}}, Moves: []Move{{"Luis", "Lily", "Head"}}}
+	for _, listed := range [][]string{nil, {"Head", "Head", "Patio", "", "\xff"}} {
+		request.Earlier = &Plan{Seats: unmoved.Seats, ThinTables: listed}
+		expectPlan(t, request, mended)
+	}
+}
+
 // withReservedHead invents two hundred guests, for Head and twenty other tables of ten. Two
 // households of four are pinned to Head, and the first is the family's.
 func withReservedHead(seed int64, minimum int) Request {
