@@ -6,12 +6,14 @@ import ./request { Guest, Request }
 import ./rules
 import ./tableplan { arrange }
 
-// This doesn't rest on how rules.stet tells a cancellation from any other change. It leaves out a
-// plan that's passed back with a thin table and no cancellation, since that one is to be mended.
+// This doesn't rest on how rules.stet tells a cancellation from any other change. Nobody need have
+// cancelled, and `before` is any request, so it holds however often a plan is passed back. It
+// leaves out a call with no cancellation that drops a thin table from the list, which asks to mend
+// it.
 pub proof fn cancelling_moves_nobody(before: Request, after: Request) {
   claim if arrange(before) returns first
       and only_cancels(before, first, after)
-      and (first.thin_tables.is_empty() or someone_cancels(before, after))
+      and (keeps_thin_tables(first, after) or someone_cancels(before, after))
       and arrange(after) returns second {
     rules.nobody_changes_table(first.seats, second.seats)
       and rules.seats_are_kept(after.guests(), first.seats, second.seats)
@@ -40,6 +42,10 @@ spec fn only_cancels(before: Request, plan: Plan, after: Request) -> Bool {
     and every guest in after.guests() {
       guest.has_cancelled or any was in before.guests() { is_unchanged(guest, was, after.guests()) }
     }
+}
+
+spec fn keeps_thin_tables(plan: Plan, after: Request) -> Bool {
+  every id in plan.thin_tables { after.earlier.thin_tables.has(id) }
 }
 
 spec fn someone_cancels(before: Request, after: Request) -> Bool {
@@ -82,7 +88,7 @@ proof fn plan_still_works(before: Request, plan: Plan, after: Request) {
 
 proof fn no_mending_is_asked(before: Request, plan: Plan, after: Request) {
   require keeps_the_rules(plan, before), only_cancels(before, plan, after)
-  claim if plan.thin_tables.is_empty() or someone_cancels(before, after) {
+  claim if keeps_thin_tables(plan, after) or someone_cancels(before, after) {
     not rules.asks_for_mending(after.guests(), after.tables, after.earlier)
   }
 }

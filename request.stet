@@ -15,8 +15,13 @@ pub data Request {
   pins: List<Pin> = [],
 }
 
-// A guest who is coming and is in neither list has replied late.
-pub data Earlier { seats: List<Seat> = [], unplaced: List<Text> = [] }
+// A guest who is coming, and is neither seated nor unplaced, has replied late.
+pub data Earlier {
+  seats: List<Seat> = [],
+  unplaced: List<Text> = [],
+  // These don't call for a repair. An id that's repeated, or isn't a thin table's, is ignored.
+  thin_tables: List<Text> = [],
+}
 
 pub data Seat { guest: Text, table_id: Text }
 

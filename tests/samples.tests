@@ -72,7 +72,11 @@ pub fn is_at(table_id: Str, guests: List<Text>, plan: Plan) -> Bool {
 }
 
 pub fn as_earlier(plan: Plan) -> Earlier {
-  Earlier { seats: plan.seats, unplaced: plan.unplaced.map(each => each.guest) }
+  Earlier {
+    seats: plan.seats,
+    unplaced: plan.unplaced.map(each => each.guest),
+    thin_tables: plan.thin_tables,
+  }
 }
 
 // Takes the guest out of the request, and out of everything that names them but the earlier plan.
