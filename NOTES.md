@@ -1,8 +1,7 @@
 # Notes
 
 ## Open questions
-- Should a minimum that's raised in the same call as a cancellation be mended at once? A request can't show that a minimum has changed, so that call looks like a cancellation alone. For now rule 6 wins: nobody moves, and the hall passes the new plan back to have it mended.
-- May others move for a waiting guest when a plan is passed back to be mended? For now they may, since the earlier aims come first, but only if some thin table can be mended.
+None.
 
 ## Rules that must always hold
 1. Everyone who is coming has one seat or is listed as unplaced, never both, and nobody else is listed.
@@ -10,7 +9,7 @@
 3. A young child is never seated without one of their named adults.
 4. People who are to be kept apart never share a table.
 5. Nobody is put at a table that doesn't meet their access needs, even if that leaves them unplaced.
-6. A cancellation alone never moves anyone else, whether the guest is marked or deleted, and whether or not a child still names them.
+6. A cancellation alone never moves anyone else, whether the guest is marked or deleted, whether or not a child still names them, and however often the resulting plan is passed back unchanged.
 7. Nobody is left unplaced while a seat that they could take is free, apart from a seat at another table for a stranded child. A seat that a pin or a reservation forbids isn't one that they could take.
 8. A late reply costs nobody their seat, as long as the earlier seats are all still possible, even if it's from one of the family.
 9. The family never gives up the head table just to keep another household or a group whole, or to save it a move. A household of the family that's whole there never leaves it for that, even if the other has family in it.
@@ -23,7 +22,10 @@
 - The search may now and then miss the best plan by README.md's order of aims. That's good enough, so it needn't be exact.
 - A guest who is coming, and whom the earlier plan neither seats nor lists as unplaced, is a late reply.
 - With no late reply, no earlier seat that has become impossible, and no thin table to mend, nobody moves. Guests who were unplaced only get seats that are free. To let others move for one of them, drop them from the earlier plan's unplaced list.
-- A table that's thin in the earlier plan, by today's minimums, calls for a repair if mending it is worth the moves and splits, however it came to be thin. It doesn't if waiting guests can mend it from free seats, or if anyone whom that plan seats or lists as unplaced has cancelled. It's a repair like any other, so seating a waiting guest comes first, even if the table then stays thin.
+- A table that's thin in the earlier plan, by today's minimums, calls for a repair if that plan doesn't list it as thin, and mending it is worth the moves and splits. It doesn't if waiting guests can mend it from free seats, or if anyone whom that plan seats or lists as unplaced has cancelled.
+- Once anything calls for a repair, every thin table is weighed, listed or not. An entry in the earlier plan's list of them is ignored if it's repeated or names no thin table, even if it isn't UTF-8.
+- A minimum that's raised in the same call as a cancellation moves nobody, since that call looks like a cancellation alone. The table is listed, and the hall drops it from the list to have it mended.
+- When a thin table calls for a repair, others may move to seat a waiting guest. That comes first, even if the table then stays thin.
 - If a late reply comes in the same call as a cancellation, a stranded child may be moved to another of their adults at once. They get a seat before any guest who had none. It's at the cost of one who had only if the child is family and some earlier seats have become impossible.
 - A young child with no named adult left at their earlier table is *stranded* if anyone seated there has just cancelled. If nobody there has, the child has changed adults, and that calls for a repair.
 - A child who is now pinned to another table isn't stranded, and has to move like anyone else. One at a reserved table is stranded as at any other, whether or not the adult who cancelled is still pinned.

@@ -127,8 +127,8 @@ pub type Costs {
   pub readonly precedence: List<Precedence>,
   // For each unit, how many `family_splits` a split of its core counts as. At first, that's none.
   core_weights: List<Int>,
-  // At first, a thin table costs nothing.
-  weighs_minimums: Bool = false,
+  // For each table, whether it costs anything when it's thin. At first, none does.
+  weighs_minimum: List<Bool>,
   // For each table, from 0 to 100.
   remoteness: List<Int>,
   loudness: List<Int>,
@@ -207,6 +207,7 @@ pub fn Costs.new(
     is_due_head,
     precedence,
     core_weights: List.filled(event.members.size, 0),
+    weighs_minimum: List.filled(event.tables.size, false),
     remoteness,
     loudness,
     languages,
@@ -261,7 +262,9 @@ pub fn Costs.with_nobody_due_seat(take self) -> Costs {
   Costs { ..self, of_no_seat: List.filled(@pasts.size, SeatCost {}) }
 }
 
-pub fn Costs.with_minimums(take self) -> Costs { Costs { ..self, weighs_minimums: true } }
+pub fn Costs.with_minimums(take self, ignored: [Size] = []) -> Costs {
+  Costs { ..self, weighs_minimum: List.filled_by(@is_head.size, at => not ignored.has(at)) }
+}
 
 pub fn Costs.with_households_kept_whole(take self, households: [Size], weight: Int = 1) -> Costs {
   for household in households { @core_weights[household] = weight }
@@ -377,7 +380,7 @@ pub fn Costs.is_move(self, guest: Size, at: Size) -> Bool {
 pub fn Costs.of_move(self, guest: Size, at: Size) -> Int { Int(@is_move(guest, at)) * move_cost }
 
 pub fn Costs.of_headcount(self, at: Size, guest_count: Int) -> Int {
-  if @weighs_minimums and @event.tables[at].is_thin_with(guest_count) { thin_cost } else { 0 }
+  if @weighs_minimum[at] and @event.tables[at].is_thin_with(guest_count) { thin_cost } else { 0 }
 }
 
 // Returns how the preferences change when a waiting guest joins the company at a table.

@@ -13,11 +13,11 @@ pub fn search_from(take restored: Seating, take costs: Costs) -> Seating {
   claim keeps_limits(result, old restored)
 
   plan = bring_family_to_head(keep_family_at_head(restored, costs), restored, costs)
-  thin_count = plan.count_thin()
+  thin_count = plan.thin_tables().size
   if thin_count == 0 { return plan }
 
   mended = avoid_thin_tables(plan, costs)
-  if mended.count_thin() < thin_count { mended } else { plan }
+  if mended.thin_tables().size < thin_count { mended } else { plan }
 }
 
 pub spec fn keeps_limits(seating: Seating, start: Seating) -> Bool {
@@ -134,11 +134,11 @@ fn bring_family_to_head(take plan: Seating, take restored: Seating, take costs: 
 }
 
 // Searches on from a plan that has settled who is at the head table, so that no thin table can draw
-// the family from it.
-pub fn avoid_thin_tables(take plan: Seating, take costs: Costs) -> Seating {
+// the family from it. The ignored tables may be thin at no cost.
+pub fn avoid_thin_tables(take plan: Seating, take costs: Costs, ignored: [Size] = []) -> Seating {
   claim keeps_limits(result, old plan)
 
-  hold_head(plan, costs.with_head_as_in(plan.table_of).with_minimums()).seating
+  hold_head(plan, costs.with_head_as_in(plan.table_of).with_minimums(ignored)).seating
 }
 
 // Says whether the households could have the head table's free seats, if nobody else wanted one.

@@ -7,7 +7,7 @@ import ./event { Event, lists_only }
 import ./faults
 import ./head_table { avoid_thin_tables, search_from }
 import ./plan
-import ./request { Earlier, Guest, Request, Seat }
+import ./request { Earlier, Guest, Request, Seat, Table }
 import ./roster { Roster }
 import ./rules
 import ./search { improve }
@@ -250,9 +250,9 @@ pub fn rearrange(take restored: Seating, pasts: [Past], costs: Costs) -> Seating
   improve(restored, costs)
 }
 
-// Says whether a thin table in the earlier plan is all that calls for a repair. A request can't
-// show that a minimum was raised, so one in which anyone has just cancelled is a cancellation
-// alone.
+// Says whether all that calls for a repair is a thin table that the earlier plan doesn't list. A
+// request can't show that a minimum was raised, so one in which anyone has just cancelled is a
+// cancellation alone.
 pub fn needs_only_mending(earlier: Earlier, restored: Seating, pasts: [Past]) -> Bool {
   proved require pasts.size == restored.table_of.size
   claim if result {
@@ -263,21 +263,31 @@ pub fn needs_only_mending(earlier: Earlier, restored: Seating, pasts: [Past]) ->
   not needs_repair(restored, pasts)
     and earlier.seats.all(seat => event.coming_guest(seat.guest) is not none)
     and earlier.unplaced.all(id => event.coming_guest(id) is not none)
-    and event.tables.any(place => {
-      place.minimum > 0
-        and place.is_thin_with(earlier.seats.count(seat => seat.table_id == place.id))
-    })
+    and event.tables.any(
+      place => was_thin(place, earlier) and not earlier.thin_tables.has(place.id)
+    )
 }
 
-// Returns a repair in place of `unmoved`, if moving guests can leave fewer thin tables. One that
-// can't be mended is no reason to move anyone for a waiting guest.
-pub fn mend(take unmoved: Seating, pasts: [Past], costs: Costs) -> Seating {
+// This goes by today's minimum.
+fn was_thin(place: Table, earlier: Earlier) -> Bool {
+  place.minimum > 0 and place.is_thin_with(earlier.seats.count(seat => seat.table_id == place.id))
+}
+
+// Returns a repair in place of `unmoved`, if moving guests can leave fewer thin tables, apart from
+// those that the earlier plan lists. One that can't be mended is no reason to move anyone for a
+// waiting guest, or for a listed table.
+pub fn mend(take unmoved: Seating, earlier: Earlier, pasts: [Past], costs: Costs) -> Seating {
   proved require pasts.size == unmoved.table_of.size and fixes_nobody_out(unmoved)
   claim identical(result.event, (old unmoved).event) and fixes_nobody_out(result)
   claim result.tied_to == (old unmoved).tied_to
   claim if is_still_seated(old unmoved, pasts) { is_still_seated(result, pasts) }
 
-  thin_count = unmoved.count_thin()
+  listed = unmoved.thin_tables().filter(at => {
+    place = unmoved.event.tables[at]
+    was_thin(place, earlier) and earlier.thin_tables.has(place.id)
+  })
+
+  thin_count = count_thin_besides(listed, unmoved)
   if thin_count == 0 { return unmoved }
 
   var start = unmoved
@@ -288,15 +298,20 @@ pub fn mend(take unmoved: Seating, pasts: [Past], costs: Costs) -> Seating {
   // As in `rearrange`, the costs should keep everyone seated, but that isn't proved.
   repaired = avoid_thin_tables(start, costs)
   if not seats_all_who_had_one(repaired, pasts) { return unmoved }
-  if repaired.count_thin() < thin_count { return repaired }
+  if count_thin_besides(listed, repaired) < thin_count { return repaired }
   if repaired.table_of == unmoved.table_of { return unmoved }
 
-  // Waiting guests come first, and may have been given the seats that would have mended a table.
+  // Waiting guests or a listed table may have been given what would have mended another.
   for guest, place in unmoved.table_of {
     if place is none { start.fix(guest) }
   }
 
-  if avoid_thin_tables(start, costs).count_thin() < thin_count { repaired } else { unmoved }
+  tried = avoid_thin_tables(start, costs, ignored: listed)
+  if count_thin_besides(listed, tried) < thin_count { repaired } else { unmoved }
+}
+
+fn count_thin_besides(listed: [Size], seating: Seating) -> Int {
+  seating.thin_tables().count(at => not listed.has(at))
 }
 
 // Says whether a guest has lost their seat, though the earlier seats were all still possible.

@@ -187,9 +187,12 @@ pub spec fn has_only_cancellations(request: Request) -> Bool {
     and not asks_for_mending(request.guests(), request.tables, request.earlier)
 }
 
-// The earlier plan has a thin table, and nobody in it has cancelled, with a seat or without.
+// The earlier plan has a thin table that it doesn't list, and nobody in it has cancelled, with a
+// seat or without.
 pub spec fn asks_for_mending(guests: [Guest], tables: [Table], earlier: Earlier) -> Bool {
-  (any place in tables { is_thin(place, earlier.seats) })
+  (any place in tables {
+    is_thin(place, earlier.seats) and not earlier.thin_tables.has(place.id)
+  })
     and (every seat in earlier.seats { is_coming(seat.guest, guests) })
     and every id in earlier.unplaced { is_coming(id, guests) }
 }

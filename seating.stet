@@ -81,8 +81,8 @@ pub fn Seating.has_room(self, at: Size) -> Bool { @taken[at] < @event.tables[at]
 
 pub fn Seating.is_thin(self, at: Size) -> Bool { @event.tables[at].is_thin_with(@taken[at]) }
 
-pub fn Seating.count_thin(self) -> Int {
-  List.filled_by(@taken.size, at => Size(at)).count(at => @is_thin(at))
+pub fn Seating.thin_tables(self) -> List<Size> {
+  List.filled_by(@taken.size, at => Size(at)).filter(at => @is_thin(at))
 }
 
 // Says whether the guest's access needs are met there, and a young child would have an adult.

@@ -79,7 +79,9 @@ export fn arrange(request: Request) -> Plan fails Problem {
   restored = restore(event, pasts)
   costs = Costs(request, event, wishes, pasts, can_all_stay: seats_all_who_had_one(restored, pasts))
   var seating = rearrange(restored, pasts, costs)
-  if needs_only_mending(request.earlier, restored, pasts) { seating = mend(seating, pasts, costs) }
+  if needs_only_mending(request.earlier, restored, pasts) {
+    seating = mend(seating, request.earlier, pasts, costs)
+  }
 
   seating.fill()
   prove identical(seating.event, event)

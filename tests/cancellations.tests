@@ -29,7 +29,9 @@ test "nor if there are groups, pins and reserved tables" (seed: u32) {
   expect_nobody_moves(seed, share_deleted: 0.5, share_unnamed: 0.5, has_choices: true)
 }
 
-test "nor if tables are thin, or their minimums change in the same call" (seed: u32) {
+test "nor if tables are thin, or their minimums change, then or when the plan is passed back" (
+  seed: u32,
+) {
   var rng = random.new(seed)
   var request = with_random_minimums(random_event(edit rng, 12, 4), edit rng)
   request.earlier = as_earlier(arrange(request))
@@ -42,6 +44,13 @@ test "nor if tables are thin, or their minimums change in the same call" (seed: 
   expect_rules(request, plan)
   for move in plan.moves {
     expect plan.unplaced.has(Unplaced { guest: move.guest, reason: :adult_cancelled })
+  }
+
+  request.earlier = as_earlier(plan)
+  for _ in 0..2 {
+    again = arrange(request)
+    expect again.moves == []
+    request.earlier = as_earlier(again)
   }
 }
 

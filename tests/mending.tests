@@ -42,13 +42,13 @@ test "two thin tables are worth four moves, but not six" {
   expect arrange(request).moves.size == if size == 4 { 4 } else { 0 }
 }
 
-test "a cancellation moves nobody, though it frees the seat that the next call mends a table with" {
+test "a cancellation moves nobody, though it frees a seat that a later call can mend a table with" {
   var request = luis_is_alone(3)
   if each(false, true) { cancel(edit request, "Cruz") } else { delete(edit request, "Cruz") }
   plan = arrange(request)
   expect plan.moves == [] and plan.thin_tables == ["Lily"]
 
-  request.earlier = as_earlier(plan)
+  request.earlier = Earlier { ..as_earlier(plan), thin_tables: [] }
   expect arrange(request).moves == [luis_to_head]
 }
 
@@ -83,6 +83,54 @@ test "a table that a cancellation left thin moves nobody, however often the plan
     expect plan.moves == [] and plan.thin_tables == ["Lily"]
     request.earlier = as_earlier(plan)
   }
+
+  request.earlier.thin_tables = []
+  mended = arrange(request)
+  expect mended.moves == [luis_to_head] and mended.thin_tables == []
+}
+
+test "an entry in the list that's repeated, or names no thin table, is ignored" {
+  var request = luis_is_alone(4)
+  request.earlier.thin_tables = ["Head", "Patio", "", "Head"]
+  expect arrange(request).moves == [luis_to_head]
+
+  request.earlier.thin_tables += ["Lily", "Lily"]
+  plan = arrange(request)
+  expect plan.moves == [] and plan.thin_tables == ["Lily"]
+}
+
+test "a listed table is weighed once a late reply calls for a repair" {
+  var request = luis_is_alone(5)
+  request.earlier.thin_tables = ["Lily"]
+  request.households[0].guests.push(Guest { id: "Dani" })
+  expect arrange(request).moves == [luis_to_head]
+}
+
+// Lily is listed, and Bob is alone at Rose, which isn't. Head has two free seats.
+fn bob_is_alone_too() -> Request {
+  var request = luis_is_alone(5)
+  request.households.push(single("Bob"))
+  request.tables.push(Table { id: "Rose", capacity: 4, position: spot(40), minimum: 4 })
+  request.tables[1].minimum = 4
+  request.earlier.seats += seats_at("Rose", ["Bob"])
+  request.earlier.thin_tables = ["Lily"]
+  request
+}
+
+test "or once another thin table does, but not for one that can't be mended" {
+  var request = bob_is_alone_too()
+  expect is_at("Head", ["Luis", "Bob"], arrange(request))
+
+  request.pins = pins_to("Rose", ["Bob"])
+  expect arrange(request).moves == []
+}
+
+test "then it's weighed like any other, and is the one that's mended if that takes fewer moves" {
+  var request = bob_is_alone_too()
+  request.households[2].guests.push(Guest { id: "Sue" })
+  request.earlier.seats += seats_at("Rose", ["Sue"])
+  plan = arrange(request)
+  expect plan.moves == [luis_to_head] and plan.thin_tables == ["Rose"]
 }
 
 test "a waiting guest is given a free seat at a thin table, whether or not someone has cancelled" {

@@ -11,6 +11,7 @@ import (
 	_ "embed"
 	"fmt"
 	"runtime"
+	"slices"
 	"unicode/utf8"
 	"unsafe"
 )
@@ -185,6 +186,10 @@ func (a *arena) earlier(p *Plan) (out C.tableplan_Earlier) {
 	out.unplaced.data, out.unplaced.size = list(a, p.Unplaced, func(u Unplaced) C.tableplan_Text {
 		return a.text(u.Guest)
 	})
+
+	// Text that isn't UTF-8 names no table, so here it's ignored and not refused.
+	isInvalid := func(id string) bool { return !utf8.ValidString(id) }
+	out.thin_tables = a.texts(slices.DeleteFunc(slices.Clone(p.ThinTables), isInvalid))
 	return out
 }
 

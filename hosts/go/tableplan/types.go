@@ -10,7 +10,7 @@ type Request struct {
 	Speakers     []Position
 	Wishes       []Wish
 	KeepApart    []Pair // Guests who must never share a table.
-	Earlier      *Plan  // The plan to repair, or nil. Only its Seats and Unplaced are read.
+	Earlier      *Plan  // The plan to repair, or nil. Only its Seats, Unplaced and ThinTables are read.
 	Groups       []Group
 	Pins         []Pin
 }
@@ -95,7 +95,7 @@ type Plan struct {
 	UnmetWishes     []Wish   // A wish that names a guest who has cancelled is left out.
 	SplitHouseholds []string // Those that sit at more than one table, not counting anyone in a group.
 	SplitGroups     []string // Those that sit at more than one table.
-	ThinTables      []string // Those at which someone sits, but fewer guests than their Minimum.
+	ThinTables      []string // Those at which someone sits, but fewer guests than their Minimum. Drop one to have it mended.
 }
 
 // Seat says which table a guest is at.
