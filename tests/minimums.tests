@@ -184,3 +184,16 @@ test "nor does a late reply from the family, when someone else has to move to He
   plan = arrange(request)
   expect is_at("Head", ["Sofía", "Mamá", "Tía", "Bob"], plan) and plan.thin_tables == ["Lily"]
 }
+
+test "a late guest isn't put alone at a thin table, if avoiding that costs nothing" {
+  plan = arrange(Request {
+    households: [ruiz(["Sofía", "Mamá"]), family(["Tía"]), adults(["Bob", "Sue"])],
+    tables: with_minimums(head_lily_and_rose(4, 10, 2), [4, 6, 0]),
+    earlier: Earlier { seats: seats_at("Head", ["Sofía", "Mamá", "Bob"]) },
+  })
+
+  expect is_at("Head", ["Sofía", "Mamá", "Tía"], plan) and is_at("Rose", ["Sue"], plan)
+
+  // A split weighs the same as a move and a thin table.
+  expect is_at("Head", ["Bob"], plan) or is_at("Rose", ["Bob"], plan)
+}
