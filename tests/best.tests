@@ -6,7 +6,8 @@ import /request { Earlier, Guest, Household, Request, Seat, Table }
 import /tableplan { arrange }
 import ./model {
   coming, count_displaced, family_households, groups_as_households, has_family_at_head,
-  has_just_lost_adult, is_allowed, is_at_head, reseat, thin_ids, ungrouped_households,
+  has_just_lost_adult, is_allowed, is_at_head, relatives_at_head, reseat, reseat_where, thin_ids,
+  ungrouped_households,
 }
 import ./random_events {
   crowded_head, random_event, tangled_event, with_choices, with_random_minimums,
@@ -401,9 +402,14 @@ fn family_at_head(request: Request, seats: [Seat]) -> List<Text> {
 
 // The fifth aim, in halves of a move.
 fn upheaval(request: Request, seats: [Seat]) -> Int {
-  7 * (count_splits(request, seats) + count_part_seated(request, seats))
+  splits_and_moves(request, seats)
+    + 7 * count_part_seated(request, seats)
     + 5 * thin_ids(request, seats).size
-    + 2 * seats.count(seat => is_moved(seat, request))
+}
+
+// The part of it that seating more guests can't lessen.
+fn splits_and_moves(request: Request, seats: [Seat]) -> Int {
+  7 * count_splits(request, seats) + 2 * seats.count(seat => is_moved(seat, request))
 }
 
 test "splits, thin tables and moves weigh as little as the earlier aims allow" {
@@ -452,6 +458,25 @@ fn better_than(plan: [Seat], request: Request) -> List<Seat>? {
   none
 }
 
+test "once the family has its seats at a crowded head table, the rest weighs as little as can be" {
+  var rng = random.new(each(0..300))
+  request = with_random_minimums(crowded_head(edit rng), edit rng)
+  plan = arrange(request).seats
+  if thin_ids(request, plan).is_empty() { return }
+
+  weight = upheaval(request, plan)
+  lighter = reseat_where(request, plan, relatives_at_head(request, plan), seats => {
+    weight
+      > if seats.size < plan.size {
+        splits_and_moves(request, seats)
+      } else {
+        upheaval(request, seats)
+      }
+  })
+
+  expect lighter == none
+}
+
 test "a minimum never costs one of the family the head table, unless that seats another guest" {
   sample = Sample.sparse(each(0..300))
   var rng = sample.rng()
@@ -468,9 +493,7 @@ test "a minimum never costs one of the family the head table, unless that seats 
   due = family_at_head(request, plain)
 
   // The rest of the family's households needn't make room for them.
-  staying = family_households(request)
-    .flat_map(household => household.guests.map(guest => guest.id))
-    .filter(id => is_at_head(id, request, plan))
+  staying = relatives_at_head(request, plan)
   expect due.all(id => is_at_head(id, request, plan))
     or (plan.size > plain.size and reseat(request, plan, at_head: due + staying) is none)
 }

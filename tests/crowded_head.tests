@@ -4,7 +4,7 @@
 import random
 import /request { Household, Request, Seat }
 import /tableplan { arrange }
-import ./model { family_households, is_at_head, reseat }
+import ./model { family_households, is_at_head, relatives_at_head, reseat }
 import ./random_events { crowded_head }
 
 fn crowded(seed: Int) -> Request {
@@ -33,8 +33,7 @@ test "a household of the family that's whole at Head stays there, unless that co
 test "one that has grown only leaves if it can't be whole beside those of them who are at Head" {
   request = crowded(each(0..300))
   plan = arrange(request).seats
-  households = family_households(request)
-  for household in households {
+  for household in family_households(request) {
     has_left = household.guests.any(guest => {
       guest.honor == :family
         and is_at_head(guest.id, request, request.earlier.seats)
@@ -42,8 +41,7 @@ test "one that has grown only leaves if it can't be whole beside those of them w
     })
 
     if has_left {
-      own = ids_of([household])
-      at_head = ids_of(households).filter(id => own.has(id) or is_at_head(id, request, plan))
+      at_head = relatives_at_head(request, plan) + ids_of([household])
       expect reseat(request, plan, at_head) == none
     }
   }

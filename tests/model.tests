@@ -203,28 +203,34 @@ pub fn is_at_head(guest: Str, request: Request, seats: [Seat]) -> Bool {
 
 // Returns an allowed seating of the plan's guests that has these at a head table, if there's one.
 pub fn reseat(request: Request, plan: [Seat], at_head: [Text]) -> List<Seat>? {
+  reseat_where(request, plan, at_head, _ => true)
+}
+
+// The same, but it has to be wanted too, as each guest is added.
+pub fn reseat_where(request: Request, plan: [Seat], at_head: [Text], is_wanted: fn([Seat]) -> Bool) -> List<Seat>? {
   guests = coming(request)
     .filter(guest => plan.any(seat => seat.guest == guest.id))
     .sorted_by(guest => (guest.is_young_child, not at_head.has(guest.id)))
-  seat_the_rest(request, guests, at_head, [])
-}
 
-fn seat_the_rest(
-  request: Request,
-  guests: [Guest],
-  at_head: [Text],
-  seats: List<Seat>,
-) -> List<Seat>? {
-  if not is_allowed(request, seats) { return none }
+  var pending: List<List<Seat>> = [[]]
+  while pending.pop() is some(seats) {
+    if not is_wanted(seats) or not is_allowed(request, seats) { continue }
 
-  next = guests.get(seats.size) else return seats
-  for place in request.tables {
-    if at_head.has(next.id) and not is_head(request, place.id) { continue }
-    more = seats + [Seat { guest: next.id, table_id: place.id }]
-    if seat_the_rest(request, guests, at_head, more) is some(found) { return found }
+    next = guests.get(seats.size) else return seats
+    for place in request.tables {
+      if at_head.has(next.id) and not is_head(request, place.id) { continue }
+      pending.push(seats + [Seat { guest: next.id, table_id: place.id }])
+    }
   }
 
   none
+}
+
+// Returns those of the family's households who are at a head table, whatever their honor.
+pub fn relatives_at_head(request: Request, seats: [Seat]) -> List<Text> {
+  family_households(request)
+    .flat_map(household => household.guests.map(guest => guest.id))
+    .filter(id => is_at_head(id, request, seats))
 }
 
 fn squared(a: Position, b: Position) -> Int { (Int(a.x) - b.x).pow(2) + (Int(a.y) - b.y).pow(2) }
