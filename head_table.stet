@@ -13,11 +13,7 @@ pub fn search_from(take restored: Seating, take costs: Costs) -> Seating {
   claim keeps_limits(result, old restored)
 
   plan = bring_family_to_head(keep_family_at_head(restored, costs), restored, costs)
-  thin_count = plan.thin_tables().size
-  if thin_count == 0 { return plan }
-
-  mended = avoid_thin_tables(plan, costs)
-  if mended.thin_tables().size < thin_count { mended } else { plan }
+  if plan.thin_tables().is_empty() { plan } else { avoid_thin_tables(plan, costs) }
 }
 
 pub spec fn keeps_limits(seating: Seating, start: Seating) -> Bool {

@@ -207,7 +207,12 @@ pub fn reseat(request: Request, plan: [Seat], at_head: [Text]) -> List<Seat>? {
 }
 
 // The same, but it has to be wanted too, as each guest is added.
-pub fn reseat_where(request: Request, plan: [Seat], at_head: [Text], is_wanted: fn([Seat]) -> Bool) -> List<Seat>? {
+pub fn reseat_where(
+  request: Request,
+  plan: [Seat],
+  at_head: [Text],
+  is_wanted: fn([Seat]) -> Bool,
+) -> List<Seat>? {
   guests = coming(request)
     .filter(guest => plan.any(seat => seat.guest == guest.id))
     .sorted_by(guest => (guest.is_young_child, not at_head.has(guest.id)))
