@@ -460,10 +460,14 @@ fn better_than(plan: [Seat], request: Request) -> List<Seat>? {
 
 test "once the family has its seats at a crowded head table, the rest weighs as little as can be" {
   var rng = random.new(each(0..300))
-  request = with_random_minimums(crowded_head(edit rng), edit rng)
-  plan = arrange(request).seats
-  if thin_ids(request, plan).is_empty() { return }
+  var request = crowded_head(edit rng)
+  match each(0..3) {
+    0 => {}
+    1 => request = with_random_minimums(request, edit rng)
+    else => _ = request.tables.remove(0)
+  }
 
+  plan = arrange(request).seats
   weight = upheaval(request, plan)
   lighter = reseat_where(request, plan, relatives_at_head(request, plan), seats => {
     weight

@@ -46,3 +46,15 @@ test "one that has grown only leaves if it can't be whole beside those of them w
     }
   }
 }
+
+test "the family's households all have Head, if its free seats are enough for those who are late" {
+  request = crowded(each(0..300))
+  (earlier, plan) = (request.earlier.seats, arrange(request).seats)
+  relatives = ids_of(family_households(request))
+  if earlier.any(seat => relatives.has(seat.guest) and seat.table_id != "Head") { return }
+
+  were_there = earlier.filter(seat => seat.table_id == "Head").map(seat => seat.guest)
+  if reseat(request, plan, at_head: relatives + were_there) is none { return }
+
+  expect plan.size < request.guests().size or relatives_at_head(request, plan) == relatives
+}
