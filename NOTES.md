@@ -32,7 +32,7 @@ None.
 - With no other change, a stranded child is unplaced rather than moved, unless another of their adults was unplaced and can join them. The next call gives them a seat if one is free beside a named adult. None is held, so a waiting guest may get it first.
 - If some earlier seats have become impossible, the repair aims to seat those who had one before any late reply.
 - The family's households *fit* at the head table if the rules let each sit whole at one, along with any adult that a child needs. If they don't, or other guests' seats keep them from it, nearness is only a preference, and a large household may get the head table.
-- In a repair, those of them who have no seat get the head table's free seats ahead of other households, if the family's households then all sit there, no guest is moved from a seat that they could keep, and no waiting guest is left out for it.
+- In a repair, those of them who have no seat get the head table's free seats ahead of other households, if the family's households then all sit there, no guest is moved just for their honor, and no waiting guest is left out for it. With those seats taken, the other guests are weighed by the fifth aim. One who then leaves the head table to stay with their household or group isn't moved for honor.
 - One of the family who had the head table leaves it only for a rule, for someone's seat, or to keep their own household whole if it can't be whole there. A household that has outgrown the table is split or leaves, whichever weighs less. A move between two head tables in a tie isn't leaving it.
 - If one of the family's households has to give up a seat at the head table, it's first one whose own newcomer, such as a late young child, has taken a seat there. Otherwise a member who isn't family leaves before one who is.
 - A household of the family that would be whole at the head table with no minimums is whole there with them, including its members who aren't family.

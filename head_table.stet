@@ -98,8 +98,8 @@ fn could_stay(household: Size, leaving: [Size], kept: Draft, freed: Draft) -> Bo
   gathered.new_core_splits(household) <= freed.new_core_splits(household)
 }
 
-// Seats the households that have family in them at the head table, if they can all sit there and
-// nobody has to move for it. Otherwise this leaves the plan as it is.
+// Seats the households that have family in them at the head table, if its free seats are enough
+// and nobody is moved just for their honor. Otherwise this leaves the plan as it is.
 fn bring_family_to_head(take plan: Seating, take restored: Seating, take costs: Costs) -> Seating {
   claim keeps_limits(result, old plan)
 
@@ -112,8 +112,9 @@ fn bring_family_to_head(take plan: Seating, take restored: Seating, take costs: 
   if not fit_at_head(households, restored, due) { return plan }
 
   var start = plan
-  for guest in 0..start.table_of.size {
-    if start.table_of[guest] is some(at) and due.earlier_table(guest) == at { start.fix(guest) }
+  for guest, place in plan.table_of {
+    is_unmoved = place is not none and due.earlier_table(guest) == place
+    if is_unmoved and not may_follow_child(guest, plan, due) { start.fix(guest) }
   }
 
   // Other guests' seats may keep some of them away.
@@ -122,11 +123,28 @@ fn bring_family_to_head(take plan: Seating, take restored: Seating, take costs: 
     return plan
   }
 
+  if start.is_fixed == plan.is_fixed { return brought }
+
+  // With those seats taken, the other guests are weighed as in any repair.
   for guest, was_fixed in plan.is_fixed {
     if not was_fixed { brought.unfix(guest) }
   }
 
-  brought
+  improve(brought, costs.with_head_as_in(brought.table_of), is_brief: true)
+}
+
+// Says whether a young child of the guest's unit has taken a free seat beside them at the head
+// table. If the family gets that seat, the child can't leave alone.
+fn may_follow_child(guest: Size, plan: Seating, costs: Costs) -> Bool {
+  event = plan.event
+  place = plan.table_of[guest]
+  if not costs.is_at_head(place) or costs.is_due_head[guest] { return false }
+
+  event.members[event.unit_of[guest]].any(other => {
+    event.guests[other].is_young_child
+      and plan.table_of[other] == place
+      and costs.earlier_table(other) != place
+  })
 }
 
 // Searches on from a plan that has settled who is at the head table, so that no thin table can draw
@@ -160,17 +178,27 @@ fn fit_at_head(households: [Size], restored: Seating, costs: Costs) -> Bool {
   households.all(household => sit_at_head(costs.cores[household], tried, costs))
 }
 
-// Says whether everyone who could keep their earlier seat has it, and the head table has cost no
-// seat of the family's households, or of a guest who was waiting.
+// Says whether anyone who could have kept a seat at the head table has only left it to be with
+// their unit, and it has cost no seat of the family's households, or of a guest who was waiting.
 fn is_harmless(brought: Seating, plan: Seating, restored: Seating, costs: Costs) -> Bool {
   for guest, place in brought.table_of {
-    if restored.table_of[guest] is some(at) and place != at { return false }
+    has_left_head = costs.is_at_head(restored.table_of[guest]) and place != restored.table_of[guest]
+    if has_left_head and not sits_with_newcomers(guest, brought, restored) { return false }
 
     is_left_out = place is none and plan.table_of[guest] is not none
     if is_left_out and (costs.is_due_head[guest] or costs.was_waiting(guest)) { return false }
   }
 
   true
+}
+
+// Says whether the guest's unit has seated members who had no seat to keep, all beside the guest.
+fn sits_with_newcomers(guest: Size, seating: Seating, restored: Seating) -> Bool {
+  event = seating.event
+  tables = event.members[event.unit_of[guest]]
+    .filter(other => restored.table_of[other] is none)
+    .filter_map(other => seating.table_of[other])
+  not tables.is_empty() and tables.all(at => seating.table_of[guest] == at)
 }
 
 // Returns those whose cores have a wanted guest.

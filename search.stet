@@ -14,6 +14,7 @@ import ./trades { trade_tables }
 // The work that's allowed grows with the square of the number of guests, and beyond this many, in
 // proportion to it.
 const large_event = 200
+const large_event_if_brief = 50
 const work_per_pair = 2_500
 
 // How much worse a round may leave the preferences at the start. It may leave nothing else worse.
@@ -24,8 +25,9 @@ const rounds_per_review = 40
 
 type Search { draft: Draft, rng: Rng, party_of: List<Size>, parties: List<List<Size>> }
 
-// Returns the best seating that it finds. The same arguments always give the same answer.
-pub fn improve(take seating: Seating, take costs: Costs) -> Seating {
+// Returns the best seating that it finds. The same arguments always give the same answer. A brief
+// search is for a seating that has been searched already, and has changed little since.
+pub fn improve(take seating: Seating, take costs: Costs, is_brief: Bool = false) -> Seating {
   claim identical(result.event, (old seating).event)
   claim result.is_fixed == (old seating).is_fixed and result.fixed_at == (old seating).fixed_at
   claim result.tied_to == (old seating).tied_to
@@ -42,7 +44,8 @@ pub fn improve(take seating: Seating, take costs: Costs) -> Seating {
 
   var search = Search { draft: Draft(seating, costs), rng: random.new(15), party_of, parties }
   search.seat_all(movable)
-  budget = movable.size * min(search.party_of.size, large_event) * work_per_pair
+  large = if is_brief { large_event_if_brief } else { large_event }
+  budget = movable.size * min(search.party_of.size, large) * work_per_pair
   best = search.refine(movable, budget)
 
   var draft = Draft(best, search.draft.costs)

@@ -439,8 +439,15 @@ fn better_than(plan: [Seat], request: Request) -> List<Seat>? {
     if fit and not is_seated(guest.id, plan) { cancel(edit present, guest.id) }
   }
 
-  due = family_at_head(request, arrange(without_minimums(request)).seats)
-    .filter(id => is_at_head(id, request, plan))
+  // No minimum takes the head table from the family, or from a household of theirs that's all
+  // there.
+  plain = arrange(without_minimums(request)).seats
+  whole = family_households(request)
+    .map(household => household.guests.map(guest => guest.id))
+    .filter(ids => ids.all(id => is_at_head(id, request, plain)))
+  due = (family_at_head(request, plain) + whole.flat_map(ids => ids)).filter(
+    id => is_at_head(id, request, plan)
+  )
   for seats in seatings {
     if not may_move and seats.any(seat => is_moved(seat, request)) { continue }
     rival = (head_counts(ranks, seats), total_standing(request, seats))

@@ -159,7 +159,8 @@ test "a family who replies late gets free seats at the head table before another
 
   plan = arrange(request)
   expect is_at("Head", ["Sofía", "Mamá", "Papá"], plan)
-  expect plan.unplaced == [] and plan.moves == []
+  expect plan.unplaced == [] and plan.split_households == []
+  expect plan.moves == [Move { guest: "a0", from: "Lily", to: "Head" }]
 }
 
 test "one of the family who is pinned away doesn't draw the others after him" {
