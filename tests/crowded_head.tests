@@ -6,10 +6,25 @@ import /request { Household, Request, Seat }
 import /tableplan { arrange }
 import ./model { family_households, is_at_head, relatives_at_head, reseat }
 import ./random_events { crowded_head }
+import ./samples { adults, seats_at }
 
+// From seed 300 on, Head is full of the family, and its first household is three larger.
 fn crowded(seed: Int) -> Request {
   var rng = random.new(seed)
-  crowded_head(edit rng)
+  var request = crowded_head(edit rng)
+  if seed < 300 { return request }
+
+  request.households[0].guests += adults(["Ana", "Beto", "Cruz"]).guests
+  request.earlier.seats += seats_at("Head", ["Ana", "Beto", "Cruz"])
+  at_head = request.earlier.seats.filter(seat => seat.table_id == "Head").map(seat => seat.guest)
+  request.tables[0].capacity = at_head.size
+  for edit household in request.households {
+    for edit guest in household.guests {
+      if at_head.has(guest.id) { guest.honor = :family }
+    }
+  }
+
+  request
 }
 
 fn ids_of(households: [Household]) -> List<Text> {
@@ -21,7 +36,7 @@ fn is_whole_at_head(household: Household, request: Request, seats: [Seat]) -> Bo
 }
 
 test "a household of the family that's whole at Head stays there, unless that costs a seat" {
-  request = crowded(each(0..300))
+  request = crowded(each(0..450))
   plan = arrange(request).seats
   whole = family_households(request)
     .filter(household => is_whole_at_head(household, request, request.earlier.seats))
@@ -31,7 +46,7 @@ test "a household of the family that's whole at Head stays there, unless that co
 }
 
 test "one that has grown only leaves if it can't be whole beside those of them who are at Head" {
-  request = crowded(each(0..300))
+  request = crowded(each(0..450))
   plan = arrange(request).seats
   for household in family_households(request) {
     has_left = household.guests.any(guest => {
@@ -48,7 +63,7 @@ test "one that has grown only leaves if it can't be whole beside those of them w
 }
 
 test "the family's households all have Head, if its free seats are enough for those who are late" {
-  request = crowded(each(0..300))
+  request = crowded(each(0..450))
   (earlier, plan) = (request.earlier.seats, arrange(request).seats)
   relatives = ids_of(family_households(request))
   if earlier.any(seat => relatives.has(seat.guest) and seat.table_id != "Head") { return }

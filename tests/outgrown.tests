@@ -83,3 +83,17 @@ test "if one of the family has to give that seat up, the household that takes fe
   request.tables[0].capacity -= 1
   expect arrange(request).moves == to_lily(["Tía", "Tío"])
 }
+
+test "but none leaves to spare one that's too large to leave, whatever takes the seat" {
+  var request =
+    sharing_head([ruiz(["Sofía", "Mamá"]), family(["Tía", "Tío", "Ana", "Beto", "Cruz"])])
+  if each(true, false) {
+    request.households[1].guests.push(child("Nico", ["Tía"]))
+  } else {
+    request.tables[0].capacity -= 1
+  }
+
+  plan = arrange(request)
+  expect is_at("Head", ["Sofía", "Mamá"], plan)
+  expect plan.moves.size == 1 and plan.split_households == ["Tía"]
+}
