@@ -34,7 +34,7 @@ None.
 - The family's households *fit* at the head table if the rules let each sit whole at one, along with any adult that a child needs. If they don't, or other guests' seats keep them from it, nearness is only a preference, and a large household may get the head table.
 - In a repair, those of them who have no seat get the head table's free seats ahead of other households, if the family's households then all sit there, no guest is moved just for their honor, and no waiting guest is left out for it. With those seats taken, the other guests are weighed by the fifth aim. One who then leaves the head table to stay with their household or group isn't moved for honor.
 - One of the family who had the head table leaves it only for a rule, for someone's seat, or to keep their own household whole if it can't be whole there. A household that has outgrown the table is split or leaves, whichever weighs less. A move between two head tables in a tie isn't leaving it.
-- If one of the family's households has to give up a seat at the head table, it's first one whose own newcomer, such as a late young child, has taken a seat there. Otherwise a member who isn't family leaves before one who is.
+- If one of the family's households has to give up a seat at the head table, it's first one whose own newcomer, such as a late young child, has taken a seat there. Otherwise a member who isn't family leaves before one who is. A smaller household leaves in place of a larger only if the larger would otherwise leave.
 - A household of the family that would be whole at the head table with no minimums is whole there with them, including its members who aren't family.
 - A repair moves nobody just for a wish, an honor or a language, and nobody to reunite a household that the earlier plan split. Those who have to move anyway rejoin their household if there's room. To have everything weighed again, leave out the earlier plan.
 - If seats are short, a household may be seated in part, even an adult without their child.

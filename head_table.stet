@@ -32,24 +32,40 @@ fn keep_family_at_head(take restored: Seating, take costs: Costs) -> Seating {
 
   households = households_with(costs, costs.is_due_head)
   kept = hold_head(restored, costs)
-  if households.all(household => kept.new_core_splits(household) == 0) { return kept.seating }
+  split = households.filter(household => kept.new_core_splits(household) > 0)
+  left = let_leave(split, kept)
+  if left.cost <= kept.cost { return left.seating }
 
-  var may_leave = households.filter(household => could_be_split(household, kept))
+  // If someone had to give up a seat there, chance may have chosen a larger household than it had
+  // to.
+  smaller = households.filter(household => could_go_instead(household, kept, left))
+  if smaller.is_empty() { return left.seating }
+
+  other = let_leave(split + smaller, kept)
+  if other.cost < left.cost { other.seating } else { left.seating }
+}
+
+// Lets any of these households leave the head table, if that weighs less and it can't be whole
+// there.
+fn let_leave(take may_leave: List<Size>, take kept: Draft) -> Draft {
+  claim keeps_limits(result.seating, (old kept).seating)
+
   while not may_leave.is_empty() {
     relaxed = (copy kept.costs).with_households_free_to_leave(may_leave)
     freed = Draft(improve(copy kept.seating, relaxed), copy kept.costs)
-    if freed.cost < kept.cost { return freed.seating }
+    if freed.cost < kept.cost { return freed }
 
     leaving = may_leave.filter(household => {
-      costs.cores[household].any(guest => freed.is_off_head(guest) and not kept.is_off_head(guest))
+      core = kept.costs.cores[household]
+      core.any(guest => freed.is_off_head(guest) and not kept.is_off_head(guest))
     })
 
     staying = leaving.first_where(household => could_stay(household, leaving, kept, freed))
-      else return freed.seating
+      else return freed
     may_leave.retain(household => household != staying)
   }
 
-  kept.seating
+  kept
 }
 
 // Searches for a seating in which those who are due the head table only leave it for a rule, or for
@@ -59,32 +75,42 @@ fn hold_head(take start: Seating, take costs: Costs) -> Draft {
 
   kept = Draft(improve(start, costs), costs)
   crowding = households_with(costs, costs.is_due_head)
-    .filter(household => crowds_out_another(household, kept, start))
+    .filter(household => crowds_someone_out(household, kept, start))
   if crowding.is_empty() { return kept }
 
   yielding = costs.with_households_outgrown(crowding)
-  Draft(improve(kept.seating, yielding), yielding)
+  Draft(improve(kept.seating, yielding, is_brief: true), yielding)
 }
 
-// Says whether the household has gained a seat at the head table, as a late child may beside their
-// adult, while someone else who is due one has lost theirs.
-fn crowds_out_another(household: Size, kept: Draft, start: Seating) -> Bool {
+// Says whether a newcomer of the household, such as a late child who needs their adult, has cost
+// someone the head table, by taking a seat there or by drawing one of its own away.
+fn crowds_someone_out(household: Size, kept: Draft, start: Seating) -> Bool {
   costs = kept.costs
   core = costs.cores[household]
-  now = core.count(guest => costs.is_at_head(kept.seating.table_of[guest]))
-  before = core.count(guest => costs.is_at_head(costs.earlier_table(guest)))
-  now > before and kept.all_off_head().any(guest => {
-    not core.has(guest) and costs.is_at_head(start.table_of[guest])
+  table_of = kept.seating.table_of
+  ousted = kept.all_off_head().filter(guest => costs.is_at_head(start.table_of[guest]))
+  arrivals = core.filter(guest => {
+    place = table_of[guest]
+    start.table_of[guest] is none
+      and place is not none
+      and (costs.is_at_head(place) or ousted.any(own => core.has(own) and table_of[own] == place))
   })
+
+  // One who is due it is no newcomer, and has only won their own seat back, as from a rival.
+  not ousted.is_empty()
+    and not arrivals.is_empty()
+    and not arrivals.any(guest => costs.is_due_head[guest])
 }
 
-// Says whether the household is split, or has no better claim to the head table than someone who
-// has had to leave it.
-fn could_be_split(household: Size, kept: Draft) -> Bool {
+// Says whether the household is whole, has fewer members than have left the head table, and has no
+// better claim to it than someone who had to leave.
+fn could_go_instead(household: Size, kept: Draft, left: Draft) -> Bool {
+  core = kept.costs.cores[household]
   precedence = kept.costs.precedence
   lost = kept.all_off_head().map(guest => precedence[guest])
-  kept.new_core_splits(household) > 0
-    or kept.costs.cores[household].any(guest => lost.has(precedence[guest]))
+  kept.new_core_splits(household) == 0
+    and core.size < left.all_off_head().size
+    and core.any(guest => lost.has(precedence[guest]))
 }
 
 // Says whether the household could be as whole at the head table as it is for leaving, once the
