@@ -190,7 +190,9 @@ pub fn Costs.new(
 
   var precedence = List.filled(pasts.size, Precedence.family)
   for core in cores {
-    for guest in whole_at_head(core, pasts, is_head) {
+    whole = whole_at_head(core, pasts, is_head)
+    if not whole.any(guest => is_due_head[guest]) { continue }
+    for guest in whole {
       if not is_due_head[guest] { (is_due_head[guest], precedence[guest]) = (true, :housemate) }
     }
   }
@@ -282,7 +284,7 @@ pub fn Costs.with_households_due_head(take self, households: [Size]) -> Costs {
 }
 
 // Just those who have the head table in a plan are due it: the family, the rest of each core that
-// sits nowhere else, and any who were due it already.
+// sits all with them, and any who were due it already.
 pub fn Costs.with_head_as_in(take self, table_of: [Size?]) -> Costs {
   for guest, place in table_of {
     is_family = @event.guests[guest].honor == :family
@@ -292,11 +294,13 @@ pub fn Costs.with_head_as_in(take self, table_of: [Size?]) -> Costs {
 
   for unit, core in @cores {
     seated = core.filter(guest => table_of[guest] is not none)
-    if not seated.all(guest => @is_at_head(table_of[guest])) { continue }
+    is_there = seated.any(guest => @is_due_head[guest] and @precedence[guest] == :family)
+      and seated.all(guest => table_of[guest] == table_of[seated[0]])
+    if not is_there { continue }
     for guest in seated { @is_due_head[guest] = true }
 
     // In a tie, a whole one might otherwise be split between two head tables.
-    if core.all(guest => table_of[guest] == table_of[core[0]]) { @core_weights[unit] = 1 }
+    if seated.size == core.size { @core_weights[unit] = 1 }
   }
 
   self

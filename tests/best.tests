@@ -443,6 +443,7 @@ fn better_than(plan: [Seat], request: Request) -> List<Seat>? {
   // there.
   plain = arrange(without_minimums(request)).seats
   whole = family_households(request)
+    .filter(household => count_tables(household, plain) == 1)
     .map(household => household.guests.map(guest => guest.id))
     .filter(ids => ids.all(id => is_at_head(id, request, plain)))
   due = (family_at_head(request, plain) + whole.flat_map(ids => ids)).filter(

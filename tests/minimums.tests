@@ -90,6 +90,21 @@ test "nor does a household of the family that can't be seated whole" {
   expect arrange(request).seats == seats_at("Head", ["Sofía", "Mamá"])
 }
 
+test "but one whose only family has no seat has no claim to a thin Head" {
+  var request = Request {
+    households: [ruiz(["Tía"])],
+    tables: with_minimums(head_and_lily(4, 4), [3, 0]),
+  }
+
+  request.households[0].guests[0].needs.push("ramp")
+  request.households[0].guests.push(adult("Bob"))
+  if each(false, true) {
+    request.earlier = Earlier { seats: seats_at("Head", ["Bob"]), unplaced: ["Tía"] }
+  }
+
+  expect arrange(request).seats == seats_at("Lily", ["Bob"])
+}
+
 test "two guests move to keep a late reply company, but not if the table would still be thin" {
   var request = Request {
     households: [ruiz(["Sofía", "Mamá"]), adults(["Bob", "Sue"]), single("Luis")],
