@@ -77,23 +77,32 @@ A table is **thin** if someone sits at it, but fewer guests than its minimum. Yo
 
 A plan avoids thin tables by bringing guests to them or by emptying them, as far as the fifth aim below allows. One that remains isn't an error: `ThinTables` lists them, for the hall to see to.
 
-To have a plan's thin tables mended, as after setting or raising a minimum, pass it back as `Earlier`. No late reply is needed. If a table can be mended, that's a repair like any other, so guests may also move to seat one who was waiting, which comes first. If none can, nobody moves.
+To have a plan's thin tables mended, as after setting or raising a minimum, pass it back as `Earlier`. No late reply is needed. A table that the plan already lists in `ThinTables` doesn't call for a repair, so drop it from that list to have it mended. An entry that's repeated or names no thin table is ignored.
 
-A cancellation alone still moves nobody, even if it leaves a table thin, or a minimum is raised in the same call. Pass the new plan back to have it mended.
+If a thin table that isn't listed can be mended, that's a repair like any other, so guests may also move to seat one who was waiting, which comes first. If none can, nobody moves. Once anything calls for a repair, every thin table is weighed, listed or not.
+
+A cancellation alone moves nobody, even if it leaves a table thin, or a minimum is raised in the same call. The new plan lists the table, so it can be passed back at every save.
+
+## Limits, and the way round each
+- A request can't say who the quinceañera is. Pin her to the head table, or she may follow her household from it, or lose it to another household of the family.
+- A thin table is worth only two moves, so give minimums with the first plan, or plan afresh by leaving out `Earlier`.
+- Others don't move just for a waiting guest, even a young child, unless that guest is dropped from the earlier plan's `Unplaced` list.
+- Taking a table from a full hall can unseat guests at other tables, so read the `Unplaced` list.
+- A caller that vendors the package can't build, since `go mod vendor` leaves out the C header. Use the package where it is, with the `-replace` above.
 
 ## How it chooses
 Within the rules below, it aims for these, in this order. No amount of a later aim makes up for an earlier one. "The family" is the guests with the family's honor.
 1. Those who had a seat in the earlier plan have one: as many of the family as can be, and then as many guests.
 2. The rest are seated: again as many of the family as can be, and then as many guests.
 3. If seats are short, pinned guests get them, and then the more honored. At the same honor, young children come before adults.
-4. The family has the head table, which is the nearest to the place of honor, or any of the nearest in a tie. A first plan seats the households that have family in them there, if they can all sit there, not counting anyone who is in a group or pinned away from it. A repair never moves one of the family from it to spare a group or other households a split or a move, and moves nobody just for honor.
+4. The family has the head table, which is the nearest to the place of honor, or any of the nearest in a tie. A first plan seats the households that have family in them there, if they can all sit there, not counting anyone who is in a group or pinned away from it. A repair never moves one of the family from it to spare a group or other households a split or a move, and moves nobody just for honor. A household of the family that's whole there stays, and one that has outgrown it is split or leaves, whichever weighs less. Anyone of the family who would have it with no minimums has it with them, unless giving it up seats another guest.
 5. Households and groups stay whole, no table is thin, and few guests move. A split weighs three and a half moves, and each thin table two and a half.
 6. A guest whom the earlier plan listed as unplaced gets a seat before a late reply.
 7. The honored sit near the family, wishes are granted, guests sit away from the speakers, and tablemates share a language. costs.stet has the weights.
 
 A young child is *stranded* if they have no named adult left at their earlier table, and anyone seated there has just cancelled, unless they're now pinned to another table. A request can't show whom a child used to name, so a child who names a new adult while a tablemate cancels is taken as stranded too. With no other change, that child is unplaced rather than moved. No seat at another table is held for them, so a waiting guest may get it before the next call.
 
-The same request always gets the same plan. Two hundred guests take a second or two, and two thousand about ten. It can take two or three times as long when a group or another household wants the head table, others are pinned to it, or the family outgrows it. It takes about twice as long when there's a thin table to avoid.
+The same request always gets the same plan. Two hundred guests take a second or two, and two thousand about ten. It can take two or three times as long when a group or another household wants the head table, others are pinned to it, or the family outgrows it. A thin table to avoid adds about as long as a plain call takes.
 
 ## What's proved
 These are about the Stet library, and each call of it that ends without an internal error.
@@ -114,11 +123,9 @@ For every plan:
 - The moves are exactly the earlier seats that guests who are still coming no longer have, in order. Each gives the guest's new table, or says that they have none.
 
 For a repair in which the guests who are still coming could all keep their earlier seats, stranded children aside:
-- A late reply costs nobody their seat, though they may be moved to another table. This doesn't cover a stranded child. It's checked on every call, and if the search fails the check, it's run again with the earlier guests fixed in their seats.
+- A late reply costs nobody their seat, though they may be moved to another table. This doesn't cover a stranded child. It's checked on every call, and if the search fails the check, the earlier guests are kept in their seats.
 - A cancellation alone never moves anyone else, though a stranded child may lose their seat. That holds whether the guest is marked as cancelled or deleted, and whether or not a child still names them.
-- With no late reply and no thin table in the earlier plan, nobody changes tables.
-
-A cancellation counts only in the call whose earlier plan still lists that guest. If it leaves a table thin, the next call may move guests to mend it.
+- With no late reply, and every thin table of the earlier plan listed in it, nobody changes tables. So a plan can be passed back unchanged any number of times, after a cancellation or not, and nobody is moved.
 
 The library's own plans are proved to meet the condition for these repairs when they're passed back with no change but cancellations, different groups, or different pins for guests who aren't coming.
 
@@ -128,9 +135,9 @@ rules.stet, faults.stet and proved.stet have the exact statements.
 - That a call ends, and without an internal error. Indexes, sums and the search's own bookkeeping are checked as it runs, and Go gets an error if such a check fails.
 - Who keeps a seat when some earlier seats have become impossible, as when a table is taken away or reserved, a guest is pinned elsewhere, or two guests fall out.
 - That a stranded child gets a seat before any guest who had none.
-- That the family comes first for a seat, gets the head table in a first plan, and keeps it in a repair. REVIEWS.md has two repairs in which they wrongly lose it.
+- That the family comes first for a seat, gets the head table in a first plan, and keeps it in a repair. That includes that a household of theirs that's whole there doesn't leave it for another, and that a minimum costs none of them the head table.
 - That a guest who was waiting comes before a late reply, and a pinned guest before the more honored.
-- How good the plan is, such as whether households and groups stay whole, and how few guests a repair moves. The search is tried on two hundred guests in two hundred seats, and compared with every possible seating of some 900 events of two to eight guests at one to four tables. It doesn't always find the best. Of 40,000 such events with no groups, pins or reservations, it seated as many of the family, and then as many guests, as can be in all, but not the most honored in four. In repairs of those events, it twice left out one more of the earlier guests than it had to, once passed over a waiting guest, and once moved more guests than it had to. In 40,000 more that were given those at random, it missed the most honored three times, once left out one more of the earlier guests than it had to, and once moved too many. tests/best.tests has those thirteen. With two hundred guests, a repair now and then moves a few more than it has to.
-- That thin tables are avoided and mended, that the family keeps the head table when one is, and that nobody moves for one that can't be. Of 40,000 small plans and repairs with minimums, five missed the best, and tests/best.tests has them. With two hundred guests, a table or two may stay thin if pins leave almost no guest to spare, and a repair now and then leaves one that two more moves would mend.
+- How good the plan is, such as whether households and groups stay whole, and how few guests a repair moves. The search is tried on two hundred guests in two hundred seats, and compared with every possible seating of some 900 events of two to eight guests at one to four tables. It doesn't always find the best. Rarely, it leaves out a more honored guest or one more of the earlier guests than it has to, passes over a waiting guest, or moves too many. tests/best.tests has thirteen such cases, which were found among 80,000 events. Of 30,000 repairs at a crowded head table, eight weighed more by the fifth aim than they had to. With two hundred guests, a repair now and then moves a few more than it has to.
+- That thin tables are avoided and mended, and that nobody moves for one that can't be. Of 40,000 small plans and repairs with minimums, nine missed the best, and tests/best.tests has them. With two hundred guests, a table or two may stay thin if pins leave almost no guest to spare, and a repair now and then leaves one that two more moves would mend.
 - The lists of split households and groups, and the reasons for being unplaced.
 - The Go package, which copies the request in and the plan out.

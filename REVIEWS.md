@@ -1,4 +1,5 @@
 # Reviews
+Bugs 1 to 5 below have been fixed, and so have the owner's questions 2 to 4. The other questions are settled as they stand, in README.md and NOTES.md.
 
 ## 2027-01-08, at e999e6b
 Four bugs, all in repairs, and none in what's proved. Each was seen through the Go package.

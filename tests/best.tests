@@ -559,14 +559,13 @@ test "where a repair is known to move too many, or pass over a waiting guest, no
   expect allowed_seatings(request).all(seats => head_counts(ranks, seats) <= counts)
 }
 
-// These are all the misses that were found in the first 10,000 sparse seeds.
+// These are all the misses that have been found in the first 10,000 sparse seeds.
 test "where a plan with minimums is known to miss the best, no seat is lost" {
   request = each(
-    small_family(:sparse(4938)),
-    passed_back(:sparse(4764)),
-    passed_back(:sparse(6366)),
-    changes_to(:sparse(4083)),
-    changes_to(:sparse(9531)),
+    [1573, 4825, 7868, 9470].map(seed => event_of(:sparse(seed)))
+      + [3128, 4938, 7412].map(seed => small_family(:sparse(seed)))
+      + [4764, 6366].map(seed => passed_back(:sparse(seed)))
+      + [4083, 9531].map(seed => changes_to(:sparse(seed)))
   )
 
   ranks = ranks_of(request)
