@@ -5,8 +5,8 @@ import /tableplan { arrange }
 import ./model { coming, expect_rules, is_allowed }
 import ./random_events { random_event, with_choices, with_random_minimums }
 import ./samples {
-  adult, as_earlier, cancel, child, clan, delete, head_and_lily, home, pair, row, seats_at, single,
-  stop_naming, table_of,
+  adult, as_earlier, cancel, child, clan, delete, head_and_lily, home, is_at, pair, row, seats_at,
+  single, stop_naming, table_of,
 }
 
 test "however many cancel, one call after another, nobody else is moved" (seed: u32) {
@@ -140,6 +140,35 @@ test "a child whose adult cancels is unplaced, and joins their other adult in th
 
   request.earlier = as_earlier(plan)
   expect arrange(request).seats == seats_at("t1", ["leo", "raul"])
+}
+
+test "a waiting guest may get the seat that a stranded child needs, until he's taken as late" {
+  var request = Request {
+    households: [
+      home([adult("Rosa"), adult("Raúl"), child("Leo", ["Rosa", "Raúl"])]),
+      home([Guest { id: "Wanda", needs: ["ramp"] }]),
+    ],
+    tables: head_and_lily(2, 2),
+    earlier: Earlier {
+      seats: seats_at("Head", ["Rosa", "Leo"]) + seats_at("Lily", ["Raúl"]),
+      unplaced: ["Wanda"],
+    },
+  }
+
+  request.tables[1].access.push("ramp")
+  cancel(edit request, "Rosa")
+  plan = arrange(request)
+  expect plan.seats == seats_at("Lily", ["Raúl", "Wanda"])
+  expect plan.unplaced == [Unplaced { guest: "Leo", reason: :adult_cancelled }]
+
+  request.earlier = as_earlier(plan)
+  again = arrange(request)
+  expect again.moves == [] and again.unplaced == [Unplaced { guest: "Leo", reason: :no_room }]
+
+  request.earlier.unplaced = []
+  repaired = arrange(request)
+  expect is_at("Head", ["Raúl", "Leo"], repaired)
+  expect repaired.moves == [Move { guest: "Raúl", from: "Lily", to: "Head" }]
 }
 
 test "a child stays if another of their adults is at the table" {

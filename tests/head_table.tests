@@ -2,8 +2,8 @@ import /plan { Move }
 import /request { Earlier, Guest, Household, Request, Table }
 import /tableplan { arrange }
 import ./samples {
-  adult, child, clan, family, group, head_and_lily, head_lily_and_rose, home, is_at, pair, pins_to,
-  ruiz, seats_at, singles, spot,
+  adult, adults, child, clan, family, group, head_and_lily, head_lily_and_rose, home, is_at, pair,
+  pins_to, ruiz, seats_at, singles, spot,
 }
 
 fn in_wheelchair(id: Str) -> Household { home([Guest { id, needs: ["wheelchair"] }]) }
@@ -137,6 +137,35 @@ test "if they can't all sit there, no other household is split for them" {
 
   plan = arrange(request)
   expect plan.unplaced == [] and plan.split_households == []
+}
+
+test "a larger household of the family gets the head table, unless Sofía is pinned to it" {
+  var request = Request {
+    households: [ruiz(["Sofía", "Mamá"]), family(["Tía", "Tío", "Nico"])],
+    tables: head_and_lily(3, 3),
+  }
+
+  expect arrange(request).seats
+    == seats_at("Lily", ["Sofía", "Mamá"]) + seats_at("Head", ["Tía", "Tío", "Nico"])
+
+  request.pins = pins_to("Head", ["Sofía"])
+  expect arrange(request).seats
+    == seats_at("Head", ["Sofía", "Mamá"]) + seats_at("Lily", ["Tía", "Tío", "Nico"])
+}
+
+test "the family moves to the next table to keep a late household whole only if the two tie" {
+  four: List<Text> = ["Ana", "Beto", "Cruz", "Dani"]
+  request = Request {
+    households: [ruiz(["Sofía", "Mamá"]), adults(four)],
+    tables: head_and_lily(4, 2),
+    earlier: Earlier { seats: seats_at("Head", ["Sofía", "Mamá"]) },
+  }
+
+  tied = arrange(Request { ..request, place_of_honor: spot(10) })
+  expect tied.seats == seats_at("Lily", ["Sofía", "Mamá"]) + seats_at("Head", four)
+
+  plan = arrange(Request { ..request, place_of_honor: spot(9) })
+  expect plan.moves == [] and plan.unplaced == [] and plan.split_households == ["Ana"]
 }
 
 test "any of the nearest tables will do in a tie" {

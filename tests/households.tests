@@ -1,6 +1,9 @@
-import /request { Request }
+import /plan { Unplaced }
+import /request { Earlier, Request }
 import /tableplan { arrange }
-import ./samples { adult, child, clan, home, pair, row, single, table_of }
+import ./samples {
+  adult, child, clan, head_and_lily, home, pair, row, ruiz, seats_at, single, table_of,
+}
 
 test "households stay whole where only one way of packing them fits" {
   // Seating the largest first, each at the first table with room, would split one.
@@ -37,8 +40,19 @@ test "parents who are kept apart each sit with the child who names them" {
   expect table_of(plan, "leo") == table_of(plan, "raul")
 }
 
-test "when seats are short, a parent isn't seated without their child" {
+test "the only two seats go to a parent and child, and not to two guests who came alone" {
   households = [single("luz"), home([adult("ana"), child("leo", ["ana"])]), single("raul")]
   plan = arrange(Request { households, tables: row([2]) })
   expect plan.seats.map(seat => seat.guest) == ["ana", "leo"]
+}
+
+test "a parent who replies late gets the last seat, though that leaves their child without one" {
+  plan = arrange(Request {
+    households: [ruiz(["Sofía", "Mamá"]), home([adult("Rosa"), child("Leo", ["Rosa"])])],
+    tables: [head_and_lily(3, 0)[0]],
+    earlier: Earlier { seats: seats_at("Head", ["Sofía", "Mamá"]) },
+  })
+
+  expect plan.seats == seats_at("Head", ["Sofía", "Mamá", "Rosa"])
+  expect plan.unplaced == [Unplaced { guest: "Leo", reason: :no_room }]
 }

@@ -78,6 +78,16 @@ test "if Head loses a seat, the family doesn't leave so that a guest with no hon
   expect arrange(request).moves == to_lily(["Tía", "Ana", "Beto"])
 }
 
+test "if Head loses a seat, a large household's one member who isn't family leaves alone" {
+  var aunts = family(["Tía", "Tío", "Nico", "Prima"])
+  aunts.guests.push(adult("Ana"))
+  var request = sharing_head([ruiz(["Sofía", "Mamá"]), aunts])
+  request.tables[0].capacity = 6
+
+  plan = arrange(request)
+  expect plan.moves == to_lily(["Ana"]) and plan.split_households == ["Tía"]
+}
+
 test "if one of the family has to give that seat up, the household that takes fewer moves leaves" {
   var request = sharing_head([ruiz(["Sofía", "Mamá", "Papá"]), family(["Tía", "Tío"])])
   request.tables[0].capacity -= 1

@@ -84,6 +84,15 @@ test "a guest only gets a table that meets all of their needs" {
   expect table_of(arrange(request), "abuela") == "t1"
 }
 
+test "a need isn't met by access that's written in another case" {
+  plan = arrange(Request {
+    households: [home([Guest { id: "Wanda", needs: ["Ramp"] }])],
+    tables: [Table { id: "Head", capacity: 2, access: ["ramp"] }],
+  })
+
+  expect plan.unplaced == [Unplaced { guest: "Wanda", reason: :needs_not_met }]
+}
+
 test "the model rejects each kind of bad seating" {
   guests: List<Guest> = [
     adult("ana"),

@@ -3,7 +3,9 @@ import /request { Limit, Request, Wish }
 import /tableplan { arrange }
 import ./model { is_unmet }
 import ./random_events { random_event }
-import ./samples { clan, pair, row, single, spot, table_of }
+import ./samples {
+  cancel, clan, head_and_lily, pair, row, seats_at, single, singles, spot, table_of,
+}
 
 test "exactly the unmet wishes are reported" (seed: u32) {
   var rng = random.new(seed)
@@ -27,6 +29,22 @@ test "a wish never splits a household" {
   plan = arrange(Request { households: [clan("a", 3), clan("b", 3)], tables: row([4, 4]), wishes })
   expect plan.split_households == []
   expect plan.unmet_wishes == [0]
+}
+
+test "a new wish moves nobody, and one for a guest who has cancelled isn't listed" {
+  var request = Request {
+    households: singles(["Ana", "Beto", "Cruz"]),
+    tables: head_and_lily(2, 2),
+    wishes: [:together(pair("Ana", "Beto")), :together(pair("Ana", "Cruz"))],
+  }
+
+  cancel(edit request, "Cruz")
+  afresh = arrange(request)
+  expect afresh.seats == seats_at("Head", ["Ana", "Beto"]) and afresh.unmet_wishes == []
+
+  request.earlier.seats = seats_at("Head", ["Ana"]) + seats_at("Lily", ["Beto"])
+  plan = arrange(request)
+  expect plan.moves == [] and plan.unmet_wishes == [0]
 }
 
 test "being kept apart comes before a wish to sit together" {

@@ -120,6 +120,17 @@ func TestValuesOutOfRangeAreErrors(t *testing.T) {
 	}
 }
 
+func TestTheLargestCapacity(t *testing.T) {
+	request := Request{Households: singles(Guest{ID: "Ana"}), Tables: []Table{{ID: "Head", Capacity: 1 << 56}}}
+	expectPlan(t, request, Plan{Seats: []Seat{{"Ana", "Head"}}})
+
+	request.Tables[0].Capacity++
+	var problem *Problem
+	if _, err := Arrange(request); !errors.As(err, &problem) || problem.ID != "Head" {
+		t.Errorf("got %v", err)
+	}
+}
+
 func TestCallsAtTheSameTime(t *testing.T) {
 	request := Request{Households: singles(Guest{ID: "a"}, Guest{ID: "b"}, Guest{ID: "c"}), Tables: row(1, 1, 1)}
 	want, err := Arrange(request)
