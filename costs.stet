@@ -1,7 +1,9 @@
-// How good a seating is. Lower is better.
+// How good a seating is. Lower is better. These weights are the same in every search for a request,
+// and goal.stet has what can differ.
 
 import unicode
 import ./event { Event }
+import ./head_policy { HeadPolicy }
 import ./repair { Past }
 import ./request { Earlier, Guest, Honor, Request }
 import ./wishes { NumberedWish }
@@ -11,7 +13,7 @@ pub data Cost {
   seats: SeatCost = SeatCost {},
   // Guests who are due a seat at the head table, and don't have one, for each `Precedence`.
   off_head: [Int; 3] = [0; 3],
-  // New splits of the cores that are to be kept whole ahead of the others.
+  // New splits of the cores that the goal keeps whole.
   family_splits: Int = 0,
   // Split units, thin tables, and guests who are moved.
   upheaval: Int = 0,
@@ -22,14 +24,6 @@ pub data Cost {
 }
 
 Cost is Ordered
-
-// Who keeps the head table when it can't seat all who are due it, from first to last.
-pub type Precedence =
-  | family
-  // One who isn't family, but whose household is whole there.
-  | housemate
-  // One of the family whose own household has outgrown it.
-  | outgrown
 
 // Counts the guests with no seat. First are those who had one, then stranded children, and then
 // everyone, each time with the family ahead of the rest.
@@ -110,25 +104,13 @@ fn dislike_of_noise(guest: Guest) -> Int {
 pub type Costs {
   event: read Event,
   pasts: [Past],
+  pub readonly head: HeadPolicy,
   // What it costs to leave each guest out.
   pub readonly of_no_seat: List<SeatCost>,
-  // For each unit, its core: the members who count in judging whether it fits at the head table,
-  // and is whole there. Only the family's households have any.
-  pub readonly cores: List<List<Size>>,
-  pub readonly is_in_core: List<Bool>,
   // For each unit, how many tables beyond one the earlier plan had it at, and the same for its
   // core.
   earlier_splits: List<Int>,
   earlier_core_splits: List<Int>,
-  pub readonly is_head: List<Bool>,
-  // The guests who are due the head table. At first, that's those of the family who had it and
-  // aren't pinned away from it, and the rest of each core that's whole there.
-  pub readonly is_due_head: List<Bool>,
-  pub readonly precedence: List<Precedence>,
-  // For each unit, how many `family_splits` a split of its core counts as. At first, that's none.
-  core_weights: List<Int>,
-  // For each table, whether it costs anything when it's thin. At first, none does.
-  weighs_minimum: List<Bool>,
   // For each table, from 0 to 100.
   remoteness: List<Int>,
   loudness: List<Int>,
@@ -174,136 +156,24 @@ pub fn Costs.new(
   remoteness = percents_of_range(request.distances_to_family())
   languages = number_languages(event.guests)
 
-  is_head = request.head_tables()
-  cores = List.filled_by(event.members.size, unit => core_of(unit, event, is_head))
-  var is_in_core = List.filled(pasts.size, false)
-  for core in cores {
-    for guest in core { is_in_core[guest] = true }
-  }
-
-  var is_due_head = List.filled_by(pasts.size, guest => {
-    event.guests[guest].honor == :family
-      and pasts[guest].earlier_table() is some(at)
-      and is_head[at]
-      and not is_pinned_away(guest, event, is_head)
-  })
-
-  var precedence = List.filled(pasts.size, Precedence.family)
-  for core in cores {
-    whole = whole_at_head(core, pasts, is_head)
-    if not whole.any(guest => is_due_head[guest]) { continue }
-    for guest in whole {
-      if not is_due_head[guest] { (is_due_head[guest], precedence[guest]) = (true, :housemate) }
-    }
-  }
-
+  head = HeadPolicy(request, event, pasts)
   Costs {
     event,
     pasts,
+    head,
     of_no_seat,
-    cores,
-    is_in_core,
     earlier_splits: count_earlier_splits(request.earlier, event, _ => true),
-    earlier_core_splits: count_earlier_splits(request.earlier, event, guest => is_in_core[guest]),
-    is_head,
-    is_due_head,
-    precedence,
-    core_weights: List.filled(event.members.size, 0),
-    weighs_minimum: List.filled(event.tables.size, false),
+    earlier_core_splits: count_earlier_splits(
+      request.earlier,
+      event,
+      guest => head.is_in_core[guest],
+    ),
     remoteness,
     loudness,
     languages,
     friends,
     wanted_tables,
   }
-}
-
-fn core_of(unit: Size, event: Event, is_head: [Bool]) -> List<Size> {
-  if unit >= event.household_count { return [] }
-  core = event.members[unit].filter(guest => not is_pinned_away(guest, event, is_head))
-  if core.any(guest => event.guests[guest].honor == :family) { core } else { [] }
-}
-
-// Returns the core without those who were unplaced, if the rest all had one head table, and
-// otherwise nobody.
-fn whole_at_head(core: [Size], pasts: [Past], is_head: [Bool]) -> List<Size> {
-  placed = core.filter(guest => pasts[guest] != :unplaced)
-  is_whole = placed.all(guest => {
-    pasts[guest].earlier_table() is some(at)
-      and is_head[at]
-      and pasts[placed[0]].earlier_table() == at
-  })
-
-  if is_whole { placed } else { [] }
-}
-
-fn is_pinned_away(guest: Size, event: Event, is_head: [Bool]) -> Bool {
-  event.pinned_to[guest] is some(at) and not is_head[at]
-}
-
-pub fn Costs.with_households_free_to_leave(take self, households: [Size]) -> Costs {
-  for household in households {
-    for guest in @cores[household] { @is_due_head[guest] = false }
-  }
-
-  self
-}
-
-pub fn Costs.with_households_outgrown(take self, households: [Size]) -> Costs {
-  for household in households {
-    for guest in @cores[household] {
-      if @precedence[guest] == :housemate { @is_due_head[guest] = false }
-      @precedence[guest] = :outgrown
-    }
-  }
-
-  self
-}
-
-pub fn Costs.with_nobody_due_seat(take self) -> Costs {
-  Costs { ..self, of_no_seat: List.filled(@pasts.size, SeatCost {}) }
-}
-
-pub fn Costs.with_minimums(take self, ignored: [Size] = []) -> Costs {
-  Costs { ..self, weighs_minimum: List.filled_by(@is_head.size, at => not ignored.has(at)) }
-}
-
-pub fn Costs.with_households_kept_whole(take self, households: [Size], weight: Int = 1) -> Costs {
-  for household in households { @core_weights[household] = weight }
-  self
-}
-
-// They're kept whole too, or they might be split between two head tables in a tie.
-pub fn Costs.with_households_due_head(take self, households: [Size]) -> Costs {
-  for household in households {
-    @core_weights[household] = 1
-    for guest in @cores[household] { @is_due_head[guest] = true }
-  }
-
-  self
-}
-
-// Just those who have the head table in a plan are due it: the family, the rest of each core that
-// sits all with them, and any who were due it already.
-pub fn Costs.with_head_as_in(take self, table_of: [Size?]) -> Costs {
-  for guest, place in table_of {
-    is_family = @event.guests[guest].honor == :family
-    @is_due_head[guest] = @is_at_head(place) and (is_family or @is_due_head[guest])
-    @precedence[guest] = if is_family { :family } else { :housemate }
-  }
-
-  for unit, core in @cores {
-    seated = core.filter(guest => table_of[guest] is not none)
-    is_there = seated.any(guest => @is_due_head[guest] and @precedence[guest] == :family)
-      and seated.all(guest => table_of[guest] == table_of[seated[0]])
-    if not is_there { continue }
-    for guest in seated { @is_due_head[guest] = true }
-
-    // In a tie, a whole one might otherwise be split between two head tables.
-    if seated.size == core.size { @core_weights[unit] = 1 }
-  }
-
-  self
 }
 
 // This goes by the tables' ids, since some of them may be gone.
@@ -367,12 +237,6 @@ pub fn Costs.of_spread(self, unit: Size, spread: Spread) -> Int {
     + (spread.tables - 1).clamp(0, @earlier_splits[unit]) * earlier_split_cost
 }
 
-pub fn Costs.family_splits(self, unit: Size, core: Spread) -> Int {
-  @core_weights[unit] * @new_core_splits(unit, core)
-}
-
-pub fn Costs.is_at_head(self, place: Size?) -> Bool { place is some(at) and @is_head[at] }
-
 pub fn Costs.was_waiting(self, guest: Size) -> Bool { @pasts[guest] == :unplaced }
 
 pub fn Costs.earlier_table(self, guest: Size) -> Size? { @pasts[guest].earlier_table() }
@@ -384,7 +248,7 @@ pub fn Costs.is_move(self, guest: Size, at: Size) -> Bool {
 pub fn Costs.of_move(self, guest: Size, at: Size) -> Int { Int(@is_move(guest, at)) * move_cost }
 
 pub fn Costs.of_headcount(self, at: Size, guest_count: Int) -> Int {
-  if @weighs_minimum[at] and @event.tables[at].is_thin_with(guest_count) { thin_cost } else { 0 }
+  if @event.tables[at].is_thin_with(guest_count) { thin_cost } else { 0 }
 }
 
 // Returns how the preferences change when a waiting guest joins the company at a table.

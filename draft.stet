@@ -1,6 +1,7 @@
 // Keeps a seating's cost up to date as it changes, and can take changes back.
 
 import ./costs { Cost, Costs, Spread }
+import ./goal { Goal }
 import ./seating { Seating }
 
 pub type Draft {
@@ -12,6 +13,10 @@ pub type Draft {
   // The guests at each table.
   pub readonly company: List<List<Size>>,
   pub readonly costs: Costs,
+  pub readonly goal: Goal,
+  // What the goal says of each unit and of each table, in a form that's quick to look up.
+  core_weights: List<Int>,
+  weighs_minimum: List<Bool>,
   // For each unit, and for its core.
   spreads: List<Spread>,
   core_spreads: List<Spread>,
@@ -20,11 +25,25 @@ pub type Draft {
 
 type Change = seated(Size) | lifted(Size, Size)
 
-pub fn Draft.new(take seating: Seating, take costs: Costs) -> Draft {
+pub fn Draft.new(take seating: Seating, take costs: Costs, take goal: Goal) -> Draft {
+  var core_weights = List.filled(seating.event.members.size, 0)
+  for whole in goal.kept_whole { core_weights[whole.household] = whole.weight }
+  weighs_minimum = List.filled_by(seating.taken.size, at => goal.minimums.are_weighed_at(at))
+
   company = List.filled(seating.taken.size, List<Size>())
   spreads = seating.event.members.map(members => Spread { tables: 0, waiting: members.size })
-  core_spreads = costs.cores.map(core => Spread { tables: 0, waiting: core.size })
-  var draft = Draft { seating, company, costs, spreads, core_spreads }
+  core_spreads = costs.head.cores.map(core => Spread { tables: 0, waiting: core.size })
+  var draft = Draft {
+    seating,
+    company,
+    costs,
+    goal,
+    core_weights,
+    weighs_minimum,
+    spreads,
+    core_spreads,
+  }
+
   for guest in 0..draft.seating.table_of.size {
     if draft.seating.table_of[guest] is some(at) { draft.arrive(guest, at) }
   }
@@ -32,18 +51,18 @@ pub fn Draft.new(take seating: Seating, take costs: Costs) -> Draft {
   draft
 }
 
-// Says whether the guest has no seat, has been moved, is missing from the head table, is at a thin
-// one, or has had their unit split.
+// Says whether the guest has no seat, has been moved, is missing from the head table, is at one
+// that needs mending, or has had their unit split.
 pub fn Draft.is_troubled(self, guest: Size) -> Bool {
   at = @seating.table_of[guest] else return true
   @costs.is_move(guest, at)
     or @is_off_head(guest)
-    or @is_thin(at)
+    or @needs_mending(at)
     or @new_splits(@seating.event.unit_of[guest]) > 0
 }
 
-// No table is thin until the costs weigh minimums.
-pub fn Draft.is_thin(self, at: Size) -> Bool { @costs.of_headcount(at, @company[at].size) > 0 }
+// Says whether the table is thin, and the goal weighs its minimum.
+pub fn Draft.needs_mending(self, at: Size) -> Bool { @weighs_minimum[at] and @seating.is_thin(at) }
 
 fn Draft.new_splits(self, unit: Size) -> Int { @costs.new_splits(unit, @spreads[unit]) }
 
@@ -53,7 +72,7 @@ pub fn Draft.new_core_splits(self, household: Size) -> Int {
 
 // Says whether the guest is due a seat at the head table, and doesn't have one.
 pub fn Draft.is_off_head(self, guest: Size) -> Bool {
-  @costs.is_due_head[guest] and not @costs.is_at_head(@seating.table_of[guest])
+  @goal.dues[guest] is not none and not @costs.head.is_at_head(@seating.table_of[guest])
 }
 
 pub fn Draft.all_off_head(self) -> List<Size> {
@@ -130,14 +149,16 @@ fn Draft.account(edit self, guest: Size, at: Size, sign: Int) {
   after = before.after(sign, has_fellow)
   @spreads[unit] = after
   @cost.upheaval += @costs.of_spread(unit, after) - @costs.of_spread(unit, before)
-  if @costs.is_in_core[guest] { @account_for_core(unit, at, sign) }
+  if @costs.head.is_in_core[guest] { @account_for_core(unit, at, sign) }
 
-  others = @company[at].size
-  @cost.upheaval += sign * (@costs.of_headcount(at, others + 1) - @costs.of_headcount(at, others))
+  if @weighs_minimum[at] {
+    others = @company[at].size
+    @cost.upheaval += sign * (@costs.of_headcount(at, others + 1) - @costs.of_headcount(at, others))
+  }
 
-  @cost.seats.add(@costs.of_no_seat[guest], -sign)
-  if @costs.is_due_head[guest] and @costs.is_head[at] {
-    @cost.off_head[Int(@costs.precedence[guest])] -= sign
+  if @goal.weighs_seats { @cost.seats.add(@costs.of_no_seat[guest], -sign) }
+  if @goal.dues[guest] is some(precedence) and @costs.head.is_head[at] {
+    @cost.off_head[Int(precedence)] -= sign
   }
 
   @cost.upheaval += sign * @costs.of_move(guest, at)
@@ -148,10 +169,11 @@ fn Draft.account(edit self, guest: Size, at: Size, sign: Int) {
 
 fn Draft.account_for_core(edit self, unit: Size, at: Size, sign: Int) {
   unit_of = @seating.event.unit_of
-  has_fellow = @company[at].any(other => @costs.is_in_core[other] and unit_of[other] == unit)
+  has_fellow = @company[at].any(other => @costs.head.is_in_core[other] and unit_of[other] == unit)
 
   before = @core_spreads[unit]
   after = before.after(sign, has_fellow)
   @core_spreads[unit] = after
-  @cost.family_splits += @costs.family_splits(unit, after) - @costs.family_splits(unit, before)
+  @cost.family_splits += @core_weights[unit]
+    * (@costs.new_core_splits(unit, after) - @costs.new_core_splits(unit, before))
 }

@@ -5,6 +5,7 @@ part proofs/repair
 import ./costs { Costs }
 import ./event { Event, lists_only }
 import ./faults
+import ./goal { Goal }
 import ./head_table { avoid_thin_tables, search_from }
 import ./plan
 import ./request { Earlier, Guest, Request, Seat, Table }
@@ -247,7 +248,7 @@ pub fn rearrange(take restored: Seating, pasts: [Past], costs: Costs) -> Seating
   if not costs_a_seat(restored, improved, pasts) { return improved }
 
   restored.fix_seated()
-  improve(restored, costs)
+  improve(restored, costs, Goal { dues: costs.head.dues_from_earlier_plan() })
 }
 
 // Says whether all that calls for a repair is a thin table that the earlier plan doesn't list. A
@@ -296,7 +297,7 @@ pub fn mend(take unmoved: Seating, earlier: Earlier, pasts: [Past], costs: Costs
   }
 
   // As in `rearrange`, the costs should keep everyone seated, but that isn't proved.
-  repaired = avoid_thin_tables(start, costs)
+  repaired = avoid_thin_tables(start, costs, :weighed)
   if not seats_all_who_had_one(repaired, pasts) { return unmoved }
   if count_thin_besides(listed, repaired) < thin_count { return repaired }
   if repaired.table_of == unmoved.table_of { return unmoved }
@@ -306,7 +307,7 @@ pub fn mend(take unmoved: Seating, earlier: Earlier, pasts: [Past], costs: Costs
     if place is none { start.fix(guest) }
   }
 
-  tried = avoid_thin_tables(start, costs, ignored: listed)
+  tried = avoid_thin_tables(start, costs, :weighed_except(listed))
   if count_thin_besides(listed, tried) < thin_count { repaired } else { unmoved }
 }
 

@@ -8,6 +8,7 @@ import random { Rng }
 import ./costs { Costs }
 import ./draft { Draft }
 import ./event { Event }
+import ./goal { Goal }
 import ./seating { Seating }
 import ./trades { trade_tables }
 
@@ -27,7 +28,12 @@ type Search { draft: Draft, rng: Rng, party_of: List<Size>, parties: List<List<S
 
 // Returns the best seating that it finds. The same arguments always give the same answer. A brief
 // search is for a seating that has been searched already, and has changed little since.
-pub fn improve(take seating: Seating, take costs: Costs, is_brief: Bool = false) -> Seating {
+pub fn improve(
+  take seating: Seating,
+  take costs: Costs,
+  take goal: Goal,
+  is_brief: Bool = false,
+) -> Seating {
   claim identical(result.event, (old seating).event)
   claim result.is_fixed == (old seating).is_fixed and result.fixed_at == (old seating).fixed_at
   claim result.tied_to == (old seating).tied_to
@@ -42,13 +48,13 @@ pub fn improve(take seating: Seating, take costs: Costs, is_brief: Bool = false)
 
   if movable.is_empty() or seating.taken.is_empty() { return seating }
 
-  var search = Search { draft: Draft(seating, costs), rng: random.new(15), party_of, parties }
+  var search = Search { draft: Draft(seating, costs, goal), rng: random.new(15), party_of, parties }
   search.seat_all(movable)
   large = if is_brief { large_event_if_brief } else { large_event }
   budget = movable.size * min(search.party_of.size, large) * work_per_pair
   best = search.refine(movable, budget)
 
-  var draft = Draft(best, search.draft.costs)
+  var draft = Draft(best, search.draft.costs, search.draft.goal)
   trade_tables(edit draft, budget / 10)
   draft.seating
 }
@@ -93,7 +99,7 @@ fn Search.try_round(edit self, focus: Size, waiting: [Size], slack: F64) {
   limit.preferences += slack.to_int() else panic("the slack is small")
   is_troubled = @draft.is_troubled(focus)
   (is_off_head, is_in_doubt) = (@draft.is_off_head(focus), @draft.is_family_seat_in_doubt(focus))
-  is_thin = @draft.seating.table_of[focus] is some(own) and @draft.is_thin(own)
+  is_thin = @draft.seating.table_of[focus] is some(own) and @draft.needs_mending(own)
 
   var order: List<Size> = [@party_of[focus]]
   if is_thin and @rng.chance(0.5) { @clear_table_of(focus, edit order) }
@@ -152,8 +158,9 @@ fn Search.tables_to_open(edit self, focus: Size) -> List<Size> {
 // Takes those of the guest's unit who are due the head table there.
 fn Search.make_way_at_head(edit self, focus: Size, edit lifted: List<Size>) {
   event = @draft.seating.event
-  due = event.members[event.unit_of[focus]].filter(guest => @draft.costs.is_due_head[guest])
-  heads = List.filled_by(@draft.company.size, at => Size(at)).filter(at => @draft.costs.is_head[at])
+  due = event.members[event.unit_of[focus]].filter(guest => @draft.goal.dues[guest] is not none)
+  heads =
+    List.filled_by(@draft.company.size, at => Size(at)).filter(at => @draft.costs.head.is_head[at])
   @make_way(due, heads[@rng.below(heads.size)], edit lifted)
 }
 
@@ -221,7 +228,7 @@ fn Search.top_up_table_of(edit self, focus: Size) {
   at = @draft.seating.table_of[focus] else return
   first = @rng.below(@party_of.size)
   for step in 0..@party_of.size {
-    if not @draft.is_thin(at) { return }
+    if not @draft.needs_mending(at) { return }
     @draft.add_work(1)
     @bring_if_spare((first + step) % @party_of.size, at)
   }
@@ -233,7 +240,7 @@ fn Search.bring_if_spare(edit self, guest: Size, to: Size) {
   from = @draft.seating.table_of[guest] else return
   if from == to { return }
 
-  (mark, was_thin) = (@draft.mark(), @draft.is_thin(from))
+  (mark, was_thin) = (@draft.mark(), @draft.needs_mending(from))
   leaving = @parties[@party_of[guest]].filter(other => @draft.seating.table_of[other] == from)
 
   // This takes two turns, since an adult can't leave before their child.
@@ -243,7 +250,7 @@ fn Search.bring_if_spare(edit self, guest: Size, to: Size) {
 
   @seat_at(leaving, to)
   have_come = leaving.all(other => @draft.seating.table_of[other] == to)
-  if not have_come or (@draft.is_thin(from) and not was_thin) { @draft.undo_to(mark) }
+  if not have_come or (@draft.needs_mending(from) and not was_thin) { @draft.undo_to(mark) }
 }
 
 // Lifts a few of a table's guests, and adds their parties to `lifted`.

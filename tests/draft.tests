@@ -2,6 +2,7 @@ import random
 import /costs { Costs }
 import /draft { Draft }
 import /event { Event }
+import /goal { Goal, keep_whole }
 import /repair { Past }
 import /request { Seat }
 import /seating { Seating }
@@ -18,18 +19,18 @@ test "a draft's cost depends only on who sits where, and undoing restores both" 
   pasts =
     List.filled_by(12, guest => if guest < 6 { Past.seated(guest % 3) } else { Past.unlisted })
   costs = Costs(request, event, number_wishes(request, event), pasts, can_all_stay: true)
-    .with_households_kept_whole([0])
-    .with_minimums()
+  dues = costs.head.dues_from_earlier_plan()
+  goal = Goal { dues, kept_whole: keep_whole([0]), minimums: :weighed }
   var seating = Seating(event)
   seating.fill()
 
-  var draft = Draft(seating, costs)
+  var draft = Draft(seating, costs, goal)
   start_cost = draft.cost
   for _ in 0..60 {
     guest = rng.below(12)
     draft.lift(guest)
     if rng.chance(0.8) { _ = draft.seat(guest, rng.below(3)) }
-    expect draft.cost == Draft(draft.seating, costs).cost
+    expect draft.cost == Draft(draft.seating, costs, goal).cost
   }
 
   draft.undo_to(0)
