@@ -51,7 +51,7 @@ fn is_pinned_away(guest: Size, event: Event, is_head: [Bool]) -> Bool {
 
 pub fn HeadPolicy.is_at_head(self, place: Size?) -> Bool { place is some(at) and @is_head[at] }
 
-pub fn HeadPolicy.share_one_head_table(self, guests: [Size], table_of: [Size?]) -> Bool {
+fn HeadPolicy.share_one_head_table(self, guests: [Size], table_of: [Size?]) -> Bool {
   guests.all(guest => @is_at_head(table_of[guest]) and table_of[guest] == table_of[guests[0]])
 }
 
@@ -62,6 +62,10 @@ pub fn HeadPolicy.family_households(self) -> List<Size> {
 // Returns those of the family's households in which someone is due the head table.
 pub fn HeadPolicy.households_due(self, dues: Dues) -> List<Size> {
   @family_households().filter(household => @cores[household].any(guest => dues[guest] is not none))
+}
+
+pub fn HeadPolicy.households_whole_at_head(self, table_of: [Size?]) -> List<Size> {
+  @family_households().filter(household => @share_one_head_table(@cores[household], table_of))
 }
 
 // Returns who may keep the head table, if the guests have these tables: the family who are there,
