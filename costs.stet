@@ -2,9 +2,9 @@
 // and goal.stet has what can differ.
 
 import unicode
+import ./earlier_plan { Past }
 import ./event { Event }
 import ./head_policy { HeadPolicy }
-import ./repair { Past }
 import ./request { Earlier, Guest, Honor, Request }
 import ./wishes { NumberedWish }
 

@@ -1,8 +1,8 @@
 // Who is due a seat at the head table, and who gives one up first. head_table.stet has the searches
 // that act on this.
 
+import ./earlier_plan { Past }
 import ./event { Event }
-import ./repair { Past }
 import ./request { Request }
 
 // Who keeps the head table when it can't seat all who are due it, from first to last.

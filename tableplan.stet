@@ -1,11 +1,14 @@
 // Seats a large family celebration.
 
 import ./costs { Costs }
+import ./earlier_plan { read_pasts }
 import ./event { Event }
 import ./faults
+import ./mending { mend, needs_only_mending }
 import ./plan { Plan, moves_of, seats_of, splits_of, thin_tables_of, unplaced_of }
-import ./repair { mend, needs_only_mending, read_pasts, rearrange, restore, seats_all_who_had_one }
+import ./repair { rearrange }
 import ./request { Problem, Request }
+import ./restoring { restore, seats_all_who_had_one }
 import ./rules
 import ./wishes { number_wishes, numbered_wishes_agree, unmet_wishes }
 
@@ -71,7 +74,7 @@ export fn arrange(request: Request) -> Plan fails Problem {
   proof faults.sound_has_no_problem(request)
   event = Event(request)
   prove if rules.earlier_seats_still_work(request) {
-    repair.rivals_are_apart(request.earlier.seats, event)
+    earlier_plan.rivals_are_apart(request.earlier.seats, event)
   }
 
   wishes = number_wishes(request, event)
@@ -92,7 +95,7 @@ export fn arrange(request: Request) -> Plan fails Problem {
 
   // `rearrange` left them all seated, so they're all in the list.
   proof if rules.earlier_seats_still_work(request) {
-    repair.seated_guests_are_listed(request.earlier.seats, seats, pasts, seating)
+    repair.seated_guests_have_seats(request.earlier.seats, seats, pasts, seating)
   }
 
   proof numbered_wishes_agree(wishes, request, seats, seating)

@@ -1,9 +1,9 @@
 import random
 import /costs { Costs }
 import /draft { Draft }
+import /earlier_plan { Past }
 import /event { Event }
 import /goal { Goal, keep_whole }
-import /repair { Past }
 import /request { Seat }
 import /seating { Seating }
 import /wishes { number_wishes }
