@@ -2,6 +2,7 @@
 
 import ./costs { Cost, Costs, Spread }
 import ./goal { Goal }
+import ./numbers { numbers_where }
 import ./seating { Seating }
 
 pub type Draft {
@@ -76,7 +77,7 @@ pub fn Draft.is_off_head(self, guest: Size) -> Bool {
 }
 
 pub fn Draft.all_off_head(self) -> List<Size> {
-  List.filled_by(@seating.table_of.size, guest => Size(guest)).filter(guest => @is_off_head(guest))
+  numbers_where(@seating.table_of.size, guest => @is_off_head(guest))
 }
 
 // Says whether the guest is family, and either they or one of their rivals has no seat.
@@ -101,6 +102,13 @@ pub fn Draft.lift(edit self, guest: Size) {
   if not @seating.unseat(guest) { return }
   @leave(guest, at)
   @changes.push(:lifted(guest, at))
+}
+
+// This takes two turns, since an adult can't leave before their child.
+pub fn Draft.lift_all(edit self, guests: [Size]) {
+  for _ in 0..2 {
+    for guest in guests { @lift(guest) }
+  }
 }
 
 // Returns a point that `undo_to` can go back to, until the next `keep`.

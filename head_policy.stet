@@ -3,6 +3,7 @@
 
 import ./earlier_plan { Past }
 import ./event { Event }
+import ./numbers { numbers_where }
 import ./request { Request }
 
 // Who keeps the head table when it can't seat all who are due it, from first to last.
@@ -56,7 +57,7 @@ fn HeadPolicy.share_one_head_table(self, guests: [Size], table_of: [Size?]) -> B
 }
 
 pub fn HeadPolicy.family_households(self) -> List<Size> {
-  List.filled_by(@cores.size, unit => Size(unit)).filter(unit => not @cores[unit].is_empty())
+  numbers_where(@cores.size, unit => not @cores[unit].is_empty())
 }
 
 // Returns those of the family's households in which someone is due the head table.

@@ -8,6 +8,7 @@ import ./costs { Costs }
 import ./draft { Draft }
 import ./goal { Goal, Minimums, keep_whole }
 import ./head_policy { Dues, HeadPolicy }
+import ./numbers { numbers_where }
 import ./search { improve }
 import ./seating { Seating }
 
@@ -169,7 +170,7 @@ fn could_stay(household: Size, leaving: [Size], held: Draft, released: Draft) ->
 // Returns the guests whom step 4 mustn't move, though a repair may: those in their earlier seats.
 fn bystanders_in(seating: Seating, costs: Costs) -> List<Size> {
   dues = costs.head.dues_for_all_households()
-  List.filled_by(seating.table_of.size, guest => Size(guest)).filter(guest => {
+  numbers_where(seating.table_of.size, guest => {
     not seating.is_fixed[guest]
       and seating.table_of[guest] is some(at)
       and costs.earlier_table(guest) == at

@@ -9,6 +9,7 @@ import ./costs { Costs }
 import ./draft { Draft }
 import ./event { Event }
 import ./goal { Goal }
+import ./numbers { numbers_where }
 import ./seating { Seating }
 import ./trades { trade_tables }
 
@@ -24,7 +25,32 @@ const first_slack = 600.0
 // How often the list of guests who need attention is made again, in rounds.
 const rounds_per_review = 40
 
+// How often a round makes each of its choices, where it applies. Every plan depends on these, and
+// on the order in which they're drawn.
+const troubled_focus_chance = 0.5
+const clear_table_chance = 0.5
+const lift_alone_chance = 0.2
+const make_way_chance = 0.5
+const earlier_table_chance = 0.5
+const pinned_alone_chance = 0.5
+const send_back_chance = 0.3
+const scatter_chance = 0.5
+const scatter_with_unit_chance = 0.5
+const largest_first_chance = 0.3
+const skipping_round_chance = 0.3
+const skip_table_chance = 0.4
+const top_up_chance = 0.5
+
 type Search { draft: Draft, rng: Rng, party_of: List<Size>, parties: List<List<Size>> }
+
+// The guest that a round is about, as they stood before it lifted anyone.
+type Focus {
+  guest: Size,
+  is_troubled: Bool,
+  is_off_head: Bool,
+  is_family_seat_in_doubt: Bool,
+  table_needs_mending: Bool,
+}
 
 // Returns the best seating that it finds. The same arguments always give the same answer. A brief
 // search is for a seating that has been searched already, and has changed little since.
@@ -85,7 +111,12 @@ fn Search.refine(edit self, movable: [Size], budget: Int) -> Seating {
 
     slack = first_slack * F64(max(end - @draft.work, 0)) / F64(budget)
     for _ in 0..rounds_per_review {
-      pool = if not troubled.is_empty() and @rng.chance(0.5) { troubled[..] } else { movable }
+      pool = if not troubled.is_empty() and @rng.chance(troubled_focus_chance) {
+        troubled[..]
+      } else {
+        movable
+      }
+
       @try_round(pool[@rng.below(pool.size)], waiting, slack * @rng.float())
       if @draft.cost < best_cost { (best, best_cost) = (@draft.seating, @draft.cost) }
     }
@@ -94,51 +125,88 @@ fn Search.refine(edit self, movable: [Size], budget: Int) -> Seating {
   best
 }
 
-fn Search.try_round(edit self, focus: Size, waiting: [Size], slack: F64) {
+fn Search.try_round(edit self, guest: Size, waiting: [Size], slack: F64) {
   var limit = copy @draft.cost
   limit.preferences += slack.to_int() else panic("the slack is small")
-  is_troubled = @draft.is_troubled(focus)
-  (is_off_head, is_in_doubt) = (@draft.is_off_head(focus), @draft.is_family_seat_in_doubt(focus))
-  is_thin = @draft.seating.table_of[focus] is some(own) and @draft.needs_mending(own)
+  focus = @focus_on(guest)
 
-  var order: List<Size> = [@party_of[focus]]
-  if is_thin and @rng.chance(0.5) { @clear_table_of(focus, edit order) }
-  @lift_around(focus, edit order)
-  for at in @tables_to_open(focus) { @open_table(at, edit order) }
-  if is_off_head and @rng.chance(0.5) {
-    @make_way_at_head(focus, edit order)
-  } else if is_in_doubt and @rng.chance(0.5) {
-    @make_way_anywhere(focus, edit order)
-  } else if is_troubled and @draft.seating.event.pinned_to[focus] is some(at) and @rng.chance(0.5) {
-    @make_way_at_pin(focus, at, edit order)
-  }
+  // These stages gather the parties that have guests to seat.
+  var order: List<Size> = [@party_of[guest]]
+  @make_room(focus, edit order)
+  @make_way_for_focus(focus, edit order)
+  @call_waiting(waiting, edit order)
 
-  // One guest may be keeping several others out, and it only pays to seat those all at once.
-  if not waiting.is_empty() {
-    for _ in 0..@rng.below(4) {
-      order.push_unique(@party_of[waiting[@rng.below(waiting.size)]])
-    }
-  }
-
+  // These seat them.
   @rng.shuffle(edit order)
-  if @rng.chance(0.3) {
-    if @rng.choice(@parties[order[0]]) is some(guest) { @seat_by_chance(guest) }
-    for party in order { @send_back(party) }
-  } else if is_troubled and @rng.chance(0.5) {
-    @scatter(order)
-  }
-
-  if @rng.chance(0.3) { order.sort_by(party => -@parties[party].size) }
-
-  // Passing over some tables tries choices that only pay off once the others are seated. Whoever
-  // that leaves out then gets another turn.
-  skip_chance = if @rng.chance(0.3) { 0.4 } else { 0.0 }
-  for party in order { @seat_party(party, skip_chance) }
-  for party in order { @seat_party(party, 0.0) }
-  if is_thin and @rng.chance(0.5) { @top_up_table_of(focus) }
+  @seat_some_at_any_cost(focus, order)
+  @seat_the_rest(edit order)
+  if focus.table_needs_mending and @rng.chance(top_up_chance) { @top_up_table_of(guest) }
 
   if @draft.cost > limit { @draft.undo_to(0) }
   @draft.keep()
+}
+
+fn Search.focus_on(self, guest: Size) -> Focus {
+  Focus {
+    guest,
+    is_troubled: @draft.is_troubled(guest),
+    is_off_head: @draft.is_off_head(guest),
+    is_family_seat_in_doubt: @draft.is_family_seat_in_doubt(guest),
+    table_needs_mending: @draft.seating.table_of[guest] is some(at) and @draft.needs_mending(at),
+  }
+}
+
+// Lifts the focus and some other guests, and adds their parties to `lifted`.
+fn Search.make_room(edit self, focus: Focus, edit lifted: List<Size>) {
+  if focus.table_needs_mending and @rng.chance(clear_table_chance) {
+    @clear_table_of(focus.guest, edit lifted)
+  }
+
+  @lift_around(focus.guest, edit lifted)
+  for at in @tables_to_open(focus.guest) { @open_table(at, edit lifted) }
+}
+
+// May seat a focus who outranks others, whoever is in their way.
+fn Search.make_way_for_focus(edit self, focus: Focus, edit lifted: List<Size>) {
+  if focus.is_off_head and @rng.chance(make_way_chance) {
+    @make_way_at_head(focus.guest, edit lifted)
+  } else if focus.is_family_seat_in_doubt and @rng.chance(make_way_chance) {
+    @make_way_anywhere(focus.guest, edit lifted)
+  } else if focus.is_troubled
+      and @draft.seating.event.pinned_to[focus.guest] is some(at)
+      and @rng.chance(make_way_chance) {
+    @make_way_at_pin(focus.guest, at, edit lifted)
+  }
+}
+
+// Adds the parties of a few waiting guests. One guest may be keeping several others out, and it
+// only pays to seat those all at once.
+fn Search.call_waiting(edit self, waiting: [Size], edit order: List<Size>) {
+  if waiting.is_empty() { return }
+  for _ in 0..@rng.below(4) {
+    order.push_unique(@party_of[waiting[@rng.below(waiting.size)]])
+  }
+}
+
+// May send the parties back to their earlier tables, or scatter a few of their guests.
+fn Search.seat_some_at_any_cost(edit self, focus: Focus, order: [Size]) {
+  if @rng.chance(send_back_chance) {
+    if @rng.choice(@parties[order[0]]) is some(guest) { @seat_by_chance(guest) }
+    for party in order { @send_back(party) }
+  } else if focus.is_troubled and @rng.chance(scatter_chance) {
+    @scatter(order)
+  }
+}
+
+// Seats each party in turn, where it costs least.
+fn Search.seat_the_rest(edit self, edit order: List<Size>) {
+  if @rng.chance(largest_first_chance) { order.sort_by(party => -@parties[party].size) }
+
+  // Passing over some tables tries choices that only pay off once the others are seated. Whoever
+  // that leaves out then gets another turn.
+  skip_chance = if @rng.chance(skipping_round_chance) { skip_table_chance } else { 0.0 }
+  for party in order { @seat_party(party, skip_chance) }
+  for party in order { @seat_party(party, 0.0) }
 }
 
 // Returns tables at which to make room: some at random, and one where the guest may want to be.
@@ -159,8 +227,7 @@ fn Search.tables_to_open(edit self, focus: Size) -> List<Size> {
 fn Search.make_way_at_head(edit self, focus: Size, edit lifted: List<Size>) {
   event = @draft.seating.event
   due = event.members[event.unit_of[focus]].filter(guest => @draft.goal.dues[guest] is not none)
-  heads =
-    List.filled_by(@draft.company.size, at => Size(at)).filter(at => @draft.costs.head.is_head[at])
+  heads = numbers_where(@draft.company.size, at => @draft.costs.head.is_head[at])
   @make_way(due, heads[@rng.below(heads.size)], edit lifted)
 }
 
@@ -171,14 +238,14 @@ fn Search.make_way_anywhere(edit self, focus: Size, edit lifted: List<Size>) {
     if @draft.seating.is_waiting(rival) { lifted.push_unique(@party_of[rival]) }
   }
 
-  earlier = if @rng.chance(0.5) { @draft.costs.earlier_table(focus) } else { none }
+  earlier = if @rng.chance(earlier_table_chance) { @draft.costs.earlier_table(focus) } else { none }
   @make_way([focus], earlier else @rng.below(@draft.company.size), edit lifted)
 }
 
 // Takes a pinned guest to their table, alone or with those of their unit who may sit there.
 fn Search.make_way_at_pin(edit self, focus: Size, at: Size, edit lifted: List<Size>) {
   event = @draft.seating.event
-  guests: List<Size> = if @rng.chance(0.5) {
+  guests: List<Size> = if @rng.chance(pinned_alone_chance) {
     [focus]
   } else {
     event.members[event.unit_of[focus]].filter(guest => event.admits(guest, at))
@@ -242,12 +309,7 @@ fn Search.bring_if_spare(edit self, guest: Size, to: Size) {
 
   (mark, was_thin) = (@draft.mark(), @draft.needs_mending(from))
   leaving = @parties[@party_of[guest]].filter(other => @draft.seating.table_of[other] == from)
-
-  // This takes two turns, since an adult can't leave before their child.
-  for _ in 0..2 {
-    for other in leaving { @draft.lift(other) }
-  }
-
+  @draft.lift_all(leaving)
   @seat_at(leaving, to)
   have_come = leaving.all(other => @draft.seating.table_of[other] == to)
   if not have_come or (@draft.needs_mending(from) and not was_thin) { @draft.undo_to(mark) }
@@ -263,7 +325,7 @@ fn Search.open_table(edit self, at: Size, edit lifted: List<Size>) {
 
 // Lifts the guest's whole party, or now and then just the guest, which lets a split be evened out.
 fn Search.lift_around(edit self, guest: Size, edit lifted: List<Size>) {
-  if @rng.chance(0.2) {
+  if @rng.chance(lift_alone_chance) {
     @lift_guest(guest, edit lifted)
     return
   }
@@ -287,9 +349,7 @@ fn Search.lift_guest(edit self, guest: Size, edit lifted: List<Size>) {
 
 // Puts a waiting guest at a table whatever that costs, since a child may be better off for it.
 fn Search.seat_by_chance(edit self, guest: Size) {
-  open = List
-    .filled_by(@draft.company.size, at => Size(at))
-    .filter(at => @draft.seating.can_seat(guest, at))
+  open = numbers_where(@draft.company.size, at => @draft.seating.can_seat(guest, at))
   @draft.add_work(@draft.company.size)
   if @rng.choice(open) is some(at) { _ = @draft.seat(guest, at) }
 }
@@ -303,7 +363,7 @@ fn Search.scatter(edit self, parties: [Size]) {
     if @rng.choice(event.adults[guest]) is some(adult) { @seat_by_chance(adult) }
     @seat_by_chance(guest)
 
-    if @draft.seating.table_of[guest] is some(at) and @rng.chance(0.5) {
+    if @draft.seating.table_of[guest] is some(at) and @rng.chance(scatter_with_unit_chance) {
       for other in event.members[event.unit_of[guest]] { _ = @draft.seat(other, at) }
     }
   }

@@ -1,6 +1,7 @@
 // Who sits where. Every change goes through here, and one that would break a rule is refused.
 
 import ./event { Event }
+import ./numbers { numbers_where }
 import ./rules { admits, can_use }
 
 pub type Seating {
@@ -81,9 +82,7 @@ pub fn Seating.has_room(self, at: Size) -> Bool { @taken[at] < @event.tables[at]
 
 pub fn Seating.is_thin(self, at: Size) -> Bool { @event.tables[at].is_thin_with(@taken[at]) }
 
-pub fn Seating.thin_tables(self) -> List<Size> {
-  List.filled_by(@taken.size, at => Size(at)).filter(at => @is_thin(at))
-}
+pub fn Seating.thin_tables(self) -> List<Size> { numbers_where(@taken.size, at => @is_thin(at)) }
 
 // Says whether the guest's access needs are met there, and a young child would have an adult.
 pub fn Seating.suits(self, guest: Size, at: Size) -> Bool {

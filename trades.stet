@@ -20,15 +20,12 @@ pub fn trade_tables(edit draft: Draft, budget: Int) {
 // A trade that the rules don't allow leaves someone without a seat, and so costs more.
 fn try_trade(edit draft: Draft, one: Size, other: Size) {
   cost_before = draft.cost
-  (leaving, coming) = (copy draft.company[one], copy draft.company[other])
+  both = draft.company[one] + draft.company[other]
+  middle = draft.company[one].size
+  (leaving, coming) = (both[..middle], both[middle..])
+  draft.lift_all(both)
 
-  // Each step takes two turns, since an adult can't leave before their child, nor a child sit down
-  // before their adult.
-  for _ in 0..2 {
-    for guest in leaving { draft.lift(guest) }
-    for guest in coming { draft.lift(guest) }
-  }
-
+  // This takes two turns, since a child can't sit down before their adult.
   for _ in 0..2 {
     for guest in leaving { _ = draft.seat(guest, other) }
     for guest in coming { _ = draft.seat(guest, one) }
