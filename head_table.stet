@@ -254,7 +254,12 @@ fn improve_without_moving(
   claim keeps_fixes_and_ties(result, old start)
 
   var seating = start
-  for guest in guests { seating.fix(guest) }
+  for guest in guests {
+    invariant every other, was_fixed in start.is_fixed { not was_fixed or seating.is_fixed[other] }
+
+    seating.fix(guest)
+  }
+
   seating = improve(seating, costs, goal)
   for guest, was_fixed in start.is_fixed {
     if not was_fixed { seating.unfix(guest) }
