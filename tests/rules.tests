@@ -56,6 +56,22 @@ test "a free seat beside a rival stays empty" {
   expect plan.unplaced.map(each => each.reason) == [:kept_apart]
 }
 
+test "a child gives way to two adults whom they're kept apart from" {
+  ben = Guest { id: "ben", honor: :court }
+  plan = arrange(Request {
+    households: [
+      single("ana"),
+      home([ben]),
+      single("cruz"),
+      home([child("dani", ["ben", "cruz"])]),
+    ],
+    tables: row([4]),
+    keep_apart: [pair("dani", "ana"), pair("dani", "cruz")],
+  })
+
+  expect plan.seats == seats_at("t0", ["ana", "ben", "cruz"])
+}
+
 test "a child sits with a named adult from another household" {
   households = [home([child("leo", ["tia"]), adult("ana")]), single("tia")]
   plan = arrange(Request { households, tables: row([4, 4]), keep_apart: [pair("ana", "tia")] })
