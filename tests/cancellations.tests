@@ -13,11 +13,11 @@ test "however many cancel, one call after another, nobody else is moved" (seed: 
   expect_nobody_moves(seed, share_deleted: 0.0)
 }
 
-test "nor is anyone moved if some or all of those are deleted from the request" (seed: u32) {
+test "nobody is moved if some or all who cancel are deleted from the request" (seed: u32) {
   expect_nobody_moves(seed, share_deleted: if seed % 2 == 0 { 0.5 } else { 1.0 })
 }
 
-test "nor if children stop naming some or all of them" (seed: u32) {
+test "nobody is moved if children stop naming some or all who cancel" (seed: u32) {
   expect_nobody_moves(
     seed,
     share_deleted: 0.0,
@@ -25,11 +25,11 @@ test "nor if children stop naming some or all of them" (seed: u32) {
   )
 }
 
-test "nor if there are groups, pins and reserved tables" (seed: u32) {
+test "cancellations move nobody among groups, pins and reserved tables" (seed: u32) {
   expect_nobody_moves(seed, share_deleted: 0.5, share_unnamed: 0.5, has_choices: true)
 }
 
-test "nor if tables are thin, or their minimums change, then or when the plan is passed back" (
+test "thin tables and new minimums move nobody at a cancellation, or when its plan is passed back" (
   seed: u32,
 ) {
   var rng = random.new(seed)
@@ -258,6 +258,6 @@ test "nobody moves when an adult cancels and is taken out of their child's adult
   expect plan.unplaced == [Unplaced { guest: "Leo", reason: :adult_cancelled }]
 }
 
-test "if that adult is still coming, the child moves to the one they name" {
+test "a child who stops naming an adult who is still coming moves to the one they name" {
   expect arrange(leo_names_dad(3)).moves == [Move { guest: "Leo", from: "Head", to: "Lily" }]
 }

@@ -45,7 +45,7 @@ test "a household of the family that's whole at Head stays there, unless that co
   expect whole.all(household => is_whole_at_head(household, request, plan))
 }
 
-test "one that has grown only leaves if it can't be whole beside those of them who are at Head" {
+test "a household that has grown only leaves Head if it can't be whole beside the family there" {
   request = crowded(each(0..450))
   plan = arrange(request).seats
   for household in family_households(request) {

@@ -28,7 +28,7 @@ test "a guest leaves Head to stay with a late partner or child, once the family 
   expect plan.moves == [bob_to_lily]
 }
 
-test "or once the family has moved to his table, when Head is taken away" {
+test "a guest moves to stay with a late partner, once Head is gone and the family has his table" {
   plan = arrange(Request {
     households: [ruiz(["Sofía", "Mamá", "Papá"]), adults(["Bob", "Sue"])],
     tables: head_lily_and_rose(3, 4, 10)[1..],
@@ -41,7 +41,7 @@ test "or once the family has moved to his table, when Head is taken away" {
     == seats_at("Lily", ["Sofía", "Mamá", "Papá"]) + seats_at("Rose", ["Bob", "Sue"])
 }
 
-test "a guest at another table may move to make room for them" {
+test "a guest at another table may move to make room for a couple who leave Head to the family" {
   var request = Request { ..one_free_seat(), tables: head_lily_and_rose(4, 2, 1) }
   request.households.push(single("Luis"))
   request.earlier.seats += seats_at("Lily", ["Luis"])

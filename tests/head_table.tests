@@ -45,14 +45,14 @@ test "the family still moves to stay together, if the head table has become too 
   expect arrange(papa_is_late(2)).seats == seats_at("Lily", ["Sofía", "Mamá", "Papá"])
 }
 
-test "or if guests who could have no other seat leave too little room there" {
+test "the family leaves the head table together, if guests who need it leave too little room" {
   var request = papa_is_late(each(3, 4))
   request.households += [in_wheelchair("Ana"), in_wheelchair("Beto")]
   request.tables[0].access.push("wheelchair")
   expect is_at("Lily", ["Sofía", "Mamá", "Papá"], arrange(request))
 }
 
-test "but not if another household could make room, however many moves that would take" {
+test "the family keeps Head if another household could make room, by any number of moves" {
   size = each(3, 4)
   var request = papa_is_late(2 + size)
   request.households.push(clan("a", size))
@@ -63,7 +63,7 @@ test "but not if another household could make room, however many moves that woul
   expect is_at(if size == 3 { "Head" } else { "Lily" }, ["Papá"], plan)
 }
 
-test "nor to spare a late household, when the rest of the family wouldn't fit there anyway" {
+test "the family doesn't leave Head to spare a late household, even if not all of them fit there" {
   cousins: List<Text> = ["a", "b", "c", "d", "e"]
   var request = Request {
     households: [family(["Sofía", "Mamá"]), family(cousins), clan("five", 5)],
@@ -105,7 +105,7 @@ test "the family's households come to the head table whole, with any adult that 
   expect is_at("Head", ["Sofía", "Leo", "Nana", "Tía"], plan)
 }
 
-test "they fit there with one of a child's adults, though the others would want those seats" {
+test "the family fits at Head with one of a child's adults, though the others want those seats" {
   leo = Guest { ..child("Leo", ["a3", "a1", "a2"]), honor: :family }
   var minders = clan("a", 4)
   for at in 2..4 { minders.guests[at].needs.push("wheelchair") }
@@ -119,7 +119,7 @@ test "they fit there with one of a child's adults, though the others would want 
   expect is_at("Head", ["Sofía", "Leo"], plan)
 }
 
-test "if they can't all sit there, no other household is split for them" {
+test "if the family's households can't all sit at the head table, no other is split for them" {
   var request = Request {
     households: [family(["Sofía", "Mamá"]), family(["Tía", "Tío"]), clan("five", 5)],
     tables: head_and_lily(5, 4),
@@ -168,7 +168,7 @@ test "the family moves to the next table to keep a late household whole only if 
   expect plan.moves == [] and plan.unplaced == [] and plan.split_households == ["Ana"]
 }
 
-test "any of the nearest tables will do in a tie" {
+test "in a tie, any of the nearest tables will do as the head table" {
   households = [family(["Sofía", "Mamá", "Papá"]), clan("five", 5)]
   var request = Request { households, tables: head_and_lily(6, 4), place_of_honor: spot(10) }
   expect arrange(request).split_households == []
@@ -217,7 +217,7 @@ fn nico_is_in_the_court() -> Request {
   }
 }
 
-test "nor does one who sits with the court" {
+test "one of the family who sits with the court doesn't draw the others from the head table" {
   plan = arrange(nico_is_in_the_court())
   expect plan.seats
     == seats_at("Head", ["Sofía", "Mamá"]) + seats_at("Lily", ["Nico", "Ana", "Beto", "Cruz"])

@@ -52,7 +52,7 @@ test "a cancellation moves nobody, though it frees a seat that a later call can 
   expect arrange(request).moves == [luis_to_head]
 }
 
-test "nor does one that makes a table thin, or one from a guest who had no seat" {
+test "a cancellation moves nobody if it makes a table thin, or is from a guest who had no seat" {
   var request = luis_is_alone(4)
   if each(false, true) {
     request.earlier.seats += seats_at("Lily", ["Dani"])
@@ -89,7 +89,7 @@ test "a table that a cancellation left thin moves nobody, however often the plan
   expect mended.moves == [luis_to_head] and mended.thin_tables == []
 }
 
-test "an entry in the list that's repeated, or names no thin table, is ignored" {
+test "an entry in the list of thin tables is ignored if it's repeated, or names no thin table" {
   var request = luis_is_alone(4)
   request.earlier.thin_tables = ["Head", "Patio", "", "Head"]
   expect arrange(request).moves == [luis_to_head]
@@ -117,7 +117,7 @@ fn bob_is_alone_too() -> Request {
   request
 }
 
-test "or once another thin table does, but not for one that can't be mended" {
+test "a listed table is weighed once another thin table can be mended, and not if that one can't" {
   var request = bob_is_alone_too()
   expect is_at("Head", ["Luis", "Bob"], arrange(request))
 
@@ -125,7 +125,7 @@ test "or once another thin table does, but not for one that can't be mended" {
   expect arrange(request).moves == []
 }
 
-test "then it's weighed like any other, and is the one that's mended if that takes fewer moves" {
+test "in a repair, a listed table is mended in place of an unlisted one if that takes fewer moves" {
   var request = bob_is_alone_too()
   request.households[2].guests.push(Guest { id: "Sue" })
   request.earlier.seats += seats_at("Rose", ["Sue"])
@@ -172,7 +172,7 @@ test "seating a waiting guest comes before mending a table" {
   expect plan.unplaced == [] and plan.thin_tables == ["Lily"]
 }
 
-test "but a table that can't be mended is no reason to move anyone for them" {
+test "a table that can't be mended is no reason to move anyone for a waiting guest" {
   var request = wanda_needs_bobs_seat()
   request.pins = pins_to("Lily", ["Luis"])
   expect arrange(request).moves == []

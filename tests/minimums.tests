@@ -70,7 +70,7 @@ test "a table that would be thin is left empty, but the family doesn't leave Hea
   expect cramped.thin_tables == ["Lily"]
 }
 
-test "nor does the family leave Head to empty it" {
+test "the family doesn't leave a thin Head to empty it" {
   plan = arrange(Request {
     households: [ruiz(["Sofía", "Mamá"])],
     tables: with_minimums(head_and_lily(4, 4), [3, 0]),
@@ -80,7 +80,7 @@ test "nor does the family leave Head to empty it" {
   expect plan.seats == seats_at("Head", ["Sofía", "Mamá"]) and plan.thin_tables == ["Head"]
 }
 
-test "nor does a household of the family that can't be seated whole" {
+test "a household of the family that can't be seated whole doesn't leave a thin Head" {
   var request = Request {
     households: [ruiz(["Sofía", "Mamá", "Abuela"])],
     tables: with_minimums(head_and_lily(4, 4), [3, 0]),
@@ -90,7 +90,7 @@ test "nor does a household of the family that can't be seated whole" {
   expect arrange(request).seats == seats_at("Head", ["Sofía", "Mamá"])
 }
 
-test "but one whose only family has no seat has no claim to a thin Head" {
+test "a household whose only family has no seat has no claim to a thin Head" {
   var request = Request {
     households: [ruiz(["Tía"])],
     tables: with_minimums(head_and_lily(4, 4), [3, 0]),
@@ -184,7 +184,7 @@ test "a family that's also a group doesn't leave Head to fill a table" {
   expect plan.thin_tables == ["Lily"]
 }
 
-test "nor does a late reply from the family, when someone else has to move to Head" {
+test "a late reply from the family isn't sent to fill a table when another has to move to Head" {
   seats =
     seats_at("Head", ["Sofía", "Mamá"]) + seats_at("Lily", ["Luis"]) + seats_at("Rose", ["Bob"])
   var request = Request {

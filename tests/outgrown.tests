@@ -37,7 +37,7 @@ test "a household that outgrows Head is split, if leaving would take four moves"
   expect plan.split_households == ["Tía"]
 }
 
-test "it leaves if that takes three, even if the other has someone who can't be seated" {
+test "a household that outgrows Head leaves in three moves, though the other has one unplaced" {
   var request = dani_joins(["Tía", "Ana", "Beto"])
   if each(false, true) {
     request.households[0].guests.push(Guest { id: "Abuela", needs: ["ramp"] })
@@ -59,7 +59,7 @@ test "a late child doesn't take the seat of anyone in a household that's whole a
   expect plan.moves == to_lily(["Tía", "Leo"]) and is_at("Lily", ["Nico"], plan)
 }
 
-test "if both outgrow it, one stays, though a late household would be whole if both left" {
+test "if two households outgrow Head, one stays, though a late one would be whole if both left" {
   var request = sharing_head([ruiz(["Sofía", "Mamá"]), family(["Tía", "Tío"])])
   request.households = [
     ruiz(["Sofía", "Mamá", "Papá"]),
@@ -88,13 +88,13 @@ test "if Head loses a seat, a large household's one member who isn't family leav
   expect plan.moves == to_lily(["Ana"]) and plan.split_households == ["Tía"]
 }
 
-test "if one of the family has to give that seat up, the household that takes fewer moves leaves" {
+test "if Head loses a seat that the family had, the household that takes fewer moves leaves" {
   var request = sharing_head([ruiz(["Sofía", "Mamá", "Papá"]), family(["Tía", "Tío"])])
   request.tables[0].capacity -= 1
   expect arrange(request).moves == to_lily(["Tía", "Tío"])
 }
 
-test "but none leaves to spare one that's too large to leave, whatever takes the seat" {
+test "no household leaves Head to spare one that's too large to leave, whatever takes the seat" {
   var request =
     sharing_head([ruiz(["Sofía", "Mamá"]), family(["Tía", "Tío", "Ana", "Beto", "Cruz"])])
   if each(true, false) {

@@ -87,7 +87,7 @@ test "up to three guests are moved to keep a late reply with their household" {
   expect plan.moves == List.filled_by(size, at => Move { guest: "b{at}", from: "t0", to: "t1" })
 }
 
-test "a late reply sits apart if it would take four moves to avoid that" {
+test "a late reply sits apart from their household if it would take four moves to avoid that" {
   plan = arrange(late_housemate(5, 4))
   expect plan.moves == []
   expect table_of(plan, "a5") == "t1"
@@ -191,7 +191,7 @@ test "a guest who was waiting gets the last seat before a late reply, in any ord
   expect plan.moves == []
 }
 
-test "no number of wishes gets it for the late reply" {
+test "no number of wishes gets a late reply the last seat before a guest who was waiting" {
   request = Request {
     ..last_seat(:guest),
     wishes: List.filled(1_000, Wish.together(pair("Ana", "Luis"))),
@@ -200,6 +200,6 @@ test "no number of wishes gets it for the late reply" {
   expect arrange(request).unplaced == [Unplaced { guest: "Luis", reason: :no_room }]
 }
 
-test "a late reply who is more honored gets it instead" {
+test "a late reply who is more honored gets the last seat before a guest who was waiting" {
   expect arrange(last_seat(:godparent)).unplaced == [Unplaced { guest: "Wanda", reason: :no_room }]
 }

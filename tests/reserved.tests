@@ -35,7 +35,7 @@ test "a reserved table's spare seats stay empty until the reservation is lifted"
   expect is_at("Head", ["Cruz"], next) and next.moves == []
 }
 
-test "the family needs pins too" {
+test "the family needs pins to sit at a reserved table, like anyone else" {
   plan = arrange(Request {
     households: [ruiz(["Sofía", "Mamá"])],
     tables: reserved_head_and_lily(4, 4),
@@ -83,7 +83,7 @@ test "a young child whose pin is lifted stays beside a pinned adult" {
   expect plan.seats == seats_at("Head", ["Rosa", "Leo"])
 }
 
-test "the reason is the reservation only if nothing else keeps the guest from that seat" {
+test "a guest is unplaced for a reservation only if nothing else keeps them from that seat" {
   var request = wanda_waits(1)
   expect arrange(request).unplaced[0].reason == :no_room
 

@@ -12,13 +12,15 @@ test "every plan keeps the rules" (seed: u32) {
   expect_rules(request, arrange(request))
 }
 
-test "so does every plan for a tangled event" (seed: u32) {
+test "every plan for a tangled event keeps the rules" (seed: u32) {
   var rng = random.new(seed)
   request = tangled_event(edit rng)
   expect_rules(request, arrange(request))
 }
 
-test "so does every plan and repair as the groups, pins and reservations change" (seed: u32) {
+test "every plan and repair keeps the rules as the groups, pins and reservations change" (
+  seed: u32,
+) {
   var rng = random.new(seed)
   var request = random_event(edit rng, rng.below(16), rng.below(5))
   for _ in 0..2 {
@@ -29,7 +31,7 @@ test "so does every plan and repair as the groups, pins and reservations change"
   }
 }
 
-test "so does every plan and repair as the minimums change" (seed: u32) {
+test "every plan and repair keeps the rules as the minimums change" (seed: u32) {
   var rng = random.new(seed)
   var request = random_event(edit rng, rng.below(16), rng.below(5))
   if seed % 2 == 1 { request = with_choices(request, edit rng) }
