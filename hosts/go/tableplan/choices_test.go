@@ -35,15 +35,7 @@ func withCourtAndCousins(seed int64) Request {
 	for i := range family.Guests {
 		family.Guests[i].Honor = Family
 	}
-	request := Request{
-		Households: []Household{family},
-		Tables:     append(celebration(seed, 20).Tables, Table{ID: "Head", Capacity: 10}),
-	}
-	for left := 195; left > 0; {
-		size := min(1+random.Intn(6), left)
-		request.Households = append(request.Households, inventHousehold(random, len(request.Households), size))
-		left -= size
-	}
+	request := twoHundredWithHead(random, 20, family)
 
 	var teens []string
 	for _, household := range request.Households {
@@ -53,13 +45,6 @@ func withCourtAndCousins(seed int64) Request {
 	}
 	request.Groups = []Group{{"Court", teens[:8]}, {"Cousins", teens[8:18]}}
 	return request
-}
-
-func expectAllWhole(t *testing.T, plan *Plan) {
-	t.Helper()
-	if len(plan.Unplaced)+len(plan.SplitHouseholds)+len(plan.SplitGroups) > 0 {
-		t.Errorf("left out %v, and split %v and %v", plan.Unplaced, plan.SplitHouseholds, plan.SplitGroups)
-	}
 }
 
 func TestACourtAndCousinsAmongTwoHundred(t *testing.T) {

@@ -12,13 +12,10 @@ func TestTheFamilyIsSeatedHoweverManyThatLeavesOut(t *testing.T) {
 	for _, isRepair := range []bool{false, true} {
 		t.Run(fmt.Sprint("repair=", isRepair), func(t *testing.T) {
 			t.Parallel()
-			var guests []Guest
-			for i := range 199 {
-				guests = append(guests, Guest{ID: fmt.Sprint(i)})
-			}
+			guests := crowd(199)
 			request := Request{
 				Households: singles(append(guests, Guest{ID: "Mamá", Honor: Family})...),
-				Tables:     celebration(0, 20).Tables,
+				Tables:     tablesOfTen(20),
 			}
 			if isRepair {
 				request.Earlier, _ = arrangeAndCheck(t, request)
@@ -40,7 +37,7 @@ func TestTheFamilyKeepsTheirOwnTableIfNoOtherIsBetter(t *testing.T) {
 	for _, own := range []int{0, 7, 19} {
 		t.Run(fmt.Sprint(own), func(t *testing.T) {
 			t.Parallel()
-			request := Request{Tables: celebration(0, 20).Tables, Earlier: &Plan{}}
+			request := Request{Tables: tablesOfTen(20), Earlier: &Plan{}}
 			var guests []Guest
 			for i := range 200 {
 				guest := Guest{ID: fmt.Sprint(i)}
@@ -71,7 +68,7 @@ func withHeadOfTwelve(seed int64, sizes []int) (Request, Household) {
 			guest.Honor = NoHonor
 		}
 	}
-	request.Tables = celebration(seed, 20).Tables
+	request.Tables = tablesOfTen(20)
 	request.Tables[2].Capacity = 12
 
 	for i, size := range sizes {
@@ -116,16 +113,7 @@ func withFullHead(seed int64) Request {
 	for i := range 6 {
 		aunts.Guests = append(aunts.Guests, Guest{ID: fmt.Sprint("cousin", i)})
 	}
-	request := Request{
-		Households: []Household{ruiz, aunts},
-		Tables:     append(celebration(seed, 21).Tables, Table{ID: "Head", Capacity: 10}),
-	}
-	for left := 190; left > 0; {
-		size := min(1+random.Intn(6), left)
-		request.Households = append(request.Households, inventHousehold(random, len(request.Households), size))
-		left -= size
-	}
-	return request
+	return twoHundredWithHead(random, 21, ruiz, aunts)
 }
 
 func TestALateReplyInTheAuntsHouseholdMovesNobody(t *testing.T) {

@@ -2,7 +2,6 @@ package tableplan
 
 import (
 	"fmt"
-	"math"
 	"math/rand"
 	"slices"
 	"testing"
@@ -64,8 +63,4 @@ func familyTable(request Request, tableOf map[string]Table) (most Table) {
 		}
 	}
 	return most
-}
-
-func distance(table Table) float64 {
-	return math.Hypot(float64(table.Position.X), float64(table.Position.Y))
 }

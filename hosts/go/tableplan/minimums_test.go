@@ -2,7 +2,6 @@ package tableplan
 
 import (
 	"errors"
-	"fmt"
 	"math/rand"
 	"testing"
 )
@@ -43,29 +42,16 @@ func TestAListedThinTableIsOnlyMendedOnceItIsDropped(t *testing.T) {
 // households of four are pinned to Head, and the first is the family's.
 func withReservedHead(seed int64, minimum int) Request {
 	random := rand.New(rand.NewSource(seed))
-	request := Request{
-		Households: []Household{inventHousehold(random, 0, 4), inventHousehold(random, 1, 4)},
-		Tables:     append(celebration(seed, 20).Tables, Table{ID: "Head", Capacity: 10, Reserved: true}),
-	}
-	for i, guest := range guestsOf(request) {
+	request := twoHundredWithHead(random, 20, inventHousehold(random, 0, 4), inventHousehold(random, 1, 4))
+	request.Tables[len(request.Tables)-1].Reserved = true
+	for i, guest := range guestsOf(request)[:8] {
 		request.Pins = append(request.Pins, Pin{guest.ID, "Head"})
 		if i < 4 {
 			guest.Honor = Family
 		}
 	}
-	for left := 192; left > 0; {
-		size := min(1+random.Intn(6), left)
-		request.Households = append(request.Households, inventHousehold(random, len(request.Households), size))
-		left -= size
-	}
 	setMinimums(request, minimum)
 	return request
-}
-
-func setMinimums(request Request, minimum int) {
-	for i := range request.Tables {
-		request.Tables[i].Minimum = minimum
-	}
 }
 
 func TestNoTableIsThinAmongTwoHundred(t *testing.T) {
@@ -82,10 +68,7 @@ func TestNoTableIsThinAmongTwoHundred(t *testing.T) {
 // Four tables would be full, and the fifth would be twenty-two guests short.
 func TestManyGuestsAreBroughtToOneLongTable(t *testing.T) {
 	t.Parallel()
-	request := Request{Tables: row(48, 48, 48, 48, 48)}
-	for i := range 200 {
-		request.Households = append(request.Households, singles(Guest{ID: fmt.Sprint(i)})...)
-	}
+	request := Request{Households: singles(crowd(200)...), Tables: row(48, 48, 48, 48, 48)}
 	setMinimums(request, 30)
 	if plan, _ := arrangeAndCheck(t, request); len(plan.Unplaced)+len(plan.ThinTables) > 0 {
 		t.Errorf("left out %v, and %v are thin", plan.Unplaced, plan.ThinTables)

@@ -8,15 +8,9 @@ import (
 // Two hundred guests in shapes that could make the search slow.
 func TestAwkwardShapes(t *testing.T) {
 	t.Parallel()
-	crowd := func() (guests []Guest) {
-		for i := range 200 {
-			guests = append(guests, Guest{ID: fmt.Sprint(i)})
-		}
-		return guests
-	}
-	tens := celebration(0, 20).Tables
+	tens := tablesOfTen(20)
 
-	nursery := crowd()
+	nursery := crowd(200)
 	for i := 1; i < len(nursery); i++ {
 		nursery[i].YoungChild, nursery[i].Adults = true, []string{"0"}
 	}
@@ -34,12 +28,12 @@ func TestAwkwardShapes(t *testing.T) {
 		request Request
 		seated  int
 	}{
-		"one household":         {Request{Households: []Household{{"all", crowd()}}, Tables: tens}, 200},
-		"one table":             {Request{Households: singles(crowd()...), Tables: row(200)}, 200},
+		"one household":         {Request{Households: []Household{{"all", crowd(200)}}, Tables: tens}, 200},
+		"one table":             {Request{Households: singles(crowd(200)...), Tables: row(200)}, 200},
 		"one adult":             {Request{Households: singles(nursery...), Tables: tens}, 10},
 		"half the seats":        {Request{Households: celebration(0, 20).Households, Tables: tens[:10]}, 100},
-		"everyone kept apart":   {Request{Households: singles(crowd()...), Tables: tens, KeepApart: everyPair}, 20},
-		"everyone wishes alike": {Request{Households: singles(crowd()...), Tables: tens, Wishes: everyWish}, 200},
+		"everyone kept apart":   {Request{Households: singles(crowd(200)...), Tables: tens, KeepApart: everyPair}, 20},
+		"everyone wishes alike": {Request{Households: singles(crowd(200)...), Tables: tens, Wishes: everyWish}, 200},
 	} {
 		t.Run(name, func(t *testing.T) {
 			t.Parallel()
@@ -55,12 +49,12 @@ func TestACrowdOfLateRepliesCostsNobodyTheirSeat(t *testing.T) {
 	t.Parallel()
 	request := Request{Tables: row(1001, 2), Earlier: &Plan{Seats: []Seat{{"Ana", "A"}}}}
 	request.Tables[0].Access = []string{"ramp"}
-	crowd := Household{ID: "crowd"}
+	late := Household{ID: "crowd"}
 	for i := range 1000 {
-		crowd.Guests = append(crowd.Guests, Guest{ID: fmt.Sprint(i), Honor: Family})
+		late.Guests = append(late.Guests, Guest{ID: fmt.Sprint(i), Honor: Family})
 		request.KeepApart = append(request.KeepApart, Pair{"Ana", fmt.Sprint(i)})
 	}
-	request.Households = append(singles(Guest{ID: "Ana", Needs: []string{"ramp"}}), crowd)
+	request.Households = append(singles(Guest{ID: "Ana", Needs: []string{"ramp"}}), late)
 
 	if plan, tableOf := arrangeAndCheck(t, request); tableOf["Ana"].ID != "A" || len(plan.Seats) != 3 {
 		t.Errorf("seated %d, and moved %v", len(plan.Seats), plan.Moves)

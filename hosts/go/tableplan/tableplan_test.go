@@ -2,34 +2,10 @@ package tableplan
 
 import (
 	"errors"
-	"reflect"
 	"strings"
 	"sync"
 	"testing"
 )
-
-func singles(guests ...Guest) (households []Household) {
-	for _, guest := range guests {
-		households = append(households, Household{guest.ID, []Guest{guest}})
-	}
-	return households
-}
-
-// row makes tables named A, B and so on, at 10, 20 and so on from the origin.
-func row(capacities ...int) (tables []Table) {
-	for i, capacity := range capacities {
-		position := Position{X: int32(10 * (i + 1))}
-		tables = append(tables, Table{ID: string(rune('A' + i)), Capacity: capacity, Position: position})
-	}
-	return tables
-}
-
-func expectPlan(t *testing.T, request Request, want Plan) {
-	t.Helper()
-	if got, err := Arrange(request); err != nil || !reflect.DeepEqual(*got, want) {
-		t.Errorf("got %+v and %v, want %+v", got, err, want)
-	}
-}
 
 func TestEmptyRequest(t *testing.T) { expectPlan(t, Request{}, Plan{}) }
 
