@@ -22,8 +22,7 @@ None.
 These add to SPEC.md and README.md, whose terms they use.
 
 ### Repairs
-- A guest who is coming, and whom the earlier plan neither seats nor lists as unplaced, is a late reply. Only a late reply, an earlier seat that has become impossible or a thin table to mend calls for a repair. Otherwise nobody moves, and waiting guests only get seats that are free.
-- A repair moves nobody just for a wish, an honor or a language, and nobody to reunite a household or a group that the earlier plan had at several tables. Those who have to move anyway rejoin theirs if there's room.
+- A repair moves nobody just for a wish or a language, and nobody to reunite a household or a group that the earlier plan had at several tables. Those who have to move anyway rejoin theirs if there's room.
 
 ### Stranded children
 - A young child with no named adult left at their earlier table, where nobody has cancelled, isn't stranded but has changed adults. That calls for a repair. At a reserved table, a child is stranded as at any other, whether or not the adult who cancelled is still pinned.
